@@ -1,4 +1,5 @@
 // Loads of waste, and the layered piles that they make.
+import json { Json }
 
 // An estimated heat value, in kJ/kg. No fuel beats hydrogen, which has 142,000.
 pub type Heat = Int where 0 <= it <= 150_000
@@ -8,6 +9,7 @@ pub type Heat = Int where 0 <= it <= 150_000
 pub type Weight = Int where 0 <= it <= 1_000_000_000
 
 pub data Load { kg: Size, heat: Heat }
+pub Load is Json
 
 pub const nothing = Load { kg: 0, heat: 0 }
 

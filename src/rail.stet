@@ -1,0 +1,178 @@
+// Who has which part of the rail. Every order and every open door is kept here, so the two safety
+// rules are claims on one type.
+import ./orders { Order, Side, Stretch }
+import ./trucks { Tipping }
+
+// An overdue crane hasn't answered its order in time, so it may be anywhere in its stretch. A
+// stalled one has said where it stopped.
+pub type Condition = working | overdue | stalled
+
+// `column` is where the crane last stood still.
+pub data Crane { column: Int, order: Order? = none, condition: Condition = :working }
+
+pub fn Crane.stretch(self) -> Stretch {
+  if @order is some(order) { order.stretch } else { Stretch.at(@column) }
+}
+
+pub fn Crane.is_idle(self) -> Bool { @order is none and @condition is :working }
+
+// Whether the column is on the crane's way. The claims use this in place of its stretch.
+spec fn passes(crane: Crane, column: Int) -> Bool {
+  goal = if crane.order is some(order) { order.move.column() } else { crane.column }
+  crane.column <= column <= goal or goal <= column <= crane.column
+}
+
+spec fn stays_in_stretch(crane: Crane) -> Bool {
+  if crane.order is some(order) {
+    order.stretch.has(crane.column) and order.stretch.has(order.move.column())
+  }
+}
+
+// The rail has a parking bay beyond each end of the pit, at 0 and at `east_bay`.
+pub type Rail {
+  pub readonly west: Crane,
+  pub readonly east: Crane,
+  pub readonly tipping: List<Tipping> = [],
+  pub readonly east_bay: Int,
+}
+  claim stays_in_stretch(@west) and stays_in_stretch(@east)
+  claim 0 <= @west.stretch().from and @east.stretch().to <= @east_bay
+  // The cranes never have overlapping stretches.
+  claim @west.stretch().to < @east.stretch().from
+  // No crane's stretch is beneath a tipping truck.
+  claim every tip in @tipping {
+    not @west.stretch().has(tip.door) and not @east.stretch().has(tip.door)
+  }
+
+// Wherever each crane is on its way, it hasn't met the other, and no load can fall on it.
+pub proof fn nothing_collides(rail: Rail, west_at: Int, east_at: Int) {
+  require passes(rail.west, west_at) and passes(rail.east, east_at)
+  claim west_at < east_at
+  claim every tip in rail.tipping { tip.door != west_at and tip.door != east_at }
+}
+
+pub fn Rail.new(columns: Size) -> Rail {
+  Rail { west: Crane { column: 0 }, east: Crane { column: columns + 1 }, east_bay: columns + 1 }
+}
+
+pub fn Rail.crane(self, side: Side) -> Crane {
+  if side is :west { @west } else { @east }
+}
+
+fn Rail.set_crane(edit self, side: Side, crane: Crane) {
+  proved require stays_in_stretch(crane)
+  proved require @is_free(side, crane.stretch())
+
+  if side is :west { @west = crane } else { @east = crane }
+}
+
+pub fn Rail.bay(self, side: Side) -> Int {
+  if side is :west { 0 } else { @east_bay }
+}
+
+fn Rail.is_free(self, side: Side, stretch: Stretch) -> Bool {
+  is_own_side = match side {
+    :west => 0 <= stretch.from and stretch.to < @east.stretch().from
+    :east => @west.stretch().to < stretch.from and stretch.to <= @east_bay
+  }
+
+  is_own_side and @tipping.all(tip => not stretch.has(tip.door))
+}
+
+// All of the rail that the crane could be given now.
+pub fn Rail.reach(self, side: Side) -> Stretch {
+  claim result.has(@crane(side).column) and @is_free(side, result)
+
+  var reach = @reach_up_to(side, @crane(side.other()).stretch())
+  for at, tip in @tipping {
+    invariant @tipping[..at].all(earlier => not reach.has(earlier.door))
+
+    reach = short_of(tip.door, reach, @crane(side).column)
+  }
+
+  reach
+}
+
+// What the crane will be able to reach once all that's on time has got out of its way.
+pub fn Rail.eventual_reach(self, side: Side) -> Stretch {
+  other = @crane(side.other())
+  obstacle = if other.condition is :working {
+    Stretch.at(@bay(side.other()))
+  } else {
+    other.stretch()
+  }
+
+  var reach = @reach_up_to(side, obstacle)
+  for tip in @tipping {
+    if tip.is_overdue { reach = short_of(tip.door, reach, @crane(side).column) }
+  }
+
+  reach
+}
+
+fn Rail.reach_up_to(self, side: Side, other_crane: Stretch) -> Stretch {
+  match side {
+    :west => Stretch { from: 0, to: other_crane.from - 1 }
+    :east => Stretch { from: other_crane.to + 1, to: @east_bay }
+  }
+}
+
+// The part of the stretch that's on the crane's side of the door.
+fn short_of(door: Int, stretch: Stretch, crane_at: Int) -> Stretch {
+  if door < crane_at {
+    Stretch { ..stretch, from: max(stretch.from, door + 1) }
+  } else {
+    Stretch { ..stretch, to: min(stretch.to, door - 1) }
+  }
+}
+
+pub fn Rail.can_send(self, order: Order) -> Bool {
+  crane = @crane(order.crane)
+  crane.is_idle()
+    and order.stretch.has(crane.column)
+    and order.stretch.has(order.move.column())
+    and @is_free(order.crane, order.stretch)
+}
+
+pub fn Rail.send(edit self, order: Order) {
+  require @can_send(order)
+  claim @crane(order.crane).order == order
+
+  @set_crane(order.crane, Crane { ..@crane(order.crane), order })
+}
+
+// Ends the crane's order, if it has one, and gives up all of its stretch but this column.
+pub fn Rail.stop(edit self, side: Side, column: Int, condition: Condition) {
+  require @crane(side).stretch().has(column)
+
+  @set_crane(side, Crane { column, condition })
+}
+
+pub fn Rail.mark_crane_overdue(edit self, side: Side) {
+  @set_crane(side, Crane { ..@crane(side), condition: :overdue })
+}
+
+pub fn Rail.can_open(self, door: Int) -> Bool {
+  not @west.stretch().has(door)
+    and not @east.stretch().has(door)
+    and @tipping.all(tip => tip.door != door)
+}
+
+pub fn Rail.open_door(edit self, take tip: Tipping) {
+  require @can_open(tip.door)
+
+  @tipping.push(tip)
+}
+
+// Returns none if that truck isn't at a door.
+pub fn Rail.close_door(edit self, truck: Str) -> Tipping? {
+  at = try @tipping.find_where(tip => tip.truck.name == truck)
+  @tipping.remove(at)
+}
+
+// Marks the trucks that have been at their doors since before `time`, and returns the new ones.
+pub fn Rail.mark_doors_overdue(edit self, time: Int) -> List<Tipping> {
+  late = @tipping.filter(tip => tip.since < time and not tip.is_overdue)
+  @tipping = @tipping.map(tip => Tipping { ..tip, is_overdue: tip.is_overdue or tip.since < time })
+  late
+}

@@ -1,0 +1,102 @@
+// Where every kilogram is: in a pile, in a grab or fed to a furnace.
+import ./orders { Side }
+import ./plant { Cell, Plant, Row }
+import ./waste { Load, Pile, blend }
+
+// `cells` and `piles` go together, a column at a time.
+pub type Pit {
+  rows: Row,
+  pub readonly cells: List<Cell>,
+  pub readonly piles: List<Pile>,
+  pub readonly west_grab: Load = waste.nothing,
+  pub readonly east_grab: Load = waste.nothing,
+  pub readonly received_kg: Size = 0,
+  pub readonly fed_kg: Size = 0,
+}
+  // Kilograms received equal kilograms fed, held in grabs and left in the pit.
+  claim @received_kg == @fed_kg + @west_grab.kg + @east_grab.kg + @piles.sum(pile => pile.kg)
+
+pub fn Pit.new(plant: Plant) -> Pit {
+  cells = List.filled_by(plant.columns * plant.rows, at => Cell {
+    column: at / plant.rows + 1,
+    row: at % plant.rows + 1,
+  })
+
+  var pit = Pit { rows: plant.rows, cells, piles: cells.map(_ => Pile.new()) }
+  for stock in plant.stock {
+    for layer in stock.layers {
+      pit.receive(Cell { column: stock.column, row: stock.row }, layer)
+    }
+  }
+
+  pit
+}
+
+fn index_of(cell: Cell, rows: Row) -> Int {
+  require cell.row <= rows
+
+  (cell.column - 1) * rows + cell.row - 1
+}
+
+pub fn Pit.pile(self, cell: Cell) -> read Pile { @piles[index_of(cell, @rows)] }
+
+pub fn Pit.held(self, side: Side) -> Load {
+  if side is :west { @west_grab } else { @east_grab }
+}
+
+pub fn Pit.left_kg(self) -> Int { @piles.sum(pile => pile.kg) }
+
+pub fn Pit.receive(edit self, cell: Cell, load: Load) {
+  claim @received_kg == old @received_kg + load.kg and @fed_kg == old @fed_kg
+
+  @piles[index_of(cell, @rows)].add(load)
+  @received_kg += load.kg
+}
+
+// Books a grab that weighed `kg`. Waste slides, so if that's more than the pile had, the rest comes
+// from the nearest piles.
+pub fn Pit.grab(edit self, side: Side, cell: Cell, kg: Size) {
+  require kg <= @left_kg()
+  claim @held(side).kg == (old self).held(side).kg + kg
+  claim @received_kg == old @received_kg and @fed_kg == old @fed_kg
+
+  var load = @piles[index_of(cell, @rows)].lift(kg)
+  while load.kg < kg {
+    invariant load.kg <= kg
+    invariant @piles.sum(pile => pile.kg) + load.kg == (old @piles).sum(pile => pile.kg)
+
+    nearest = nearest_waste(@cells, @piles, cell) else panic("the pit holds all that was grabbed")
+    load = blend(load, @piles[nearest].lift(kg - load.kg))
+  }
+
+  edit grab = if side is :west { @west_grab } else { @east_grab }
+  grab = blend(grab, load)
+}
+
+fn nearest_waste(cells: [Cell], piles: [Pile], to: Cell) -> Int? {
+  List
+    .filled_by(piles.size, at => at)
+    .filter(at => piles[at].kg > 0)
+    .min_by(at => (cells[at].column - to.column).abs() + (cells[at].row - to.row).abs())
+}
+
+// Scatters what the crane holds, which blends it with the pile's top `depth_kg`.
+pub fn Pit.drop(edit self, side: Side, cell: Cell, depth_kg: Size) {
+  claim @held(side).kg == 0
+  claim @received_kg == old @received_kg and @fed_kg == old @fed_kg
+
+  edit grab = if side is :west { @west_grab } else { @east_grab }
+  load = replace(edit grab, waste.nothing)
+  @piles[index_of(cell, @rows)].scatter(load, depth_kg)
+}
+
+// Books what the crane holds as fed, and returns it.
+pub fn Pit.feed(edit self, side: Side) -> Load {
+  claim result == (old self).held(side) and @held(side).kg == 0
+  claim @received_kg == old @received_kg and @fed_kg == old @fed_kg + result.kg
+
+  edit grab = if side is :west { @west_grab } else { @east_grab }
+  load = replace(edit grab, waste.nothing)
+  @fed_kg += load.kg
+  load
+}

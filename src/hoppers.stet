@@ -1,0 +1,62 @@
+// The furnaces' hoppers: how full each is, and how well it has been fed.
+import ./plant { HopperPlan }
+import ./waste { Load }
+
+// Sums over the grabs that were fed, with each heat value weighted by its kilograms.
+pub data FeedQuality {
+  grabs: Int = 0,
+  kg: Int = 0,
+  on_target_kg: Int = 0,
+  heat_sum: i128 = 0,
+  heat_square_sum: i128 = 0,
+}
+
+pub fn FeedQuality.add(edit self, load: Load, is_on_target: Bool) {
+  @grabs += 1
+  @kg += load.kg
+  if is_on_target { @on_target_kg += load.kg }
+  @heat_sum += i128(load.kg) * load.heat
+  @heat_square_sum += i128(load.kg) * load.heat * load.heat
+}
+
+pub fn FeedQuality.mean_heat(self) -> Int? {
+  if @kg == 0 { return none }
+  Int((@heat_sum + @kg / 2) / @kg)
+}
+
+// The standard deviation of the heat value, rounded down.
+pub fn FeedQuality.heat_deviation(self) -> Int? {
+  mean = i128(try @mean_heat())
+  Int((@heat_square_sum - 2 * mean * @heat_sum + mean * mean * @kg) / @kg).isqrt()
+}
+
+// Rounded down, so that 100 means all of it.
+pub fn FeedQuality.on_target_percent(self) -> Int? {
+  if @kg == 0 { none } else { 100 * @on_target_kg / @kg }
+}
+
+// `level_kg` is the last reading plus what has been fed since. It's none until the first reading,
+// and until then the hopper is neither low nor known to have room.
+pub data Hopper {
+  plan: HopperPlan,
+  level_kg: Size? = none,
+  low_s: Int = 0,
+  empty_s: Int = 0,
+  quality: FeedQuality = FeedQuality {},
+}
+
+pub fn Hopper.is_low(self) -> Bool { @level_kg is some(level) and level < @plan.min_kg }
+
+pub fn Hopper.has_room(self, kg: Size) -> Bool {
+  @level_kg is some(level) and kg <= @plan.max_kg - level
+}
+
+pub fn Hopper.pass_time(edit self, seconds: Int) {
+  if @is_low() { @low_s += seconds }
+  if @level_kg == 0 { @empty_s += seconds }
+}
+
+pub fn Hopper.fill(edit self, load: Load, is_on_target: Bool) {
+  if edit @level_kg is some(level) { level += load.kg }
+  @quality.add(load, is_on_target)
+}

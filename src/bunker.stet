@@ -1,0 +1,154 @@
+// All that the worker knows about the bunker, and how each event changes it.
+import ./events { Arrival, Event, Refusal, Stall }
+import ./hoppers { Hopper }
+import ./orders { Order, Side }
+import ./pit { Pit }
+import ./plant { Cell, Plant }
+import ./rail { Rail }
+import ./trucks { Gate, Truck }
+import ./waste { Load }
+
+// How long a pile is left alone after a light grab, since the next would likely fare no better.
+const rest_s = 120
+
+pub data Counts {
+  tipped_trucks: Int = 0,
+  departed_trucks: Int = 0,
+  clear_grabs: Int = 0,
+  mix_grabs: Int = 0,
+  feed_grabs: Int = 0,
+  light_grabs: Int = 0,
+  stalls: Int = 0,
+}
+
+pub data Bunker {
+  plant: Plant,
+  pit: Pit,
+  rail: Rail,
+  hoppers: List<Hopper>,
+  gate: Gate = Gate {},
+  // Seconds since the start.
+  now: Int = 0,
+  // The cranes whose loads were grabbed for a hopper.
+  carrying_feed: Set<Side> = Set(),
+  resting_until: Map<Cell, Int> = Map(),
+  counts: Counts = Counts {},
+}
+
+pub fn Bunker.new(plant: Plant) -> Bunker {
+  hoppers = plant.hoppers.map(plan => Hopper { plan })
+  Bunker { plant, pit: Pit.new(plant), rail: Rail.new(plant.columns), hoppers }
+}
+
+pub fn Bunker.advance(edit self, now: Int) {
+  require now >= @now
+
+  for edit hopper in @hoppers { hopper.pass_time(now - @now) }
+  @now = now
+  @resting_until.retain((_, until) => until > now)
+}
+
+pub fn Bunker.apply(edit self, event: Event) {
+  claim if fails { identical(self, old self) }
+
+  match event {
+    :arrived(arrival) => @admit(arrival)
+    :tipped(it) => @book_tipping(it.truck)
+    :left(it) => @book_departure(it.truck)
+    :grabbed(it) => @book_grab(@order(it.order), it.kg)
+    :done(it) => @book_done(@order(it.order))
+    :stalled(stall) => @book_stall(stall)
+    :recovered(it) => @book_recovery(it.crane)
+    :level(it) => {
+      at = @hopper_at(it.hopper) else fail Refusal.unknown_hopper
+      @hoppers[at].level_kg = it.kg
+    }
+  }
+}
+
+fn Bunker.hopper_at(self, column: Int) -> Int? {
+  @hoppers.find_where(hopper => hopper.plan.column == column)
+}
+
+fn Bunker.order(self, id: Int) -> Order {
+  if @rail.west.order is some(order) and order.id == id { return order }
+  if @rail.east.order is some(order) and order.id == id { return order }
+  fail Refusal.unknown_order
+}
+
+fn Bunker.admit(edit self, arrival: Arrival) {
+  Arrival { truck: name, kg, heat } = arrival
+  if @gate.position(name) is not none or @rail.tipping.any(tip => tip.truck.name == name) {
+    fail Refusal.duplicate_truck
+  }
+
+  // It could never get a door, and would hold up every truck behind it.
+  if kg > @plant.pile_kg { fail Refusal.load_too_large }
+  @gate.queue.push(Truck { name, load: Load { kg, heat }, arrived_at: @now })
+}
+
+fn Bunker.book_tipping(edit self, name: Str) {
+  tip = @rail.close_door(name) else fail Refusal.not_at_door
+  @pit.receive(Cell { column: tip.door, row: 1 }, tip.truck.load)
+  @counts.tipped_trucks += 1
+}
+
+fn Bunker.book_departure(edit self, name: Str) {
+  if @gate.position(name) is some(position) {
+    _ = @gate.release(position, @now)
+  } else if @rail.close_door(name) is none {
+    fail Refusal.unknown_truck
+  }
+
+  @counts.departed_trucks += 1
+}
+
+fn is_light(kg: Int, ordered_kg: Int) -> Bool { 4 * kg < 3 * ordered_kg }
+
+fn Bunker.book_grab(edit self, order: Order, kg: Size) {
+  :grab(cell, ordered_kg, purpose) = order.move else fail Refusal.wrong_answer
+  if kg > @pit.left_kg() { fail Refusal.more_than_pit }
+
+  @pit.grab(order.crane, cell, kg)
+  @rail.stop(order.crane, cell.column, :working)
+  if kg > 0 and purpose is :feed(_) { @carrying_feed.add(order.crane) }
+  match purpose {
+    :clear => @counts.clear_grabs += 1
+    :mix => @counts.mix_grabs += 1
+    :feed(_) => @counts.feed_grabs += 1
+  }
+
+  if is_light(kg, ordered_kg) {
+    @counts.light_grabs += 1
+    @resting_until[cell] = @now + rest_s
+  }
+}
+
+fn Bunker.book_done(edit self, order: Order) {
+  match order.move {
+    :grab(_, _, _) => fail Refusal.wrong_answer
+    :drop(cell) => @pit.drop(order.crane, cell, @plant.grab_kg)
+    :feed(column) => {
+      at = @hopper_at(column) else panic("only hoppers are fed")
+      load = @pit.feed(order.crane)
+      @hoppers[at].fill(load, @plant.is_on_target(load.heat))
+    }
+    :park(_) => {}
+  }
+
+  if @pit.held(order.crane).kg == 0 { @carrying_feed.swap_remove(order.crane) }
+  @rail.stop(order.crane, order.move.column(), :working)
+}
+
+fn Bunker.book_stall(edit self, stall: Stall) {
+  order = @order(stall.order)
+  if not order.stretch.has(stall.column) { fail Refusal.off_course }
+  @rail.stop(order.crane, stall.column, :stalled)
+  @counts.stalls += 1
+}
+
+fn Bunker.book_recovery(edit self, side: Side) {
+  crane = @rail.crane(side)
+  if crane.condition is not :stalled { fail Refusal.not_stalled }
+  @rail.stop(side, crane.column, :working)
+}

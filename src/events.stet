@@ -1,0 +1,38 @@
+// What the plant tells the worker. Each event is a line of JSON, whose "type" names its case.
+import json { Json }
+import ./orders { Side }
+import ./waste { Heat, Weight }
+
+pub type Event =
+  | arrived(Arrival)      // A truck has been weighed in, and wants a door.
+  | tipped(TruckName)     // It has tipped its load and left its door.
+  | left(TruckName)       // It has gone without tipping.
+  | grabbed(Weighing)     // A crane has carried out a grab order.
+  | done(OrderId)         // A crane has carried out any other order.
+  | stalled(Stall)        // A crane has given up its order, and holds what it held before.
+  | recovered(CraneName)  // A stalled crane can work again.
+  | level(Level)          // A hopper has been measured.
+
+pub Event is Json { tag = :member("type") }
+
+pub data Arrival { truck: Text, kg: Weight, heat: Heat }
+pub data TruckName { truck: Text }
+pub data Weighing { order: Int, kg: Weight }
+pub data OrderId { order: Int }
+pub data Stall { order: Int, column: Int }
+pub data CraneName { crane: Side }
+pub data Level { hopper: Int, kg: Weight }
+
+// Why an event doesn't fit what the worker knows.
+pub table Refusal | message: Str {
+  duplicate_truck | "a truck of that name is already here"
+  load_too_large  | "the load is more than a pile can hold"
+  unknown_truck   | "no truck of that name is here"
+  not_at_door     | "that truck isn't at a door"
+  unknown_order   | "no crane has that order"
+  wrong_answer    | "a grab is answered by grabbed, and any other order by done"
+  more_than_pit   | "the grab weighs more than the pit holds"
+  off_course      | "the crane is outside the stretch of rail that it was given"
+  not_stalled     | "that crane isn't stalled"
+  unknown_hopper  | "there's no hopper at that column"
+}

@@ -1,0 +1,50 @@
+// Turns events and the passing of time into commands for the plant. It uses no ports, so the live
+// worker and the simulator run the same code.
+import ./bunker { Bunker }
+import ./events { Event }
+import ./orders { Order }
+import ./planner
+import ./plant { Plant }
+import ./trucks { Tipping }
+
+pub type Command = crane(Order) | tip(Tipping)
+
+pub type Controller { pub readonly bunker: Bunker, last_order: Int = 0 }
+
+pub fn Controller.new(plant: Plant) -> Controller { Controller { bunker: Bunker.new(plant) } }
+
+pub fn Controller.hear(edit self, now: Int, event: Event) {
+  @bunker.advance(now)
+  @bunker.apply(event)
+}
+
+// Starts all that can start, and returns the commands for it.
+pub fn Controller.direct(edit self, now: Int) -> List<Command> {
+  @bunker.advance(now)
+  var commands = List<Command>()
+  while @start_next() is some(command) { commands.push(command) }
+  commands
+}
+
+fn Controller.start_next(edit self) -> Command? {
+  match try planner.next_step(@bunker) {
+    :send(job) => {
+      @last_order += 1
+      order = Order {
+        id: @last_order,
+        crane: job.crane,
+        move: job.move,
+        stretch: job.stretch,
+        sent_at: @bunker.now,
+      }
+
+      @bunker.rail.send(order)
+      :crane(order)
+    }
+    :open(door) => {
+      tip = Tipping { truck: @bunker.gate.release(0, @bunker.now), door, since: @bunker.now }
+      @bunker.rail.open_door(tip)
+      :tip(tip)
+    }
+  }
+}

@@ -1,0 +1,109 @@
+// Short stories in the small plant, which has hoppers at columns 2 and 7 and doors at 4 and 5.
+import ./events { Arrival, CraneName, Level, OrderId, Stall, TruckName, Weighing }
+import ./orders { Side }
+import ./plant { Stock }
+import ./samples { dry, good, pile, small_plant, wet }
+import ./waste { Weight }
+
+fn describe(command: Command) -> Text {
+  match command {
+    :crane(order) => match order.move {
+      :grab(cell, kg, purpose) =>
+        "{order.crane} grabs {kg} at {cell.column},{cell.row} to {purpose}"
+      :drop(cell) => "{order.crane} drops at {cell.column},{cell.row}"
+      :feed(hopper) => "{order.crane} feeds {hopper}"
+      :park(column) => "{order.crane} parks at {column}"
+    }
+    :tip(tip) => "{tip.truck.name} tips at {tip.door}"
+  }
+}
+
+fn start(stock: [Stock]) -> Controller { Controller.new(small_plant(stock)) }
+
+fn Controller.at(edit self, now: Int) -> Text { @direct(now).map(describe).join("; ") }
+
+fn Controller.on(edit self, events: [Event]) -> Text {
+  for event in events { @hear(@bunker.now, event) }
+  @at(@bunker.now)
+}
+
+fn Controller.order_of(self, side: Side) -> Int {
+  (@bunker.rail.crane(side).order else panic("{side} has no order")).id
+}
+
+fn Controller.grabbed(self, side: Side, kg: Weight) -> Event {
+  :grabbed(Weighing { order: @order_of(side), kg })
+}
+
+fn Controller.done(self, side: Side) -> Event { :done(OrderId { order: @order_of(side) }) }
+
+fn Controller.stalled(self, side: Side, column: Int) -> Event {
+  :stalled(Stall { order: @order_of(side), column })
+}
+
+fn level(hopper: Int, kg: Weight) -> Event { :level(Level { hopper, kg }) }
+
+fn arrived(truck: Str, kg: Weight) -> Event { :arrived(Arrival { truck, kg, heat: wet }) }
+
+fn tipped(truck: Str) -> Event { :tipped(TruckName { truck }) }
+
+test "a hopper gets the waste that's nearest the target, until it's full" {
+  var c = start([pile(2, 2, 9000, wet), pile(3, 3, 9000, good), pile(1, 2, 9000, dry)])
+  expect c.on([level(2, 7000)]) == "west grabs 3000 at 3,3 to feed(2)"
+  expect c.on([c.grabbed(:west, 3000)]) == "west feeds 2"
+  expect c.on([c.done(:west)]) == "west parks at 0"
+}
+
+test "both cranes feed at once, the emptier hopper first" {
+  var c = start([pile(2, 2, 9000, good), pile(7, 2, 9000, good)])
+  expect c.on([level(2, 4000), level(7, 1000)])
+    == "east grabs 3000 at 7,2 to feed(7); west grabs 3000 at 2,2 to feed(2)"
+}
+
+test "trucks get doors in order, and only where their loads fit" {
+  var c = Controller.new(Plant { ..small_plant([pile(4, 1, 15_000, wet)]), doors: [4] })
+  expect not c.on([arrived("A", 5001), arrived("B", 100)]).contains("tips")
+  expect c.on([:left(TruckName { truck: "A" })]).contains("B tips at 4")
+
+  c = start([])
+  expect c.on([arrived("A", 100), arrived("B", 100), arrived("C", 100)])
+    == "A tips at 4; B tips at 5"
+  expect c.on([tipped("B")]).starts_with("C tips at 5")
+}
+
+test "trucks wait while their doors cut a low hopper off from the waste" {
+  var c = start([pile(8, 2, 9000, good)])
+  expect c.on([arrived("A", 0), arrived("B", 0), arrived("C", 0)]) == "A tips at 4; B tips at 5"
+  expect c.on([level(2, 0), tipped("A")]) == ""
+  expect c.on([tipped("B")]) == "east grabs 3000 at 8,2 to feed(2)"
+  expect c.on([c.grabbed(:east, 3000)]) == "east feeds 2"
+  expect c.on([c.done(:east)]).contains("east grabs")
+}
+
+test "after a light grab, the rest comes from another pile" {
+  var c = start([pile(2, 2, 9000, good), pile(3, 2, 9000, good)])
+  expect c.on([level(2, 4000)]) == "west grabs 3000 at 2,2 to feed(2)"
+  expect c.on([c.grabbed(:west, 500)]) == "west feeds 2"
+  expect c.on([c.done(:west)]) == "west grabs 3000 at 3,2 to feed(2)"
+  expect c.on([c.grabbed(:west, 0)]) == "west parks at 0"
+  expect c.on([c.done(:west)]) == ""
+  expect c.at(120) == "west grabs 3000 at 2,2 to feed(2)"
+}
+
+test "the other crane takes over from one that stalls" {
+  var c = start([pile(1, 2, 9000, good), pile(3, 2, 9000, dry)])
+  expect c.on([level(2, 4000)]) == "west grabs 3000 at 1,2 to feed(2)"
+  expect c.on([c.grabbed(:west, 3000)]) == "west feeds 2"
+  expect c.on([c.stalled(:west, 1)]) == "east grabs 3000 at 3,2 to feed(2)"
+  expect c.on([c.grabbed(:east, 3000)]) == "east feeds 2"
+
+  // By the time that it recovers, the hopper has no room for its load.
+  expect c.on([c.done(:east), level(2, 11_000)]) == "east parks at 9"
+  expect c.on([:recovered(CraneName { crane: :west })]) == "west drops at 1,2"
+}
+
+test "a hopper that a stalled crane blocks doesn't hold up the trucks" {
+  var c = start([pile(2, 2, 9000, good), pile(8, 2, 9000, good)])
+  expect c.on([level(2, 0)]) == "west grabs 3000 at 2,2 to feed(2)"
+  expect c.on([c.stalled(:west, 2), arrived("A", 100)]) == "A tips at 4"
+}

@@ -1,0 +1,93 @@
+// Finds the best way for one crane to do one kind of work, within a given reach. The planner
+// decides which kind comes first.
+import ./bunker { Bunker }
+import ./hoppers { Hopper }
+import ./orders { Move, Side, Stretch }
+import ./plant { Cell }
+import ./waste { Load, blend }
+
+// A job's cost is in kJ/kg off target. These say what else is as bad as that.
+const column_cost = 100
+const urgent_column_cost = 500
+const empty_grab_cost = 5000
+
+// A grab's stretch goes on to where the load is bound, so that the way is open once it's full.
+pub data Job { crane: Side, move: Move, stretch: Stretch, cost: Int }
+
+// A cell, and what a full grab would bring up from it.
+data Sample { cell: Cell, pile_kg: Int, top: Load }
+
+fn samples(bunker: Bunker, reach: Stretch) -> List<Sample> {
+  var found = List<Sample>()
+  for at, cell in bunker.pit.cells {
+    if not reach.has(cell.column) { continue }
+    pile = bunker.pit.piles[at]
+    found.push(Sample { cell, pile_kg: pile.kg, top: pile.top(bunker.plant.grab_kg) })
+  }
+
+  found
+}
+
+fn can_grab(bunker: Bunker, sample: Sample) -> Bool {
+  sample.pile_kg > 0 and not bunker.resting_until.has(sample.cell)
+}
+
+fn distance(a: Int, b: Int) -> Int { (a - b).abs() }
+
+fn route(bunker: Bunker, crane: Side, column: Int) -> Stretch {
+  Stretch.at(bunker.rail.crane(crane).column).including(column)
+}
+
+// Takes what the crane holds to the hopper, or else fetches the best load for it.
+pub fn feed(bunker: Bunker, crane: Side, reach: Stretch, hopper: Hopper) -> Job? {
+  goal = hopper.plan.column
+  if not reach.has(goal) { return none }
+  start = bunker.rail.crane(crane).column
+  per_column = if hopper.is_low() { urgent_column_cost } else { column_cost }
+  if bunker.pit.held(crane).kg > 0 {
+    stretch = route(bunker, crane, goal)
+    return Job { crane, move: :feed(goal), stretch, cost: per_column * distance(start, goal) }
+  }
+
+  samples(bunker, reach)
+    .filter(source => can_grab(bunker, source))
+    .map(source => {
+      Sample { cell, top, .. } = source
+      columns = distance(start, cell.column) + distance(cell.column, goal)
+      shortfall = empty_grab_cost * (bunker.plant.grab_kg - top.kg) / bunker.plant.grab_kg
+      Job {
+        crane,
+        move: :grab(cell, top.kg, :feed(goal)),
+        stretch: route(bunker, crane, cell.column).including(goal),
+        cost: bunker.plant.heat_error(top.heat) + shortfall + per_column * columns,
+      }
+    })
+    .min_by(job => job.cost)
+}
+
+data Spot { cell: Cell, cost: Int }
+
+// Where in storage a load that's at `column` would blend closest to the target, for little travel.
+fn best_spot(bunker: Bunker, among: [Sample], load: Load, column: Int) -> Spot? {
+  among
+    .filter(it => not it.cell.is_in_trench() and it.pile_kg + load.kg <= bunker.plant.pile_kg)
+    .map(it => {
+      error = bunker.plant.heat_error(blend(it.top, load).heat)
+      Spot { cell: it.cell, cost: error + column_cost * distance(column, it.cell.column) }
+    })
+    .min_by(spot => spot.cost)
+}
+
+// Scatters what the crane holds in storage.
+pub fn store(bunker: Bunker, crane: Side, reach: Stretch) -> Job? {
+  start = bunker.rail.crane(crane).column
+  Spot { cell, cost } = try best_spot(bunker, samples(bunker, reach), bunker.pit.held(crane), start)
+  Job { crane, move: :drop(cell), stretch: route(bunker, crane, cell.column), cost }
+}
+
+// Goes as near to the crane's bay as it can, where it's in nobody's way.
+pub fn park(bunker: Bunker, crane: Side, reach: Stretch) -> Job? {
+  goal = if crane is :west { reach.from } else { reach.to }
+  if goal == bunker.rail.crane(crane).column { return none }
+  Job { crane, move: :park(goal), stretch: route(bunker, crane, goal), cost: 0 }
+}

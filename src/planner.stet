@@ -1,0 +1,122 @@
+// Decides what comes next. It only reads the bunker, and the rail checks whatever it proposes.
+import ./bunker { Bunker }
+import ./hoppers { Hopper }
+import ./jobs { Job }
+import ./orders { Side, Stretch }
+import ./plant { Cell, Column }
+
+// `open` gives a door to the truck at the head of the queue.
+pub type Step = send(Job) | open(door: Column)
+
+// The most urgent thing that can start now.
+pub fn next_step(bunker: Bunker) -> Step? {
+  if (feed_low_hopper(bunker) else unload(bunker)) is some(job) { return :send(job) }
+
+  // Starting nothing new lets the doors and the other crane clear the way.
+  if not is_low_hopper_cut_off(bunker) {
+    if best_door(bunker) is some(door) { return :open(door) }
+    if top_up(bunker) is some(job) { return :send(job) }
+  }
+
+  :send(
+    try cheapest(bunker, idle_cranes(bunker), (crane, reach) => jobs.park(bunker, crane, reach))
+  )
+}
+
+fn idle_cranes(bunker: Bunker) -> List<Side> {
+  Side.all.filter(side => bunker.rail.crane(side).is_idle())
+}
+
+fn loaded_cranes(bunker: Bunker) -> List<Side> {
+  idle_cranes(bunker).filter(side => bunker.pit.held(side).kg > 0)
+}
+
+fn empty_cranes(bunker: Bunker) -> List<Side> {
+  idle_cranes(bunker).filter(side => bunker.pit.held(side).kg == 0)
+}
+
+fn cheapest(bunker: Bunker, cranes: [Side], find: fn(Side, Stretch) -> Job?) -> Job? {
+  cranes.filter_map(crane => find(crane, bunker.rail.reach(crane))).min_by(job => job.cost)
+}
+
+// The hoppers that no working crane is on its way to feed, emptiest first.
+fn unserved_hoppers(bunker: Bunker) -> List<Hopper> {
+  served = Side.all.filter_map(side => hopper_served_by(bunker, side))
+  bunker.hoppers
+    .filter(hopper => not served.has(hopper.plan.column))
+    .sorted_by(hopper => (hopper.level_kg else hopper.plan.max_kg) - hopper.plan.min_kg)
+}
+
+fn hopper_served_by(bunker: Bunker, side: Side) -> Column? {
+  crane = bunker.rail.crane(side)
+  if crane.condition is not :working { return none }
+  match (try crane.order).move {
+    :feed(hopper) | :grab(_, _, :feed(hopper)) => hopper
+    :grab(_, _, :clear | :mix) | :drop(_) | :park(_) => none
+  }
+}
+
+fn feed(bunker: Bunker, cranes: [Side], hopper: Hopper) -> Job? {
+  cheapest(bunker, cranes, (crane, reach) => jobs.feed(bunker, crane, reach, hopper))
+}
+
+// A load that's already in a grab gets there soonest, whatever it was meant for.
+fn feed_low_hopper(bunker: Bunker) -> Job? {
+  for hopper in unserved_hoppers(bunker) {
+    if not hopper.is_low() { continue }
+    job = feed(bunker, loaded_cranes(bunker), hopper)
+      else feed(bunker, empty_cranes(bunker), hopper)
+    if job is not none { return job }
+  }
+
+  none
+}
+
+// Whether an idle crane could feed a low hopper, but for a tipping truck or the other crane.
+fn is_low_hopper_cut_off(bunker: Bunker) -> Bool {
+  unserved_hoppers(bunker).any(
+    hopper => hopper.is_low() and idle_cranes(bunker).any(crane => {
+      jobs.feed(bunker, crane, bunker.rail.eventual_reach(crane), hopper) is not none
+    })
+  )
+}
+
+// A load goes to a hopper if it was grabbed for one, or if storage has no room for it.
+fn unload(bunker: Bunker) -> Job? {
+  cheapest(bunker, loaded_cranes(bunker), (crane, reach) => {
+    to_storage = jobs.store(bunker, crane, reach)
+    to_hopper = unserved_hoppers(bunker)
+      .filter(hopper => hopper.has_room(bunker.pit.held(crane).kg))
+      .filter_map(hopper => jobs.feed(bunker, crane, reach, hopper))
+      .min_by(job => job.cost)
+    if bunker.carrying_feed.has(crane) {
+      to_hopper else to_storage
+    } else {
+      to_storage else to_hopper
+    }
+  })
+}
+
+// Of the free doors where the first truck's load fits, the one with least waste beneath it.
+fn best_door(bunker: Bunker) -> Column? {
+  claim if result is some(door) { bunker.rail.can_open(door) }
+
+  truck = try bunker.gate.queue.first()
+  bunker.plant.doors
+    .filter(door => bunker.rail.can_open(door))
+    .filter(door => trench_kg(bunker, door) + truck.load.kg <= bunker.plant.pile_kg)
+    .min_by(door => trench_kg(bunker, door))
+}
+
+fn trench_kg(bunker: Bunker, door: Column) -> Int {
+  bunker.pit.pile(Cell { column: door, row: 1 }).kg
+}
+
+fn top_up(bunker: Bunker) -> Job? {
+  for hopper in unserved_hoppers(bunker) {
+    if not hopper.has_room(bunker.plant.grab_kg) { continue }
+    if feed(bunker, empty_cranes(bunker), hopper) is some(job) { return job }
+  }
+
+  none
+}

@@ -1,7 +1,7 @@
 // Short stories in the small plant, which has hoppers at columns 2 and 7 and doors at 4 and 5.
 import ./events { Arrival, CraneName, Level, OrderId, Stall, TruckName, Weighing }
 import ./orders { Side }
-import ./plant { Stock }
+import ./plant { Cell, Stock }
 import ./samples { dry, good, pile, small_plant, wet }
 import ./waste { Weight }
 
@@ -19,6 +19,16 @@ fn describe(command: Command) -> Text {
 }
 
 fn start(stock: [Stock]) -> Controller { Controller.new(small_plant(stock)) }
+
+// The stock, with no room left in storage for a full grab.
+fn with_full_storage(trench: Stock) -> List<Stock> {
+  var stock: List<Stock> = [trench]
+  for column in 1..=8 {
+    for row in 2..=3 { stock.push(pile(column, row, 17_001, good)) }
+  }
+
+  stock
+}
 
 fn Controller.at(edit self, now: Int) -> Text { @direct(now).map(describe).join("; ") }
 
@@ -61,7 +71,8 @@ test "both cranes feed at once, the emptier hopper first" {
 }
 
 test "trucks get doors in order, and only where their loads fit" {
-  var c = Controller.new(Plant { ..small_plant([pile(4, 1, 15_000, wet)]), doors: [4] })
+  plant = small_plant(with_full_storage(pile(4, 1, 15_000, wet)))
+  var c = Controller.new(Plant { ..plant, doors: [4] })
   expect not c.on([arrived("A", 5001), arrived("B", 100)]).contains("tips")
   expect c.on([:left(TruckName { truck: "A" })]).contains("B tips at 4")
 
@@ -106,4 +117,32 @@ test "a hopper that a stalled crane blocks doesn't hold up the trucks" {
   var c = start([pile(2, 2, 9000, good), pile(8, 2, 9000, good)])
   expect c.on([level(2, 0)]) == "west grabs 3000 at 2,2 to feed(2)"
   expect c.on([c.stalled(:west, 2), arrived("A", 100)]) == "A tips at 4"
+}
+
+test "a tipped load is cleared onto waste that evens it out" {
+  var c = start([pile(3, 2, 9000, wet), pile(2, 3, 9000, dry)])
+  expect c.on([arrived("A", 3000)]) == "A tips at 4"
+  expect c.on([tipped("A")]) == "west grabs 3000 at 4,1 to clear"
+  expect c.on([c.grabbed(:west, 3000)]) == "west drops at 2,3"
+  expect c.on([c.done(:west)]).starts_with("west")
+  expect c.bunker.pit.pile(Cell { column: 2, row: 3 }).top(3000).heat == good
+}
+
+test "a truck gets its door once the crane has made room and left" {
+  var c = Controller.new(Plant { ..small_plant([pile(4, 1, 3000, good)]), doors: [4] })
+  expect c.on([arrived("A", 20_000)]) == "west grabs 3000 at 4,1 to clear"
+  expect c.on([c.grabbed(:west, 3000)]) == "west drops at 4,2"
+  expect c.on([c.done(:west)]) == "west parks at 0"
+  expect c.on([c.done(:west)]) == "A tips at 4"
+}
+
+test "nothing is cleared when storage is full" {
+  var c = start(with_full_storage(pile(4, 1, 3000, good)))
+  expect c.at(0) == ""
+}
+
+test "a grab that was clearing goes to a hopper that falls low" {
+  var c = start([pile(4, 1, 3000, good)])
+  expect c.at(0) == "west grabs 3000 at 4,1 to clear"
+  expect c.on([level(2, 4999), c.grabbed(:west, 3000)]) == "west feeds 2"
 }

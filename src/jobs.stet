@@ -2,7 +2,7 @@
 // decides which kind comes first.
 import ./bunker { Bunker }
 import ./hoppers { Hopper }
-import ./orders { Move, Side, Stretch }
+import ./orders { Move, Purpose, Side, Stretch }
 import ./plant { Cell }
 import ./waste { Load, blend }
 
@@ -83,6 +83,29 @@ pub fn store(bunker: Bunker, crane: Side, reach: Stretch) -> Job? {
   start = bunker.rail.crane(crane).column
   Spot { cell, cost } = try best_spot(bunker, samples(bunker, reach), bunker.pit.held(crane), start)
   Job { crane, move: :drop(cell), stretch: route(bunker, crane, cell.column), cost }
+}
+
+// Grabs from the source, with the way to the spot kept open.
+fn carry(bunker: Bunker, crane: Side, source: Sample, spot: Spot, purpose: Purpose) -> Job {
+  Job {
+    crane,
+    move: :grab(source.cell, source.top.kg, purpose),
+    stretch: route(bunker, crane, source.cell.column).including(spot.cell.column),
+    cost: column_cost * distance(bunker.rail.crane(crane).column, source.cell.column),
+  }
+}
+
+// Takes a grab from the trench to storage, from the fullest pile whose load has somewhere to go.
+pub fn clear(bunker: Bunker, crane: Side, reach: Stretch) -> Job? {
+  all = samples(bunker, reach)
+  trench = all.filter(it => it.cell.is_in_trench() and can_grab(bunker, it))
+  for source in trench.sorted_by(it => -it.pile_kg) {
+    if best_spot(bunker, all, source.top, source.cell.column) is some(spot) {
+      return carry(bunker, crane, source, spot, :clear)
+    }
+  }
+
+  none
 }
 
 // Goes as near to the crane's bay as it can, where it's in nobody's way.

@@ -15,7 +15,7 @@ pub fn next_step(bunker: Bunker) -> Step? {
   // Starting nothing new lets the doors and the other crane clear the way.
   if not is_low_hopper_cut_off(bunker) {
     if best_door(bunker) is some(door) { return :open(door) }
-    if top_up(bunker) is some(job) { return :send(job) }
+    if (top_up(bunker) else clear(bunker)) is some(job) { return :send(job) }
   }
 
   :send(
@@ -119,4 +119,8 @@ fn top_up(bunker: Bunker) -> Job? {
   }
 
   none
+}
+
+fn clear(bunker: Bunker) -> Job? {
+  cheapest(bunker, empty_cranes(bunker), (crane, reach) => jobs.clear(bunker, crane, reach))
 }

@@ -4,7 +4,7 @@ import ./bunker { Bunker }
 import ./events { Event }
 import ./orders { Order }
 import ./planner
-import ./plant { Plant }
+import ./plant { Cell, Plant }
 import ./trucks { Tipping }
 
 pub type Command = crane(Order) | tip(Tipping)
@@ -27,6 +27,24 @@ pub fn Controller.direct(edit self, now: Int) -> List<Command> {
 }
 
 fn Controller.start_next(edit self) -> Command? {
+  // No grab is taken for mixing while any hopper is below its minimum.
+  claim if result is some(:crane(order)) and order.move.is_mixing() {
+    every hopper in @bunker.hoppers {
+      if hopper.level_kg is some(level) { level >= hopper.plan.min_kg }
+    }
+  }
+
+  // What's sent out is what the rail has on record, so the rail's claims cover it.
+  claim if result is some(:crane(order)) { @bunker.rail.crane(order.crane).order == order }
+  claim if result is some(:tip(tip)) { @bunker.rail.tipping.has(tip) }
+
+  // A door goes to the truck at the head of the queue, and only if its load fits beneath.
+  claim if result is some(:tip(tip)) {
+    (old @bunker).gate.queue.first() == tip.truck
+      and @bunker.pit.pile(Cell { column: tip.door, row: 1 }).kg + tip.truck.load.kg
+        <= @bunker.plant.pile_kg
+  }
+
   match try planner.next_step(@bunker) {
     :send(job) => {
       @last_order += 1

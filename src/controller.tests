@@ -61,7 +61,7 @@ test "a hopper gets the waste that's nearest the target, until it's full" {
   var c = start([pile(2, 2, 9000, wet), pile(3, 3, 9000, good), pile(1, 2, 9000, dry)])
   expect c.on([level(2, 7000)]) == "west grabs 3000 at 3,3 to feed(2)"
   expect c.on([c.grabbed(:west, 3000)]) == "west feeds 2"
-  expect c.on([c.done(:west)]) == "west parks at 0"
+  expect c.on([c.done(:west)]) == "west grabs 3000 at 2,2 to mix"
 }
 
 test "both cranes feed at once, the emptier hopper first" {
@@ -120,7 +120,7 @@ test "a hopper that a stalled crane blocks doesn't hold up the trucks" {
 }
 
 test "a tipped load is cleared onto waste that evens it out" {
-  var c = start([pile(3, 2, 9000, wet), pile(2, 3, 9000, dry)])
+  var c = start([pile(3, 2, 9000, good), pile(2, 3, 9000, dry)])
   expect c.on([arrived("A", 3000)]) == "A tips at 4"
   expect c.on([tipped("A")]) == "west grabs 3000 at 4,1 to clear"
   expect c.on([c.grabbed(:west, 3000)]) == "west drops at 2,3"
@@ -144,5 +144,33 @@ test "nothing is cleared when storage is full" {
 test "a grab that was clearing goes to a hopper that falls low" {
   var c = start([pile(4, 1, 3000, good)])
   expect c.at(0) == "west grabs 3000 at 4,1 to clear"
+  expect c.on([level(2, 4999), c.grabbed(:west, 3000)]) == "west feeds 2"
+}
+
+const unmixed = [pile(2, 2, 3000, 5000), pile(3, 2, 3000, dry)]
+
+test "wet waste is mixed with dry, until that's no more use" {
+  var c = start(unmixed)
+  expect c.at(0) == "west grabs 3000 at 2,2 to mix"
+  expect c.on([c.grabbed(:west, 3000)]) == "west drops at 3,2"
+  expect c.on([c.done(:west)]) == "west parks at 0"
+  expect c.bunker.pit.pile(Cell { column: 3, row: 2 }).top(3000).heat == 9500
+}
+
+test "wet waste alone isn't mixed" {
+  var c = start([pile(2, 2, 3000, wet), pile(3, 2, 3000, good), pile(4, 2, 3000, 4000)])
+  expect c.at(0) == ""
+}
+
+test "nothing is mixed while a hopper is low, even with a crane to spare" {
+  var c = start(unmixed + [pile(7, 2, 9000, good)])
+  expect c.on([level(7, 4999)]) == "east grabs 3000 at 7,2 to feed(7)"
+  expect c.on([c.grabbed(:east, 3000)]) == "east feeds 7"
+  expect c.on([c.done(:east)]).ends_with("west grabs 3000 at 2,2 to mix")
+}
+
+test "a grab that was mixing goes to a hopper that falls low" {
+  var c = start(unmixed)
+  expect c.at(0) == "west grabs 3000 at 2,2 to mix"
   expect c.on([level(2, 4999), c.grabbed(:west, 3000)]) == "west feeds 2"
 }

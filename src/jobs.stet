@@ -14,10 +14,20 @@ const empty_grab_cost = 5000
 // A grab's stretch goes on to where the load is bound, so that the way is open once it's full.
 pub data Job { crane: Side, move: Move, stretch: Stretch, cost: Int }
 
+// The job takes the crane from where it is to its goal, without leaving its reach.
+pub spec fn Job.stays_in(self, reach: Stretch, bunker: Bunker) -> Bool {
+  @stretch.has(bunker.rail.crane(@crane).column)
+    and @stretch.has(@move.column())
+    and reach.from <= @stretch.from
+    and @stretch.to <= reach.to
+}
+
 // A cell, and what a full grab would bring up from it.
 data Sample { cell: Cell, pile_kg: Int, top: Load }
 
 fn samples(bunker: Bunker, reach: Stretch) -> List<Sample> {
+  claim every sample in result { reach.has(sample.cell.column) }
+
   var found = List<Sample>()
   for at, cell in bunker.pit.cells {
     if not reach.has(cell.column) { continue }
@@ -40,6 +50,12 @@ fn route(bunker: Bunker, crane: Side, column: Int) -> Stretch {
 
 // Takes what the crane holds to the hopper, or else fetches the best load for it.
 pub fn feed(bunker: Bunker, crane: Side, reach: Stretch, hopper: Hopper) -> Job? {
+  claim if result is some(job) and reach.has(bunker.rail.crane(crane).column) {
+    job.crane == crane and job.stays_in(reach, bunker)
+  }
+
+  claim if result is some(job) { not job.move.is_mixing() }
+
   goal = hopper.plan.column
   if not reach.has(goal) { return none }
   start = bunker.rail.crane(crane).column
@@ -69,6 +85,10 @@ data Spot { cell: Cell, cost: Int }
 
 // Where in storage a load that's at `column` would blend closest to the target, for little travel.
 fn best_spot(bunker: Bunker, among: [Sample], load: Load, column: Int) -> Spot? {
+  claim if result is some(spot) {
+    any sample in among { sample.cell == spot.cell }
+  }
+
   among
     .filter(it => not it.cell.is_in_trench() and it.pile_kg + load.kg <= bunker.plant.pile_kg)
     .map(it => {
@@ -80,6 +100,12 @@ fn best_spot(bunker: Bunker, among: [Sample], load: Load, column: Int) -> Spot? 
 
 // Scatters what the crane holds in storage.
 pub fn store(bunker: Bunker, crane: Side, reach: Stretch) -> Job? {
+  claim if result is some(job) and reach.has(bunker.rail.crane(crane).column) {
+    job.crane == crane and job.stays_in(reach, bunker)
+  }
+
+  claim if result is some(job) { not job.move.is_mixing() }
+
   start = bunker.rail.crane(crane).column
   Spot { cell, cost } = try best_spot(bunker, samples(bunker, reach), bunker.pit.held(crane), start)
   Job { crane, move: :drop(cell), stretch: route(bunker, crane, cell.column), cost }
@@ -97,6 +123,12 @@ fn carry(bunker: Bunker, crane: Side, source: Sample, spot: Spot, purpose: Purpo
 
 // Takes a grab from the trench to storage, from the fullest pile whose load has somewhere to go.
 pub fn clear(bunker: Bunker, crane: Side, reach: Stretch) -> Job? {
+  claim if result is some(job) and reach.has(bunker.rail.crane(crane).column) {
+    job.crane == crane and job.stays_in(reach, bunker)
+  }
+
+  claim if result is some(job) { not job.move.is_mixing() }
+
   all = samples(bunker, reach)
   trench = all.filter(it => it.cell.is_in_trench() and can_grab(bunker, it))
   for source in trench.sorted_by(it => -it.pile_kg) {
@@ -108,8 +140,42 @@ pub fn clear(bunker: Bunker, crane: Side, reach: Stretch) -> Job? {
   none
 }
 
+// Takes the wettest top in storage to a dry one, or the driest to a wet one, the worse one first.
+pub fn mix(bunker: Bunker, crane: Side, reach: Stretch) -> Job? {
+  claim if result is some(job) and reach.has(bunker.rail.crane(crane).column) {
+    job.crane == crane and job.stays_in(reach, bunker)
+  }
+
+  plant = bunker.plant
+  storage = samples(bunker, reach).filter(it => it.pile_kg > 0 and not it.cell.is_in_trench())
+  sources = storage.filter(it => can_grab(bunker, it) and not plant.is_on_target(it.top.heat))
+  wettest = try sources.min_by(it => it.top.heat)
+  driest = try sources.max_by(it => it.top.heat)
+  for source in [wettest, driest].sorted_by(it => -plant.heat_error(it.top.heat)) {
+    is_wet = source.top.heat < plant.target_heat
+    partners = storage.filter(it => {
+      if is_wet { it.top.heat > plant.target_heat } else { it.top.heat < plant.target_heat }
+    })
+
+    spot = best_spot(bunker, partners, source.top, source.cell.column) else continue
+
+    // Otherwise `store` would put the load back where it came from, again and again.
+    if spot.cost < plant.heat_error(source.top.heat) {
+      return carry(bunker, crane, source, spot, :mix)
+    }
+  }
+
+  none
+}
+
 // Goes as near to the crane's bay as it can, where it's in nobody's way.
 pub fn park(bunker: Bunker, crane: Side, reach: Stretch) -> Job? {
+  claim if result is some(job) and reach.has(bunker.rail.crane(crane).column) {
+    job.crane == crane and job.stays_in(reach, bunker)
+  }
+
+  claim if result is some(job) { not job.move.is_mixing() }
+
   goal = if crane is :west { reach.from } else { reach.to }
   if goal == bunker.rail.crane(crane).column { return none }
   Job { crane, move: :park(goal), stretch: route(bunker, crane, goal), cost: 0 }

@@ -38,5 +38,7 @@ pub fn Move.column(self) -> Int {
   }
 }
 
+pub spec fn Move.is_mixing(self) -> Bool { self is :grab(_, _, :mix) }
+
 // The crane has `stretch` to itself until it answers. Times are seconds since the start.
 pub data Order { id: Int, crane: Side, move: Move, stretch: Stretch, sent_at: Int }

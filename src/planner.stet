@@ -1,4 +1,4 @@
-// Decides what comes next. It only reads the bunker, and the rail checks whatever it proposes.
+// Decides what comes next. It only reads the bunker.
 import ./bunker { Bunker }
 import ./hoppers { Hopper }
 import ./jobs { Job }
@@ -8,14 +8,23 @@ import ./plant { Cell, Column }
 // `open` gives a door to the truck at the head of the queue.
 pub type Step = send(Job) | open(door: Column)
 
+spec fn is_safe(bunker: Bunker, job: Job) -> Bool {
+  bunker.rail.can_send(job.crane, job.move, job.stretch)
+}
+
 // The most urgent thing that can start now.
 pub fn next_step(bunker: Bunker) -> Step? {
+  claim if result is some(:send(job)) { is_safe(bunker, job) }
+  claim if result is some(:send(job)) and job.move.is_mixing() {
+    every hopper in bunker.hoppers { not hopper.is_low() }
+  }
+
   if (feed_low_hopper(bunker) else unload(bunker)) is some(job) { return :send(job) }
 
   // Starting nothing new lets the doors and the other crane clear the way.
   if not is_low_hopper_cut_off(bunker) {
     if best_door(bunker) is some(door) { return :open(door) }
-    if (top_up(bunker) else clear(bunker)) is some(job) { return :send(job) }
+    if (top_up(bunker) else clear(bunker) else mix(bunker)) is some(job) { return :send(job) }
   }
 
   :send(
@@ -62,6 +71,8 @@ fn feed(bunker: Bunker, cranes: [Side], hopper: Hopper) -> Job? {
 
 // A load that's already in a grab gets there soonest, whatever it was meant for.
 fn feed_low_hopper(bunker: Bunker) -> Job? {
+  claim if result is some(job) { is_safe(bunker, job) and not job.move.is_mixing() }
+
   for hopper in unserved_hoppers(bunker) {
     if not hopper.is_low() { continue }
     job = feed(bunker, loaded_cranes(bunker), hopper)
@@ -83,6 +94,8 @@ fn is_low_hopper_cut_off(bunker: Bunker) -> Bool {
 
 // A load goes to a hopper if it was grabbed for one, or if storage has no room for it.
 fn unload(bunker: Bunker) -> Job? {
+  claim if result is some(job) { is_safe(bunker, job) and not job.move.is_mixing() }
+
   cheapest(bunker, loaded_cranes(bunker), (crane, reach) => {
     to_storage = jobs.store(bunker, crane, reach)
     to_hopper = unserved_hoppers(bunker)
@@ -113,6 +126,8 @@ fn trench_kg(bunker: Bunker, door: Column) -> Int {
 }
 
 fn top_up(bunker: Bunker) -> Job? {
+  claim if result is some(job) { is_safe(bunker, job) and not job.move.is_mixing() }
+
   for hopper in unserved_hoppers(bunker) {
     if not hopper.has_room(bunker.plant.grab_kg) { continue }
     if feed(bunker, empty_cranes(bunker), hopper) is some(job) { return job }
@@ -122,5 +137,18 @@ fn top_up(bunker: Bunker) -> Job? {
 }
 
 fn clear(bunker: Bunker) -> Job? {
+  claim if result is some(job) { is_safe(bunker, job) and not job.move.is_mixing() }
+
   cheapest(bunker, empty_cranes(bunker), (crane, reach) => jobs.clear(bunker, crane, reach))
+}
+
+// A waiting truck stops mixing too, or a crane could stay beneath the door that it needs.
+fn mix(bunker: Bunker) -> Job? {
+  claim if result is some(job) { is_safe(bunker, job) }
+
+  if bunker.hoppers.any(hopper => hopper.is_low()) or not bunker.gate.queue.is_empty() {
+    return none
+  }
+
+  cheapest(bunker, empty_cranes(bunker), (crane, reach) => jobs.mix(bunker, crane, reach))
 }

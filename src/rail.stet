@@ -1,6 +1,6 @@
 // Who has which part of the rail. Every order and every open door is kept here, so the two safety
 // rules are claims on one type.
-import ./orders { Order, Side, Stretch }
+import ./orders { Move, Order, Side, Stretch }
 import ./trucks { Tipping }
 
 // An overdue crane hasn't answered its order in time, so it may be anywhere in its stretch. A
@@ -126,16 +126,15 @@ fn short_of(door: Int, stretch: Stretch, crane_at: Int) -> Stretch {
   }
 }
 
-pub fn Rail.can_send(self, order: Order) -> Bool {
-  crane = @crane(order.crane)
-  crane.is_idle()
-    and order.stretch.has(crane.column)
-    and order.stretch.has(order.move.column())
-    and @is_free(order.crane, order.stretch)
+pub fn Rail.can_send(self, side: Side, move: Move, stretch: Stretch) -> Bool {
+  @crane(side).is_idle()
+    and stretch.has(@crane(side).column)
+    and stretch.has(move.column())
+    and @is_free(side, stretch)
 }
 
 pub fn Rail.send(edit self, order: Order) {
-  require @can_send(order)
+  proved require @can_send(order.crane, order.move, order.stretch)
   claim @crane(order.crane).order == order
 
   @set_crane(order.crane, Crane { ..@crane(order.crane), order })
@@ -159,7 +158,7 @@ pub fn Rail.can_open(self, door: Int) -> Bool {
 }
 
 pub fn Rail.open_door(edit self, take tip: Tipping) {
-  require @can_open(tip.door)
+  proved require @can_open(tip.door)
 
   @tipping.push(tip)
 }

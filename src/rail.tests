@@ -7,6 +7,11 @@ fn trip(rail: Rail, crane: Side, column: Int) -> Order {
   Order { id: 1, crane, move: :park(column), stretch, sent_at: 0 }
 }
 
+fn can_go(rail: Rail, crane: Side, column: Int) -> Bool {
+  order = trip(rail, crane, column)
+  rail.can_send(crane, order.move, order.stretch)
+}
+
 fn tip_at(door: Column) -> Tipping {
   Tipping { truck: Truck { name: "T{door}", load: waste.nothing, arrived_at: 0 }, door, since: 0 }
 }
@@ -15,19 +20,19 @@ test "a crane's stretch is closed to the other until it stops" {
   var rail = Rail.new(8)
   rail.send(trip(rail, :west, 5))
   expect rail.reach(:east) == Stretch { from: 6, to: 9 }
-  expect rail.can_send(trip(rail, :east, 6)) and not rail.can_send(trip(rail, :east, 5))
-  expect not rail.can_send(trip(rail, :west, 1))
+  expect can_go(rail, :east, 6) and not can_go(rail, :east, 5)
+  expect not can_go(rail, :west, 1)
 
   rail.stop(:west, 2, :stalled)
   expect rail.reach(:east) == Stretch { from: 3, to: 9 }
-  expect not rail.can_send(trip(rail, :west, 1))
+  expect not can_go(rail, :west, 1)
 }
 
 test "a tipping truck closes the rail at its door, and a crane closes the doors above it" {
   var rail = Rail.new(8)
   rail.open_door(tip_at(4))
   expect rail.reach(:west) == Stretch { from: 0, to: 3 }
-  expect not rail.can_send(trip(rail, :west, 4)) and not rail.can_send(trip(rail, :west, 6))
+  expect not can_go(rail, :west, 4) and not can_go(rail, :west, 6)
 
   rail.send(trip(rail, :east, 5))
   expect rail.can_open(3) and not rail.can_open(4) and not rail.can_open(6)

@@ -2,12 +2,12 @@
 // worker and the simulator run the same code.
 import ./bunker { Bunker }
 import ./events { Event }
-import ./orders { Order }
+import ./orders { Order, Side }
 import ./planner
 import ./plant { Cell, Plant }
 import ./trucks { Tipping }
 
-pub type Command = crane(Order) | tip(Tipping)
+pub type Command = crane(Order) | tip(Tipping) | crane_alarm(Order) | door_alarm(Tipping)
 
 pub type Controller { pub readonly bunker: Bunker, last_order: Int = 0 }
 
@@ -21,9 +21,28 @@ pub fn Controller.hear(edit self, now: Int, event: Event) {
 // Starts all that can start, and returns the commands for it.
 pub fn Controller.direct(edit self, now: Int) -> List<Command> {
   @bunker.advance(now)
-  var commands = List<Command>()
+  var commands = @raise_alarms()
   while @start_next() is some(command) { commands.push(command) }
   commands
+}
+
+// What's overdue keeps its part of the rail, but the planner stops counting on it.
+fn Controller.raise_alarms(edit self) -> List<Command> {
+  var alarms = List<Command>()
+  for side in Side.all {
+    crane = @bunker.rail.crane(side)
+    order = crane.order else continue
+    if crane.condition is :working and @bunker.now - order.sent_at > @bunker.plant.order_timeout_s {
+      @bunker.rail.mark_crane_overdue(side)
+      alarms.push(:crane_alarm(order))
+    }
+  }
+
+  for tip in @bunker.rail.mark_doors_overdue(@bunker.now - @bunker.plant.tipping_timeout_s) {
+    alarms.push(:door_alarm(tip))
+  }
+
+  alarms
 }
 
 fn Controller.start_next(edit self) -> Command? {

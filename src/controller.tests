@@ -15,6 +15,8 @@ fn describe(command: Command) -> Text {
       :park(column) => "{order.crane} parks at {column}"
     }
     :tip(tip) => "{tip.truck.name} tips at {tip.door}"
+    :crane_alarm(order) => "{order.crane} is overdue"
+    :door_alarm(tip) => "{tip.truck.name} is overdue"
   }
 }
 
@@ -173,4 +175,28 @@ test "a grab that was mixing goes to a hopper that falls low" {
   var c = start(unmixed)
   expect c.at(0) == "west grabs 3000 at 2,2 to mix"
   expect c.on([level(2, 4999), c.grabbed(:west, 3000)]) == "west feeds 2"
+}
+
+test "a silent crane keeps its stretch, and the other takes over its hopper if it can" {
+  var c = start([pile(1, 2, 9000, good), pile(7, 2, 9000, good)])
+  expect c.on([level(2, 0)]) == "west grabs 3000 at 1,2 to feed(2)"
+  expect c.at(300) == ""
+  expect c.at(301) == "west is overdue"
+  expect c.at(900) == ""
+  expect c.on([c.stalled(:west, 1)]) == "east grabs 3000 at 7,2 to feed(2)"
+}
+
+test "a late answer puts a crane back to work" {
+  var c = start([pile(1, 2, 9000, good)])
+  expect c.on([level(2, 0)]) == "west grabs 3000 at 1,2 to feed(2)"
+  expect c.at(301) == "west is overdue"
+  expect c.on([c.grabbed(:west, 3000)]) == "west feeds 2"
+}
+
+test "a truck that's stuck at its door doesn't hold up the others for good" {
+  var c = start([pile(8, 2, 9000, good)])
+  expect c.on([arrived("A", 100)]) == "A tips at 4"
+  expect c.on([level(2, 0), arrived("B", 100)]) == ""
+  expect c.at(900) == ""
+  expect c.at(901) == "A is overdue; B tips at 5"
 }

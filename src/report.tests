@@ -1,0 +1,46 @@
+import ./events { Arrival, Level }
+import ./plant { Cell, Plant }
+import ./samples { dry, good, pile, small_plant, wet }
+
+// Ten minutes into a day on which one grab has been fed, one is held and a truck waits.
+fn morning() -> Bunker {
+  var bunker = Bunker.new(small_plant([pile(1, 3, 9000, good), pile(4, 1, 1500, wet)]))
+  cell = Cell { column: 1, row: 3 }
+  bunker.apply(:level(Level { hopper: 7, kg: 0 }))
+  bunker.apply(:arrived(Arrival { truck: "A", kg: 5000, heat: wet }))
+  bunker.pit.grab(:west, cell, 3000)
+  bunker.hoppers[0].fill(bunker.pit.feed(:west), true)
+  bunker.pit.grab(:east, cell, 2000)
+  bunker.pit.receive(cell, waste.Load { kg: 4000, heat: dry })
+  bunker.advance(600)
+  bunker
+}
+
+test "the report for people" {
+  expect Report.of(morning()).text() == """
+    After 0:10:00
+
+    Hopper 2: fed 3,000 kg
+      10,000 ± 0 kJ/kg, 100% on target
+      below its minimum for 0:00:00, empty for 0:00:00
+    Hopper 7: fed 0 kg
+      below its minimum for 0:10:00, empty for 0:10:00
+    Trucks: 0 tipped, 0 tipping, 1 waiting, 0 left without tipping
+      mean wait 0:10:00, longest 0:10:00
+    Grabs: 0 to feed, 0 to clear, 0 to mix
+      0 came back light, 0 stalls
+    Received 14,500 kg = 3,000 fed + 2,000 in grabs + 9,500 in the pit
+
+    Left in the pit, as tonnes @ MJ/kg
+    column          trench           row 2           row 3
+         1               -               -      8.0 @ 12.0
+         4      1.5 @  6.0               -               -
+
+    """
+}
+
+test "the next run can start from the report's stock" {
+  report = Report.of(morning())
+  plant = Plant.parse(json.encode(small_plant(report.stock)))
+  expect Bunker.new(plant).pit.piles == morning().pit.piles
+}

@@ -9,7 +9,8 @@ import ./waste { Heat, Load, Weight }
 pub type Column = Int where 1 <= it <= 200
 pub type Row = Int where 1 <= it <= 50
 
-pub type Capacity = Weight where it > 0
+// This stops well short of the largest Weight, so that an overfull hopper can still be read.
+pub type Capacity = Int where 1 <= it <= 100_000_000
 pub type Timeout = Int where 1 <= it <= 86_400
 
 pub data Cell { column: Column, row: Row }

@@ -13,14 +13,12 @@ pub type Controller { pub readonly bunker: Bunker, last_order: Int = 0 }
 
 pub fn Controller.new(plant: Plant) -> Controller { Controller { bunker: Bunker.new(plant) } }
 
-pub fn Controller.hear(edit self, now: Int, event: Event) {
-  @bunker.advance(now)
-  @bunker.apply(event)
-}
+pub fn Controller.advance(edit self, now: Int) { @bunker.advance(now) }
+
+pub fn Controller.hear(edit self, event: Event) { @bunker.apply(event) }
 
 // Starts all that can start, and returns the commands for it.
-pub fn Controller.direct(edit self, now: Int) -> List<Command> {
-  @bunker.advance(now)
+pub fn Controller.direct(edit self) -> List<Command> {
   var commands = @raise_alarms()
   while @start_next() is some(command) { commands.push(command) }
   commands

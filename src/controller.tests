@@ -32,11 +32,14 @@ fn with_full_storage(trench: Stock) -> List<Stock> {
   stock
 }
 
-fn Controller.at(edit self, now: Int) -> Text { @direct(now).map(describe).join("; ") }
-
 fn Controller.on(edit self, events: [Event]) -> Text {
-  for event in events { @hear(@bunker.now, event) }
-  @at(@bunker.now)
+  for event in events { @hear(event) }
+  @direct().map(describe).join("; ")
+}
+
+fn Controller.at(edit self, now: Int) -> Text {
+  @advance(now)
+  @on([])
 }
 
 fn Controller.order_of(self, side: Side) -> Int {
@@ -199,4 +202,10 @@ test "a truck that's stuck at its door doesn't hold up the others for good" {
   expect c.on([level(2, 0), arrived("B", 100)]) == ""
   expect c.at(900) == ""
   expect c.at(901) == "A is overdue; B tips at 5"
+}
+
+test "a well-filled hopper passes up waste that's off target" {
+  var c = start([pile(2, 2, 9000, wet)])
+  expect c.on([level(2, 7334)]) == ""
+  expect c.on([level(2, 7333)]) == "west grabs 3000 at 2,2 to feed(2)"
 }

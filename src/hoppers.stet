@@ -51,6 +51,12 @@ pub fn Hopper.has_room(self, kg: Size) -> Bool {
   @level_kg is some(level) and kg <= @plan.max_kg - level
 }
 
+// Whether it's full enough to pass up waste that's off target: over a third of the way from its
+// minimum to its maximum.
+pub fn Hopper.can_wait(self) -> Bool {
+  @level_kg is some(level) and 3 * (level - @plan.min_kg) > @plan.max_kg - @plan.min_kg
+}
+
 pub fn Hopper.pass_time(edit self, seconds: Int) {
   if @is_low() { @low_s += seconds }
   if @level_kg == 0 { @empty_s += seconds }

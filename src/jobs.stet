@@ -67,6 +67,7 @@ pub fn feed(bunker: Bunker, crane: Side, reach: Stretch, hopper: Hopper) -> Job?
 
   samples(bunker, reach)
     .filter(source => can_grab(bunker, source))
+    .filter(source => bunker.plant.is_on_target(source.top.heat) or not hopper.can_wait())
     .map(source => {
       Sample { cell, top, .. } = source
       columns = distance(start, cell.column) + distance(cell.column, goal)

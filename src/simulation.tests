@@ -1,0 +1,122 @@
+import ./plant { Cell, Column, HopperPlan, Stock }
+import ./report { Report }
+import ./samples { good, pile, small_plant }
+import ./site { Percent }
+
+const example_plant: [u8] = embed "../examples/plant.json"
+const example_trucks: [u8] = embed "../examples/trucks.csv"
+const day_s = 86_400
+
+// Judges the rules by the site's own positions and weights.
+fn expect_rules(simulation: Simulation, plant: Plant, exchange: Exchange) {
+  Site { cranes, open_doors, hopper_kg, pile_kg, .. } = simulation.site
+  expect cranes[0].column < cranes[1].column
+  expect open_doors.all(open => cranes.all(crane => crane.column != open.door))
+  if exchange.heard.is_empty() { return }
+
+  pit = simulation.controller.bunker.pit
+  expect cranes[0].held_kg == pit.west_grab.kg and cranes[1].held_kg == pit.east_grab.kg
+  if exchange.sent.is_empty() { return }
+
+  for cell, kg in pile_kg { expect kg == pit.pile(cell).kg and kg <= plant.pile_kg }
+
+  // A reading is up to ten seconds old, in which a furnace burns under 50 kg in these tests.
+  if exchange.sent.any(message => message is :grab(order) and order.purpose == "mix") {
+    expect plant.hoppers.all(
+      hopper => hopper_kg.get(hopper.column) is some(kg) and kg + 50 >= hopper.min_kg
+    )
+  }
+}
+
+fn run(plant: Plant, deliveries: [Delivery], conditions: Conditions, end_s: Int) -> Report {
+  var simulation = Simulation.new(plant, deliveries, conditions)
+  while simulation.site.now < end_s {
+    exchange = simulation.step()
+    expect_rules(simulation, plant, exchange)
+  }
+
+  Report.of(simulation.controller.bunker)
+}
+
+test "the example day keeps the furnaces evenly fed, through light grabs and stalls" {
+  set_time_limit(120s)
+  plant = Plant.parse(example_plant)
+  deliveries = parse_schedule(example_trucks.utf8_lossy(), day_s)
+  conditions = Conditions { burn_kg_per_hour: 15_000, light_percent: 10, stall_percent: 1, seed: 1 }
+  report = run(plant, deliveries, conditions, day_s)
+  expect report.counts.tipped_trucks == 80
+  expect report.counts.light_grabs > 0 and report.counts.stalls > 0 and report.counts.mix_grabs > 0
+  expect report.balance.received_kg == 240_000 + deliveries.sum(it => Int(it.arrival.kg))
+  for furnace in report.furnaces {
+    expect furnace.empty_s == 0 and furnace.on_target_percent is some(percent) and percent >= 90
+  }
+}
+
+type Place = Int where 1 <= it <= 5
+type Places = List<Place> where 1 <= it.size <= 3
+type TruckKg = Int where 0 <= it <= 9000
+type Rush = List<(u8, TruckKg, Heat)> where it.size <= 6
+type FaultPercent = Int where 0 <= it <= 30
+
+// Five columns, so that doors, hoppers and cranes are always in each other's way.
+fn cramped_plant(doors: Places, hoppers: Places) -> Plant {
+  plans = Set.of(hoppers).keys().map(column => HopperPlan { column, min_kg: 2000, max_kg: 6000 })
+  Plant {
+    ..small_plant(),
+    columns: 5,
+    rows: 2,
+    pile_kg: 9000,
+    doors: Set.of(doors).keys().map(door => Column(door)),
+    hoppers: plans,
+  }
+}
+
+test "in any cramped plant, the rules hold and all of the waste is burned in the end" (
+  doors: Places,
+  hoppers: Places,
+  rush: Rush,
+  light_percent: FaultPercent,
+  stall_percent: FaultPercent,
+  seed: u16,
+) {
+  set_time_limit(120s)
+  plant = cramped_plant(doors, hoppers)
+  var deliveries = List<Delivery>()
+  for at, (time, kg, heat) in rush {
+    deliveries.push(Delivery {
+      at_s: 10 * Int(time),
+      arrival: Arrival { truck: "T{at}", kg, heat },
+    })
+  }
+
+  conditions = Conditions { burn_kg_per_hour: 15_000, light_percent, stall_percent, seed }
+  var simulation = Simulation.new(plant, deliveries, conditions)
+  total_kg = deliveries.sum(it => Int(it.arrival.kg))
+  while simulation.controller.bunker.counts.tipped_trucks < rush.size
+      or simulation.controller.bunker.pit.fed_kg < total_kg {
+    expect simulation.site.now < 2 * day_s
+    exchange = simulation.step()
+    expect_rules(simulation, plant, exchange)
+  }
+}
+
+test "mixing comes to an end" (heats: [Heat; 5], heat_tolerance: u8) {
+  set_time_limit(120s)
+  stock = List.filled_by(5, at => pile(at + 1, 2, 7000, heats[at] % 20_000))
+  plant = Plant { ..small_plant(stock), heat_tolerance }
+  conditions = Conditions { burn_kg_per_hour: 0, light_percent: 0, stall_percent: 0, seed: 1 }
+  var simulation = Simulation.new(plant, [], conditions), last_order_s = 0
+  while simulation.site.now < last_order_s + 200 {
+    expect simulation.site.now < 4 * 3600
+    if not simulation.step().sent.is_empty() { last_order_s = simulation.site.now }
+  }
+}
+
+test "a truck that can't be simulated is named" {
+  header = "truck,arrives,kg,heat\n"
+  expect parse_schedule("{header}A,1:00:01,1,1\n", 3600) fails BadTruck { truck: "A", .. }
+
+  conditions = Conditions { burn_kg_per_hour: 0, light_percent: 0, stall_percent: 0, seed: 1 }
+  deliveries = parse_schedule("{header}B,0:00:05,20001,9000\n", 3600)
+  expect run(small_plant(), deliveries, conditions, 10) fails BadTruck { truck: "B", .. }
+}

@@ -44,10 +44,10 @@ fn Controller.raise_alarms(edit self) -> List<Command> {
 }
 
 fn Controller.start_next(edit self) -> Command? {
-  // No grab is taken for mixing while any hopper is below its minimum.
+  // No grab is taken for mixing while any hopper is below its minimum, or may be.
   claim if result is some(:crane(order)) and order.move.is_mixing() {
     every hopper in @bunker.hoppers {
-      if hopper.level_kg is some(level) { level >= hopper.plan.min_kg }
+      hopper.level_kg is some(level) and level >= hopper.plan.min_kg
     }
   }
 

@@ -20,7 +20,12 @@ fn describe(command: Command) -> Text {
   }
 }
 
-fn start(stock: [Stock]) -> Controller { Controller.new(small_plant(stock)) }
+// Both hoppers start full.
+fn start(stock: [Stock]) -> Controller {
+  var controller = Controller.new(small_plant(stock))
+  for hopper in [2, 7] { controller.hear(level(hopper, 12_000)) }
+  controller
+}
 
 // The stock, with no room left in storage for a full grab.
 fn with_full_storage(trench: Stock) -> List<Stock> {
@@ -208,4 +213,10 @@ test "a well-filled hopper passes up waste that's off target" {
   var c = start([pile(2, 2, 9000, wet)])
   expect c.on([level(2, 7334)]) == ""
   expect c.on([level(2, 7333)]) == "west grabs 3000 at 2,2 to feed(2)"
+}
+
+test "nothing is mixed until every hopper has been read" {
+  var c = Controller.new(small_plant(unmixed))
+  expect c.on([level(2, 12_000)]) == ""
+  expect c.on([level(7, 12_000)]) == "west grabs 3000 at 2,2 to mix"
 }

@@ -36,7 +36,7 @@ pub fn FeedQuality.on_target_percent(self) -> Int? {
 }
 
 // `level_kg` is the last reading plus what has been fed since. It's none until the first reading,
-// and until then the hopper is neither low nor known to have room.
+// and until then the hopper isn't fed, since it may be full.
 pub data Hopper {
   plan: HopperPlan,
   level_kg: Size? = none,
@@ -46,6 +46,8 @@ pub data Hopper {
 }
 
 pub fn Hopper.is_low(self) -> Bool { @level_kg is some(level) and level < @plan.min_kg }
+
+pub fn Hopper.may_be_low(self) -> Bool { @level_kg is none or @is_low() }
 
 pub fn Hopper.has_room(self, kg: Size) -> Bool {
   @level_kg is some(level) and kg <= @plan.max_kg - level

@@ -16,7 +16,7 @@ spec fn is_safe(bunker: Bunker, job: Job) -> Bool {
 pub fn next_step(bunker: Bunker) -> Step? {
   claim if result is some(:send(job)) { is_safe(bunker, job) }
   claim if result is some(:send(job)) and job.move.is_mixing() {
-    every hopper in bunker.hoppers { not hopper.is_low() }
+    every hopper in bunker.hoppers { not hopper.may_be_low() }
   }
 
   if (feed_low_hopper(bunker) else unload(bunker)) is some(job) { return :send(job) }
@@ -146,7 +146,7 @@ fn clear(bunker: Bunker) -> Job? {
 fn mix(bunker: Bunker) -> Job? {
   claim if result is some(job) { is_safe(bunker, job) }
 
-  if bunker.hoppers.any(hopper => hopper.is_low()) or not bunker.gate.queue.is_empty() {
+  if bunker.hoppers.any(hopper => hopper.may_be_low()) or not bunker.gate.queue.is_empty() {
     return none
   }
 

@@ -1,18 +1,26 @@
+// bunker run PLANT [options]
 // bunker simulate PLANT TRUCKS [options]
 import cli
 import csv
 import io
 import json
+import sockets
 import system
 import ./messages { Message }
 import ./plant { Plant }
 import ./report { Report }
 import ./simulation { BadTruck, Simulation }
 import ./site { Conditions, Percent }
+import ./worker
 
 // Directs two cranes in a waste bunker.
 type Command =
+  | run(plant: cli.File, Run)                              // read events and write orders, live
   | simulate(plant: cli.File, trucks: cli.File, Simulate)  // try a schedule in a simulated plant
+
+data Run {
+  report_every: Interval = 15m,  // how often to send a report
+}
 
 data Simulate {
   hours: Hours = 24,    // how long to run
@@ -25,8 +33,10 @@ data Simulate {
 }
 
 Command is cli.Cli
+Run is cli.Cli
 Simulate is cli.Cli
 
+type Interval = Duration where it >= 1s
 type Hours = Int where 1 <= it <= 8784  // Up to a leap year.
 type Burn = Int where 0 <= it <= 1_000_000
 
@@ -47,7 +57,27 @@ fn read_plant(file: cli.File) -> Plant {
   }
 }
 
-fn simulate_day(layout: Plant, trucks: cli.File, options: Simulate) {
+// Ctrl-C and SIGTERM are ordinary ways to stop the worker, as the end of its input is.
+fn run_live(layout: Plant, options: Run) {
+  (refused_lines, _) = sockets.until_signal([:int, :term], 5s, () => {
+    worker.run(layout, options.report_every)
+  }) catch failure {
+    fail match failure {
+      :input_failed(e) => bad_input("{e}")
+      :output_failed(e) => lost_output(e)
+      :crane_off_course(line) => Failure {
+        code: 4,
+        message: "line {line}: stopping, since a crane has left its stretch",
+      }
+    }
+  }
+
+  if refused_lines > 0 {
+    fail Failure { code: 1, message: "refused {refused_lines.with_noun("line", "lines")}" }
+  }
+}
+
+fn run_simulation(layout: Plant, trucks: cli.File, options: Simulate) {
   end_s = 3600 * options.hours
   schedule = io.read_text(trucks.path()) catch e { fail bad_input("{e}") }
   conditions = Conditions {
@@ -78,7 +108,8 @@ fn simulate_day(layout: Plant, trucks: cli.File, options: Simulate) {
 
 fn perform(command: Command) {
   match command {
-    :simulate(plant, trucks, options) => simulate_day(read_plant(plant), trucks, options)
+    :run(plant, options) => run_live(read_plant(plant), options)
+    :simulate(plant, trucks, options) => run_simulation(read_plant(plant), trucks, options)
   }
 }
 

@@ -1,5 +1,6 @@
 // These tests run the real main on a simulated machine.
-import server/scenarios { CommandResult, run_command, write_file }
+import server/scenarios { CommandResult, run_command, start_command, wait, write_file }
+import ./report
 import ./samples { good, pile, small_plant }
 
 const header = "truck,arrives,kg,heat\n"
@@ -51,5 +52,81 @@ test "a bad file is named, with what's wrong" with scenarios {
     write_file("plant", json.encode(Plant { ..small_plant(), rows: 1 }))
     expect run_command("simulate plant trucks")
       == failure(2, "plant: the pit needs a row for storage behind the trench")
+  })
+}
+
+const low_hopper = `{"type":"level","hopper":2,"kg":0}`
+
+fn messages_in(output: Str) -> List<Message> {
+  output.lines().map(line => json.decode<Message>(line))
+}
+
+fn types_in(output: Str) -> Text {
+  output.lines().map(line => copy json.parse(line).at("type").text()).join(" ")
+}
+
+test "the worker answers each event, and ends with a report" with scenarios {
+  with_tool(() => {
+    input = """
+      {low_hopper}
+
+      \{"type":"grabbed","order":1,"kg":2900}
+      \{"type":"arrived","truck":"A","kg":8000,"heat":7000}
+      \{"type":"tipped","truck":"A"}
+      """
+    result = run_command("run plant", input: input)
+    expect result.exit_code == 0 and types_in(result.stdout) == "grab feed tip grab report"
+    expect messages_in(result.stdout).last() is some(:report(summary))
+      and summary.balance
+        == report.Balance { received_kg: 26_000, fed_kg: 0, in_grabs_kg: 2900, in_pit_kg: 23_100 }
+  })
+}
+
+test "a bad line is refused, and the work goes on" with scenarios {
+  with_tool(() => {
+    input = "nonsense\n\{\"type\":\"done\",\"order\":9}\n{low_hopper}\n"
+    result = run_command("run plant", input: input)
+    expect result.exit_code == 1 and result.stderr == "bunker: refused 2 lines\n"
+    expect types_in(result.stdout) == "refused refused grab report"
+    expect result.stdout.contains(`{"type":"refused","line":2,"reason":"no crane has that order"}`)
+  })
+}
+
+test "the worker stops when a crane is off course" with scenarios {
+  with_tool(() => {
+    process = start_command("run plant")
+    process.type_text("""
+      {low_hopper}
+      \{"type":"stalled","order":1,"column":6}
+      \{"type":"level","hopper":7,"kg":0}
+
+      """)
+    expect process.wait_for_exit(5s) == 4
+    expect types_in(process.stdout()) == "grab refused report"
+  })
+}
+
+test "alarms and reports come while the plant is silent, and a signal ends with a report"
+    with scenarios {
+  with_tool(() => {
+    process = start_command("run plant --report-every 4m")
+    process.type_text("{low_hopper}\n")
+    wait(299s)
+    expect types_in(process.stdout()) == "grab report"
+    wait(10s)
+    expect types_in(process.stdout()) == "grab report crane_overdue"
+
+    process.signal(each(:term, :int))
+    expect process.wait_for_exit(1s) == 0
+    expect types_in(process.stdout()) == "grab report crane_overdue report"
+  })
+}
+
+test "the worker stops when nobody takes its orders" with scenarios {
+  with_tool(() => {
+    process = start_command("run plant")
+    process.close_output()
+    process.type_text("{low_hopper}\n")
+    expect process.wait_for_exit(5s) == 3
   })
 }

@@ -2,8 +2,9 @@
 import ./events { Arrival, CraneName, Level, OrderId, Stall, TruckName, Weighing }
 import ./orders { Side }
 import ./plant { Cell, Stock }
+import ./report { Report }
 import ./samples { dry, good, pile, small_plant, wet }
-import ./waste { Weight }
+import ./waste { Heat, Weight }
 
 fn describe(command: Command) -> Text {
   match command {
@@ -219,4 +220,45 @@ test "nothing is mixed until every hopper has been read" {
   var c = Controller.new(small_plant(unmixed))
   expect c.on([level(2, 12_000)]) == ""
   expect c.on([level(7, 12_000)]) == "west grabs 3000 at 2,2 to mix"
+}
+
+// What a faulty plant might say, aimed at the orders and trucks that exist.
+type Blurt =
+  | arrive(truck: Bool, kg: u16, Heat)
+  | tip(truck: Bool)
+  | leave(truck: Bool)
+  | weigh(Side, Weight)
+  | finish(Side)
+  | stall(Side, column: i8)
+  | recover(Side)
+  | measure(is_west: Bool, Weight)
+  | pause(seconds: u8)
+
+fn Controller.blurt(edit self, blurt: Blurt) {
+  match blurt {
+    :arrive(truck, kg, heat) => @hear(:arrived(Arrival { truck: "{truck}", kg, heat }))
+    :tip(truck) => @hear(tipped("{truck}"))
+    :leave(truck) => @hear(:left(TruckName { truck: "{truck}" }))
+    :weigh(side, kg) => if @has_order(side) { @hear(@grabbed(side, kg)) }
+    :finish(side) => if @has_order(side) { @hear(@done(side)) }
+    :stall(side, column) => if @has_order(side) { @hear(@stalled(side, column)) }
+    :recover(crane) => @hear(:recovered(CraneName { crane }))
+    :measure(is_west, kg) => @hear(level(if is_west { 2 } else { 7 }, kg))
+    :pause(seconds) => @advance(@bunker.now + 10 * Int(seconds))
+  }
+}
+
+fn Controller.has_order(self, side: Side) -> Bool { @bunker.rail.crane(side).order is not none }
+
+test "whatever the plant says, no pile overflows and the report adds up" (blurts: List<Blurt>) {
+  var c = start(unmixed + [pile(4, 1, 9000, wet), pile(7, 3, 19_000, good)])
+  for blurt in blurts {
+    _ = c.direct()
+    c.blurt(blurt) catch _ {}  // It may be refused.
+
+    Report { balance, stock, furnaces, .. } = Report.of(c.bunker)
+    weights = stock.map(it => it.layers.sum(layer => Int(layer.kg)))
+    expect weights.all(kg => kg <= 20_000) and weights.sum() == balance.in_pit_kg
+    expect furnaces.sum(furnace => furnace.fed_kg) == balance.fed_kg
+  }
 }

@@ -2,6 +2,7 @@
 import server/scenarios { CommandResult, run_command, start_command, wait, write_file }
 import ./report
 import ./samples { good, pile, small_plant }
+import ./site { Site }
 
 const header = "truck,arrives,kg,heat\n"
 
@@ -128,5 +129,45 @@ test "the worker stops when nobody takes its orders" with scenarios {
     process.close_output()
     process.type_text("{low_hopper}\n")
     expect process.wait_for_exit(5s) == 3
+  })
+}
+
+// The site hears of each order up to a few seconds late, as it would over a real link.
+test "the live worker runs a busy plant safely, however its tasks take turns" with scenarios {
+  set_time_limit(120s)
+  with_tool(() => {
+    layout = small_plant([pile(2, 2, 9000, good), pile(7, 2, 9000, good)])
+    schedule = "{header}A,0:00:05,4000,6000\nB,0:00:05,4000,14000\nC,0:00:40,4000,6000\n"
+    conditions = Conditions {
+      burn_kg_per_hour: 60_000,
+      light_percent: 20,
+      stall_percent: 0,
+      seed: 3,
+    }
+
+    var site = Site.new(layout, simulation.parse_schedule(schedule, 60), conditions)
+    process = start_command("run plant")
+    simulate(only: [], () => {
+      var obeyed = 0
+      while site.now < 900 {
+        for event in site.step() { process.type_text("{json.encode(event)}\n") }
+        expect site.cranes[0].column < site.cranes[1].column
+        expect site.open_doors.all(open => site.cranes.all(crane => crane.column != open.door))
+        if site.now % 5 != 0 { continue }
+
+        wait(5s)
+        lines = process.stdout().lines().map(line => copy line)
+        for line in lines[obeyed..] { site.obey(json.decode<Message>(line)) }
+        obeyed = lines.size
+      }
+    })
+
+    process.close_input()
+    expect process.wait_for_exit(5s) == 0
+    some(:report(summary)) =
+      messages_in(process.stdout()).last() else panic("it ends with a report")
+    expect summary.counts.tipped_trucks == 3 and summary.furnaces.all(furnace => furnace.fed_kg > 0)
+    expect summary.balance.in_pit_kg == site.pile_kg.values().sum()
+    expect summary.balance.in_grabs_kg == site.cranes.sum(crane => crane.held_kg)
   })
 }

@@ -1,0 +1,33 @@
+#!/bin/sh
+# Runs the built program, $PROGRAM, on the largest pit, with a door and a hopper at every column and
+# waste in every cell.
+set -eu
+
+awk 'BEGIN {
+  printf "{\"columns\":200,\"rows\":50,\"pile_kg\":100000000,\"grab_kg\":50000000,"
+  printf "\"target_heat\":75000,\"heat_tolerance\":1000,\"doors\":["
+  for (c = 1; c <= 200; c++) printf "%s%d", (c > 1 ? "," : ""), c
+  printf "],\"hoppers\":["
+  for (c = 1; c <= 200; c++)
+    printf "%s{\"column\":%d,\"min_kg\":49000000,\"max_kg\":100000000}", (c > 1 ? "," : ""), c
+  printf "],\"stock\":["
+  for (i = 0; i < 10000; i++)
+    printf "%s{\"column\":%d,\"row\":%d,\"layers\":[{\"kg\":40000000,\"heat\":%d}]}",
+      (i ? "," : ""), i / 50 + 1, i % 50 + 1, i * 7919 % 150001
+  print "]}"
+}' > plant.json
+
+awk 'BEGIN {
+  print "truck,arrives,kg,heat"
+  for (i = 0; i < 1000; i++) printf "T%d,0:%02d:00,10000000,150000\n", i, i % 60
+}' > trucks.csv
+
+"$PROGRAM" simulate plant.json trucks.csv --hours 2 --burn 1000000 > out
+grep -q '^Trucks: [1-9]' out
+
+awk 'BEGIN {
+  for (c = 1; c <= 200; c++) printf "{\"type\":\"level\",\"hopper\":%d,\"kg\":0}\n", c
+  for (i = 0; i < 1000; i++)
+    printf "{\"type\":\"arrived\",\"truck\":\"T%d\",\"kg\":10000000,\"heat\":150000}\n", i
+}' | "$PROGRAM" run plant.json > out
+tail -n 1 out | grep -q '"received_kg":400000000000,'

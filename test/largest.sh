@@ -4,7 +4,7 @@
 set -eu
 
 awk 'BEGIN {
-  printf "{\"columns\":200,\"rows\":50,\"pile_kg\":100000000,\"grab_kg\":50000000,"
+  printf "{\"columns\":200,\"rows\":50,\"pile_kg\":100000000,\"grab_kg\":1000000,"
   printf "\"target_heat\":75000,\"heat_tolerance\":1000,\"doors\":["
   for (c = 1; c <= 200; c++) printf "%s%d", (c > 1 ? "," : ""), c
   printf "],\"hoppers\":["
@@ -24,6 +24,7 @@ awk 'BEGIN {
 
 "$PROGRAM" simulate plant.json trucks.csv --hours 2 --burn 1000000 > out
 grep -q '^Trucks: [1-9]' out
+grep -q '^Grabs: [1-9][0-9]* to feed' out
 
 awk 'BEGIN {
   for (c = 1; c <= 200; c++) printf "{\"type\":\"level\",\"hopper\":%d,\"kg\":0}\n", c

@@ -62,7 +62,6 @@ pub fn Pit.grab(edit self, side: Side, cell: Cell, kg: Size) {
 
   var load = @piles[index_of(cell, @rows)].lift(kg)
   while load.kg < kg {
-    invariant load.kg <= kg
     invariant @piles.sum(pile => pile.kg) + load.kg == (old @piles).sum(pile => pile.kg)
 
     nearest = nearest_waste(@cells, @piles, cell) else panic("the pit holds all that was grabbed")

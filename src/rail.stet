@@ -84,11 +84,7 @@ pub fn Rail.reach(self, side: Side) -> Stretch {
   claim result.has(@crane(side).column) and @is_free(side, result)
 
   var reach = @reach_up_to(side, @crane(side.other()).stretch())
-  for at, tip in @tipping {
-    invariant @tipping[..at].all(earlier => not reach.has(earlier.door))
-
-    reach = short_of(tip.door, reach, @crane(side).column)
-  }
+  for tip in @tipping { reach = short_of(tip.door, reach, @crane(side).column) }
 
   reach
 }

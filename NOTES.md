@@ -32,6 +32,7 @@
 - A hopper isn't fed before its first reading, and nothing is mixed until each has had one.
 - A hopper that's over a third of the way from its minimum to its maximum only gets new grabs that
   are on target.
+- A hopper that's low or empty takes a held load even if a heavy grab would put it over `max_kg`.
 - Nothing is mixed while a truck waits.
 - A truck gets the free door with least waste beneath it. One whose load exceeds `pile_kg` is
   refused, and so is one whose name is already waiting or tipping.

@@ -1,7 +1,7 @@
 // Short stories in the small plant, which has hoppers at columns 2 and 7 and doors at 4 and 5.
 import ./events { Arrival, CraneName, Level, OrderId, Stall, TruckName, Weighing }
 import ./orders { Side }
-import ./plant { Cell, Stock }
+import ./plant { Cell, HopperPlan, Stock }
 import ./report { Report }
 import ./samples { dry, good, pile, small_plant, wet }
 import ./waste { Heat, Weight }
@@ -150,6 +150,23 @@ test "a truck gets its door once the crane has made room and left" {
 test "nothing is cleared when storage is full" {
   var c = start(with_full_storage(pile(4, 1, 3000, good)))
   expect c.at(0) == ""
+}
+
+test "a grab that outweighs the hopper goes in once that's empty, if storage is full" {
+  plant = small_plant(with_full_storage(pile(1, 1, 9000, good)))
+  hopper = HopperPlan { column: 1, min_kg: 0, max_kg: 3000 }
+  var c = Controller.new(Plant { ..plant, hoppers: [hopper] })
+  expect c.on([level(1, 0)]) == "west grabs 3000 at 1,1 to feed(1)"
+  expect c.on([level(1, 1), c.grabbed(:west, 3100)]) == "west parks at 0"
+  expect c.on([c.done(:west)]) == ""
+  expect c.on([level(1, 0)]) == "west feeds 1"
+}
+
+test "a cleared load that has outgrown its spot in storage goes to a hopper" {
+  plant = small_plant(with_full_storage(pile(4, 1, 9000, good)))
+  var c = Controller.new(Plant { ..plant, grab_kg: 2999 })
+  expect c.at(0) == "west grabs 2999 at 4,1 to clear"
+  expect c.on([level(2, 9000), c.grabbed(:west, 3000)]).starts_with("west feeds 2")
 }
 
 test "a grab that was clearing goes to a hopper that falls low" {

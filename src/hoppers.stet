@@ -53,6 +53,10 @@ pub fn Hopper.has_room(self, kg: Size) -> Bool {
   @level_kg is some(level) and kg <= @plan.max_kg - level
 }
 
+// A grab can come back heavier than the hopper holds. An empty one takes it anyway, since it will
+// never have more room, and the crane may have nowhere else to put it.
+pub fn Hopper.can_take(self, kg: Size) -> Bool { @has_room(kg) or @level_kg == 0 }
+
 // Whether it's full enough to pass up waste that's off target: over a third of the way from its
 // minimum to its maximum.
 pub fn Hopper.can_wait(self) -> Bool {

@@ -99,7 +99,7 @@ fn unload(bunker: Bunker) -> Job? {
   cheapest(bunker, loaded_cranes(bunker), (crane, reach) => {
     to_storage = jobs.store(bunker, crane, reach)
     to_hopper = unserved_hoppers(bunker)
-      .filter(hopper => hopper.has_room(bunker.pit.held(crane).kg))
+      .filter(hopper => hopper.can_take(bunker.pit.held(crane).kg))
       .filter_map(hopper => jobs.feed(bunker, crane, reach, hopper))
       .min_by(job => job.cost)
     if bunker.carrying_feed.has(crane) {

@@ -2,13 +2,14 @@ import ./plant { Cell, Column, HopperPlan, Stock }
 import ./report { Report }
 import ./samples { good, pile, small_plant }
 import ./site { Percent }
+import ./waste { Load }
 
 const example_plant: [u8] = embed "../examples/plant.json"
 const example_trucks: [u8] = embed "../examples/trucks.csv"
 const day_s = 86_400
 
 // Judges the rules by the site's own positions and weights.
-fn expect_rules(simulation: Simulation, plant: Plant, exchange: Exchange) {
+fn expect_rules(simulation: Simulation, plant: Plant, conditions: Conditions, exchange: Exchange) {
   Site { cranes, open_doors, hopper_kg, pile_kg, .. } = simulation.site
   expect cranes[0].column < cranes[1].column
   expect open_doors.all(open => cranes.all(crane => crane.column != open.door))
@@ -20,10 +21,11 @@ fn expect_rules(simulation: Simulation, plant: Plant, exchange: Exchange) {
 
   for cell, kg in pile_kg { expect kg == pit.pile(cell).kg and kg <= plant.pile_kg }
 
-  // A reading is up to ten seconds old, in which a furnace burns under 50 kg in these tests.
+  // A reading is up to ten seconds old.
+  unread_kg = (10 * conditions.burn_kg_per_hour).ceil_div(3600)
   if exchange.sent.any(message => message is :grab(order) and order.purpose == "mix") {
     expect plant.hoppers.all(
-      hopper => hopper_kg.get(hopper.column) is some(kg) and kg + 50 >= hopper.min_kg
+      hopper => hopper_kg.get(hopper.column) is some(kg) and kg + unread_kg >= hopper.min_kg
     )
   }
 }
@@ -32,7 +34,7 @@ fn run(plant: Plant, deliveries: [Delivery], conditions: Conditions, end_s: Int)
   var simulation = Simulation.new(plant, deliveries, conditions)
   while simulation.site.now < end_s {
     exchange = simulation.step()
-    expect_rules(simulation, plant, exchange)
+    expect_rules(simulation, plant, conditions, exchange)
   }
 
   Report.of(simulation.controller.bunker)
@@ -71,6 +73,27 @@ fn cramped_plant(doors: Places, hoppers: Places) -> Plant {
   }
 }
 
+fn deliveries_of(trucks: [(u8, Weight, Heat)]) -> List<Delivery> {
+  List.filled_by(trucks.size, at => {
+    (time, kg, heat) = trucks[at]
+    Delivery { at_s: 10 * Int(time), arrival: Arrival { truck: "T{at}", kg, heat } }
+  })
+}
+
+fn expect_all_burned(plant: Plant, deliveries: [Delivery], conditions: Conditions) {
+  var simulation = Simulation.new(plant, deliveries, conditions)
+  total_kg = simulation.site.pile_kg.values().sum() + deliveries.sum(it => Int(it.arrival.kg))
+  while simulation.controller.bunker.counts.tipped_trucks < deliveries.size
+      or simulation.controller.bunker.pit.fed_kg < total_kg {
+    expect simulation.site.now < 2 * day_s
+    exchange = simulation.step()
+    expect_rules(simulation, plant, conditions, exchange)
+  }
+
+  expect simulation.site.pile_kg.values().sum() == 0
+  expect simulation.site.cranes.all(crane => crane.held_kg == 0)
+}
+
 test "in any cramped plant, the rules hold and all of the waste is burned in the end" (
   doors: Places,
   hoppers: Places,
@@ -80,24 +103,89 @@ test "in any cramped plant, the rules hold and all of the waste is burned in the
   seed: u16,
 ) {
   set_time_limit(120s)
-  plant = cramped_plant(doors, hoppers)
-  var deliveries = List<Delivery>()
-  for at, (time, kg, heat) in rush {
-    deliveries.push(Delivery {
-      at_s: 10 * Int(time),
-      arrival: Arrival { truck: "T{at}", kg, heat },
-    })
-  }
-
+  deliveries = deliveries_of(rush.map(((time, kg, heat)) => (time, Weight(kg), heat)))
   conditions = Conditions { burn_kg_per_hour: 15_000, light_percent, stall_percent, seed }
-  var simulation = Simulation.new(plant, deliveries, conditions)
-  total_kg = deliveries.sum(it => Int(it.arrival.kg))
-  while simulation.controller.bunker.counts.tipped_trucks < rush.size
-      or simulation.controller.bunker.pit.fed_kg < total_kg {
-    expect simulation.site.now < 2 * day_s
-    exchange = simulation.step()
-    expect_rules(simulation, plant, exchange)
+  expect_all_burned(cramped_plant(doors, hoppers), deliveries, conditions)
+}
+
+// The other sizes are drawn as shares of a grab or of a pile. That makes tight fits common, and
+// keeps the number of grabs in a run small however large they are.
+type GrabKg = Int where 1 <= it <= 10_000_000
+type Share = Int where 0 <= it <= 200
+type Columns = Int where 1 <= it <= 5
+type Rows = Int where 2 <= it <= 3
+
+// `spare` is the hopper's room beyond the one grab that it has to have above its minimum.
+data HopperSize { place: Place, minimum: Share, spare: Share }
+
+type HopperSizes = List<HopperSize> where 1 <= it.size <= 3
+
+// Each layer is up to half of a full pile, but with `is_full` the upper one takes all that's left.
+data PileShape { layers: [(Percent, Heat); 2], is_full: Bool }
+
+data Shape {
+  columns: Columns,
+  rows: Rows,
+  grab_kg: GrabKg,
+  pile_spare: Share,
+  doors: Places,
+  hoppers: HopperSizes,
+  piles: [PileShape; 15],
+  target_heat: Heat,
+  heat_tolerance: Heat,
+}
+
+fn Shape.column(self, place: Place) -> Column { (place - 1) % @columns + 1 }
+
+fn Shape.plant(self) -> Plant {
+  pile_kg = @grab_kg + @grab_kg * @pile_spare / 100
+  hoppers = Map.of(@hoppers, size => {
+    min_kg = @grab_kg * size.minimum / 100
+    max_kg = min_kg + @grab_kg + @grab_kg * size.spare / 100
+    (@column(size.place), HopperPlan { column: @column(size.place), min_kg, max_kg })
+  })
+
+  stock = List.filled_by(@columns * @rows, at => {
+    [(lower, lower_heat), (upper, upper_heat)] = @piles[at].layers
+    lower_kg = pile_kg * lower / 200
+    upper_kg = if @piles[at].is_full { pile_kg - lower_kg } else { pile_kg * upper / 200 }
+    Stock {
+      column: at / @rows + 1,
+      row: at % @rows + 1,
+      layers: [Load { kg: lower_kg, heat: lower_heat }, Load { kg: upper_kg, heat: upper_heat }],
+    }
+  })
+
+  Plant {
+    columns: @columns,
+    rows: @rows,
+    pile_kg,
+    grab_kg: @grab_kg,
+    doors: Set.of(@doors.map(door => @column(door))).keys(),
+    hoppers: hoppers.values(),
+    target_heat: @target_heat,
+    heat_tolerance: @heat_tolerance,
+    stock,
   }
+}
+
+type Convoy = List<(u8, Percent, Heat)> where it.size <= 4
+
+test "whatever the sizes and the stock, the rules hold and all of the waste is burned in the end" (
+  shape: Shape,
+  convoy: Convoy,
+  light_percent: FaultPercent,
+  stall_percent: FaultPercent,
+  seed: u16,
+) {
+  set_time_limit(120s)
+  plant = Plant.parse(json.encode(shape.plant()))
+  deliveries = deliveries_of(
+    convoy.map(((time, percent, heat)) => (time, Weight(plant.pile_kg * percent / 100), heat))
+  )
+  burn_kg_per_hour = 30 * plant.grab_kg
+  conditions = Conditions { burn_kg_per_hour, light_percent, stall_percent, seed }
+  expect_all_burned(plant, deliveries, conditions)
 }
 
 test "mixing comes to an end" (heats: [Heat; 5], heat_tolerance: u8) {

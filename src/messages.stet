@@ -1,7 +1,7 @@
 // What the worker tells the plant. Each message is a line of JSON, whose "type" names its case.
 import json { Json }
 import ./controller { Command }
-import ./orders { Order, Side, Stretch }
+import ./orders { Order, Purpose, Side, Stretch }
 import ./report { Report }
 
 pub type Message =
@@ -32,18 +32,53 @@ pub data DoorOrder { truck: Text, door: Int }
 pub data LateCrane { order: Int, crane: Side }
 pub data RefusedLine { line: Int, reason: Text }
 
-pub fn Message.of(command: Command) -> Message {
-  // The plant is sent the same crane, column, stretch and door that the rail has on record.
-  claim if result is :grab(sent) | :drop(sent) | :feed(sent) | :park(sent) {
-    command is :crane(order)
-      and sent.crane == order.crane
-      and sent.column == order.move.column()
-      and sent.rail == order.stretch
+// Whether the message is of the command's kind, and has every field right.
+pub spec fn Message.says(self, command: Command) -> Bool {
+  match command {
+    :crane(order) => match order.move {
+      :grab(cell, kg, purpose) => self is :grab(sent)
+        and is_for(sent, order, cell.column)
+        and sent.row == cell.row
+        and sent.kg == kg
+        and sent.purpose is some(name)
+        and names(name, purpose)
+      :drop(cell) => self is :drop(sent)
+        and is_for(sent, order, cell.column)
+        and sent.row == cell.row
+        and sent.kg is none
+        and sent.purpose is none
+      :feed(hopper) => self is :feed(sent) and is_for(sent, order, hopper) and is_bare(sent)
+      :park(column) => self is :park(sent) and is_for(sent, order, column) and is_bare(sent)
+    }
+    :tip(tip) => self is :tip(sent) and sent.truck == tip.truck.name and sent.door == tip.door
+    :crane_alarm(order) =>
+      self is :crane_overdue(sent) and sent.order == order.id and sent.crane == order.crane
+    :door_alarm(tip) =>
+      self is :truck_overdue(sent) and sent.truck == tip.truck.name and sent.door == tip.door
   }
+}
 
-  claim if result is :tip(sent) {
-    command is :tip(tip) and sent.truck == tip.truck.name and sent.door == tip.door
+spec fn is_for(sent: CraneOrder, order: Order, column: Int) -> Bool {
+  sent.order == order.id
+    and sent.crane == order.crane
+    and sent.column == column
+    and sent.rail == order.stretch
+}
+
+spec fn is_bare(sent: CraneOrder) -> Bool {
+  sent.row is none and sent.kg is none and sent.purpose is none
+}
+
+spec fn names(name: Str, purpose: Purpose) -> Bool {
+  match purpose {
+    :clear => name == "clear"
+    :mix => name == "mix"
+    :feed(_) => name == "feed"
   }
+}
+
+pub fn Message.of(command: Command) -> Message {
+  claim result.says(command)
 
   match command {
     :crane(order) => crane_message(order)

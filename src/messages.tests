@@ -23,6 +23,11 @@ test "each crane order as a line" {
     == `{"type":"park","order":7,"crane":"west","column":1,"rail":{"from":1,"to":3}}`
 }
 
+test "a grab's purpose as a word" {
+  expect line(:crane(order(:grab(cell, 1, :clear)))).contains(`"purpose":"clear"`)
+  expect line(:crane(order(:grab(cell, 1, :mix)))).contains(`"purpose":"mix"`)
+}
+
 test "doors and alarms as lines" {
   tip = Tipping {
     truck: Truck { name: "A", load: waste.nothing, arrived_at: 0 },

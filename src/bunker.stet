@@ -1,6 +1,7 @@
 // All that the worker knows about the bunker, and how each event changes it.
 import ./events { Arrival, Event, Refusal, Stall }
 import ./hoppers { Hopper }
+import ./ledger { books }
 import ./orders { Order, Side }
 import ./pit { Pit }
 import ./plant { Cell, Plant }
@@ -42,6 +43,7 @@ pub fn Bunker.new(plant: Plant) -> Bunker {
 
 pub fn Bunker.advance(edit self, now: Int) {
   require now >= @now
+  claim books(self) == books(old self) and @plant == old @plant
 
   for edit hopper in @hoppers { hopper.pass_time(now - @now) }
   @now = now
@@ -50,6 +52,8 @@ pub fn Bunker.advance(edit self, now: Int) {
 
 pub fn Bunker.apply(edit self, event: Event) {
   claim if fails { identical(self, old self) }
+  claim if succeeds { books(self) == books(old self).after_event(event) }
+  claim @plant == old @plant
 
   match event {
     :arrived(arrival) => @admit(arrival)

@@ -2,6 +2,7 @@
 // worker and the simulator run the same code.
 import ./bunker { Bunker }
 import ./events { Event }
+import ./ledger { Remark, books, keeps_rules, replay }
 import ./orders { Order, Side }
 import ./planner
 import ./plant { Cell, Plant }
@@ -9,25 +10,64 @@ import ./trucks { Tipping }
 
 pub type Command = crane(Order) | tip(Tipping) | crane_alarm(Order) | door_alarm(Tipping)
 
-pub type Controller { pub readonly bunker: Bunker, last_order: Int = 0 }
+pub type Controller {
+  pub readonly bunker: Bunker,
+  pub readonly transcript: ProofOnly<List<Remark>> = proof_only([]),
+  last_order: Int = 0,
+}
+  // The books change only by what was heard and sent, and every command was allowed at its time.
+  claim books(@bunker) == replay(@bunker.plant, @transcript)
+  claim keeps_rules(@bunker.plant, @transcript)
+  claim every method { @bunker.plant == old @bunker.plant }
 
-pub fn Controller.new(plant: Plant) -> Controller { Controller { bunker: Bunker.new(plant) } }
+pub spec fn sent(commands: [Command]) -> [Remark] { commands.map(command => Remark.sent(command)) }
 
-pub fn Controller.advance(edit self, now: Int) { @bunker.advance(now) }
+pub fn Controller.new(plant: Plant) -> Controller {
+  claim result.bunker.plant == plant and result.transcript.size == 0
 
-pub fn Controller.hear(edit self, event: Event) { @bunker.apply(event) }
+  Controller { bunker: Bunker.new(plant) }
+}
+
+pub fn Controller.advance(edit self, now: Int) {
+  claim @transcript == old @transcript
+
+  @bunker.advance(now)
+}
+
+pub fn Controller.hear(edit self, event: Event) {
+  claim if fails { identical(self, old self) }
+  claim if succeeds { @transcript == old @transcript + [Remark.heard(event)] }
+
+  @bunker.apply(event)
+  @transcript = proof_only(@transcript + [Remark.heard(event)])
+}
 
 // Starts all that can start, and returns the commands for it.
 pub fn Controller.direct(edit self) -> List<Command> {
+  // The commands are just what the transcript gains, so the claims on it cover them.
+  claim @transcript == old @transcript + sent(result)
+
   var commands = @raise_alarms()
-  while @start_next() is some(command) { commands.push(command) }
+  while @start_next() is some(command) {
+    invariant @transcript == old @transcript + sent(commands)
+    invariant @bunker.plant == old @bunker.plant
+
+    commands.push(command)
+  }
+
   commands
 }
 
 // What's overdue keeps its part of the rail, but the planner stops counting on it.
 fn Controller.raise_alarms(edit self) -> List<Command> {
+  claim @transcript == old @transcript + sent(result)
+  claim every command in result { is_alarm(command) }
+
   var alarms = List<Command>()
   for side in Side.all {
+    invariant books(@bunker) == books(old @bunker)
+    invariant every command in alarms { is_alarm(command) }
+
     crane = @bunker.rail.crane(side)
     order = crane.order else continue
     if crane.condition is :working and @bunker.now - order.sent_at > @bunker.plant.order_timeout_s {
@@ -37,13 +77,36 @@ fn Controller.raise_alarms(edit self) -> List<Command> {
   }
 
   for tip in @bunker.rail.mark_doors_overdue(@bunker.now - @bunker.plant.tipping_timeout_s) {
+    invariant every command in alarms { is_alarm(command) }
+
     alarms.push(:door_alarm(tip))
   }
 
+  proof alarms_change_nothing(@bunker.plant, @transcript, alarms)
+  @transcript = proof_only(@transcript + sent(alarms))
   alarms
 }
 
+spec fn is_alarm(command: Command) -> Bool { command is :crane_alarm(_) | :door_alarm(_) }
+
+proof fn alarms_change_nothing(plant: Plant, transcript: [Remark], alarms: [Command]) {
+  require every command in alarms { is_alarm(command) }
+  claim replay(plant, transcript + sent(alarms)) == replay(plant, transcript)
+  claim keeps_rules(plant, transcript + sent(alarms)) == keeps_rules(plant, transcript)
+
+  if alarms.size > 0 {
+    alarms_change_nothing(plant, transcript, alarms[..alarms.size - 1])
+  }
+}
+
 fn Controller.start_next(edit self) -> Command? {
+  claim @transcript
+    == if result is some(command) {
+      old @transcript + [Remark.sent(command)]
+    } else {
+      old @transcript
+    }
+
   // No grab is taken for mixing while any hopper is below its minimum, or may be.
   claim if result is some(:crane(order)) and order.move.is_mixing() {
     every hopper in @bunker.hoppers {
@@ -62,7 +125,7 @@ fn Controller.start_next(edit self) -> Command? {
         <= @bunker.plant.pile_kg
   }
 
-  match try planner.next_step(@bunker) {
+  command: Command = match try planner.next_step(@bunker) {
     :send(job) => {
       @last_order += 1
       order = Order {
@@ -82,4 +145,7 @@ fn Controller.start_next(edit self) -> Command? {
       :tip(tip)
     }
   }
+
+  @transcript = proof_only(@transcript + [Remark.sent(command)])
+  command
 }

@@ -28,6 +28,10 @@ spec fn stays_in_stretch(crane: Crane) -> Bool {
   }
 }
 
+spec fn owns_order(crane: Crane, side: Side) -> Bool {
+  if crane.order is some(order) { order.crane == side and crane.condition is not :stalled }
+}
+
 // The rail has a parking bay beyond each end of the pit, at 0 and at `east_bay`.
 pub type Rail {
   pub readonly west: Crane,
@@ -36,6 +40,7 @@ pub type Rail {
   pub readonly east_bay: Int,
 }
   claim stays_in_stretch(@west) and stays_in_stretch(@east)
+  claim owns_order(@west, :west) and owns_order(@east, :east)
   claim 0 <= @west.stretch().from and @east.stretch().to <= @east_bay
   // The cranes never have overlapping stretches.
   claim @west.stretch().to < @east.stretch().from
@@ -60,7 +65,7 @@ pub fn Rail.crane(self, side: Side) -> Crane {
 }
 
 fn Rail.set_crane(edit self, side: Side, crane: Crane) {
-  proved require stays_in_stretch(crane)
+  proved require stays_in_stretch(crane) and owns_order(crane, side)
   proved require @is_free(side, crane.stretch())
 
   if side is :west { @west = crane } else { @east = crane }

@@ -9,6 +9,7 @@ import ./events { Event }
 import ./orders { Move, Order, Side }
 import ./plant { Plant }
 import ./rail { Crane }
+import ./trucks { Truck }
 
 // An entry in a transcript. An event that was refused isn't in it.
 pub type Remark = heard(Event) | sent(Command)
@@ -16,7 +17,19 @@ pub type Remark = heard(Event) | sent(Command)
 // `column` is where the crane last said that it stood, and `order` is one that it hasn't answered.
 pub spec data CraneEntry { column: Int, order: Order?, is_stalled: Bool }
 
-pub spec data Ledger { west: CraneEntry, east: CraneEntry }
+// A truck's weight is the one that it arrived with.
+pub spec data TruckEntry { name: Text, kg: Int }
+
+pub spec data DoorEntry { truck: TruckEntry, door: Int }
+
+pub spec data Ledger {
+  west: CraneEntry,
+  east: CraneEntry,
+  // In the order that they arrived.
+  waiting: List<TruckEntry>,
+  // Those that have been told to tip, and haven't gone.
+  tipping: List<DoorEntry>,
+}
 
 // What the transcript adds up to.
 pub spec fn replay(plant: Plant, transcript: [Remark]) -> Ledger {
@@ -36,7 +49,7 @@ pub spec fn keeps_rules(plant: Plant, transcript: [Remark]) -> Bool {
 }
 
 pub spec fn at_start(plant: Plant) -> Ledger {
-  Ledger { west: standing_at(0), east: standing_at(plant.columns + 1) }
+  Ledger { west: standing_at(0), east: standing_at(plant.columns + 1), waiting: [], tipping: [] }
 }
 
 pub spec fn Ledger.allows(self, command: Command) -> Bool {
@@ -51,8 +64,17 @@ pub spec fn Ledger.allows(self, command: Command) -> Bool {
           :west => order.stretch.to < @east.west_end()
           :east => @west.east_end() < order.stretch.from
         }
+        and every open in @tipping {
+          open.door < order.stretch.from or order.stretch.to < open.door
+        }
     }
-    :tip(_) | :crane_alarm(_) | :door_alarm(_) => true
+    :tip(tip) => @waiting.first() is some(first)
+      and first.name == tip.truck.name
+      and first.kg == tip.truck.load.kg
+      and not @west.may_be_at(tip.door)
+      and not @east.may_be_at(tip.door)
+      and every open in @tipping { open.door != tip.door }
+    :crane_alarm(_) | :door_alarm(_) => true
   }
 }
 
@@ -60,12 +82,36 @@ pub spec fn Ledger.allows(self, command: Command) -> Bool {
 pub spec fn Ledger.after_command(self, command: Command) -> Ledger {
   match command {
     :crane(order) => @with_crane(order.crane, CraneEntry { ..@crane(order.crane), order })
-    :tip(_) | :crane_alarm(_) | :door_alarm(_) => self
+    :tip(tip) => {
+      truck = @waiting.first() else return self
+      Ledger {
+        ..self,
+        waiting: @waiting[1..],
+        tipping: @tipping + [DoorEntry { truck, door: tip.door }],
+      }
+    }
+    :crane_alarm(_) | :door_alarm(_) => self
   }
 }
 
 pub spec fn Ledger.after_event(self, event: Event) -> Ledger {
   match event {
+    :arrived(it) => Ledger {
+      ..self,
+      waiting: @waiting + [TruckEntry { name: it.truck, kg: it.kg }],
+    }
+    :tipped(it) => {
+      at = @place_at_doors(it.truck) else return self
+      Ledger { ..self, tipping: @tipping.without(at) }
+    }
+    :left(it) => {
+      if @place_in_queue(it.truck) is some(at) {
+        return Ledger { ..self, waiting: @waiting.without(at) }
+      }
+
+      at = @place_at_doors(it.truck) else return self
+      Ledger { ..self, tipping: @tipping.without(at) }
+    }
     :grabbed(it) => @after_finishing(it.order)
     :done(it) => @after_finishing(it.order)
     :stalled(it) => {
@@ -73,13 +119,21 @@ pub spec fn Ledger.after_event(self, event: Event) -> Ledger {
       @with_crane(order.crane, CraneEntry { column: it.column, order: none, is_stalled: true })
     }
     :recovered(it) => @with_crane(it.crane, CraneEntry { ..@crane(it.crane), is_stalled: false })
-    :arrived(_) | :tipped(_) | :left(_) | :level(_) => self
+    :level(_) => self
   }
 }
 
 spec fn Ledger.after_finishing(self, id: Int) -> Ledger {
   order = @open_order(id) else return self
   @with_crane(order.crane, standing_at(goal(order.move)))
+}
+
+spec fn Ledger.place_in_queue(self, name: Str) -> Int? {
+  @waiting.find_where(truck => truck.name == name)
+}
+
+spec fn Ledger.place_at_doors(self, name: Str) -> Int? {
+  @tipping.find_where(open => open.truck.name == name)
 }
 
 spec fn Ledger.open_order(self, id: Int) -> Order? {
@@ -109,6 +163,8 @@ spec fn CraneEntry.east_end(self) -> Int {
   if @order is some(order) { order.stretch.to } else { @column }
 }
 
+spec fn CraneEntry.may_be_at(self, column: Int) -> Bool { @west_end() <= column <= @east_end() }
+
 spec fn goal(move: Move) -> Int {
   match move {
     :grab(cell, _, _) | :drop(cell) => cell.column
@@ -119,9 +175,21 @@ spec fn goal(move: Move) -> Int {
 
 // The worker's own books, in the ledger's terms.
 pub spec fn books(bunker: Bunker) -> Ledger {
-  Ledger { west: crane_entry(bunker.rail.west), east: crane_entry(bunker.rail.east) }
+  Ledger {
+    west: crane_entry(bunker.rail.west),
+    east: crane_entry(bunker.rail.east),
+    waiting: bunker.gate.queue.map(truck => truck_entry(truck)),
+    tipping: bunker.rail.tipping.map(tip => DoorEntry {
+      truck: truck_entry(tip.truck),
+      door: tip.door,
+    }),
+  }
 }
 
 spec fn crane_entry(crane: Crane) -> CraneEntry {
   CraneEntry { column: crane.column, order: crane.order, is_stalled: crane.condition is :stalled }
+}
+
+spec fn truck_entry(truck: Truck) -> TruckEntry {
+  TruckEntry { name: truck.name, kg: truck.load.kg }
 }

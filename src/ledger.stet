@@ -15,7 +15,7 @@ import ./trucks { Truck }
 pub type Remark = heard(Event) | sent(Command)
 
 // `column` is where the crane last said that it stood, and `order` is one that it hasn't answered.
-pub spec data CraneEntry { column: Int, order: Order?, is_stalled: Bool }
+pub spec data CraneEntry { column: Int, order: Order?, is_stalled: Bool, held_kg: Int }
 
 // A truck's weight is the one that it arrived with.
 pub spec data TruckEntry { name: Text, kg: Int }
@@ -29,6 +29,9 @@ pub spec data Ledger {
   waiting: List<TruckEntry>,
   // Those that have been told to tip, and haven't gone.
   tipping: List<DoorEntry>,
+  received_kg: Int,
+  fed_kg: Int,
+  in_pit_kg: Int,
 }
 
 // What the transcript adds up to.
@@ -49,7 +52,16 @@ pub spec fn keeps_rules(plant: Plant, transcript: [Remark]) -> Bool {
 }
 
 pub spec fn at_start(plant: Plant) -> Ledger {
-  Ledger { west: standing_at(0), east: standing_at(plant.columns + 1), waiting: [], tipping: [] }
+  stock_kg = plant.stock.sum(pile => pile.layers.sum(layer => layer.kg))
+  Ledger {
+    west: standing_at(0, 0),
+    east: standing_at(plant.columns + 1, 0),
+    waiting: [],
+    tipping: [],
+    received_kg: stock_kg,
+    fed_kg: 0,
+    in_pit_kg: stock_kg,
+  }
 }
 
 pub spec fn Ledger.allows(self, command: Command) -> Bool {
@@ -102,7 +114,13 @@ pub spec fn Ledger.after_event(self, event: Event) -> Ledger {
     }
     :tipped(it) => {
       at = @place_at_doors(it.truck) else return self
-      Ledger { ..self, tipping: @tipping.without(at) }
+      kg = @tipping[at].truck.kg
+      Ledger {
+        ..self,
+        tipping: @tipping.without(at),
+        received_kg: @received_kg + kg,
+        in_pit_kg: @in_pit_kg + kg,
+      }
     }
     :left(it) => {
       if @place_in_queue(it.truck) is some(at) {
@@ -112,20 +130,36 @@ pub spec fn Ledger.after_event(self, event: Event) -> Ledger {
       at = @place_at_doors(it.truck) else return self
       Ledger { ..self, tipping: @tipping.without(at) }
     }
-    :grabbed(it) => @after_finishing(it.order)
-    :done(it) => @after_finishing(it.order)
+    :grabbed(it) => {
+      order = @open_order(it.order) else return self
+      crane = standing_at(goal(order.move), @crane(order.crane).held_kg + it.kg)
+      Ledger { ..@with_crane(order.crane, crane), in_pit_kg: @in_pit_kg - it.kg }
+    }
+    :done(it) => @after_done(it.order)
     :stalled(it) => {
       order = @open_order(it.order) else return self
-      @with_crane(order.crane, CraneEntry { column: it.column, order: none, is_stalled: true })
+      @with_crane(order.crane, CraneEntry {
+        ..@crane(order.crane),
+        column: it.column,
+        order: none,
+        is_stalled: true,
+      })
     }
     :recovered(it) => @with_crane(it.crane, CraneEntry { ..@crane(it.crane), is_stalled: false })
     :level(_) => self
   }
 }
 
-spec fn Ledger.after_finishing(self, id: Int) -> Ledger {
+spec fn Ledger.after_done(self, id: Int) -> Ledger {
   order = @open_order(id) else return self
-  @with_crane(order.crane, standing_at(goal(order.move)))
+  kg = @crane(order.crane).held_kg
+  emptied = @with_crane(order.crane, standing_at(goal(order.move), 0))
+  match order.move {
+    :drop(_) => Ledger { ..emptied, in_pit_kg: @in_pit_kg + kg }
+    :feed(_) => Ledger { ..emptied, fed_kg: @fed_kg + kg }
+    :park(column) => @with_crane(order.crane, standing_at(column, kg))
+    :grab(_, _, _) => self
+  }
 }
 
 spec fn Ledger.place_in_queue(self, name: Str) -> Int? {
@@ -150,8 +184,8 @@ spec fn Ledger.with_crane(self, side: Side, crane: CraneEntry) -> Ledger {
   if side is :west { Ledger { ..self, west: crane } } else { Ledger { ..self, east: crane } }
 }
 
-spec fn standing_at(column: Int) -> CraneEntry {
-  CraneEntry { column, order: none, is_stalled: false }
+spec fn standing_at(column: Int, held_kg: Int) -> CraneEntry {
+  CraneEntry { column, order: none, is_stalled: false, held_kg }
 }
 
 // Until it answers, a crane may be anywhere in its order's stretch.
@@ -176,18 +210,26 @@ spec fn goal(move: Move) -> Int {
 // The worker's own books, in the ledger's terms.
 pub spec fn books(bunker: Bunker) -> Ledger {
   Ledger {
-    west: crane_entry(bunker.rail.west),
-    east: crane_entry(bunker.rail.east),
+    west: crane_entry(bunker.rail.west, bunker.pit.west_grab.kg),
+    east: crane_entry(bunker.rail.east, bunker.pit.east_grab.kg),
     waiting: bunker.gate.queue.map(truck => truck_entry(truck)),
     tipping: bunker.rail.tipping.map(tip => DoorEntry {
       truck: truck_entry(tip.truck),
       door: tip.door,
     }),
+    received_kg: bunker.pit.received_kg,
+    fed_kg: bunker.pit.fed_kg,
+    in_pit_kg: bunker.pit.piles.sum(pile => pile.kg),
   }
 }
 
-spec fn crane_entry(crane: Crane) -> CraneEntry {
-  CraneEntry { column: crane.column, order: crane.order, is_stalled: crane.condition is :stalled }
+spec fn crane_entry(crane: Crane, held_kg: Int) -> CraneEntry {
+  CraneEntry {
+    column: crane.column,
+    order: crane.order,
+    is_stalled: crane.condition is :stalled,
+    held_kg,
+  }
 }
 
 spec fn truck_entry(truck: Truck) -> TruckEntry {

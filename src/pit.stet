@@ -15,16 +15,25 @@ pub type Pit {
 }
   // Kilograms received equal kilograms fed, held in grabs and left in the pit.
   claim @received_kg == @fed_kg + @west_grab.kg + @east_grab.kg + @piles.sum(pile => pile.kg)
+  claim @cells.size == @piles.size
 
 pub fn Pit.new(plant: Plant) -> Pit {
+  claim result.received_kg == plant.stock.sum(stock => stock.layers.sum(layer => layer.kg))
+  claim result.fed_kg == 0 and result.west_grab.kg == 0 and result.east_grab.kg == 0
+
   cells = List.filled_by(plant.columns * plant.rows, at => Cell {
     column: at / plant.rows + 1,
     row: at % plant.rows + 1,
   })
 
   var pit = Pit { rows: plant.rows, cells, piles: cells.map(_ => Pile.new()) }
-  for stock in plant.stock {
-    for layer in stock.layers {
+  for done, stock in plant.stock {
+    invariant pit.received_kg == plant.stock[..done].sum(it => it.layers.sum(layer => layer.kg))
+
+    spec before_kg = pit.received_kg
+    for at, layer in stock.layers {
+      invariant pit.received_kg == before_kg + stock.layers[..at].sum(it => it.kg)
+
       pit.receive(Cell { column: stock.column, row: stock.row }, layer)
     }
   }
@@ -58,6 +67,7 @@ pub fn Pit.receive(edit self, cell: Cell, load: Load) {
 pub fn Pit.grab(edit self, side: Side, cell: Cell, kg: Size) {
   require kg <= @left_kg()
   claim @held(side).kg == (old self).held(side).kg + kg
+  claim @held(side.other()) == (old self).held(side.other())
   claim @received_kg == old @received_kg and @fed_kg == old @fed_kg
 
   var load = @piles[index_of(cell, @rows)].lift(kg)

@@ -2,6 +2,7 @@
 import json { Json }
 import ./bunker { Bunker, Counts }
 import ./hoppers { Hopper }
+import ./ledger { Ledger, books }
 import ./plant { Stock }
 import ./trucks { Waits }
 import ./waste
@@ -33,13 +34,25 @@ pub data FurnaceReport {
 
 pub data Balance { received_kg: Int, fed_kg: Int, in_grabs_kg: Int, in_pit_kg: Int }
 
+pub spec fn Balance.agrees_with(self, ledger: Ledger) -> Bool {
+  @received_kg == ledger.received_kg
+    and @fed_kg == ledger.fed_kg
+    and @in_grabs_kg == ledger.west.held_kg + ledger.east.held_kg
+    and @in_pit_kg == ledger.in_pit_kg
+}
+
 pub fn Report.of(bunker: Bunker) -> Report {
   claim result.balance.received_kg
     == result.balance.fed_kg + result.balance.in_grabs_kg + result.balance.in_pit_kg
+  claim result.balance.agrees_with(books(bunker))
+  claim result.balance.in_pit_kg == result.stock.sum(pile => pile.layers.sum(layer => layer.kg))
 
   pit = bunker.pit
   var stock = List<Stock>()
   for at, cell in pit.cells {
+    invariant stock.sum(pile => pile.layers.sum(layer => layer.kg))
+      == pit.piles[..at].sum(pile => pile.kg)
+
     if pit.piles[at].kg > 0 {
       stock.push(Stock { column: cell.column, row: cell.row, layers: pit.piles[at].layers })
     }

@@ -6,6 +6,7 @@
 import ./bunker { Bunker }
 import ./controller { Command }
 import ./events { Event }
+import ./hoppers { Hopper }
 import ./orders { Move, Order, Side }
 import ./plant { Plant }
 import ./rail { Crane }
@@ -22,6 +23,9 @@ pub spec data TruckEntry { name: Text, kg: Int }
 
 pub spec data DoorEntry { truck: TruckEntry, door: Int }
 
+// `level_kg` is the last reading and all that has been fed since, or none before the first reading.
+pub spec data HopperEntry { column: Int, min_kg: Int, level_kg: Int?, fed_kg: Int }
+
 pub spec data Ledger {
   west: CraneEntry,
   east: CraneEntry,
@@ -29,6 +33,7 @@ pub spec data Ledger {
   waiting: List<TruckEntry>,
   // Those that have been told to tip, and haven't gone.
   tipping: List<DoorEntry>,
+  hoppers: List<HopperEntry>,
   received_kg: Int,
   fed_kg: Int,
   in_pit_kg: Int,
@@ -58,6 +63,12 @@ pub spec fn at_start(plant: Plant) -> Ledger {
     east: standing_at(plant.columns + 1, 0),
     waiting: [],
     tipping: [],
+    hoppers: plant.hoppers.map(plan => HopperEntry {
+      column: plan.column,
+      min_kg: plan.min_kg,
+      level_kg: none,
+      fed_kg: 0,
+    }),
     received_kg: stock_kg,
     fed_kg: 0,
     in_pit_kg: stock_kg,
@@ -78,6 +89,9 @@ pub spec fn Ledger.allows(self, command: Command) -> Bool {
         }
         and every open in @tipping {
           open.door < order.stretch.from or order.stretch.to < open.door
+        }
+        and if order.move is :grab(_, _, :mix) {
+          every hopper in @hoppers { hopper.level_kg is some(kg) and kg >= hopper.min_kg }
         }
     }
     :tip(tip) => @waiting.first() is some(first)
@@ -146,7 +160,13 @@ pub spec fn Ledger.after_event(self, event: Event) -> Ledger {
       })
     }
     :recovered(it) => @with_crane(it.crane, CraneEntry { ..@crane(it.crane), is_stalled: false })
-    :level(_) => self
+    :level(it) => {
+      at = @place_of_hopper(it.hopper) else return self
+      Ledger {
+        ..self,
+        hoppers: @hoppers.with_item_at(at, HopperEntry { ..@hoppers[at], level_kg: it.kg }),
+      }
+    }
   }
 }
 
@@ -156,10 +176,23 @@ spec fn Ledger.after_done(self, id: Int) -> Ledger {
   emptied = @with_crane(order.crane, standing_at(goal(order.move), 0))
   match order.move {
     :drop(_) => Ledger { ..emptied, in_pit_kg: @in_pit_kg + kg }
-    :feed(_) => Ledger { ..emptied, fed_kg: @fed_kg + kg }
+    :feed(column) => {
+      at = @place_of_hopper(column) else return self
+      hoppers = @hoppers.with_item_at(at, @hoppers[at].after_feed(kg))
+      Ledger { ..emptied, hoppers, fed_kg: @fed_kg + kg }
+    }
     :park(column) => @with_crane(order.crane, standing_at(column, kg))
     :grab(_, _, _) => self
   }
+}
+
+spec fn HopperEntry.after_feed(self, kg: Int) -> HopperEntry {
+  fed = HopperEntry { ..self, fed_kg: @fed_kg + kg }
+  if @level_kg is some(level) { HopperEntry { ..fed, level_kg: level + kg } } else { fed }
+}
+
+spec fn Ledger.place_of_hopper(self, column: Int) -> Int? {
+  @hoppers.find_where(hopper => hopper.column == column)
 }
 
 spec fn Ledger.place_in_queue(self, name: Str) -> Int? {
@@ -217,6 +250,7 @@ pub spec fn books(bunker: Bunker) -> Ledger {
       truck: truck_entry(tip.truck),
       door: tip.door,
     }),
+    hoppers: bunker.hoppers.map(hopper => hopper_entry(hopper)),
     received_kg: bunker.pit.received_kg,
     fed_kg: bunker.pit.fed_kg,
     in_pit_kg: bunker.pit.piles.sum(pile => pile.kg),
@@ -234,4 +268,13 @@ spec fn crane_entry(crane: Crane, held_kg: Int) -> CraneEntry {
 
 spec fn truck_entry(truck: Truck) -> TruckEntry {
   TruckEntry { name: truck.name, kg: truck.load.kg }
+}
+
+spec fn hopper_entry(hopper: Hopper) -> HopperEntry {
+  HopperEntry {
+    column: hopper.plan.column,
+    min_kg: hopper.plan.min_kg,
+    level_kg: hopper.level_kg,
+    fed_kg: hopper.quality.kg,
+  }
 }

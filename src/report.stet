@@ -46,6 +46,8 @@ pub fn Report.of(bunker: Bunker) -> Report {
     == result.balance.fed_kg + result.balance.in_grabs_kg + result.balance.in_pit_kg
   claim result.balance.agrees_with(books(bunker))
   claim result.balance.in_pit_kg == result.stock.sum(pile => pile.layers.sum(layer => layer.kg))
+  claim result.furnaces.map(furnace => (furnace.hopper, furnace.fed_kg))
+    == books(bunker).hoppers.map(hopper => (hopper.column, hopper.fed_kg))
 
   pit = bunker.pit
   var stock = List<Stock>()

@@ -51,6 +51,8 @@ pub fn Bunker.advance(edit self, now: Int) {
 }
 
 pub fn Bunker.apply(edit self, event: Event) {
+  claim succeeds == books(old self).accepts(event, old @plant)
+  claim (fails Refusal.off_course) == books(old self).is_off_course(event)
   claim if fails { identical(self, old self) }
   claim if succeeds { books(self) == books(old self).after_event(event) }
   claim @plant == old @plant

@@ -1,7 +1,7 @@
 // Turns events and the passing of time into commands for the plant. It uses no ports, so the live
 // worker and the simulator run the same code.
 import ./bunker { Bunker }
-import ./events { Event }
+import ./events { Event, Refusal }
 import ./ledger { Remark, books, keeps_rules, replay }
 import ./orders { Order, Side }
 import ./planner
@@ -35,6 +35,8 @@ pub fn Controller.advance(edit self, now: Int) {
 }
 
 pub fn Controller.hear(edit self, event: Event) {
+  claim succeeds == books(old @bunker).accepts(event, old @bunker.plant)
+  claim (fails Refusal.off_course) == books(old @bunker).is_off_course(event)
   claim if fails { identical(self, old self) }
   claim if succeeds { @transcript == old @transcript + [Remark.heard(event)] }
 

@@ -49,11 +49,14 @@ pub spec fn replay(plant: Plant, transcript: [Remark]) -> Ledger {
   }
 }
 
-// Whether each command was allowed by all that had been said before it.
+// Whether each event fitted, and each command was allowed, by all that had been said before it.
 pub spec fn keeps_rules(plant: Plant, transcript: [Remark]) -> Bool {
   last = transcript.last() else return true
   before = transcript[..transcript.size - 1]
-  keeps_rules(plant, before) and if last is :sent(command) { replay(plant, before).allows(command) }
+  keeps_rules(plant, before) and match last {
+    :heard(event) => replay(plant, before).accepts(event, plant)
+    :sent(command) => replay(plant, before).allows(command)
+  }
 }
 
 pub spec fn at_start(plant: Plant) -> Ledger {
@@ -102,6 +105,26 @@ pub spec fn Ledger.allows(self, command: Command) -> Bool {
       and every open in @tipping { open.door != tip.door }
     :crane_alarm(_) | :door_alarm(_) => true
   }
+}
+
+pub spec fn Ledger.accepts(self, event: Event, plant: Plant) -> Bool {
+  match event {
+    :arrived(it) => not @is_here(it.truck) and it.kg <= plant.pile_kg
+    :tipped(it) => @place_at_doors(it.truck) is not none
+    :left(it) => @is_here(it.truck)
+    :grabbed(it) =>
+      @open_order(it.order) is some(order) and order.move is :grab(_, _, _) and it.kg <= @in_pit_kg
+    :done(it) => @open_order(it.order) is some(order) and order.move is not :grab(_, _, _)
+    :stalled(it) => @open_order(it.order) is not none and not @is_off_course(event)
+    :recovered(it) => @crane(it.crane).is_stalled
+    :level(it) => @place_of_hopper(it.hopper) is not none
+  }
+}
+
+pub spec fn Ledger.is_off_course(self, event: Event) -> Bool {
+  event is :stalled(it)
+    and @open_order(it.order) is some(order)
+    and not (order.stretch.from <= it.column <= order.stretch.to)
 }
 
 // An alarm frees nothing.
@@ -193,6 +216,10 @@ spec fn HopperEntry.after_feed(self, kg: Int) -> HopperEntry {
 
 spec fn Ledger.place_of_hopper(self, column: Int) -> Int? {
   @hoppers.find_where(hopper => hopper.column == column)
+}
+
+spec fn Ledger.is_here(self, name: Str) -> Bool {
+  @place_in_queue(name) is not none or @place_at_doors(name) is not none
 }
 
 spec fn Ledger.place_in_queue(self, name: Str) -> Int? {

@@ -13,14 +13,22 @@ pub type Command = crane(Order) | tip(Tipping) | crane_alarm(Order) | door_alarm
 pub type Controller {
   pub readonly bunker: Bunker,
   pub readonly transcript: ProofOnly<List<Remark>> = proof_only([]),
-  last_order: Int = 0,
+  last_order: Size = 0,
 }
   // The books change only by what was heard and sent, and every command was allowed at its time.
   claim books(@bunker) == replay(@bunker.plant, @transcript)
   claim keeps_rules(@bunker.plant, @transcript)
+  // No number is used twice, so a late answer to one order can't free another's stretch.
+  claim order_numbers(@transcript) == range_list(1, @last_order + 1)
   claim every method { @bunker.plant == old @bunker.plant }
 
 pub spec fn sent(commands: [Command]) -> [Remark] { commands.map(command => Remark.sent(command)) }
+
+spec fn order_numbers(transcript: [Remark]) -> [Int] {
+  last = transcript.last() else return []
+  before = order_numbers(transcript[..transcript.size - 1])
+  if last is :sent(:crane(order)) { before + [order.id] } else { before }
+}
 
 pub fn Controller.new(plant: Plant) -> Controller {
   claim result.bunker.plant == plant and result.transcript.size == 0
@@ -95,6 +103,7 @@ proof fn alarms_change_nothing(plant: Plant, transcript: [Remark], alarms: [Comm
   require every command in alarms { is_alarm(command) }
   claim replay(plant, transcript + sent(alarms)) == replay(plant, transcript)
   claim keeps_rules(plant, transcript + sent(alarms)) == keeps_rules(plant, transcript)
+  claim order_numbers(transcript + sent(alarms)) == order_numbers(transcript)
 
   if alarms.size > 0 {
     alarms_change_nothing(plant, transcript, alarms[..alarms.size - 1])

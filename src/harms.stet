@@ -1,0 +1,101 @@
+// What must never happen, said of the transcript itself. These claims don't mention the ledger, so
+// they'd catch a mistake in it too.
+import ./controller { Controller }
+import ./ledger { Remark, keeps_rules, replay }
+import ./orders { Order }
+import ./plant { Plant }
+import ./trucks { Tipping }
+
+// A crane is only sent into part of an earlier order's stretch once that order has been answered.
+pub proof fn no_crane_is_sent_at_another(controller: Controller, earlier: Int, later: Int) {
+  require 0 <= earlier < later < controller.transcript.size
+  claim if controller.transcript[earlier] is :sent(:crane(first))
+      and controller.transcript[later] is :sent(:crane(second))
+      and first.stretch.from <= second.stretch.to
+      and second.stretch.from <= first.stretch.to {
+    is_answered(first, controller.transcript[earlier..later])
+  }
+
+  held_so_far(controller.bunker.plant, controller.transcript, later)
+  order_stays_open(controller.bunker.plant, controller.transcript[..later], earlier)
+}
+
+// A crane is only sent beneath a door once each truck that was told to tip there has gone.
+pub proof fn no_crane_is_sent_under_a_truck(controller: Controller, earlier: Int, later: Int) {
+  require 0 <= earlier < later < controller.transcript.size
+  claim if controller.transcript[earlier] is :sent(:tip(tip))
+      and controller.transcript[later] is :sent(:crane(order))
+      and order.stretch.from <= tip.door <= order.stretch.to {
+    has_gone(tip, controller.transcript[earlier..later])
+  }
+
+  held_so_far(controller.bunker.plant, controller.transcript, later)
+  door_stays_open(controller.bunker.plant, controller.transcript[..later], earlier)
+}
+
+// A truck is only told to tip above an order's stretch once that order has been answered.
+pub proof fn no_truck_tips_onto_a_crane(controller: Controller, earlier: Int, later: Int) {
+  require 0 <= earlier < later < controller.transcript.size
+  claim if controller.transcript[earlier] is :sent(:crane(order))
+      and controller.transcript[later] is :sent(:tip(tip))
+      and order.stretch.from <= tip.door <= order.stretch.to {
+    is_answered(order, controller.transcript[earlier..later])
+  }
+
+  held_so_far(controller.bunker.plant, controller.transcript, later)
+  order_stays_open(controller.bunker.plant, controller.transcript[..later], earlier)
+}
+
+pub spec fn is_answered(order: Order, remarks: [Remark]) -> Bool {
+  any remark in remarks {
+    remark is :heard(:grabbed(it)) and it.order == order.id
+      or remark is :heard(:done(it)) and it.order == order.id
+      or remark is :heard(:stalled(it)) and it.order == order.id
+  }
+}
+
+pub spec fn has_gone(tip: Tipping, remarks: [Remark]) -> Bool {
+  any remark in remarks {
+    remark is :heard(:tipped(it) | :left(it)) and it.truck == tip.truck.name
+  }
+}
+
+proof fn held_so_far(plant: Plant, transcript: [Remark], at: Int) {
+  require keeps_rules(plant, transcript) and 0 <= at < transcript.size
+  claim keeps_rules(plant, transcript[..at])
+  claim if transcript[at] is :sent(command) { replay(plant, transcript[..at]).allows(command) }
+
+  if at < transcript.size - 1 { held_so_far(plant, transcript[..transcript.size - 1], at) }
+}
+
+proof fn orders_are_their_cranes(plant: Plant, transcript: [Remark]) {
+  claim if replay(plant, transcript).west.order is some(order) { order.crane is :west }
+  claim if replay(plant, transcript).east.order is some(order) { order.crane is :east }
+
+  if transcript.size > 0 {
+    orders_are_their_cranes(plant, transcript[..transcript.size - 1])
+  }
+}
+
+proof fn order_stays_open(plant: Plant, transcript: [Remark], at: Int) {
+  require keeps_rules(plant, transcript) and 0 <= at < transcript.size
+  claim if transcript[at] is :sent(:crane(order)) and not is_answered(order, transcript[at..]) {
+    replay(plant, transcript).crane(order.crane).order == order
+  }
+
+  before = transcript[..transcript.size - 1]
+  orders_are_their_cranes(plant, before)
+  if at < before.size { order_stays_open(plant, before, at) }
+}
+
+proof fn door_stays_open(plant: Plant, transcript: [Remark], at: Int) {
+  require keeps_rules(plant, transcript) and 0 <= at < transcript.size
+  claim if transcript[at] is :sent(:tip(tip)) and not has_gone(tip, transcript[at..]) {
+    any open in replay(plant, transcript).tipping {
+      open.door == tip.door and open.truck.name == tip.truck.name
+    }
+  }
+
+  before = transcript[..transcript.size - 1]
+  if at < before.size { door_stays_open(plant, before, at) }
+}

@@ -55,6 +55,7 @@ pub fn Bunker.apply(edit self, event: Event) {
   claim (fails Refusal.off_course) == books(old self).is_off_course(event)
   claim if fails { identical(self, old self) }
   claim if succeeds { books(self) == books(old self).after_event(event) }
+  claim if succeeds { books(old self).is_booked_to_its_pile(event, old @pit, @pit) }
   claim @plant == old @plant
 
   match event {

@@ -21,6 +21,7 @@ pub type Controller {
   // No number is used twice, so a late answer to one order can't free another's stretch.
   claim order_numbers(@transcript) == range_list(1, @last_order + 1)
   claim every method { @bunker.plant == old @bunker.plant }
+  claim every method except [hear] { @bunker.pit == old @bunker.pit }
 
 pub spec fn sent(commands: [Command]) -> [Remark] { commands.map(command => Remark.sent(command)) }
 
@@ -47,20 +48,38 @@ pub fn Controller.hear(edit self, event: Event) {
   claim (fails Refusal.off_course) == books(old @bunker).is_off_course(event)
   claim if fails { identical(self, old self) }
   claim if succeeds { @transcript == old @transcript + [Remark.heard(event)] }
+  claim if succeeds {
+    books(old @bunker).is_booked_to_its_pile(event, old @bunker.pit, @bunker.pit)
+  }
 
   @bunker.apply(event)
   @transcript = proof_only(@transcript + [Remark.heard(event)])
+}
+
+// Whether the truck's load fits on the pile beneath its door.
+pub spec fn fits(tip: Tipping, bunker: Bunker) -> Bool {
+  any at, cell in bunker.pit.cells {
+    cell.column == tip.door
+      and cell.row == 1
+      and bunker.pit.piles[at].kg + tip.truck.load.kg <= bunker.plant.pile_kg
+  }
 }
 
 // Starts all that can start, and returns the commands for it.
 pub fn Controller.direct(edit self) -> List<Command> {
   // The commands are just what the transcript gains, so the claims on it cover them.
   claim @transcript == old @transcript + sent(result)
+  claim every command in result {
+    if command is :tip(tip) { fits(tip, @bunker) }
+  }
 
   var commands = @raise_alarms()
   while @start_next() is some(command) {
     invariant @transcript == old @transcript + sent(commands)
-    invariant @bunker.plant == old @bunker.plant
+    invariant @bunker.plant == old @bunker.plant and @bunker.pit == old @bunker.pit
+    invariant every earlier in commands {
+      if earlier is :tip(tip) { fits(tip, old @bunker) }
+    }
 
     commands.push(command)
   }
@@ -131,9 +150,7 @@ fn Controller.start_next(edit self) -> Command? {
 
   // A door goes to the truck at the head of the queue, and only if its load fits beneath.
   claim if result is some(:tip(tip)) {
-    (old @bunker).gate.queue.first() == tip.truck
-      and @bunker.pit.pile(Cell { column: tip.door, row: 1 }).kg + tip.truck.load.kg
-        <= @bunker.plant.pile_kg
+    (old @bunker).gate.queue.first() == tip.truck and fits(tip, @bunker)
   }
 
   command: Command = match try planner.next_step(@bunker) {

@@ -8,7 +8,8 @@ import ./controller { Command }
 import ./events { Event }
 import ./hoppers { Hopper }
 import ./orders { Move, Order, Side }
-import ./plant { Plant }
+import ./pit { Pit, gains, gives }
+import ./plant { Cell, Column, Plant }
 import ./rail { Crane }
 import ./trucks { Truck }
 
@@ -21,7 +22,7 @@ pub spec data CraneEntry { column: Int, order: Order?, is_stalled: Bool, held_kg
 // A truck's weight is the one that it arrived with.
 pub spec data TruckEntry { name: Text, kg: Int }
 
-pub spec data DoorEntry { truck: TruckEntry, door: Int }
+pub spec data DoorEntry { truck: TruckEntry, door: Column }
 
 // `level_kg` is the last reading and all that has been fed since, or none before the first reading.
 pub spec data HopperEntry { column: Int, min_kg: Int, level_kg: Int?, fed_kg: Int }
@@ -264,6 +265,21 @@ spec fn goal(move: Move) -> Int {
     :grab(cell, _, _) | :drop(cell) => cell.column
     :feed(hopper) => hopper
     :park(column) => column
+  }
+}
+
+// Whether the event has changed just the piles that it should have.
+pub spec fn Ledger.is_booked_to_its_pile(self, event: Event, before: Pit, after: Pit) -> Bool {
+  if event is :tipped(it) and @place_at_doors(it.truck) is some(at) {
+    gains(before, after, Cell { column: @tipping[at].door, row: 1 }, @tipping[at].truck.kg)
+  } else if event is :grabbed(it)
+      and @open_order(it.order) is some(Order { move: :grab(cell, _, _), .. }) {
+    gives(before, after, cell, it.kg)
+  } else if event is :done(it)
+      and @open_order(it.order) is some(Order { crane, move: :drop(cell), .. }) {
+    gains(before, after, cell, @crane(crane).held_kg)
+  } else {
+    after.cells == before.cells and after.piles == before.piles
   }
 }
 

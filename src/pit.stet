@@ -16,6 +16,23 @@ pub type Pit {
   // Kilograms received equal kilograms fed, held in grabs and left in the pit.
   claim @received_kg == @fed_kg + @west_grab.kg + @east_grab.kg + @piles.sum(pile => pile.kg)
   claim @cells.size == @piles.size
+  claim every at, cell in @cells { cell.column == at / @rows + 1 and cell.row == at % @rows + 1 }
+
+// Whether the cell's pile has gained `kg`, and no other has changed.
+pub spec fn gains(before: Pit, after: Pit, cell: Cell, kg: Int) -> Bool {
+  after.cells == before.cells and every at, here in before.cells {
+    after.piles[at].kg == before.piles[at].kg + if here == cell { kg } else { 0 }
+  }
+}
+
+// Whether `kg` has come from the cell's pile, and only what that lacked from any other.
+pub spec fn gives(before: Pit, after: Pit, cell: Cell, kg: Int) -> Bool {
+  gains(before, after, cell, -kg)
+    or after.cells == before.cells and every at, here in before.cells {
+      after.piles[at].kg <= before.piles[at].kg
+        and if here == cell { before.piles[at].kg < kg and after.piles[at].kg == 0 }
+    }
+}
 
 pub fn Pit.new(plant: Plant) -> Pit {
   claim result.received_kg == plant.stock.sum(stock => stock.layers.sum(layer => layer.kg))
@@ -43,11 +60,18 @@ pub fn Pit.new(plant: Plant) -> Pit {
 
 fn index_of(cell: Cell, rows: Row) -> Int {
   require cell.row <= rows
+  claim every at: Size {
+    (at == result) == (cell.column == at / rows + 1 and cell.row == at % rows + 1)
+  }
 
   (cell.column - 1) * rows + cell.row - 1
 }
 
-pub fn Pit.pile(self, cell: Cell) -> read Pile { @piles[index_of(cell, @rows)] }
+pub fn Pit.pile(self, cell: Cell) -> read Pile {
+  claim any at, here in @cells { here == cell and result == @piles[at] }
+
+  @piles[index_of(cell, @rows)]
+}
 
 pub fn Pit.held(self, side: Side) -> Load {
   if side is :west { @west_grab } else { @east_grab }
@@ -57,6 +81,7 @@ pub fn Pit.left_kg(self) -> Int { @piles.sum(pile => pile.kg) }
 
 pub fn Pit.receive(edit self, cell: Cell, load: Load) {
   claim @received_kg == old @received_kg + load.kg and @fed_kg == old @fed_kg
+  claim gains(old self, self, cell, load.kg)
 
   @piles[index_of(cell, @rows)].add(load)
   @received_kg += load.kg
@@ -68,10 +93,15 @@ pub fn Pit.grab(edit self, side: Side, cell: Cell, kg: Size) {
   require kg <= @left_kg()
   claim @held(side).kg == (old self).held(side).kg + kg
   claim @held(side.other()) == (old self).held(side.other())
+  claim gives(old self, self, cell, kg)
   claim @received_kg == old @received_kg and @fed_kg == old @fed_kg
 
   var load = @piles[index_of(cell, @rows)].lift(kg)
+  spec first = @piles
+  spec first_kg = load.kg
   while load.kg < kg {
+    invariant @piles.size == first.size and every at, pile in @piles { pile.kg <= first[at].kg }
+    invariant if first_kg == kg { @piles == first and load.kg == kg }
     invariant @piles.sum(pile => pile.kg) + load.kg == (old @piles).sum(pile => pile.kg)
 
     nearest = nearest_waste(@cells, @piles, cell) else panic("the pit holds all that was grabbed")
@@ -92,6 +122,7 @@ fn nearest_waste(cells: [Cell], piles: [Pile], to: Cell) -> Int? {
 // Scatters what the crane holds, which blends it with the pile's top `depth_kg`.
 pub fn Pit.drop(edit self, side: Side, cell: Cell, depth_kg: Size) {
   claim @held(side).kg == 0
+  claim gains(old self, self, cell, (old self).held(side).kg)
   claim @received_kg == old @received_kg and @fed_kg == old @fed_kg
 
   edit grab = if side is :west { @west_grab } else { @east_grab }

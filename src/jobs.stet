@@ -1,6 +1,7 @@
 // Finds the best way for one crane to do one kind of work, within a given reach. The planner
 // decides which kind comes first.
 import ./bunker { Bunker }
+import ./duties
 import ./hoppers { Hopper }
 import ./orders { Move, Purpose, Side, Stretch }
 import ./plant { Cell }
@@ -27,6 +28,13 @@ data Sample { cell: Cell, pile_kg: Int, top: Load }
 
 fn samples(bunker: Bunker, reach: Stretch) -> List<Sample> {
   claim every sample in result { reach.has(sample.cell.column) }
+  claim every at, cell in bunker.pit.cells {
+    if reach.has(cell.column) {
+      any sample in result {
+        sample.cell == cell and sample.pile_kg == bunker.pit.piles[at].kg
+      }
+    }
+  }
 
   var found = List<Sample>()
   for at, cell in bunker.pit.cells {
@@ -48,13 +56,28 @@ fn route(bunker: Bunker, crane: Side, column: Int) -> Stretch {
   Stretch.at(bunker.rail.crane(crane).column).including(column)
 }
 
+pub spec fn has_waste(bunker: Bunker, crane: Side, reach: Stretch) -> Bool {
+  bunker.pit.held(crane).kg > 0 or any at, cell in bunker.pit.cells {
+    bunker.pit.piles[at].kg > 0 and not bunker.resting_until.has(cell) and reach.has(cell.column)
+  }
+}
+
 // Takes what the crane holds to the hopper, or else fetches the best load for it.
 pub fn feed(bunker: Bunker, crane: Side, reach: Stretch, hopper: Hopper) -> Job? {
   claim if result is some(job) and reach.has(bunker.rail.crane(crane).column) {
     job.crane == crane and job.stays_in(reach, bunker)
   }
 
-  claim if result is some(job) { not job.move.is_mixing() }
+  claim if result is some(job) {
+    not job.move.is_mixing() and duties.is_bound_for(job.move, hopper)
+  }
+
+  // A low hopper takes whatever there is.
+  claim if duties.is_unserved_and_low(bunker, hopper)
+      and reach.has(hopper.plan.column)
+      and has_waste(bunker, crane, reach) {
+    result is not none
+  }
 
   goal = hopper.plan.column
   if not reach.has(goal) { return none }

@@ -1,5 +1,9 @@
 // Decides what comes next. It only reads the bunker.
 import ./bunker { Bunker }
+import ./duties {
+  could_feed, feeds_a_low_hopper, is_bound_for, is_neglected, is_unserved_and_low,
+  neglects_a_hopper,
+}
 import ./hoppers { Hopper }
 import ./jobs { Job }
 import ./orders { Side, Stretch }
@@ -17,6 +21,11 @@ pub fn next_step(bunker: Bunker) -> Step? {
   claim if result is some(:send(job)) { is_safe(bunker, job) }
   claim if result is some(:send(job)) and job.move.is_mixing() {
     every hopper in bunker.hoppers { not hopper.may_be_low() }
+  }
+
+  // A low hopper comes before all other work.
+  claim if neglects_a_hopper(bunker) {
+    result is some(:send(job)) and feeds_a_low_hopper(bunker, job.move)
   }
 
   if (feed_low_hopper(bunker) else unload(bunker)) is some(job) { return :send(job) }
@@ -50,6 +59,11 @@ fn cheapest(bunker: Bunker, cranes: [Side], find: fn(Side, Stretch) -> Job?) -> 
 
 // The hoppers that no working crane is on its way to feed, emptiest first.
 fn unserved_hoppers(bunker: Bunker) -> List<Hopper> {
+  claim every hopper in result { bunker.hoppers.has(hopper) }
+  claim every hopper in bunker.hoppers {
+    if is_unserved_and_low(bunker, hopper) { result.has(hopper) }
+  }
+
   served = Side.all.filter_map(side => hopper_served_by(bunker, side))
   bunker.hoppers
     .filter(hopper => not served.has(hopper.plan.column))
@@ -66,15 +80,33 @@ fn hopper_served_by(bunker: Bunker, side: Side) -> Column? {
 }
 
 fn feed(bunker: Bunker, cranes: [Side], hopper: Hopper) -> Job? {
+  claim if result is some(job) { is_bound_for(job.move, hopper) }
+  claim every crane in cranes {
+    if is_unserved_and_low(bunker, hopper) and could_feed(bunker, crane, hopper) {
+      result is not none
+    }
+  }
+
   cheapest(bunker, cranes, (crane, reach) => jobs.feed(bunker, crane, reach, hopper))
 }
 
 // A load that's already in a grab gets there soonest, whatever it was meant for.
 fn feed_low_hopper(bunker: Bunker) -> Job? {
   claim if result is some(job) { is_safe(bunker, job) and not job.move.is_mixing() }
+  claim if result is some(job) { feeds_a_low_hopper(bunker, job.move) }
+  claim if neglects_a_hopper(bunker) { result is not none }
 
-  for hopper in unserved_hoppers(bunker) {
+  unserved = unserved_hoppers(bunker)
+  for at, hopper in unserved {
+    invariant every passed in unserved[..at] { not is_neglected(bunker, passed) }
+
     if not hopper.is_low() { continue }
+    prove every side in Side.all {
+      if could_feed(bunker, side, hopper) {
+        loaded_cranes(bunker).has(side) or empty_cranes(bunker).has(side)
+      }
+    }
+
     job = feed(bunker, loaded_cranes(bunker), hopper)
       else feed(bunker, empty_cranes(bunker), hopper)
     if job is not none { return job }

@@ -84,9 +84,25 @@ fn Rail.is_free(self, side: Side, stretch: Stretch) -> Bool {
   is_own_side and @tipping.all(tip => not stretch.has(tip.door))
 }
 
+// Whether the crane could go to the column without meeting the other one or a tipping truck.
+pub spec fn Rail.is_way_clear(self, side: Side, column: Int) -> Bool {
+  start = @crane(side).column
+  (if side is :west {
+    0 <= column < @east.stretch().from
+  } else {
+    @west.stretch().to < column <= @east_bay
+  })
+    and every tip in @tipping {
+      tip.door < min(start, column) or max(start, column) < tip.door
+    }
+}
+
 // All of the rail that the crane could be given now.
 pub fn Rail.reach(self, side: Side) -> Stretch {
   claim result.has(@crane(side).column) and @is_free(side, result)
+  claim every column: Int {
+    if @is_way_clear(side, column) { result.has(column) }
+  }
 
   var reach = @reach_up_to(side, @crane(side.other()).stretch())
   for tip in @tipping { reach = short_of(tip.door, reach, @crane(side).column) }

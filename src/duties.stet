@@ -1,0 +1,54 @@
+// Work that the worker mustn't leave undone. A worker that never gave an order would keep every
+// rule in the ledger, but not these. Only proofs use them.
+import ./bunker { Bunker }
+import ./hoppers { Hopper }
+import ./orders { Move, Side }
+import ./rail { Crane }
+
+// Whether a crane stands idle that could start to feed a low hopper, which no other is seeing to.
+pub spec fn neglects_a_hopper(bunker: Bunker) -> Bool {
+  any hopper in bunker.hoppers { is_neglected(bunker, hopper) }
+}
+
+pub spec fn is_neglected(bunker: Bunker, hopper: Hopper) -> Bool {
+  is_unserved_and_low(bunker, hopper)
+    and (could_feed(bunker, :west, hopper) or could_feed(bunker, :east, hopper))
+}
+
+pub spec fn feeds_a_low_hopper(bunker: Bunker, move: Move) -> Bool {
+  any hopper in bunker.hoppers { is_low(hopper) and is_bound_for(move, hopper) }
+}
+
+pub spec fn is_low(hopper: Hopper) -> Bool {
+  hopper.level_kg is some(kg) and kg < hopper.plan.min_kg
+}
+
+// The minimum is under the maximum in any plant file that's accepted.
+pub spec fn is_unserved_and_low(bunker: Bunker, hopper: Hopper) -> Bool {
+  is_low(hopper)
+    and hopper.plan.min_kg <= hopper.plan.max_kg
+    and not serves(bunker.rail.west, hopper)
+    and not serves(bunker.rail.east, hopper)
+}
+
+// A crane that's overdue or stalled isn't counted on.
+pub spec fn serves(crane: Crane, hopper: Hopper) -> Bool {
+  crane.condition is :working and crane.order is some(order) and is_bound_for(order.move, hopper)
+}
+
+pub spec fn is_bound_for(move: Move, hopper: Hopper) -> Bool {
+  move is :feed(column) | :grab(_, _, :feed(column)) and column == hopper.plan.column
+}
+
+// The crane is free, can get to the hopper, and holds a load or can get to one.
+pub spec fn could_feed(bunker: Bunker, side: Side, hopper: Hopper) -> Bool {
+  crane = bunker.rail.crane(side)
+  crane.order is none
+    and crane.condition is :working
+    and bunker.rail.is_way_clear(side, hopper.plan.column)
+    and (bunker.pit.held(side).kg > 0 or any at, cell in bunker.pit.cells {
+      bunker.pit.piles[at].kg > 0
+        and not bunker.resting_until.has(cell)
+        and bunker.rail.is_way_clear(side, cell.column)
+    })
+}

@@ -3,7 +3,7 @@
 import ./bunker { Bunker }
 import ./hoppers { Hopper }
 import ./orders { Move, Side }
-import ./rail { Crane }
+import ./rail { Crane, Rail }
 
 // Whether a crane stands idle that could start to feed a low hopper, which no other is seeing to.
 pub spec fn neglects_a_hopper(bunker: Bunker) -> Bool {
@@ -51,4 +51,25 @@ pub spec fn could_feed(bunker: Bunker, side: Side, hopper: Hopper) -> Bool {
         and not bunker.resting_until.has(cell)
         and bunker.rail.is_way_clear(side, cell.column)
     })
+}
+
+// Whether the first truck in the queue could have a door, with no hopper low to excuse its wait.
+pub spec fn neglects_a_truck(bunker: Bunker) -> Bool {
+  not bunker.hoppers.any(hopper => is_low(hopper)) and has_door_for_first_truck(bunker)
+}
+
+pub spec fn has_door_for_first_truck(bunker: Bunker) -> Bool {
+  bunker.gate.queue.first() is some(truck) and any door in bunker.plant.doors {
+    is_door_free(bunker.rail, door) and any at, cell in bunker.pit.cells {
+      cell.column == door
+        and cell.row == 1
+        and bunker.pit.piles[at].kg + truck.load.kg <= bunker.plant.pile_kg
+    }
+  }
+}
+
+spec fn is_door_free(rail: Rail, door: Int) -> Bool {
+  not rail.west.stretch().has(door)
+    and not rail.east.stretch().has(door)
+    and every tip in rail.tipping { tip.door != door }
 }

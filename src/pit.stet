@@ -69,6 +69,9 @@ fn index_of(cell: Cell, rows: Row) -> Int {
 
 pub fn Pit.pile(self, cell: Cell) -> read Pile {
   claim any at, here in @cells { here == cell and result == @piles[at] }
+  claim every at, here in @cells {
+    if here == cell { result == @piles[at] }
+  }
 
   @piles[index_of(cell, @rows)]
 }

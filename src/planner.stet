@@ -1,8 +1,8 @@
 // Decides what comes next. It only reads the bunker.
 import ./bunker { Bunker }
 import ./duties {
-  could_feed, feeds_a_low_hopper, is_bound_for, is_neglected, is_unserved_and_low,
-  neglects_a_hopper,
+  could_feed, feeds_a_low_hopper, has_door_for_first_truck, is_bound_for, is_neglected,
+  is_unserved_and_low, neglects_a_hopper, neglects_a_truck,
 }
 import ./hoppers { Hopper }
 import ./jobs { Job }
@@ -27,6 +27,8 @@ pub fn next_step(bunker: Bunker) -> Step? {
   claim if neglects_a_hopper(bunker) {
     result is some(:send(job)) and feeds_a_low_hopper(bunker, job.move)
   }
+
+  claim if neglects_a_truck(bunker) { result is not none }
 
   if (feed_low_hopper(bunker) else unload(bunker)) is some(job) { return :send(job) }
 
@@ -145,6 +147,7 @@ fn unload(bunker: Bunker) -> Job? {
 // Of the free doors where the first truck's load fits, the one with least waste beneath it.
 fn best_door(bunker: Bunker) -> Column? {
   claim if result is some(door) { bunker.rail.can_open(door) }
+  claim if has_door_for_first_truck(bunker) { result is not none }
 
   truck = try bunker.gate.queue.first()
   bunker.plant.doors

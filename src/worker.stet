@@ -7,6 +7,7 @@ import queue { Queue }
 import tasks
 import ./controller { Controller }
 import ./events { Event, Refusal }
+import ./ledger { Remark, books }
 import ./messages { Message, RefusedLine }
 import ./plant { Plant }
 import ./report { Report }
@@ -18,10 +19,17 @@ pub type Failure = input_failed(io.Error) | output_failed(io.Error) | crane_off_
 data Line { number: Int, bytes: List<u8> }
 
 type Worker { controller: Controller, refused_lines: Int = 0, off_course_line: Int? = none }
+  claim every method {
+    if old @off_course_line is not none { @off_course_line is not none }
+  }
 
 // Works until the input ends or the task is canceled, and then sends a last report. Returns the
 // number of lines that it refused.
 pub fn run(plant: Plant, report_every: Duration) -> Int {
+  // The claims on these two cover all that the controller hears and orders.
+  claim never uses Controller.hear except [Worker.answer]
+  claim never uses Controller.direct except [Worker.commands]
+
   Queue<Line>.new(queue_size).with_handle(inbox => {
     Queue<Message>.new(queue_size).with_handle(outbox => {
       // A cancel stops only the listener. The others finish what it has handed on.
@@ -94,7 +102,39 @@ fn direct(
   worker.refused_lines
 }
 
+// Whether the transcript has gained just these messages' commands, in order.
+spec fn is_told(messages: [Message], before: [Remark], after: [Remark]) -> Bool {
+  before.is_prefix_of(after)
+    and after.size == before.size + messages.size
+    and every at, message in messages {
+      after[before.size + at] is :sent(command) and message.says(command)
+    }
+}
+
+spec fn is_refusal(messages: [Message], line: Line, before: [Remark], after: [Remark]) -> Bool {
+  messages.first() is some(:refused(refused))
+    and refused.line == line.number
+    and is_told(messages[1..], before, after)
+}
+
 fn Worker.answer(edit self, line: Line) -> List<Message> {
+  // The controller hears the line's event, or else the plant is told that it was refused.
+  claim if line.bytes.trim().is_empty() {
+    is_told(result, old @controller.transcript, @controller.transcript)
+  } else if json.decode<Event>(line.bytes) returns event
+      and books(old @controller.bunker).accepts(event, old @controller.bunker.plant) {
+    is_told(result, old @controller.transcript + [Remark.heard(event)], @controller.transcript)
+  } else {
+    is_refusal(result, line, old @controller.transcript, @controller.transcript)
+  }
+
+  // A crane that's off course stops all orders, at once and for good.
+  claim if not line.bytes.trim().is_empty()
+      and json.decode<Event>(line.bytes) returns event
+      and books(old @controller.bunker).is_off_course(event) {
+    @off_course_line is not none and result.size == 1
+  }
+
   if line.bytes.trim().is_empty() { return @commands() }
   event = json.decode<Event>(line.bytes) catch e { return @refuse(line, "{e}") }
   @controller.hear(event) catch refusal {
@@ -106,12 +146,17 @@ fn Worker.answer(edit self, line: Line) -> List<Message> {
 }
 
 fn Worker.refuse(edit self, line: Line, reason: Str) -> List<Message> {
+  claim is_refusal(result, line, old @controller.transcript, @controller.transcript)
+
   @refused_lines += 1
   [Message.refused(RefusedLine { line: line.number, reason })] + @commands()
 }
 
 // With a crane off course, no stretch of the rail is known to be clear, so there are none.
 fn Worker.commands(edit self) -> List<Message> {
+  claim is_told(result, old @controller.transcript, @controller.transcript)
+  claim if old @off_course_line is not none { result.is_empty() }
+
   if @off_course_line is not none { return [] }
   @controller.direct().map(command => Message.of(command))
 }

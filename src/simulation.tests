@@ -15,6 +15,11 @@ fn expect_rules(simulation: Simulation, plant: Plant, conditions: Conditions, ex
   expect open_doors.all(open => cranes.all(crane => crane.column != open.door))
   if exchange.heard.is_empty() { return }
 
+  // Only a heavy grab can overfill a hopper, and the site's are at most 5% over.
+  expect plant.hoppers.all(
+    hopper => hopper_kg.get(hopper.column) is some(kg) and kg <= hopper.max_kg + plant.grab_kg / 20
+  )
+
   pit = simulation.controller.bunker.pit
   expect cranes[0].held_kg == pit.west_grab.kg and cranes[1].held_kg == pit.east_grab.kg
   if exchange.sent.is_empty() { return }
@@ -115,6 +120,9 @@ type Share = Int where 0 <= it <= 200
 type Columns = Int where 1 <= it <= 5
 type Rows = Int where 2 <= it <= 3
 
+// The site's cranes and trucks outlast the shorter ones, and so become overdue.
+type ShortTimeout = Int where 1 <= it <= 300
+
 // `spare` is the hopper's room beyond the one grab that it has to have above its minimum.
 data HopperSize { place: Place, minimum: Share, spare: Share }
 
@@ -133,6 +141,8 @@ data Shape {
   piles: [PileShape; 15],
   target_heat: Heat,
   heat_tolerance: Heat,
+  order_timeout_s: ShortTimeout,
+  tipping_timeout_s: ShortTimeout,
 }
 
 fn Shape.column(self, place: Place) -> Column { (place - 1) % @columns + 1 }
@@ -165,6 +175,8 @@ fn Shape.plant(self) -> Plant {
     hoppers: hoppers.values(),
     target_heat: @target_heat,
     heat_tolerance: @heat_tolerance,
+    order_timeout_s: @order_timeout_s,
+    tipping_timeout_s: @tipping_timeout_s,
     stock,
   }
 }

@@ -2,8 +2,9 @@
 import ./events { Arrival, CraneName, Level, OrderId, Stall, TruckName, Weighing }
 import ./orders { Side }
 import ./plant { Cell, HopperPlan, Stock }
-import ./report { Report }
+import ./report { FurnaceReport, Report }
 import ./samples { dry, good, pile, small_plant, wet }
+import ./trucks { Waits }
 import ./waste { Heat, Weight }
 
 fn describe(command: Command) -> Text {
@@ -237,6 +238,89 @@ test "nothing is mixed until every hopper has been read" {
   var c = Controller.new(small_plant(unmixed))
   expect c.on([level(2, 12_000)]) == ""
   expect c.on([level(7, 12_000)]) == "west grabs 3000 at 2,2 to mix"
+}
+
+test "a held load is put down, then doors are given out, then hoppers topped up" {
+  var c = start([pile(1, 1, 3000, good), pile(7, 2, 9000, good)])
+  expect c.at(0) == "west grabs 3000 at 1,1 to clear"
+  expect c.on([level(7, 9000), arrived("A", 100), c.grabbed(:west, 3000)])
+    == "west drops at 1,2; A tips at 4; east grabs 3000 at 7,2 to feed(7)"
+}
+
+test "topping up comes before clearing, and clearing before mixing" {
+  var c = start([pile(2, 2, 9000, good), pile(8, 1, 3000, good)])
+  expect c.on([level(2, 9000)])
+    == "west grabs 3000 at 2,2 to feed(2); east grabs 3000 at 8,1 to clear"
+
+  c = start(unmixed + [pile(8, 1, 3000, good)])
+  expect c.at(0) == "east grabs 3000 at 8,1 to clear; west grabs 3000 at 2,2 to mix"
+}
+
+test "a truck gets the door with least waste beneath it" {
+  (trench, door) = each((4, 5), (5, 4))
+  var c = start(with_full_storage(pile(trench, 1, 3000, good)))
+  expect c.on([arrived("A", 100)]) == "A tips at {door}"
+}
+
+test "nothing is mixed while a truck waits" {
+  var c = start(unmixed)
+  expect c.on([arrived("A", 100), arrived("B", 100), arrived("C", 100)])
+    == "A tips at 4; B tips at 5"
+  expect c.on([:left(TruckName { truck: "C" })]) == "west grabs 3000 at 2,2 to mix"
+}
+
+test "a timeout runs from its own order" {
+  var c = start([pile(1, 2, 9000, good)])
+  expect c.at(1000) == ""
+  expect c.on([level(2, 0), arrived("A", 100)]) == "west grabs 3000 at 1,2 to feed(2); A tips at 4"
+  expect c.at(1300) == ""
+  expect c.at(1301) == "west is overdue"
+  expect c.at(1900) == ""
+  expect c.at(1901) == "A is overdue"
+}
+
+test "a wait runs from arrival until the truck gets a door or leaves" {
+  var c = start([])
+  c.advance(100)
+  expect c.on(["A", "B", "C", "D", "E"].map(truck => arrived(truck, 0)))
+    == "A tips at 4; B tips at 5"
+  c.advance(150)
+  expect c.on([tipped("A")]) == "C tips at 4"
+  c.advance(200)
+  expect c.on([:left(TruckName { truck: "D" })]) == ""
+  c.advance(300)
+
+  // They've waited for 0, 0, 50, 100 and 200 seconds.
+  report = Report.of(c.bunker)
+  expect report.waits == Waits { mean_s: 70, longest_s: 200 }
+  expect report.waiting_trucks == 1 and report.tipping_trucks == 2
+}
+
+test "a furnace's report is of what it was fed, and of how long it went short" {
+  var c = start([pile(2, 2, 3000, good), pile(3, 2, 1000, wet)])
+  expect c.on([level(2, 0)]) == "west grabs 3000 at 2,2 to feed(2)"
+  expect c.on([c.grabbed(:west, 3000)]) == "west feeds 2"
+  c.advance(40)
+  expect c.on([c.done(:west)]) == "west grabs 1000 at 3,2 to feed(2)"
+  expect c.on([c.grabbed(:west, 1000)]) == "west feeds 2"
+  c.advance(100)
+  c.hear(c.done(:west))
+  expect Report.of(c.bunker).furnaces[0] == FurnaceReport {
+    hopper: 2,
+    fed_kg: 4000,
+    mean_heat: 9000,
+    heat_deviation: 1732,
+    on_target_percent: 75,
+    low_s: 100,
+    empty_s: 40,
+  }
+}
+
+test "a crane that can't put its load down takes no other" {
+  plant = small_plant(with_full_storage(pile(1, 1, 9000, good)))
+  var c = Controller.new(Plant { ..plant, grab_kg: 2999 })
+  expect c.at(0) == "west grabs 2999 at 1,1 to clear"
+  expect c.on([c.grabbed(:west, 3000)]) == "west parks at 0"
 }
 
 // What a faulty plant might say, aimed at the orders and trucks that exist.

@@ -56,6 +56,19 @@ test "a bad file is named, with what's wrong" with scenarios {
   })
 }
 
+test "a file that can't be parsed, or a bad option, stops it before any order" with scenarios {
+  (command, file, contents, start) = each(
+    ("run plant", "plant", "\{", "bunker: plant: "),
+    ("simulate plant trucks", "trucks", "{header}\"A", "bunker: trucks: "),
+    ("run plant --report-every 0s", "trucks", "", "bunker: "),
+  )
+  with_tool(() => {
+    write_file(file, contents)
+    result = run_command(command, input: low_hopper)
+    expect result.exit_code == 2 and result.stdout == "" and result.stderr.starts_with(start)
+  })
+}
+
 const low_hopper = `{"type":"level","hopper":2,"kg":0}`
 
 fn messages_in(output: Str) -> List<Message> {
@@ -120,6 +133,21 @@ test "alarms and reports come while the plant is silent, and a signal ends with 
     process.signal(each(:term, :int))
     expect process.wait_for_exit(1s) == 0
     expect types_in(process.stdout()) == "grab report crane_overdue report"
+  })
+}
+
+test "an overdue truck keeps its door, and its load is booked when it does tip" with scenarios {
+  with_tool(() => {
+    process = start_command("run plant --report-every 1h")
+    process.type_text(`{"type":"arrived","truck":"A","kg":8000,"heat":7000}` + "\n")
+    wait(1000s)
+    process.type_text(`{"type":"arrived","truck":"B","kg":1,"heat":7000}` + "\n")
+    process.type_text(`{"type":"tipped","truck":"A"}` + "\n")
+    process.close_input()
+    expect process.wait_for_exit(5s) == 0
+    expect types_in(process.stdout()) == "tip truck_overdue tip grab report"
+    expect process.stdout().contains(`{"type":"tip","truck":"B","door":5}`)
+    expect process.stdout().contains(`"received_kg":26000,`)
   })
 }
 

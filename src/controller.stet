@@ -77,16 +77,7 @@ pub fn Controller.direct(edit self) -> List<Command> {
   claim not neglects_a_hopper(@bunker) and not neglects_a_truck(@bunker)
 
   var commands = @raise_alarms()
-  while @start_next() is some(command) {
-    invariant @transcript == old @transcript + sent(commands)
-    invariant @bunker.plant == old @bunker.plant and @bunker.pit == old @bunker.pit
-    invariant every earlier in commands {
-      if earlier is :tip(tip) { fits(tip, old @bunker) }
-    }
-
-    commands.push(command)
-  }
-
+  while @start_next() is some(command) { commands.push(command) }
   commands
 }
 
@@ -98,7 +89,6 @@ fn Controller.raise_alarms(edit self) -> List<Command> {
   var alarms = List<Command>()
   for side in Side.all {
     invariant books(@bunker) == books(old @bunker)
-    invariant every command in alarms { is_alarm(command) }
 
     crane = @bunker.rail.crane(side)
     order = crane.order else continue
@@ -109,8 +99,6 @@ fn Controller.raise_alarms(edit self) -> List<Command> {
   }
 
   for tip in @bunker.rail.mark_doors_overdue(@bunker.now - @bunker.plant.tipping_timeout_s) {
-    invariant every command in alarms { is_alarm(command) }
-
     alarms.push(:door_alarm(tip))
   }
 

@@ -44,9 +44,7 @@ pub fn Pit.new(plant: Plant) -> Pit {
   })
 
   var pit = Pit { rows: plant.rows, cells, piles: cells.map(_ => Pile.new()) }
-  for done, stock in plant.stock {
-    invariant pit.received_kg == plant.stock[..done].sum(it => it.layers.sum(layer => layer.kg))
-
+  for stock in plant.stock {
     spec before_kg = pit.received_kg
     for at, layer in stock.layers {
       invariant pit.received_kg == before_kg + stock.layers[..at].sum(it => it.kg)

@@ -57,9 +57,9 @@ pub fn Controller.hear(edit self, event: Event) {
   @transcript = proof_only(@transcript + [Remark.heard(event)])
 }
 
-// Whether the truck's load fits on the pile beneath its door.
+// Whether the door is one of the plant's, and the truck's load fits on the pile beneath it.
 pub spec fn fits(tip: Tipping, bunker: Bunker) -> Bool {
-  any at, cell in bunker.pit.cells {
+  bunker.plant.doors.has(tip.door) and any at, cell in bunker.pit.cells {
     cell.column == tip.door
       and cell.row == 1
       and bunker.pit.piles[at].kg + tip.truck.load.kg <= bunker.plant.pile_kg

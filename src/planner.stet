@@ -146,7 +146,7 @@ fn unload(bunker: Bunker) -> Job? {
 
 // Of the free doors where the first truck's load fits, the one with least waste beneath it.
 fn best_door(bunker: Bunker) -> Column? {
-  claim if result is some(door) { bunker.rail.can_open(door) }
+  claim if result is some(door) { bunker.plant.doors.has(door) and bunker.rail.can_open(door) }
   claim if has_door_for_first_truck(bunker) { result is not none }
 
   truck = try bunker.gate.queue.first()

@@ -7,6 +7,8 @@
   So a tipping truck closes the rail at its column.
 - **Does a low hopper stop a mix that has begun?** An order that was sent isn't recalled. But no new
   grab is taken for mixing, and a grab that's already full goes to the hopper if it can.
+- **May a heavy grab put a hopper over `max_kg`?** Taken as yes, but only if the hopper is low or
+  empty. Otherwise a crane could hold the load for good while the furnace starves.
 - **Is the waste that's in the pit at the start "received"?** Taken as yes, or the kilograms
   couldn't balance.
 - **What happens at a restart?** Nothing is saved. The worker takes it that the cranes are empty and
@@ -22,7 +24,7 @@
 3. A hopper below its minimum comes before mixing.
 4. Kilograms received equal kilograms fed, held in grabs and left in the pit.
 5. Trucks get doors in the order that they arrived, and only where their load fits.
-6. A light grab or a stalled crane doesn't stop the work that can still be done.
+6. A light or heavy grab or a stalled crane doesn't stop the work that can still be done.
 
 ## Other rules
 - Work goes in this order: feed a low hopper, put down a held load, give out doors, top up a hopper
@@ -32,7 +34,6 @@
 - A hopper isn't fed before its first reading, and nothing is mixed until each has had one.
 - A hopper that's over a third of the way from its minimum to its maximum only gets new grabs that
   are on target.
-- A hopper that's low or empty takes a held load even if a heavy grab would put it over `max_kg`.
 - Nothing is mixed while a truck waits.
 - A truck gets the free door with least waste beneath it. One whose load exceeds `pile_kg` is
   refused, and so is one whose name is already waiting or tipping.

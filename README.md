@@ -61,23 +61,58 @@ It stops at the end of its input, Ctrl-C or SIGTERM. It exits with 1 if it refus
 bad option or file, 3 if its output was lost, and 4 if a crane reported a stall outside its stretch.
 
 ## What's proved
-These hold for every plant and every run of events. They're about what the worker orders and books,
-so they rely on cranes and trucks doing as they're told.
-- The cranes are never given overlapping stretches of rail, and each order's way lies in its stretch.
-- No crane's stretch is beneath a door where a truck has been told to tip and hasn't yet gone.
-- No grab is ordered for mixing while a hopper is below its minimum, by its last reading and what
-  it has been fed since.
-- Kilograms received equal kilograms fed, held in grabs and left in the pit, in the books and in a
-  report's balance.
-- A door only goes to the truck at the head of the queue, and only if its load fits beneath.
-- A refused event changes nothing.
+These hold for every plant and every run of events. They're proved of a transcript of all that the
+controller has heard and sent, by the rules in src/ledger.stet. src/harms.stet says what must never
+happen without using those rules, and src/duties.stet says what work can't be left undone.
+
+**Safety**
+- A crane keeps its whole stretch until it answers that order, overdue or not, and then the column
+  where it stands. The other crane is never sent into either, and no truck is told to tip there.
+- No crane is sent beneath a door from when a truck is told to tip there until that truck's own
+  `tipped` or `left`, and no other truck gets that door.
+- An order goes only to a crane that has none and isn't stalled, its way lies in its stretch, and
+  its number is new.
+
+**Feeding**
+- No grab is ordered for mixing until every hopper has been read, or while one is below its minimum
+  by its last reading and what it has been fed since.
+- If no working crane is on its way to a low hopper, and an idle one has a clear way to it and to
+  some waste, then feeding a low hopper is the next thing ordered. A pile that's resting after a
+  light grab doesn't count.
+
+**Kilograms**
+- Kilograms received equal kilograms fed, held in grabs and left in the pit. Received is the opening
+  stock and what the trucks that tipped weighed on arrival, and a crane holds what its grab weighed.
+- A tipped or dropped load is added to its own pile alone. A grab comes from its own pile, and only
+  what that lacks from others.
+- A report has those totals and each hopper's kilograms, and its piles add up to what's in the pit.
+
+**Trucks**
+- Trucks get doors in the order that they arrived, and only where the load fits beneath, by the books.
+- Unless a hopper is low, the first truck isn't left waiting when a door where it fits is free.
+
+**Lines in and out**
+- An event is refused just when it doesn't fit what has been said before, and then changes nothing.
+- The live worker answers a line that isn't blank by booking its event or by refusing it by its
+  number, and then with the controller's commands, in order. Each such message has its command's
+  kind and all of its fields.
+- Once a crane has reported a stall outside its stretch, nothing more is ordered.
+
+### Where the proofs stop
+- They're about what's said. They rely on cranes and trucks doing as they're told, on true weights
+  and readings, and on the start that's described above.
+- They begin at a line that has been read and end at a message, before it's written as JSON. The
+  `simulate` command shares the controller's proofs, but its own loop and its plant have none.
+- They cover calls that return. Overflow, indexes and a few other conditions, such as that only a
+  hopper is fed, are checked at run time, and a failure stops the program.
 
 ## What's only tested
-- That the work gets done: a low hopper is fed first, every truck gets a door, mixing ends, and
-  light grabs and stalls are worked around. Generated plants and faults are run until all of their
-  waste is burned, and judged by the simulated plant's own positions and weights.
-- That each event is booked to the right truck, crane and pile, and that trucks queue as they arrive.
+- That all of the work gets done in the end: every truck tips, mixing ends, and light grabs, heavy
+  grabs and stalls are worked around. Generated plants of up to 5 columns, with any size of grab,
+  piles of up to 3 grabs, varied hoppers, stock and timeouts, are run until all of their waste is
+  burned, and judged by the simulated plant's own positions and weights.
+- That no pile ends up over `pile_kg`, and that only a heavy grab puts a hopper over `max_kg`.
+- The order of the work after a low hopper, and the choice of door, pile and crane.
+- When a crane or a truck becomes overdue, and when a pile rests.
 - Heat values, feed quality, waits, and the text and JSON that go in and out.
-- The live worker's tasks, timeouts and signals.
-
-Overflow and indexes are checked at run time wherever they aren't proved.
+- The live worker's tasks, which carry lines in and messages out, and its clock and signals.

@@ -160,6 +160,24 @@ test "the worker stops when nobody takes its orders" with scenarios {
   })
 }
 
+test "no message is lost, repeated or out of order, however the tasks take turns" with scenarios {
+  with_tool(() => {
+    input = """
+      {low_hopper}
+      \{"type":"arrived","truck":"A","kg":8000,"heat":7000}
+      \{"type":"done","order":1}
+      \{"type":"grabbed","order":1,"kg":2900}
+      \{"type":"tipped","truck":"A"}
+      """
+    simulate(only: [], () => {
+      result = run_command("run plant", input: input)
+      expect result.exit_code == 1
+      expect types_in(result.stdout) == "grab tip refused feed grab report"
+      expect result.stdout.contains(`"received_kg":26000,"fed_kg":0,"in_grabs_kg":2900,`)
+    })
+  })
+}
+
 // The site hears of each order up to a few seconds late, as it would over a real link.
 test "the live worker runs a busy plant safely, however its tasks take turns" with scenarios {
   set_time_limit(120s)

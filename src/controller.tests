@@ -228,6 +228,17 @@ test "a truck that's stuck at its door doesn't hold up the others for good" {
   expect c.at(901) == "A is overdue; B tips at 5"
 }
 
+test "a crane that a truck has shut in doesn't park beneath the door that the next one needs" {
+  var c = start([pile(8, 2, 3000, good)])
+  expect c.on([level(2, 4000)]) == "east grabs 3000 at 8,2 to feed(2)"
+  expect c.on([c.grabbed(:east, 3000)]) == "east feeds 2"
+  expect c.on([c.done(:east), arrived("A", 0), arrived("B", 0)])
+    == "A tips at 4; B tips at 5; east parks at 3"
+  expect c.on([c.done(:east), tipped("A")]) == "east parks at 4"
+  expect c.on([c.done(:east), arrived("C", 0)]) == "east parks at 3"
+  expect c.on([c.done(:east)]) == "C tips at 4"
+}
+
 test "a well-filled hopper passes up waste that's off target" {
   var c = start([pile(2, 2, 9000, wet)])
   expect c.on([level(2, 7334)]) == ""

@@ -1,0 +1,101 @@
+// Every small jam: trucks that never leave their doors, and cranes that never recover.
+import ./events { Arrival, Level, OrderId, Weighing }
+import ./orders { Move, Order }
+import ./plant { HopperPlan, Plant }
+import ./samples { good, pile, small_plant }
+import ./trucks { Tipping }
+
+const columns = 4
+
+type Wall = no_door | free_door | stuck_truck
+
+// `walls` has an entry for each column of the pit.
+data Jam { walls: List<Wall>, west: Int, east: Int, stalled: Side? }
+
+fn all_jams() -> List<Jam> {
+  var jams = List<Jam>()
+  stalls: List<Side?> = [none, :west, :east]
+  for code in 0..3.pow(columns) {
+    walls = List.filled_by(columns, at => Wall.all[code / 3.pow(at) % 3])
+    for east in 1..=columns + 1 {
+      for west in 0..east {
+        for stalled in stalls { jams.push(Jam { walls, west, east, stalled }) }
+      }
+    }
+  }
+
+  jams.filter(jam => jam.with_wall(:stuck_truck).all(door => door != jam.west and door != jam.east))
+}
+
+fn Jam.with_wall(self, wall: Wall) -> List<Column> {
+  List.filled_by(columns, at => Column(at + 1)).filter(column => @walls[column - 1] == wall)
+}
+
+// Whether the cranes could get out from beneath some door, by trying each place for each.
+fn Jam.could_open_a_door(self) -> Bool {
+  for east in 1..=columns + 1 {
+    for west in 0..east {
+      if @can_move(:west, @west, west)
+          and @can_move(:east, @east, east)
+          and @with_wall(:free_door).any(door => door != west and door != east) {
+        return true
+      }
+    }
+  }
+
+  false
+}
+
+fn Jam.can_move(self, side: Side, from: Int, to: Int) -> Bool {
+  if @stalled == side { return from == to }
+  @with_wall(:stuck_truck).all(door => door < min(from, to) or max(from, to) < door)
+}
+
+// The jam, with one more truck waiting, one hopper and one grab of waste.
+fn Jam.bunker(self, hopper: Column, level_kg: u16, waste_at: Column) -> Bunker {
+  var bunker = Bunker.new(Plant {
+    ..small_plant([pile(waste_at, 2, 3000, good)]),
+    columns,
+    doors: @with_wall(:free_door) + @with_wall(:stuck_truck),
+    hoppers: [HopperPlan { column: hopper, min_kg: 5000, max_kg: 12_000 }],
+  })
+
+  for (side, column) in [(Side.west, @west), (Side.east, @east)] {
+    stretch = Stretch.at(bunker.rail.bay(side)).including(column)
+    bunker.rail.send(Order { id: 1, crane: side, move: :park(column), stretch, sent_at: 0 })
+    bunker.rail.stop(side, column, if @stalled == side { :stalled } else { :working })
+  }
+
+  for door in @with_wall(:stuck_truck) {
+    bunker.apply(:arrived(Arrival { truck: "{door}", kg: 100, heat: good }))
+    truck = bunker.gate.release(0, 0)
+    bunker.rail.open_door(Tipping { truck, door, since: 0, is_overdue: true })
+  }
+
+  bunker.apply(:level(Level { hopper, kg: level_kg }))
+  bunker.apply(:arrived(Arrival { truck: "next", kg: 100, heat: good }))
+  bunker
+}
+
+// Carries out each job at once, until a door opens or there's nothing to do.
+fn opens_a_door(take bunker: Bunker) -> Bool {
+  for id in 1..=20 {
+    step = next_step(bunker) else return false
+    :send(Job { crane, move, stretch, .. }) = step else return true
+    bunker.rail.send(Order { id, crane, move, stretch, sent_at: 0 })
+    bunker.apply(
+      if move is :grab(_, kg, _) {
+        :grabbed(Weighing { order: id, kg })
+      } else {
+        :done(OrderId { order: id })
+      }
+    )
+  }
+
+  panic("the cranes never come to rest")
+}
+
+test "in any jam, a truck gets a door if the cranes could make way for it" {
+  jam = each(all_jams())
+  expect opens_a_door(jam.bunker(1, 12_000, 1)) == jam.could_open_a_door()
+}

@@ -29,6 +29,8 @@
 ## Other rules
 - Work goes in this order: feed a low hopper, put down a held load, give out doors, top up a hopper
   that has room for a full grab, clear the trench, mix, and park. A crane with nothing to do parks.
+- A crane parks as near to its bay as it can, but makes way for a truck that's waiting for the door
+  above it.
 - While a tipping truck or the other crane keeps an idle crane from a low hopper, no door opens and
   no other grab begins. A stalled or overdue crane, or an overdue truck, isn't waited for.
 - A hopper isn't fed before its first reading, and nothing is mixed until each has had one.

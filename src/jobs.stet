@@ -4,7 +4,7 @@ import ./bunker { Bunker }
 import ./duties
 import ./hoppers { Hopper }
 import ./orders { Move, Purpose, Side, Stretch }
-import ./plant { Cell }
+import ./plant { Cell, Column }
 import ./waste { Load, blend }
 
 // A job's cost is in kJ/kg off target. These say what else is as bad as that.
@@ -192,15 +192,20 @@ pub fn mix(bunker: Bunker, crane: Side, reach: Stretch) -> Job? {
   none
 }
 
-// Goes as near to the crane's bay as it can, where it's in nobody's way.
-pub fn park(bunker: Bunker, crane: Side, reach: Stretch) -> Job? {
+// Goes as near to the crane's bay as it can, but not beneath one of `doors` if there's a choice.
+pub fn park(bunker: Bunker, crane: Side, reach: Stretch, doors: [Column]) -> Job? {
   claim if result is some(job) and reach.has(bunker.rail.crane(crane).column) {
     job.crane == crane and job.stays_in(reach, bunker)
   }
 
   claim if result is some(job) { not job.move.is_mixing() }
 
-  goal = if crane is :west { reach.from } else { reach.to }
+  goal = List
+      .filled_by(reach.to - reach.from + 1, at => reach.from + at)
+      .min_by(
+        column => (doors.any(door => door == column), distance(column, bunker.rail.bay(crane)))
+      )
+    else panic("a crane's reach has the column where it stands")
   if goal == bunker.rail.crane(crane).column { return none }
   Job { crane, move: :park(goal), stretch: route(bunker, crane, goal), cost: 0 }
 }

@@ -33,14 +33,10 @@ pub fn next_step(bunker: Bunker) -> Step? {
   if (feed_low_hopper(bunker) else unload(bunker)) is some(job) { return :send(job) }
 
   // Starting nothing new lets the doors and the other crane clear the way.
-  if not is_low_hopper_cut_off(bunker) {
-    if best_door(bunker) is some(door) { return :open(door) }
-    if (top_up(bunker) else clear(bunker) else mix(bunker)) is some(job) { return :send(job) }
-  }
-
-  :send(
-    try cheapest(bunker, idle_cranes(bunker), (crane, reach) => jobs.park(bunker, crane, reach))
-  )
+  if is_low_hopper_cut_off(bunker) { return :send(try park(bunker, avoiding: [])) }
+  if best_door(bunker) is some(door) { return :open(door) }
+  if (top_up(bunker) else clear(bunker) else mix(bunker)) is some(job) { return :send(job) }
+  :send(try park(bunker, avoiding: doors_with_room(bunker)))
 }
 
 fn idle_cranes(bunker: Bunker) -> List<Side> {
@@ -149,11 +145,15 @@ fn best_door(bunker: Bunker) -> Column? {
   claim if result is some(door) { bunker.plant.doors.has(door) and bunker.rail.can_open(door) }
   claim if has_door_for_first_truck(bunker) { result is not none }
 
-  truck = try bunker.gate.queue.first()
-  bunker.plant.doors
+  doors_with_room(bunker)
     .filter(door => bunker.rail.can_open(door))
-    .filter(door => trench_kg(bunker, door) + truck.load.kg <= bunker.plant.pile_kg)
     .min_by(door => trench_kg(bunker, door))
+}
+
+// The doors, free or not, where the first truck's load fits.
+fn doors_with_room(bunker: Bunker) -> List<Column> {
+  truck = bunker.gate.queue.first() else return []
+  bunker.plant.doors.filter(door => trench_kg(bunker, door) + truck.load.kg <= bunker.plant.pile_kg)
 }
 
 fn trench_kg(bunker: Bunker, door: Column) -> Int {
@@ -186,4 +186,10 @@ fn mix(bunker: Bunker) -> Job? {
   }
 
   cheapest(bunker, empty_cranes(bunker), (crane, reach) => jobs.mix(bunker, crane, reach))
+}
+
+fn park(bunker: Bunker, avoiding: [Column]) -> Job? {
+  claim if result is some(job) { is_safe(bunker, job) and not job.move.is_mixing() }
+
+  cheapest(bunker, idle_cranes(bunker), (crane, reach) => jobs.park(bunker, crane, reach, avoiding))
 }

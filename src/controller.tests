@@ -239,6 +239,21 @@ test "a crane that a truck has shut in doesn't park beneath the door that the ne
   expect c.on([c.done(:east)]) == "C tips at 4"
 }
 
+test "two stuck trucks that shut both cranes in don't hold up the others" {
+  plant = small_plant([pile(3, 1, 3000, good), pile(6, 1, 3000, good)])
+  hopper = HopperPlan { column: 3, min_kg: 5000, max_kg: 12_000 }
+  var c = Controller.new(Plant { ..plant, doors: [2, 7, 8], hoppers: [hopper] })
+  expect c.at(0) == "west grabs 3000 at 3,1 to clear; east grabs 3000 at 6,1 to clear"
+  expect c.on([c.grabbed(:west, 3000), c.grabbed(:east, 3000), arrived("A", 0), arrived("B", 0)])
+    == "west drops at 3,2; east drops at 6,2; A tips at 2; B tips at 7"
+  expect c.on([c.done(:west), c.done(:east), level(3, 0)]) == "west grabs 3000 at 3,2 to feed(3)"
+  expect c.on([c.grabbed(:west, 3000)]) == "west feeds 3"
+
+  // The hopper is still low, but west is at it and east is above the only waste.
+  expect c.on([c.done(:west), arrived("C", 0)]) == ""
+  expect c.at(901) == "A is overdue; B is overdue; C tips at 8"
+}
+
 test "a well-filled hopper passes up waste that's off target" {
   var c = start([pile(2, 2, 9000, wet)])
   expect c.on([level(2, 7334)]) == ""

@@ -1,7 +1,7 @@
 // Turns events and the passing of time into commands for the plant. It uses no ports, so the live
 // worker and the simulator run the same code.
 import ./bunker { Bunker }
-import ./duties { feeds_a_low_hopper, neglects_a_hopper, neglects_a_truck }
+import ./duties { feeds_a_low_hopper, neglects_a_hopper, neglects_a_truck, strands_a_truck }
 import ./events { Event, Refusal }
 import ./ledger { Remark, books, keeps_rules, replay }
 import ./orders { Order, Side }
@@ -75,6 +75,7 @@ pub fn Controller.direct(edit self) -> List<Command> {
   }
 
   claim not neglects_a_hopper(@bunker) and not neglects_a_truck(@bunker)
+  claim not strands_a_truck(@bunker)
 
   var commands = @raise_alarms()
   while @start_next() is some(command) { commands.push(command) }
@@ -140,6 +141,7 @@ fn Controller.start_next(edit self) -> Command? {
   }
 
   claim if result is none { identical(self, old self) and not neglects_a_truck(@bunker) }
+  claim if result is none { not strands_a_truck(@bunker) }
 
   // What's sent out is what the rail has on record, so the rail's claims cover it.
   claim if result is some(:crane(order)) { @bunker.rail.crane(order.crane).order == order }

@@ -58,6 +58,13 @@ pub spec fn neglects_a_truck(bunker: Bunker) -> Bool {
   not bunker.hoppers.any(hopper => is_low(hopper)) and has_door_for_first_truck(bunker)
 }
 
+// Whether the first truck could have a door, and there's nothing under way to wait for.
+pub spec fn strands_a_truck(bunker: Bunker) -> Bool {
+  has_door_for_first_truck(bunker)
+    and bunker.rail.is_at_a_standstill()
+    and every hopper in bunker.hoppers { hopper.plan.min_kg <= hopper.plan.max_kg }
+}
+
 pub spec fn has_door_for_first_truck(bunker: Bunker) -> Bool {
   bunker.gate.queue.first() is some(truck) and any door in bunker.plant.doors {
     is_door_free(bunker.rail, door) and any at, cell in bunker.pit.cells {

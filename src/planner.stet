@@ -2,7 +2,7 @@
 import ./bunker { Bunker }
 import ./duties {
   could_feed, feeds_a_low_hopper, has_door_for_first_truck, is_bound_for, is_neglected,
-  is_unserved_and_low, neglects_a_hopper, neglects_a_truck,
+  is_unserved_and_low, neglects_a_hopper, neglects_a_truck, strands_a_truck,
 }
 import ./hoppers { Hopper }
 import ./jobs { Job }
@@ -28,7 +28,7 @@ pub fn next_step(bunker: Bunker) -> Step? {
     result is some(:send(job)) and feeds_a_low_hopper(bunker, job.move)
   }
 
-  claim if neglects_a_truck(bunker) { result is not none }
+  claim if neglects_a_truck(bunker) or strands_a_truck(bunker) { result is not none }
 
   if (feed_low_hopper(bunker) else unload(bunker)) is some(job) { return :send(job) }
 

@@ -5,7 +5,7 @@ import ./plant { HopperPlan, Plant }
 import ./samples { good, pile, small_plant }
 import ./trucks { Tipping }
 
-const columns = 4
+const columns = 5
 
 type Wall = no_door | free_door | stuck_truck
 
@@ -97,5 +97,11 @@ fn opens_a_door(take bunker: Bunker) -> Bool {
 
 test "in any jam, a truck gets a door if the cranes could make way for it" {
   jam = each(all_jams())
-  expect opens_a_door(jam.bunker(1, 12_000, 1)) == jam.could_open_a_door()
+  for hopper in 1..=columns {
+    for waste_at in 1..=columns {
+      for level_kg in [u16(0), 12_000] {
+        expect opens_a_door(jam.bunker(hopper, level_kg, waste_at)) == jam.could_open_a_door()
+      }
+    }
+  }
 }

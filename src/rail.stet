@@ -97,6 +97,13 @@ pub spec fn Rail.is_way_clear(self, side: Side, column: Int) -> Bool {
     }
 }
 
+// No crane is at work and no truck is tipping, apart from those that are overdue.
+pub spec fn Rail.is_at_a_standstill(self) -> Bool {
+  (@west.order is none or @west.condition is not :working)
+    and (@east.order is none or @east.condition is not :working)
+    and every tip in @tipping { tip.is_overdue }
+}
+
 // All of the rail that the crane could be given now.
 pub fn Rail.reach(self, side: Side) -> Stretch {
   claim result.has(@crane(side).column) and @is_free(side, result)

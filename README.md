@@ -89,7 +89,8 @@ happen without using those rules, and src/duties.stet says what work can't be le
 
 **Trucks**
 - Trucks get doors in the order that they arrived, and only where the load fits beneath, by the books.
-- Unless a hopper is low, the first truck isn't left waiting when a door where it fits is free.
+- Unless a hopper is low, the first truck isn't left waiting when a door where it fits is free. Even
+  with one low, it only waits while a crane is at work or a truck is tipping that isn't overdue.
 
 **Lines in and out**
 - An event is refused just when it doesn't fit what has been said before, and then changes nothing.
@@ -111,6 +112,8 @@ happen without using those rules, and src/duties.stet says what work can't be le
   grabs and stalls are worked around. Generated plants of up to 5 columns, with any size of grab,
   piles of up to 3 grabs, varied hoppers, stock and timeouts, are run until all of their waste is
   burned, and judged by the simulated plant's own positions and weights.
+- That a crane moves from beneath a door that a truck needs. Every layout of doors, stuck trucks and
+  cranes in 5 columns is tried.
 - That no pile ends up over `pile_kg`, and that only a heavy grab puts a hopper over `max_kg`.
 - The order of the work after a low hopper, and the choice of door, pile and crane.
 - When a crane or a truck becomes overdue, and when a pile rests.

@@ -28,6 +28,12 @@ data Sample { cell: Cell, pile_kg: Int, top: Load }
 
 fn samples(bunker: Bunker, reach: Stretch) -> List<Sample> {
   claim every sample in result { reach.has(sample.cell.column) }
+  claim every sample in result {
+    any at, cell in bunker.pit.cells {
+      sample.cell == cell and sample.pile_kg == bunker.pit.piles[at].kg
+    }
+  }
+
   claim every at, cell in bunker.pit.cells {
     if reach.has(cell.column) {
       any sample in result {
@@ -70,6 +76,10 @@ pub fn feed(bunker: Bunker, crane: Side, reach: Stretch, hopper: Hopper) -> Job?
 
   claim if result is some(job) {
     not job.move.is_mixing() and duties.is_bound_for(job.move, hopper)
+  }
+
+  claim if result is not none {
+    reach.has(hopper.plan.column) and has_waste(bunker, crane, reach)
   }
 
   // A low hopper takes whatever there is.
@@ -199,12 +209,16 @@ pub fn park(bunker: Bunker, crane: Side, reach: Stretch, doors: [Column]) -> Job
   }
 
   claim if result is some(job) { not job.move.is_mixing() }
+  claim if result is none
+      and doors.is_empty()
+      and 0 <= reach.from
+      and reach.to <= bunker.rail.east_bay {
+    bunker.rail.crane(crane).column == if crane is :west { reach.from } else { reach.to }
+  }
 
-  goal = List
-      .filled_by(reach.to - reach.from + 1, at => reach.from + at)
-      .min_by(
-        column => (doors.any(door => door == column), distance(column, bunker.rail.bay(crane)))
-      )
+  columns = List.filled_by(reach.to - reach.from + 1, at => reach.from + at)
+  bay = bunker.rail.bay(crane)
+  goal = columns.min_by(column => (doors.any(door => door == column), distance(column, bay)))
     else panic("a crane's reach has the column where it stands")
   if goal == bunker.rail.crane(crane).column { return none }
   Job { crane, move: :park(goal), stretch: route(bunker, crane, goal), cost: 0 }

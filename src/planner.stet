@@ -115,6 +115,10 @@ fn feed_low_hopper(bunker: Bunker) -> Job? {
 
 // Whether an idle crane could feed a low hopper, but for a tipping truck or the other crane.
 fn is_low_hopper_cut_off(bunker: Bunker) -> Bool {
+  claim if result and strands_a_truck(bunker) {
+    neglects_a_hopper(bunker) or bunker.rail.can_retreat(:west) or bunker.rail.can_retreat(:east)
+  }
+
   unserved_hoppers(bunker).any(
     hopper => hopper.is_low() and idle_cranes(bunker).any(crane => {
       jobs.feed(bunker, crane, bunker.rail.eventual_reach(crane), hopper) is not none
@@ -190,6 +194,10 @@ fn mix(bunker: Bunker) -> Job? {
 
 fn park(bunker: Bunker, avoiding: [Column]) -> Job? {
   claim if result is some(job) { is_safe(bunker, job) and not job.move.is_mixing() }
+  claim if avoiding.is_empty()
+      and (bunker.rail.can_retreat(:west) or bunker.rail.can_retreat(:east)) {
+    result is not none
+  }
 
   cheapest(bunker, idle_cranes(bunker), (crane, reach) => jobs.park(bunker, crane, reach, avoiding))
 }

@@ -104,6 +104,12 @@ pub spec fn Rail.is_at_a_standstill(self) -> Bool {
     and every tip in @tipping { tip.is_overdue }
 }
 
+// Whether the crane could get any nearer to its bay.
+pub spec fn Rail.can_retreat(self, side: Side) -> Bool {
+  @crane(side).is_idle()
+    and @is_way_clear(side, @crane(side).column + if side is :west { -1 } else { 1 })
+}
+
 // All of the rail that the crane could be given now.
 pub fn Rail.reach(self, side: Side) -> Stretch {
   claim result.has(@crane(side).column) and @is_free(side, result)
@@ -119,14 +125,38 @@ pub fn Rail.reach(self, side: Side) -> Stretch {
 
 // What the crane will be able to reach once all that's on time has got out of its way.
 pub fn Rail.eventual_reach(self, side: Side) -> Stretch {
+  claim if @is_at_a_standstill() and not @can_retreat(side.other()) {
+    every column: Int {
+      if result.has(column) { @is_way_clear(side, column) }
+    }
+  }
+
   other = @crane(side.other())
   obstacle = if other.condition is :working {
-    Stretch.at(@bay(side.other()))
+    Stretch.at(@farthest_retreat(side.other()))
   } else {
     other.stretch()
   }
 
-  var reach = @reach_up_to(side, obstacle)
+  @short_of_overdue_trucks(side, @reach_up_to(side, obstacle))
+}
+
+// The crane's bay, or as near to it as the overdue trucks let it get.
+fn Rail.farthest_retreat(self, side: Side) -> Int {
+  way = @short_of_overdue_trucks(side, Stretch { from: 0, to: @east_bay })
+  if side is :west { way.from } else { way.to }
+}
+
+fn Rail.short_of_overdue_trucks(self, side: Side, stretch: Stretch) -> Stretch {
+  claim stretch.from <= result.from and result.to <= stretch.to
+  claim if stretch.has(@crane(side).column) { result.has(@crane(side).column) }
+  claim every tip in @tipping {
+    if tip.is_overdue {
+      if tip.door < @crane(side).column { tip.door < result.from } else { result.to < tip.door }
+    }
+  }
+
+  var reach = stretch
   for tip in @tipping {
     if tip.is_overdue { reach = short_of(tip.door, reach, @crane(side).column) }
   }

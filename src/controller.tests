@@ -113,6 +113,19 @@ test "after a light grab, the rest comes from another pile" {
   expect c.at(120) == "west grabs 3000 at 2,2 to feed(2)"
 }
 
+test "piles that yield nothing don't keep a low hopper from good waste, however slow the crane" {
+  grab_s = each(35, 130, 290)
+  cells = [(1, 2), (1, 3), (2, 2), (2, 3), (3, 2), (4, 3)]
+  var c = start(cells.map(((column, row)) => pile(column, row, 9000, good)))
+  var said = c.on([level(2, 0)]), grabs = 0
+  while said != "west grabs 3000 at 4,3 to feed(2)" {
+    grabs += 1
+    expect grabs <= 50
+    c.advance(grabs * grab_s)
+    said = c.on([c.grabbed(:west, 0)])
+  }
+}
+
 test "the other crane takes over from one that stalls" {
   var c = start([pile(1, 2, 9000, good), pile(3, 2, 9000, dry)])
   expect c.on([level(2, 4000)]) == "west grabs 3000 at 1,2 to feed(2)"

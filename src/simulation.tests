@@ -85,11 +85,17 @@ fn deliveries_of(trucks: [(u8, Weight, Heat)]) -> List<Delivery> {
   })
 }
 
+// Whether every truck has tipped, and all that they brought or the site began with has been fed.
+fn Simulation.has_burned(self, start: Site, deliveries: [Delivery]) -> Bool {
+  total_kg = start.pile_kg.values().sum() + deliveries.sum(it => Int(it.arrival.kg))
+  @controller.bunker.counts.tipped_trucks == deliveries.size
+    and @controller.bunker.pit.fed_kg >= total_kg
+}
+
 fn expect_all_burned(plant: Plant, deliveries: [Delivery], conditions: Conditions) {
   var simulation = Simulation.new(plant, deliveries, conditions)
-  total_kg = simulation.site.pile_kg.values().sum() + deliveries.sum(it => Int(it.arrival.kg))
-  while simulation.controller.bunker.counts.tipped_trucks < deliveries.size
-      or simulation.controller.bunker.pit.fed_kg < total_kg {
+  start = simulation.site
+  while not simulation.has_burned(start, deliveries) {
     expect simulation.site.now < 2 * day_s
     exchange = simulation.step()
     expect_rules(simulation, plant, conditions, exchange)
@@ -183,6 +189,12 @@ fn Shape.plant(self) -> Plant {
 
 type Convoy = List<(u8, Percent, Heat)> where it.size <= 4
 
+fn convoy_deliveries(convoy: Convoy, plant: Plant) -> List<Delivery> {
+  deliveries_of(
+    convoy.map(((time, percent, heat)) => (time, Weight(plant.pile_kg * percent / 100), heat))
+  )
+}
+
 test "whatever the sizes and the stock, the rules hold and all of the waste is burned in the end" (
   shape: Shape,
   convoy: Convoy,
@@ -192,12 +204,32 @@ test "whatever the sizes and the stock, the rules hold and all of the waste is b
 ) {
   set_time_limit(120s)
   plant = Plant.parse(json.encode(shape.plant()))
-  deliveries = deliveries_of(
-    convoy.map(((time, percent, heat)) => (time, Weight(plant.pile_kg * percent / 100), heat))
-  )
+  deliveries = convoy_deliveries(convoy, plant)
   burn_kg_per_hour = 30 * plant.grab_kg
   conditions = Conditions { burn_kg_per_hour, light_percent, stall_percent, seed }
   expect_all_burned(plant, deliveries, conditions)
+}
+
+// The books are only an estimate. Here they have piles in storage that aren't really there.
+test "whatever piles yield nothing, every truck tips and all of the real waste is burned" (
+  shape: Shape,
+  is_real: [Bool; 15],
+  convoy: Convoy,
+  light_percent: FaultPercent,
+  seed: u16,
+) {
+  set_time_limit(120s)
+  plant = shape.plant()
+  stock = plant.stock.filter(it => it.row == 1 or is_real[3 * (it.column - 1) + it.row - 1])
+  deliveries = convoy_deliveries(convoy, plant)
+  burn_kg_per_hour = 30 * plant.grab_kg
+  conditions = Conditions { burn_kg_per_hour, light_percent, stall_percent: 0, seed }
+  site = Site.new(Plant { ..plant, stock }, deliveries, conditions)
+  var simulation = Simulation { site, controller: Controller.new(plant) }
+  while not simulation.has_burned(site, deliveries) {
+    expect simulation.site.now < 2 * day_s
+    _ = simulation.step()
+  }
 }
 
 test "mixing comes to an end" (heats: [Heat; 5], heat_tolerance: u8) {

@@ -41,7 +41,9 @@
   refused, and so is one whose name is already waiting or tipping.
 - A wait runs from arrival until the truck gets a door or leaves. Reports count unfinished ones too.
 - A grab is light if it's under three quarters of what was ordered. Its pile is then left alone for
-  two minutes.
+  two minutes, or until new waste lands on it.
+- Piles that yield under a tenth twice running are tried again one at a time, with two minutes and
+  the time of a grab between them. So the more there are, the longer each one rests.
 - A grab that outweighs its pile takes the rest from the nearest piles. One that outweighs the whole
   pit is refused.
 - An overdue crane keeps its whole stretch until it answers, and an overdue truck keeps its door.

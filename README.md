@@ -111,7 +111,8 @@ happen without using those rules, and src/duties.stet says what work can't be le
 - That all of the work gets done in the end: every truck tips, mixing ends, and light grabs, heavy
   grabs and stalls are worked around. Generated plants of up to 5 columns, with any size of grab,
   piles of up to 3 grabs, varied hoppers, stock and timeouts, are run until all of their waste is
-  burned, and judged by the simulated plant's own positions and weights.
+  burned, and judged by the simulated plant's own positions and weights. They're also run with
+  piles on the books that aren't really there.
 - That a crane moves from beneath a door that a truck needs. Every layout of doors, stuck trucks and
   cranes in 5 columns is tried.
 - That no pile ends up over `pile_kg`, and that only a heavy grab puts a hopper over `max_kg`.

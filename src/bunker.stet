@@ -33,6 +33,8 @@ pub data Bunker {
   // The cranes whose loads were grabbed for a hopper.
   carrying_feed: Set<Side> = Set(),
   resting_until: Map<Cell, Int> = Map(),
+  // The piles whose last grab brought up next to nothing.
+  missed: Set<Cell> = Set(),
   counts: Counts = Counts {},
 }
 
@@ -96,7 +98,9 @@ fn Bunker.admit(edit self, arrival: Arrival) {
 
 fn Bunker.book_tipping(edit self, name: Str) {
   tip = @rail.close_door(name) else fail Refusal.not_at_door
-  @pit.receive(Cell { column: tip.door, row: 1 }, tip.truck.load)
+  cell = Cell { column: tip.door, row: 1 }
+  @pit.receive(cell, tip.truck.load)
+  @resting_until.swap_remove(cell)
   @counts.tipped_trucks += 1
 }
 
@@ -111,6 +115,8 @@ fn Bunker.book_departure(edit self, name: Str) {
 }
 
 fn is_light(kg: Int, ordered_kg: Int) -> Bool { 4 * kg < 3 * ordered_kg }
+
+fn is_miss(kg: Int, ordered_kg: Int) -> Bool { 10 * kg < ordered_kg }
 
 fn Bunker.book_grab(edit self, order: Order, kg: Size) {
   :grab(cell, ordered_kg, purpose) = order.move else fail Refusal.wrong_answer
@@ -127,14 +133,27 @@ fn Bunker.book_grab(edit self, order: Order, kg: Size) {
 
   if is_light(kg, ordered_kg) {
     @counts.light_grabs += 1
-    @resting_until[cell] = @now + rest_s
+    is_barren = is_miss(kg, ordered_kg) and @missed.has(cell)
+    @resting_until[cell] = if is_barren { @next_retry(order) } else { @now + rest_s }
   }
+
+  if is_miss(kg, ordered_kg) { @missed.add(cell) } else { @missed.swap_remove(cell) }
+}
+
+// Barren piles may never do better, so they wake one at a time, with room between them for a grab
+// like this one and a rest. However many there are, that leaves time for the other piles.
+fn Bunker.next_retry(self, grab: Order) -> Int {
+  last_waking = @resting_until.values().max() else @now
+  last_waking + min(@now - grab.sent_at, @plant.order_timeout_s) + rest_s
 }
 
 fn Bunker.book_done(edit self, order: Order) {
   match order.move {
     :grab(_, _, _) => fail Refusal.wrong_answer
-    :drop(cell) => @pit.drop(order.crane, cell, @plant.grab_kg)
+    :drop(cell) => {
+      @pit.drop(order.crane, cell, @plant.grab_kg)
+      @resting_until.swap_remove(cell)
+    }
     :feed(column) => {
       at = @hopper_at(column) else panic("only hoppers are fed")
       load = @pit.feed(order.crane)

@@ -9,7 +9,8 @@ fn stocked() -> Bunker { Bunker.new(small_plant([pile(3, 2, 10_000, good)])) }
 
 // Gives the west crane order 1, with the rail as far as column 3.
 fn Bunker.send(edit self, move: Move) {
-  @rail.send(Order { id: 1, crane: :west, move, stretch: Stretch { from: 0, to: 3 }, sent_at: 0 })
+  stretch = Stretch { from: 0, to: 3 }
+  @rail.send(Order { id: 1, crane: :west, move, stretch, sent_at: @now })
 }
 
 fn arrival(truck: Str, kg: u16) -> Event { :arrived(Arrival { truck, kg, heat: wet }) }
@@ -47,6 +48,45 @@ test "a grab is booked as weighed, and a light one rests its pile" {
   bunker.advance(119)
   expect bunker.resting_until.has(source) == is_rested
   bunker.advance(120)
+  expect bunker.resting_until.is_empty()
+}
+
+// Has the west crane take `seconds` over a grab of 3,000 kg, and returns how long its pile rests.
+fn Bunker.rest_after(edit self, cell: Cell, kg: u16, seconds: Int = 0) -> Int? {
+  @send(:grab(cell, 3000, :clear))
+  @advance(@now + seconds)
+  @apply(:grabbed(Weighing { order: 1, kg }))
+  @resting_until.get(cell).map(until => until - @now)
+}
+
+test "piles that miss twice running wake one at a time" {
+  var bunker = stocked()
+  other = Cell { column: 3, row: 3 }
+  expect bunker.rest_after(source, 299) == 120 and bunker.rest_after(other, 0) == 120
+  bunker.advance(120)
+  expect bunker.rest_after(source, 299, seconds: 30) == 150
+  expect bunker.rest_after(other, 0, seconds: 30) == 120 + 150
+
+  // An overdue grab counts as the timeout, and a tenth of a grab ends the run.
+  bunker.advance(1000)
+  expect bunker.rest_after(source, 0, seconds: 9000) == 300 + 120
+  bunker.advance(20_000)
+  expect bunker.rest_after(source, 300, seconds: 30) == 120
+  bunker.advance(30_000)
+  expect bunker.rest_after(source, 0, seconds: 30) == 120
+}
+
+test "new waste ends a pile's rest" {
+  var bunker = stocked()
+  expect bunker.rest_after(source, 100) == 120
+  bunker.send(:drop(source))
+  bunker.apply(:done(OrderId { order: 1 }))
+  expect bunker.resting_until.is_empty()
+
+  bunker.resting_until[Cell { column: 4, row: 1 }] = 120
+  bunker.apply(arrival("A", 8000))
+  bunker.rail.open_door(Tipping { truck: bunker.gate.release(0, 0), door: 4, since: 0 })
+  bunker.apply(:tipped(TruckName { truck: "A" }))
   expect bunker.resting_until.is_empty()
 }
 

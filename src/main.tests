@@ -106,6 +106,14 @@ test "a bad line is refused, and the work goes on" with scenarios {
   })
 }
 
+test "two trucks' names are never read as one, and an extra field does no harm" with scenarios {
+  with_tool(() => {
+    arrived = `{"type":"arrived","truck":"A\ufffd","kg":8000,"heat":7000,"lane":2}`
+    result = run_command("run plant", input: arrived + "\n" + `{"type":"tipped","truck":"A\ud83d"}`)
+    expect types_in(result.stdout) == "tip refused report"
+  })
+}
+
 test "the worker stops when a crane is off course" with scenarios {
   with_tool(() => {
     process = start_command("run plant")

@@ -121,7 +121,7 @@ fn Worker.answer(edit self, line: Line) -> List<Message> {
   // The controller hears the line's event, or else the plant is told that it was refused.
   claim if line.bytes.trim().is_empty() {
     is_told(result, old @controller.transcript, @controller.transcript)
-  } else if json.decode<Event>(line.bytes) returns event
+  } else if json.decode_strict<Event>(line.bytes, ignores_unknown_names: true) returns event
       and books(old @controller.bunker).accepts(event, old @controller.bunker.plant) {
     is_told(result, old @controller.transcript + [Remark.heard(event)], @controller.transcript)
   } else {
@@ -130,13 +130,18 @@ fn Worker.answer(edit self, line: Line) -> List<Message> {
 
   // A crane that's off course stops all orders, at once and for good.
   claim if not line.bytes.trim().is_empty()
-      and json.decode<Event>(line.bytes) returns event
+      and json.decode_strict<Event>(line.bytes, ignores_unknown_names: true) returns event
       and books(old @controller.bunker).is_off_course(event) {
     @off_course_line is not none and result.size == 1
   }
 
   if line.bytes.trim().is_empty() { return @commands() }
-  event = json.decode<Event>(line.bytes) catch e { return @refuse(line, "{e}") }
+
+  // Plain `decode` would mend a garbled name, which could then be taken for another truck's.
+  event = json.decode_strict<Event>(line.bytes, ignores_unknown_names: true) catch e {
+    return @refuse(line, "{e}")
+  }
+
   @controller.hear(event) catch refusal {
     if refusal is :off_course { @off_course_line = line.number }
     return @refuse(line, refusal.message)

@@ -75,7 +75,8 @@ happen without using those rules, and src/duties.stet says what work can't be le
 
 **Feeding**
 - No grab is ordered for mixing until every hopper has been read, or while one is below its minimum
-  by its last reading and what it has been fed since.
+  by its last reading and what it has been fed since. A grab is then only for a hopper, or to clear
+  the trench.
 - If no working crane is on its way to a low hopper, and an idle one has a clear way to it and to
   some waste, then feeding a low hopper is the next thing ordered. A pile that's resting after a
   light grab doesn't count.

@@ -7,7 +7,7 @@ import ./bunker { Bunker }
 import ./controller { Command }
 import ./events { Event }
 import ./hoppers { Hopper }
-import ./orders { Move, Order, Side }
+import ./orders { Move, Order, Purpose, Side }
 import ./pit { Pit, gains, gives }
 import ./plant { Cell, Column, Plant }
 import ./rail { Crane }
@@ -94,7 +94,7 @@ pub spec fn Ledger.allows(self, command: Command) -> Bool {
         and every open in @tipping {
           open.door < order.stretch.from or order.stretch.to < open.door
         }
-        and if order.move is :grab(_, _, :mix) {
+        and if order.move is :grab(cell, _, purpose) and not is_urgent(cell, purpose) {
           every hopper in @hoppers { hopper.level_kg is some(kg) and kg >= hopper.min_kg }
         }
     }
@@ -106,6 +106,11 @@ pub spec fn Ledger.allows(self, command: Command) -> Bool {
       and every open in @tipping { open.door != tip.door }
     :crane_alarm(_) | :door_alarm(_) => true
   }
+}
+
+// The grabs that may be ordered while a hopper is low: for a hopper, or to clear the trench.
+spec fn is_urgent(cell: Cell, purpose: Purpose) -> Bool {
+  purpose is :feed(_) or purpose is :clear and cell.row == 1
 }
 
 pub spec fn Ledger.accepts(self, event: Event, plant: Plant) -> Bool {

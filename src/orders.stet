@@ -38,7 +38,10 @@ pub fn Move.column(self) -> Int {
   }
 }
 
-pub spec fn Move.is_mixing(self) -> Bool { self is :grab(_, _, :mix) }
+// A grab that takes waste from storage to storage is mixing, whatever it's called.
+pub spec fn Move.is_mixing(self) -> Bool {
+  self is :grab(_, _, :mix) or self is :grab(cell, _, :clear) and cell.row != 1
+}
 
 // The crane has `stretch` to itself until it answers. Times are seconds since the start.
 pub data Order { id: Int, crane: Side, move: Move, stretch: Stretch, sent_at: Int }

@@ -79,7 +79,7 @@ happen without using those rules, and src/duties.stet says what work can't be le
   the trench.
 - If no working crane is on its way to a low hopper, and an idle one has a clear way to it and to
   some waste, then feeding a low hopper is the next thing ordered. A pile that's resting after a
-  light grab doesn't count.
+  light grab doesn't count, until the time that was set for it is up.
 
 **Kilograms**
 - Kilograms received equal kilograms fed, held in grabs and left in the pit. Received is the opening
@@ -118,6 +118,6 @@ happen without using those rules, and src/duties.stet says what work can't be le
   cranes in 5 columns is tried.
 - That no pile ends up over `pile_kg`, and that only a heavy grab puts a hopper over `max_kg`.
 - The order of the work after a low hopper, and the choice of door, pile and crane.
-- When a crane or a truck becomes overdue, and when a pile rests.
+- When a crane or a truck becomes overdue, and which piles rest for how long.
 - Heat values, feed quality, waits, and the text and JSON that go in and out.
 - The live worker's tasks, which carry lines in and messages out, and its clock and signals.

@@ -46,6 +46,7 @@ pub fn Bunker.new(plant: Plant) -> Bunker {
 pub fn Bunker.advance(edit self, now: Int) {
   require now >= @now
   claim books(self) == books(old self) and @plant == old @plant
+  claim @now == now and every _, until in @resting_until { until > now }
 
   for edit hopper in @hoppers { hopper.pass_time(now - @now) }
   @now = now

@@ -41,6 +41,9 @@ pub fn Controller.new(plant: Plant) -> Controller {
 pub fn Controller.advance(edit self, now: Int) {
   claim @transcript == old @transcript
 
+  // A rest excuses a low hopper's wait, so none may outlast its time.
+  claim @bunker.now == now and every _, until in @bunker.resting_until { until > now }
+
   @bunker.advance(now)
 }
 

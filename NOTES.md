@@ -1,6 +1,22 @@
 # Notes
 
 ## Open questions about the spec
+- **What if a grab weighs more than the books have in the whole pit?** It's refused, since the
+  kilograms couldn't balance. But 1 kg of scale error on the last grab is enough, and the crane then
+  keeps its stretch, with any doors and hoppers in it, until the plant answers again with a weight
+  that fits. The alternative is to book the surplus as received.
+- **May waste that isn't really there be written off?** Taken as no, for the same reason. It stays in
+  the reports, is tried again for ever, and takes up room, so enough of it closes a door.
+- **Are the names of the trucks that are on site all different?** Taken as yes. A second truck of
+  the same name is refused, but a `left` for it would free the door where the first is tipping. The
+  alternative is for `tipped` and `left` to give the door too.
+- **How long can a hopper's reading be trusted?** Taken as until the next one. If its sensor goes
+  silent, the hopper isn't fed again, mixing goes on and there's no alarm. The alternative is a
+  timeout. A reading is also taken to include just the feeds whose `done` came before it.
+- **What if a crane's grab is broken, but it still answers?** Its piles get the blame, and it keeps
+  getting the work. The plant has to report it as `stalled` for the other crane to take over.
+- **Should one crane pass waste to the other?** Taken as no. That only matters if stuck trucks shut
+  both cranes in, with one at a hopper and the other above the only waste. The hopper then isn't fed.
 - **How does the worker reach the plant?** SPEC.md doesn't say. It reads events and writes orders as
   lines of JSON, and has a simulated plant for trying it out.
 - **Is a crane that only passes a door "beneath" it?** Taken as yes, since the bridge spans the pit.
@@ -13,7 +29,8 @@
   couldn't balance.
 - **What happens at a restart?** Nothing is saved. The worker takes it that the cranes are empty and
   in their bays and that no truck is tipping, so whoever starts it has to see to that. The last
-  report's `stock` can go in the plant file.
+  report's `stock` can go in the plant file, but it leaves out what's in the grabs. After a kill or a
+  SIGHUP, that report can be 15 minutes old.
 - **How does a crane mix?** Taken as scattering: a load that's dropped in the pit blends with the top
   grab's worth of that pile. A truck's load stays a layer of its own.
 
@@ -24,7 +41,8 @@
 3. A hopper below its minimum comes before mixing.
 4. Kilograms received equal kilograms fed, held in grabs and left in the pit.
 5. Trucks get doors in the order that they arrived, and only where their load fits.
-6. A light or heavy grab or a stalled crane doesn't stop the work that can still be done.
+6. A light or heavy grab, a stalled crane or a stuck truck doesn't stop the work that can still be
+   done, apart from the cases in the questions above.
 
 ## Other rules
 - Work goes in this order: feed a low hopper, put down a held load, give out doors, top up a hopper

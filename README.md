@@ -57,6 +57,9 @@ JSON object with a `type`.
 | `refused` | `line`, `reason`. That line has changed nothing |
 | `report` | The figures so far, every 15 minutes and at the end |
 
+An order stays open if its answer is refused, so answer it again. Send nothing more about a truck
+whose arrival was refused.
+
 It stops at the end of its input, Ctrl-C or SIGTERM. It exits with 1 if it refused a line, 2 for a
 bad option or file, 3 if its output was lost, and 4 if a crane reported a stall outside its stretch.
 
@@ -91,7 +94,7 @@ happen without using those rules, and src/duties.stet says what work can't be le
 **Trucks**
 - Trucks get doors in the order that they arrived, and only where the load fits beneath, by the books.
 - Unless a hopper is low, the first truck isn't left waiting when a door where it fits is free. Even
-  with one low, it only waits while a crane is at work or a truck is tipping that isn't overdue.
+  with one low, it then waits only while some order or tipping is under way and not yet overdue.
 
 **Lines in and out**
 - An event is refused just when it doesn't fit what has been said before, and then changes nothing.

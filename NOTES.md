@@ -5,8 +5,8 @@
   kilograms couldn't balance. But 1 kg of scale error on the last grab is enough, and the crane then
   keeps its stretch, with any doors and hoppers in it, until the plant answers again with a weight
   that fits. The alternative is to book the surplus as received.
-- **May waste that isn't really there be written off?** Taken as no, for the same reason. It stays in
-  the reports, is tried again for ever, and takes up room, so enough of it closes a door.
+- **May waste that isn't really there be written off?** Taken as no, for the same reason. It stays
+  in the reports, is tried again for ever, and takes up room, so enough of it closes a door.
 - **Are the names of the trucks that are on site all different?** Taken as yes. A second truck of
   the same name is refused, but a `left` for it would free the door where the first is tipping. The
   alternative is for `tipped` and `left` to give the door too.
@@ -16,7 +16,7 @@
 - **What if a crane's grab is broken, but it still answers?** Its piles get the blame, and it keeps
   getting the work. The plant has to report it as `stalled` for the other crane to take over.
 - **Should one crane pass waste to the other?** Taken as no. That only matters if stuck trucks shut
-  both cranes in, with one at a hopper and the other above the only waste. The hopper then isn't fed.
+  both cranes in, with one at a hopper and the other above the only waste. That hopper starves.
 - **How does the worker reach the plant?** SPEC.md doesn't say. It reads events and writes orders as
   lines of JSON, and has a simulated plant for trying it out.
 - **Is a crane that only passes a door "beneath" it?** Taken as yes, since the bridge spans the pit.
@@ -29,8 +29,8 @@
   couldn't balance.
 - **What happens at a restart?** Nothing is saved. The worker takes it that the cranes are empty and
   in their bays and that no truck is tipping, so whoever starts it has to see to that. The last
-  report's `stock` can go in the plant file, but it leaves out what's in the grabs. After a kill or a
-  SIGHUP, that report can be 15 minutes old.
+  report's `stock` can go in the plant file, but it leaves out what's in the grabs. After a kill or
+  a SIGHUP, that report can be 15 minutes old.
 - **How does a crane mix?** Taken as scattering: a load that's dropped in the pit blends with the top
   grab's worth of that pile. A truck's load stays a layer of its own.
 

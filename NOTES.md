@@ -12,27 +12,7 @@
   alternative is for `tipped` and `left` to give the door too.
 - **How long can a hopper's reading be trusted?** Taken as until the next one. If its sensor goes
   silent, the hopper isn't fed again, mixing goes on and there's no alarm. The alternative is a
-  timeout. A reading is also taken to include just the feeds whose `done` came before it.
-- **What if a crane's grab is broken, but it still answers?** Its piles get the blame, and it keeps
-  getting the work. The plant has to report it as `stalled` for the other crane to take over.
-- **Should one crane pass waste to the other?** Taken as no. That only matters if stuck trucks shut
-  both cranes in, with one at a hopper and the other above the only waste. That hopper starves.
-- **How does the worker reach the plant?** SPEC.md doesn't say. It reads events and writes orders as
-  lines of JSON, and has a simulated plant for trying it out.
-- **Is a crane that only passes a door "beneath" it?** Taken as yes, since the bridge spans the pit.
-  So a tipping truck closes the rail at its column.
-- **Does a low hopper stop a mix that has begun?** An order that was sent isn't recalled. But no new
-  grab is taken for mixing, and a grab that's already full goes to the hopper if it can.
-- **May a heavy grab put a hopper over `max_kg`?** Taken as yes, but only if the hopper is low or
-  empty. Otherwise a crane could hold the load for good while the furnace starves.
-- **Is the waste that's in the pit at the start "received"?** Taken as yes, or the kilograms
-  couldn't balance.
-- **What happens at a restart?** Nothing is saved. The worker takes it that the cranes are empty and
-  in their bays and that no truck is tipping, so whoever starts it has to see to that. The last
-  report's `stock` can go in the plant file, but it leaves out what's in the grabs. After a kill or
-  a SIGHUP, that report can be 15 minutes old.
-- **How does a crane mix?** Taken as scattering: a load that's dropped in the pit blends with the top
-  grab's worth of that pile. A truck's load stays a layer of its own.
+  timeout.
 
 ## Rules that must always hold
 1. The two cranes are never sent into overlapping stretches of rail.
@@ -42,9 +22,27 @@
 4. Kilograms received equal kilograms fed, held in grabs and left in the pit.
 5. Trucks get doors in the order that they arrived, and only where their load fits.
 6. A light or heavy grab, a stalled crane or a stuck truck doesn't stop the work that can still be
-   done, apart from the cases in the questions above.
+   done, apart from the cases in the questions above, a broken grab, and cranes that are shut in.
 
 ## Other rules
+- The worker reads events and writes orders as lines of JSON, and has a simulated plant for trying
+  it out.
+- Nothing is saved for a restart. The worker takes it that the cranes are empty and in their bays
+  and that no truck is tipping, so whoever starts it has to see to that. The last report's `stock`
+  can go in the plant file, but it leaves out what's in the grabs. After a kill or a SIGHUP, that
+  report can be 15 minutes old.
+- The waste that's in the pit at the start counts as received.
+- A crane that only passes a door is beneath it, so a tipping truck closes the rail at its column.
+- A crane mixes by scattering: a load that's dropped in the pit blends with the top grab's worth of
+  that pile. A truck's load stays a layer of its own.
+- A low hopper doesn't recall an order that was sent. But no new grab is taken for mixing, and a
+  grab that's already full goes to the hopper if it can.
+- A heavy grab may put a hopper over `max_kg`, but only if the hopper is low or empty.
+- A reading includes just the feeds whose `done` came before it.
+- A crane whose grab is broken, but which still answers, keeps getting the work, and its piles get
+  the blame. The plant has to report it as `stalled` for the other crane to take over.
+- One crane never passes waste to the other. So if stuck trucks shut both cranes in, with one at a
+  hopper and the other above the only waste, that hopper starves.
 - Work goes in this order: feed a low hopper, put down a held load, give out doors, top up a hopper
   that has room for a full grab, clear the trench, mix, and park. A crane with nothing to do parks.
 - A crane parks as near to its bay as it can, but makes way for a truck that's waiting for the door

@@ -1,8 +1,10 @@
 // These tests run the real main on a simulated machine.
 import server/scenarios { CommandResult, run_command, start_command, wait, write_file }
+import ./plant { HopperPlan, Stock }
 import ./report
 import ./samples { good, pile, small_plant }
 import ./site { Site }
+import ./waste { Load }
 
 const header = "truck,arrives,kg,heat\n"
 
@@ -224,4 +226,91 @@ test "the live worker runs a busy plant safely, however its tasks take turns" wi
     expect summary.balance.in_pit_kg == site.pile_kg.values().sum()
     expect summary.balance.in_grabs_kg == site.cranes.sum(crane => crane.held_kg)
   })
+}
+
+// Four columns and two rows, with a hopper at column 1 and a door at 2.
+fn one_door_plant(stock: [Stock]) -> Plant {
+  hoppers: List<HopperPlan> = [HopperPlan { column: 1, min_kg: 6000, max_kg: 12_000 }]
+  Plant { ..small_plant(stock), columns: 4, rows: 2, grab_kg: 4000, doors: [2], hoppers }
+}
+
+// The worker has to send just `answers`, and then a report that ends with `report_end`.
+fn expect_talk(layout: Plant, events: [Str], answers: [Str], report_end: Str) {
+  with_tool(() => {
+    write_file("plant", json.encode(layout))
+    result = run_command("run plant", input: events.join("\n"))
+    lines = result.stdout.lines()
+    expect lines[..lines.size - 1].join("\n") == answers.join("\n")
+    expect lines[lines.size - 1].last_bytes(report_end.size) == report_end
+    expect result.exit_code == if answers.any(line => line.contains("refused")) { 1 } else { 0 }
+  })
+}
+
+test "a survey opens a door that waste on the books had shut" with scenarios {
+  expect_talk(
+    one_door_plant([pile(2, 1, 3000, 9500)]),
+    events: [
+      `{"type":"arrived","truck":"A","kg":18000,"heat":9000}`,
+      `{"type":"surveyed","column":2,"row":1,"kg":0}`,
+      `{"type":"grabbed","order":1,"kg":0}`,
+      `{"type":"done","order":2}`,
+      `{"type":"surveyed","column":2,"row":1,"kg":0}`,
+      `{"type":"surveyed","column":2,"row":1,"kg":0}`,
+      `{"type":"tipped","truck":"A"}`,
+    ],
+    answers: [
+      `{"type":"grab","order":1,"crane":"west","column":2,"row":1,"kg":3000,"purpose":"clear",`
+        + `"rail":{"from":0,"to":2}}`,
+      `{"type":"refused","line":2,"reason":"that pile is in use"}`,
+      `{"type":"park","order":2,"crane":"west","column":0,"rail":{"from":0,"to":2}}`,
+      `{"type":"tip","truck":"A","door":2}`,
+      `{"type":"refused","line":6,"reason":"that pile is in use"}`,
+      `{"type":"grab","order":3,"crane":"west","column":2,"row":1,"kg":4000,"purpose":"clear",`
+        + `"rail":{"from":0,"to":2}}`,
+    ],
+    report_end: `"balance":{"received_kg":18000,"fed_kg":0,"in_grabs_kg":0,"in_pit_kg":18000,`
+      + `"corrected_kg":-3000},`
+      + `"stock":[{"column":2,"row":1,"layers":[{"kg":18000,"heat":9000}]}]}`,
+  )
+}
+
+test "a survey's loss or gain is at the floor of its pile" with scenarios {
+  layers: List<Load> = [Load { kg: 3000, heat: 9500 }, Load { kg: 2000, heat: 10_500 }]
+  expect_talk(
+    one_door_plant([Stock { column: 1, row: 2, layers }, Stock { column: 2, row: 2, layers }]),
+    events: [
+      `{"type":"surveyed","column":1,"row":2,"kg":1500}`,
+      `{"type":"surveyed","column":2,"row":2,"kg":5600}`,
+      `{"type":"surveyed","column":3,"row":2,"kg":20000}`,
+      `{"type":"surveyed","column":4,"row":2,"kg":0}`,
+    ],
+    answers: [],
+    report_end: `"balance":{"received_kg":27100,"fed_kg":0,"in_grabs_kg":0,"in_pit_kg":27100,`
+      + `"corrected_kg":17100},"stock":[{"column":1,"row":2,"layers":[{"kg":1500,"heat":10500}]},`
+      + `{"column":2,"row":2,"layers":[{"kg":3600,"heat":9500},{"kg":2000,"heat":10500}]},`
+      + `{"column":3,"row":2,"layers":[{"kg":20000,"heat":10000}]}]}`,
+  )
+}
+
+test "a survey has to fit the pit, and corrections that cancel out aren't reported" with scenarios {
+  expect_talk(
+    one_door_plant([pile(2, 2, 3000, 9500)]),
+    events: [
+      `{"type":"surveyed","column":5,"row":2,"kg":0}`,
+      `{"type":"surveyed","column":2,"row":3,"kg":20001}`,
+      `{"type":"surveyed","column":0,"row":1,"kg":0}`,
+      `{"type":"surveyed","column":2,"row":2,"kg":20001}`,
+      `{"type":"surveyed","column":2,"row":2,"kg":2000}`,
+      `{"type":"surveyed","column":3,"row":2,"kg":1000}`,
+    ],
+    answers: [
+      `{"type":"refused","line":1,"reason":"there's no such pile"}`,
+      `{"type":"refused","line":2,"reason":"there's no such pile"}`,
+      `{"type":"refused","line":3,"reason":"there's no such pile"}`,
+      `{"type":"refused","line":4,"reason":"the load is more than a pile can hold"}`,
+    ],
+    report_end: `"balance":{"received_kg":3000,"fed_kg":0,"in_grabs_kg":0,"in_pit_kg":3000},`
+      + `"stock":[{"column":2,"row":2,"layers":[{"kg":2000,"heat":9500}]},`
+      + `{"column":3,"row":2,"layers":[{"kg":1000,"heat":10000}]}]}`,
+  )
 }

@@ -232,6 +232,69 @@ test "whatever piles yield nothing, every truck tips and all of the real waste i
   }
 }
 
+// Tells the controller what each pile really weighs.
+fn Simulation.survey_all(edit self) {
+  for cell in copy @controller.bunker.pit.cells {
+    kg = @site.pile_kg.get(cell) else 0
+    line = "\{\"type\":\"surveyed\",\"column\":{cell.column},\"row\":{cell.row},\"kg\":{kg}}"
+    event = json.try_decode<Event>(line) else continue
+    @controller.hear(event) catch _ {}  // The pile may be in use.
+  }
+}
+
+// As `step`, but each truck is weighed in as `weighed` says, whatever it really brings.
+fn Simulation.step_with_scales(edit self, weighed: Map<Text, Arrival>) {
+  heard = @site.step()
+  @controller.advance(@site.now)
+  for event in heard {
+    if event is :arrived(real) {
+      @controller.hear(:arrived(weighed.get(real.truck) else panic("each truck is weighed")))
+    } else {
+      @controller.hear(event)
+    }
+  }
+
+  // The interval is prime, so that it doesn't keep finding the same pile in use.
+  if @site.now % 601 == 0 { @survey_all() }
+  if heard.is_empty() { return }
+  for command in @controller.direct() { @site.obey(Message.of(command)) }
+}
+
+// Each load and each layer of the stock really weighs `real_percent` of what the books are told.
+test "however wrong the scales, surveys get every truck tipped and leave the books bare" (
+  shape: Shape,
+  convoy: Convoy,
+  real_percent: Percent,
+  light_percent: FaultPercent,
+  stall_percent: FaultPercent,
+  seed: u16,
+) {
+  set_time_limit(120s)
+  plant = shape.plant()
+  var deliveries = convoy_deliveries(convoy, plant), stock = plant.stock
+  weighed = Map.of(deliveries, it => (it.arrival.truck, it.arrival))
+  for edit delivery in deliveries {
+    delivery.arrival.kg = delivery.arrival.kg * real_percent / 100
+  }
+
+  for edit stocked in stock {
+    for edit layer in stocked.layers { layer.kg = layer.kg * real_percent / 100 }
+  }
+
+  burn_kg_per_hour = 30 * plant.grab_kg
+  conditions = Conditions { burn_kg_per_hour, light_percent, stall_percent, seed }
+  site = Site.new(Plant { ..plant, stock }, deliveries, conditions)
+  var simulation = Simulation { site, controller: Controller.new(plant) }
+  while not simulation.has_burned(site, deliveries)
+      or simulation.controller.bunker.pit.left_kg() > 0 {
+    expect simulation.site.now < 2 * day_s
+    simulation.step_with_scales(weighed)
+  }
+
+  pit = simulation.controller.bunker.pit
+  expect pit.received_kg == site.pile_kg.values().sum() + deliveries.sum(it => Int(it.arrival.kg))
+}
+
 test "mixing comes to an end" (heats: [Heat; 5], heat_tolerance: u8) {
   set_time_limit(120s)
   stock = List.filled_by(5, at => pile(at + 1, 2, 7000, heats[at] % 20_000))

@@ -5,8 +5,6 @@
   kilograms couldn't balance. But 1 kg of scale error on the last grab is enough, and the crane then
   keeps its stretch, with any doors and hoppers in it, until the plant answers again with a weight
   that fits. The alternative is to book the surplus as received.
-- **May waste that isn't really there be written off?** Taken as no, for the same reason. It stays
-  in the reports, is tried again for ever, and takes up room, so enough of it closes a door.
 - **Are the names of the trucks that are on site all different?** Taken as yes. A second truck of
   the same name is refused, but a `left` for it would free the door where the first is tipping. The
   alternative is for `tipped` and `left` to give the door too.
@@ -32,6 +30,8 @@
   can go in the plant file, but it leaves out what's in the grabs. After a kill or a SIGHUP, that
   report can be 15 minutes old.
 - The waste that's in the pit at the start counts as received.
+- Only a survey writes waste off. Until then, waste that isn't really there stays in the reports,
+  takes up room and is tried again.
 - A crane that only passes a door is beneath it, so a tipping truck closes the rail at its column.
 - A crane mixes by scattering: a load that's dropped in the pit blends with the top grab's worth of
   that pile. A truck's load stays a layer of its own.
@@ -57,7 +57,7 @@
   refused, and so is one whose name is already waiting or tipping.
 - A wait runs from arrival until the truck gets a door or leaves. Reports count unfinished ones too.
 - A grab is light if it's under three quarters of what was ordered. Its pile is then left alone for
-  two minutes, or until new waste lands on it.
+  two minutes, or until new waste lands on it. A survey doesn't change that.
 - Piles that yield under a tenth twice running are tried again one at a time, with two minutes and
   the time of a grab between them. So the more there are, the longer each one rests.
 - A grab that outweighs its pile takes the rest from the nearest piles. One that outweighs the whole

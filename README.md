@@ -48,6 +48,7 @@ JSON object with a `type`.
 | `done` | `order` | A `drop`, `feed` or `park` is done |
 | `stalled` | `order`, `column` | The crane has given up the order, and holds what it held before |
 | `recovered` | `crane` | It can work again |
+| `surveyed` | `column`, `row`, `kg` | This is what that pile really weighs |
 
 | The worker sends | With |
 |-|-|
@@ -59,6 +60,14 @@ JSON object with a `type`.
 
 An order stays open if its answer is refused, so answer it again. Send nothing more about a truck
 whose arrival was refused.
+
+Wet loads drain, so survey the piles now and then, or waste that isn't there will shut the doors. A
+loss comes off the pile's layers from the floor up. A gain is added to its floor layer, and a bare
+pile gets one layer at `target_heat`. A survey is refused if there's no such pile, if it's over
+`pile_kg`, or while a truck has the door above that pile or an open `grab` or `drop` names it.
+
+A survey's gain or loss counts in `received_kg`. A JSON report's `balance` ends with `corrected_kg`,
+their signed sum, unless that's 0.
 
 It stops at the end of its input, Ctrl-C or SIGTERM. It exits with 1 if it refused a line, 2 for a
 bad option or file, 3 if its output was lost, and 4 if a crane reported a stall outside its stretch.

@@ -1,7 +1,7 @@
 // All that the worker knows about the bunker, and how each event changes it.
-import ./events { Arrival, Event, Refusal, Stall }
+import ./events { Arrival, Event, Refusal, Stall, Survey }
 import ./hoppers { Hopper }
-import ./ledger { books }
+import ./ledger { booked_kg, books }
 import ./orders { Order, Side }
 import ./pit { Pit }
 import ./plant { Cell, Plant }
@@ -57,7 +57,10 @@ pub fn Bunker.apply(edit self, event: Event) {
   claim succeeds == books(old self).accepts(event, old @plant)
   claim (fails Refusal.off_course) == books(old self).is_off_course(event)
   claim if fails { identical(self, old self) }
-  claim if succeeds { books(self) == books(old self).after_event(event) }
+  claim if succeeds {
+    books(self) == books(old self).after_event(event, booked_kg(event, old @pit))
+  }
+
   claim if succeeds { books(old self).is_booked_to_its_pile(event, old @pit, @pit) }
   claim @plant == old @plant
 
@@ -73,6 +76,7 @@ pub fn Bunker.apply(edit self, event: Event) {
       at = @hopper_at(it.hopper) else fail Refusal.unknown_hopper
       @hoppers[at].level_kg = it.kg
     }
+    :surveyed(survey) => @book_survey(survey)
   }
 }
 
@@ -178,4 +182,23 @@ fn Bunker.book_recovery(edit self, side: Side) {
   crane = @rail.crane(side)
   if crane.condition is not :stalled { fail Refusal.not_stalled }
   @rail.stop(side, crane.column, :working)
+}
+
+fn Bunker.book_survey(edit self, survey: Survey) {
+  Survey { column, row, kg } = survey
+  if not (1 <= column <= @plant.columns and 1 <= row <= @plant.rows) { fail Refusal.unknown_pile }
+  if kg > @plant.pile_kg { fail Refusal.load_too_large }
+  cell = Cell { column, row }
+  if @is_in_use(cell) { fail Refusal.pile_in_use }
+  @pit.survey(cell, kg, @plant.target_heat)
+}
+
+// Whether the pile may have gained or lost a load that hasn't been booked yet.
+fn Bunker.is_in_use(self, cell: Cell) -> Bool {
+  cell.is_in_trench() and @rail.tipping.any(tip => tip.door == cell.column)
+    or Side.all.any(side => {
+      @rail.crane(side).order is some(order)
+        and order.move is :grab(at, _, _) | :drop(at)
+        and at == cell
+    })
 }

@@ -117,3 +117,34 @@ test "events that don't fit are refused" {
   expect bunker.apply(:recovered(CraneName { crane: :west })) fails Refusal.not_stalled
   expect bunker.apply(:level(Level { hopper: 3, kg: 0 })) fails Refusal.unknown_hopper
 }
+
+fn survey(column: Int, row: Int, kg: Int) -> Event { :surveyed(Survey { column, row, kg }) }
+
+test "a survey is refused while a grab or a drop names its pile" {
+  var bunker = stocked()
+  bunker.send(each(:grab(source, 3000, :mix), :drop(source)))
+  expect bunker.apply(survey(3, 2, 20_000)) fails Refusal.pile_in_use
+  expect bunker.apply(survey(3, 2, Int.max_value())) fails Refusal.load_too_large
+  expect bunker.apply(survey(3, 0, Int.max_value())) fails Refusal.unknown_pile
+  expect bunker.apply(survey(3, 3, 0)) succeeds
+  expect bunker.apply(survey(2, 2, 0)) succeeds
+
+  bunker.apply(:stalled(Stall { order: 1, column: 3 }))
+  expect bunker.apply(survey(3, 2, 0)) succeeds
+}
+
+test "a truck at a door keeps only its own trench pile from a survey" {
+  var bunker = stocked()
+  bunker.apply(arrival("A", 8000))
+  bunker.rail.open_door(Tipping { truck: bunker.gate.release(0, 0), door: 4, since: 0 })
+  expect bunker.apply(survey(4, 1, 0)) fails Refusal.pile_in_use
+  expect bunker.apply(survey(4, 2, 0)) succeeds
+  expect bunker.apply(survey(5, 1, 0)) succeeds
+}
+
+test "a survey leaves its pile's rest as it was" {
+  var bunker = stocked()
+  expect bunker.rest_after(source, 0) == 120
+  bunker.apply(survey(3, 2, each(0, 5000, 20_000)))
+  expect bunker.resting_until.get(source) == 120 and bunker.missed.has(source)
+}

@@ -3,7 +3,7 @@
 import ./bunker { Bunker }
 import ./duties { feeds_a_low_hopper, neglects_a_hopper, neglects_a_truck, strands_a_truck }
 import ./events { Event, Refusal }
-import ./ledger { Remark, books, keeps_rules, replay }
+import ./ledger { Remark, books, heard, keeps_rules, replay }
 import ./orders { Order, Side }
 import ./planner
 import ./plant { Cell, Plant }
@@ -51,13 +51,17 @@ pub fn Controller.hear(edit self, event: Event) {
   claim succeeds == books(old @bunker).accepts(event, old @bunker.plant)
   claim (fails Refusal.off_course) == books(old @bunker).is_off_course(event)
   claim if fails { identical(self, old self) }
-  claim if succeeds { @transcript == old @transcript + [Remark.heard(event)] }
+  claim if succeeds {
+    @transcript == old @transcript + [heard(event, old @bunker.pit)]
+  }
+
   claim if succeeds {
     books(old @bunker).is_booked_to_its_pile(event, old @bunker.pit, @bunker.pit)
   }
 
+  spec remark = heard(event, @bunker.pit)
   @bunker.apply(event)
-  @transcript = proof_only(@transcript + [Remark.heard(event)])
+  @transcript = proof_only(@transcript + [remark])
 }
 
 // Whether the door is one of the plant's, and the truck's load fits on the pile beneath it.

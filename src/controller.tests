@@ -1,5 +1,5 @@
 // Short stories in the small plant, which has hoppers at columns 2 and 7 and doors at 4 and 5.
-import ./events { Arrival, CraneName, Level, OrderId, Stall, TruckName, Weighing }
+import ./events { Arrival, CraneName, Level, OrderId, Stall, Survey, TruckName, Weighing }
 import ./orders { Side }
 import ./plant { Cell, HopperPlan, Stock }
 import ./report { FurnaceReport, Report }
@@ -381,6 +381,7 @@ type Blurt =
   | stall(Side, column: i8)
   | recover(Side)
   | measure(is_west: Bool, Weight)
+  | survey(column: u8, row: u8, kg: u16)
   | pause(seconds: u8)
 
 fn Controller.blurt(edit self, blurt: Blurt) {
@@ -393,6 +394,7 @@ fn Controller.blurt(edit self, blurt: Blurt) {
     :stall(side, column) => if @has_order(side) { @hear(@stalled(side, column)) }
     :recover(crane) => @hear(:recovered(CraneName { crane }))
     :measure(is_west, kg) => @hear(level(if is_west { 2 } else { 7 }, kg))
+    :survey(column, row, kg) => @hear(:surveyed(Survey { column: column % 10, row: row % 5, kg }))
     :pause(seconds) => @advance(@bunker.now + 10 * Int(seconds))
   }
 }

@@ -12,6 +12,7 @@ pub type Event =
   | stalled(Stall)        // A crane has given up its order, and holds what it held before.
   | recovered(CraneName)  // A stalled crane can work again.
   | level(Level)          // A hopper has been measured.
+  | surveyed(Survey)      // A pile has been weighed.
 
 pub Event is Json { tag = :member("type") }
 
@@ -22,6 +23,10 @@ pub data OrderId { order: Int }
 pub data Stall { order: Int, column: Int }
 pub data CraneName { crane: Side }
 pub data Level { hopper: Int, kg: Weight }
+pub data Survey { column: Int, row: Int, kg: SurveyKg }
+
+// This has no upper limit, so that any weight over `pile_kg` is refused for that reason.
+pub type SurveyKg = Int where it >= 0
 
 // Why an event doesn't fit what the worker knows.
 pub table Refusal | message: Str {
@@ -35,4 +40,6 @@ pub table Refusal | message: Str {
   off_course      | "the crane is outside the stretch of rail that it was given"
   not_stalled     | "that crane isn't stalled"
   unknown_hopper  | "there's no hopper at that column"
+  unknown_pile    | "there's no such pile"
+  pile_in_use     | "that pile is in use"
 }

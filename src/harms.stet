@@ -48,15 +48,15 @@ pub proof fn no_truck_tips_onto_a_crane(controller: Controller, earlier: Int, la
 
 pub spec fn is_answered(order: Order, remarks: [Remark]) -> Bool {
   any remark in remarks {
-    remark is :heard(:grabbed(it)) and it.order == order.id
-      or remark is :heard(:done(it)) and it.order == order.id
-      or remark is :heard(:stalled(it)) and it.order == order.id
+    remark is :heard(:grabbed(it), _) and it.order == order.id
+      or remark is :heard(:done(it), _) and it.order == order.id
+      or remark is :heard(:stalled(it), _) and it.order == order.id
   }
 }
 
 pub spec fn has_gone(tip: Tipping, remarks: [Remark]) -> Bool {
   any remark in remarks {
-    remark is :heard(:tipped(it) | :left(it)) and it.truck == tip.truck.name
+    remark is :heard(:tipped(it) | :left(it), _) and it.truck == tip.truck.name
   }
 }
 

@@ -13,8 +13,17 @@ import ./plant { Cell, Column, Plant }
 import ./rail { Crane }
 import ./trucks { Truck }
 
-// An entry in a transcript. An event that was refused isn't in it.
-pub type Remark = heard(Event) | sent(Command)
+// An entry in a transcript. An event that was refused isn't in it. A survey comes with what the
+// books had in its pile, since the ledger keeps only the pit's total.
+pub type Remark = heard(Event, booked_kg: Size) | sent(Command)
+
+pub spec fn heard(event: Event, pit: Pit) -> Remark { :heard(event, booked_kg(event, pit)) }
+
+pub spec fn booked_kg(event: Event, pit: Pit) -> Size {
+  :surveyed(it) = event else return 0
+  at = pit.cells.find_where(cell => cell.column == it.column and cell.row == it.row) else return 0
+  pit.piles[at].kg
+}
 
 // `column` is where the crane last said that it stood, and `order` is one that it hasn't answered.
 pub spec data CraneEntry { column: Int, order: Order?, is_stalled: Bool, held_kg: Int }
@@ -36,6 +45,7 @@ pub spec data Ledger {
   tipping: List<DoorEntry>,
   hoppers: List<HopperEntry>,
   received_kg: Int,
+  corrected_kg: Int,
   fed_kg: Int,
   in_pit_kg: Int,
 }
@@ -45,7 +55,7 @@ pub spec fn replay(plant: Plant, transcript: [Remark]) -> Ledger {
   last = transcript.last() else return at_start(plant)
   before = replay(plant, transcript[..transcript.size - 1])
   match last {
-    :heard(event) => before.after_event(event)
+    :heard(event, booked) => before.after_event(event, booked)
     :sent(command) => before.after_command(command)
   }
 }
@@ -55,7 +65,7 @@ pub spec fn keeps_rules(plant: Plant, transcript: [Remark]) -> Bool {
   last = transcript.last() else return true
   before = transcript[..transcript.size - 1]
   keeps_rules(plant, before) and match last {
-    :heard(event) => replay(plant, before).accepts(event, plant)
+    :heard(event, _) => replay(plant, before).accepts(event, plant)
     :sent(command) => replay(plant, before).allows(command)
   }
 }
@@ -74,6 +84,7 @@ pub spec fn at_start(plant: Plant) -> Ledger {
       fed_kg: 0,
     }),
     received_kg: stock_kg,
+    corrected_kg: 0,
     fed_kg: 0,
     in_pit_kg: stock_kg,
   }
@@ -124,6 +135,12 @@ pub spec fn Ledger.accepts(self, event: Event, plant: Plant) -> Bool {
     :stalled(it) => @open_order(it.order) is not none and not @is_off_course(event)
     :recovered(it) => @crane(it.crane).is_stalled
     :level(it) => @place_of_hopper(it.hopper) is not none
+    :surveyed(it) => 1 <= it.column <= plant.columns
+      and 1 <= it.row <= plant.rows
+      and it.kg <= plant.pile_kg
+      and not (it.row == 1 and any open in @tipping { open.door == it.column })
+      and not @west.is_sent_to_pile(it.column, it.row)
+      and not @east.is_sent_to_pile(it.column, it.row)
   }
 }
 
@@ -149,7 +166,7 @@ pub spec fn Ledger.after_command(self, command: Command) -> Ledger {
   }
 }
 
-pub spec fn Ledger.after_event(self, event: Event) -> Ledger {
+pub spec fn Ledger.after_event(self, event: Event, booked: Int) -> Ledger {
   match event {
     :arrived(it) => Ledger {
       ..self,
@@ -196,6 +213,16 @@ pub spec fn Ledger.after_event(self, event: Event) -> Ledger {
         hoppers: @hoppers.with_item_at(at, HopperEntry { ..@hoppers[at], level_kg: it.kg }),
       }
     }
+    :surveyed(it) => @corrected_by(it.kg - booked)
+  }
+}
+
+spec fn Ledger.corrected_by(self, kg: Int) -> Ledger {
+  Ledger {
+    ..self,
+    received_kg: @received_kg + kg,
+    corrected_kg: @corrected_kg + kg,
+    in_pit_kg: @in_pit_kg + kg,
   }
 }
 
@@ -265,6 +292,13 @@ spec fn CraneEntry.east_end(self) -> Int {
 
 spec fn CraneEntry.may_be_at(self, column: Int) -> Bool { @west_end() <= column <= @east_end() }
 
+spec fn CraneEntry.is_sent_to_pile(self, column: Int, row: Int) -> Bool {
+  @order is some(order)
+    and order.move is :grab(cell, _, _) | :drop(cell)
+    and cell.column == column
+    and cell.row == row
+}
+
 spec fn goal(move: Move) -> Int {
   match move {
     :grab(cell, _, _) | :drop(cell) => cell.column
@@ -283,6 +317,14 @@ pub spec fn Ledger.is_booked_to_its_pile(self, event: Event, before: Pit, after:
   } else if event is :done(it)
       and @open_order(it.order) is some(Order { crane, move: :drop(cell), .. }) {
     gains(before, after, cell, @crane(crane).held_kg)
+  } else if event is :surveyed(it) {
+    after.cells == before.cells and every at, cell in before.cells {
+      if cell.column == it.column and cell.row == it.row {
+        after.piles[at].kg == it.kg
+      } else {
+        after.piles[at].kg == before.piles[at].kg
+      }
+    }
   } else {
     after.cells == before.cells and after.piles == before.piles
   }
@@ -300,6 +342,7 @@ pub spec fn books(bunker: Bunker) -> Ledger {
     }),
     hoppers: bunker.hoppers.map(hopper => hopper_entry(hopper)),
     received_kg: bunker.pit.received_kg,
+    corrected_kg: bunker.pit.corrected_kg,
     fed_kg: bunker.pit.fed_kg,
     in_pit_kg: bunker.pit.piles.sum(pile => pile.kg),
   }

@@ -1,7 +1,7 @@
 // Where every kilogram is: in a pile, in a grab or fed to a furnace.
 import ./orders { Side }
 import ./plant { Cell, Plant, Row }
-import ./waste { Load, Pile, blend }
+import ./waste { Heat, Load, Pile, blend }
 
 // `cells` and `piles` go together, a column at a time.
 pub type Pit {
@@ -11,6 +11,8 @@ pub type Pit {
   pub readonly west_grab: Load = waste.nothing,
   pub readonly east_grab: Load = waste.nothing,
   pub readonly received_kg: Size = 0,
+  // The part of `received_kg` that no truck or opening stock accounts for. A loss is negative.
+  pub readonly corrected_kg: Int = 0,
   pub readonly fed_kg: Size = 0,
 }
   // Kilograms received equal kilograms fed, held in grabs and left in the pit.
@@ -37,6 +39,7 @@ pub spec fn gives(before: Pit, after: Pit, cell: Cell, kg: Int) -> Bool {
 pub fn Pit.new(plant: Plant) -> Pit {
   claim result.received_kg == plant.stock.sum(stock => stock.layers.sum(layer => layer.kg))
   claim result.fed_kg == 0 and result.west_grab.kg == 0 and result.east_grab.kg == 0
+  claim result.corrected_kg == 0
 
   cells = List.filled_by(plant.columns * plant.rows, at => Cell {
     column: at / plant.rows + 1,
@@ -86,6 +89,23 @@ pub fn Pit.receive(edit self, cell: Cell, load: Load) {
 
   @piles[index_of(cell, @rows)].add(load)
   @received_kg += load.kg
+}
+
+// Books a survey, which found that the cell's pile weighs `kg`.
+pub fn Pit.survey(edit self, cell: Cell, kg: Size, heat_if_bare: Heat) {
+  claim every at, here in @cells {
+    if here == cell { @piles[at].kg == kg }
+  }
+
+  claim gains(old self, self, cell, @corrected_kg - old @corrected_kg)
+  claim @received_kg - @corrected_kg == old @received_kg - old @corrected_kg
+  claim @fed_kg == old @fed_kg
+
+  edit pile = @piles[index_of(cell, @rows)]
+  gain_kg = kg - pile.kg
+  pile.correct(kg, heat_if_bare)
+  @received_kg += gain_kg
+  @corrected_kg += gain_kg
 }
 
 // Books a grab that weighed `kg`. Waste slides, so if that's more than the pile had, the rest comes

@@ -32,13 +32,25 @@ pub data FurnaceReport {
   empty_s: Int,
 }
 
-pub data Balance { received_kg: Int, fed_kg: Int, in_grabs_kg: Int, in_pit_kg: Int }
+// `corrected_kg` is part of `received_kg`. It's none when it would be 0.
+pub data Balance {
+  received_kg: Int,
+  fed_kg: Int,
+  in_grabs_kg: Int,
+  in_pit_kg: Int,
+  corrected_kg: Int? = none,
+}
 
 pub spec fn Balance.agrees_with(self, ledger: Ledger) -> Bool {
   @received_kg == ledger.received_kg
     and @fed_kg == ledger.fed_kg
     and @in_grabs_kg == ledger.west.held_kg + ledger.east.held_kg
     and @in_pit_kg == ledger.in_pit_kg
+    and if ledger.corrected_kg == 0 {
+      @corrected_kg is none
+    } else {
+      @corrected_kg == ledger.corrected_kg
+    }
 }
 
 pub fn Report.of(bunker: Bunker) -> Report {
@@ -72,6 +84,7 @@ pub fn Report.of(bunker: Bunker) -> Report {
       fed_kg: pit.fed_kg,
       in_grabs_kg: pit.west_grab.kg + pit.east_grab.kg,
       in_pit_kg: pit.left_kg(),
+      corrected_kg: if pit.corrected_kg == 0 { none } else { pit.corrected_kg },
     },
     stock,
   }
@@ -95,7 +108,7 @@ pub fn clock_text(seconds: Int) -> Text {
 }
 
 pub fn Report.text(self) -> Text {
-  Balance { received_kg, fed_kg, in_grabs_kg, in_pit_kg } = @balance
+  Balance { received_kg, fed_kg, in_grabs_kg, in_pit_kg, .. } = @balance
   var lines: List<Text> = ["After {clock_text(@time_s)}", ""]
   for furnace in @furnaces { lines.extend(furnace.lines()) }
 

@@ -1,3 +1,4 @@
+import ./events { Survey }
 import ./plant { Cell, Column, HopperPlan, Stock }
 import ./report { Report }
 import ./samples { good, pile, small_plant }
@@ -236,9 +237,8 @@ test "whatever piles yield nothing, every truck tips and all of the real waste i
 fn Simulation.survey_all(edit self) {
   for cell in copy @controller.bunker.pit.cells {
     kg = @site.pile_kg.get(cell) else 0
-    line = "\{\"type\":\"surveyed\",\"column\":{cell.column},\"row\":{cell.row},\"kg\":{kg}}"
-    event = json.try_decode<Event>(line) else continue
-    @controller.hear(event) catch _ {}  // The pile may be in use.
+    survey = Survey { column: cell.column, row: cell.row, kg }
+    @controller.hear(:surveyed(survey)) catch :pile_in_use {}
   }
 }
 

@@ -73,3 +73,19 @@ pub fn Pile.scatter(edit self, load: Load, depth_kg: Size) {
   beneath = @lift(depth_kg)
   @add(blend(beneath, load))
 }
+
+// Makes the pile weigh `kg`. A loss comes off from the floor up, and the floor layer gets a gain.
+pub fn Pile.correct(edit self, kg: Size, heat_if_bare: Heat) {
+  claim @kg == kg
+
+  if kg < @kg {
+    @layers.reverse()
+    _ = @lift(@kg - kg)
+    @layers.reverse()
+  } else if @layers.is_empty() {
+    @add(Load { kg, heat: heat_if_bare })
+  } else {
+    @layers[0].kg += kg - @kg
+    @kg = kg
+  }
+}

@@ -39,3 +39,17 @@ test "a grab agrees with a pile of single kilograms" (layers: List<(u8, Heat)>, 
   // Each layer that's blended in may round the heat value by half a unit.
   expect 2 * (load.kg * load.heat - taken.sum()).abs() <= layers.size * load.kg
 }
+
+fn heats_by_kg(pile: Pile) -> List<Heat> {
+  pile.layers.flat_map(layer => List.filled(layer.kg, layer.heat))
+}
+
+test "a correction agrees with a pile of single kilograms" (layers: List<(u8, Heat)>, kg: u8) {
+  var pile = pile_of(layers.map(((size, heat)) => Load { kg: size, heat }))
+  before = heats_by_kg(pile)
+  gained = List.filled(max(kg - before.size, 0), before.first() else 777)
+
+  pile.correct(kg, heat_if_bare: 777)
+  expect heats_by_kg(pile) == gained + before.last_items(kg)
+  expect pile.layers.all(layer => layer.kg > 0)
+}

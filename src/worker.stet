@@ -7,7 +7,7 @@ import queue { Queue }
 import tasks
 import ./controller { Controller }
 import ./events { Event, Refusal }
-import ./ledger { Remark, books }
+import ./ledger { Remark, books, heard }
 import ./messages { Message, RefusedLine }
 import ./plant { Plant }
 import ./report { Report }
@@ -123,7 +123,11 @@ fn Worker.answer(edit self, line: Line) -> List<Message> {
     is_told(result, old @controller.transcript, @controller.transcript)
   } else if json.decode_strict<Event>(line.bytes, ignores_unknown_names: true) returns event
       and books(old @controller.bunker).accepts(event, old @controller.bunker.plant) {
-    is_told(result, old @controller.transcript + [Remark.heard(event)], @controller.transcript)
+    is_told(
+      result,
+      old @controller.transcript + [heard(event, old @controller.bunker.pit)],
+      @controller.transcript,
+    )
   } else {
     is_refusal(result, line, old @controller.transcript, @controller.transcript)
   }

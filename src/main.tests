@@ -314,3 +314,49 @@ test "a survey has to fit the pit, and corrections that cancel out aren't report
       + `{"column":3,"row":2,"layers":[{"kg":1000,"heat":10000}]}]}`,
   )
 }
+
+const grab_of_3000 =
+  `{"type":"grab","order":1,"crane":"west","column":2,"row":2,"kg":3000,"purpose":"feed",`
+    + `"rail":{"from":0,"to":2}}`
+
+test "a kilogram more than the pit holds doesn't stop a crane" with scenarios {
+  expect_talk(
+    one_door_plant([pile(2, 2, 3000, 9500)]),
+    events: [
+      `{"type":"level","hopper":1,"kg":1000}`,
+      `{"type":"grabbed","order":1,"kg":3001}`,
+      `{"type":"done","order":2}`,
+      `{"type":"arrived","truck":"A","kg":8000,"heat":9000}`,
+    ],
+    answers: [
+      grab_of_3000,
+      `{"type":"feed","order":2,"crane":"west","column":1,"rail":{"from":1,"to":2}}`,
+      `{"type":"park","order":3,"crane":"west","column":0,"rail":{"from":0,"to":1}}`,
+      `{"type":"tip","truck":"A","door":2}`,
+    ],
+    report_end: `"fed_kg":3001,"mean_heat":9500,"heat_deviation":0,"on_target_percent":100,`
+      + `"low_s":0,"empty_s":0}],"waiting_trucks":0,"tipping_trucks":1,`
+      + `"waits":{"mean_s":0,"longest_s":0},"counts":{"tipped_trucks":0,"departed_trucks":0,`
+      + `"clear_grabs":0,"mix_grabs":0,"feed_grabs":1,"light_grabs":0,"stalls":0},`
+      + `"balance":{"received_kg":3001,"fed_kg":3001,"in_grabs_kg":0,"in_pit_kg":0,`
+      + `"corrected_kg":1},"stock":[]}`,
+  )
+}
+
+test "a grab may outweigh the pit by a full grab, and no more" with scenarios {
+  expect_talk(
+    one_door_plant([pile(2, 2, 3000, 9500)]),
+    events: [
+      `{"type":"level","hopper":1,"kg":1000}`,
+      `{"type":"grabbed","order":1,"kg":7001}`,
+      `{"type":"grabbed","order":1,"kg":7000}`,
+    ],
+    answers: [
+      grab_of_3000,
+      `{"type":"refused","line":2,"reason":"the grab weighs more than the pit holds"}`,
+      `{"type":"feed","order":2,"crane":"west","column":1,"rail":{"from":1,"to":2}}`,
+    ],
+    report_end: `"balance":{"received_kg":7000,"fed_kg":0,"in_grabs_kg":7000,"in_pit_kg":0,`
+      + `"corrected_kg":4000},"stock":[]}`,
+  )
+}

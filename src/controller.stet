@@ -59,6 +59,17 @@ pub fn Controller.hear(edit self, event: Event) {
     books(old @bunker).is_booked_to_its_pile(event, old @bunker.pit, @bunker.pit)
   }
 
+  // Whatever the books have, a crane is never held up over a load that its grab can hold.
+  claim if event is :grabbed(it) and it.kg <= old @bunker.plant.grab_kg {
+    every side in Side.all {
+      if (old @bunker).rail.crane(side).order is some(order)
+          and order.id == it.order
+          and order.move is :grab(_, _, _) {
+        succeeds
+      }
+    }
+  }
+
   spec remark = heard(event, @bunker.pit)
   @bunker.apply(event)
   @transcript = proof_only(@transcript + [remark])

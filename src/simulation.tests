@@ -233,10 +233,10 @@ test "whatever piles yield nothing, every truck tips and all of the real waste i
   }
 }
 
-// Tells the controller what each pile really weighs.
+// Tells the controller what each pile really weighs, or that it's full if that's too much.
 fn Simulation.survey_all(edit self) {
   for cell in copy @controller.bunker.pit.cells {
-    kg = @site.pile_kg.get(cell) else 0
+    kg = min(@site.pile_kg.get(cell) else 0, @controller.bunker.plant.pile_kg)
     survey = Survey { column: cell.column, row: cell.row, kg }
     @controller.hear(:surveyed(survey)) catch :pile_in_use {}
   }
@@ -264,7 +264,7 @@ fn Simulation.step_with_scales(edit self, weighed: Map<Text, Arrival>) {
 test "however wrong the scales, surveys get every truck tipped and leave the books bare" (
   shape: Shape,
   convoy: Convoy,
-  real_percent: Percent,
+  real_percent: Share,
   light_percent: FaultPercent,
   stall_percent: FaultPercent,
   seed: u16,

@@ -1,10 +1,6 @@
 # Notes
 
 ## Open questions about the spec
-- **What if a grab weighs more than the books have in the whole pit?** It's refused, since the
-  kilograms couldn't balance. But 1 kg of scale error on the last grab is enough, and the crane then
-  keeps its stretch, with any doors and hoppers in it, until the plant answers again with a weight
-  that fits. The alternative is to book the surplus as received.
 - **Are the names of the trucks that are on site all different?** Taken as yes. A second truck of
   the same name is refused, but a `left` for it would free the door where the first is tipping. The
   alternative is for `tipped` and `left` to give the door too.
@@ -60,8 +56,7 @@
   two minutes, or until new waste lands on it. A survey doesn't change that.
 - Piles that yield under a tenth twice running are tried again one at a time, with two minutes and
   the time of a grab between them. So the more there are, the longer each one rests.
-- A grab that outweighs its pile takes the rest from the nearest piles. One that outweighs the whole
-  pit is refused.
+- A grab that outweighs its pile takes the rest from the nearest piles.
 - An overdue crane keeps its whole stretch until it answers, and an overdue truck keeps its door.
 - In a simulation, the hoppers start full, a crane takes 4 s a column, 30 s to grab and 15 s to let
   go, a truck tips for 3 minutes, and a stall lasts 2 to 20. A truck that's refused, or that arrives

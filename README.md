@@ -66,8 +66,11 @@ loss comes off the pile's layers from the floor up. A gain is added to its floor
 pile gets one layer at `target_heat`. A survey is refused if there's no such pile, if it's over
 `pile_kg`, or while a truck has the door above that pile or an open `grab` or `drop` names it.
 
-A survey's gain or loss counts in `received_kg`. A JSON report's `balance` ends with `corrected_kg`,
-their signed sum, unless that's 0.
+A grab may outweigh the whole pit by up to `grab_kg`, and a heavier one is refused. It empties the
+pit's books. The surplus has the heat of the rest of the load, or `target_heat` if there's no rest.
+
+Such a surplus, and a survey's gain or loss, count in `received_kg`. A JSON report's `balance` ends
+with `corrected_kg`, their signed sum, unless that's 0.
 
 It stops at the end of its input, Ctrl-C or SIGTERM. It exits with 1 if it refused a line, 2 for a
 bad option or file, 3 if its output was lost, and 4 if a crane reported a stall outside its stretch.

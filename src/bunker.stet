@@ -125,9 +125,14 @@ fn is_miss(kg: Int, ordered_kg: Int) -> Bool { 10 * kg < ordered_kg }
 
 fn Bunker.book_grab(edit self, order: Order, kg: Size) {
   :grab(cell, ordered_kg, purpose) = order.move else fail Refusal.wrong_answer
-  if kg > @pit.left_kg() { fail Refusal.more_than_pit }
+  surplus_kg = max(kg - @pit.left_kg(), 0)
+  if surplus_kg > @plant.grab_kg { fail Refusal.more_than_pit }
 
-  @pit.grab(order.crane, cell, kg)
+  @pit.grab(order.crane, cell, kg - surplus_kg)
+  if surplus_kg > 0 {
+    @pit.add_surplus(order.crane, surplus_kg, @plant.target_heat)
+  }
+
   @rail.stop(order.crane, cell.column, :working)
   if kg > 0 and purpose is :feed(_) { @carrying_feed.add(order.crane) }
   match purpose {

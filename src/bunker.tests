@@ -51,6 +51,15 @@ test "a grab is booked as weighed, and a light one rests its pile" {
   expect bunker.resting_until.is_empty()
 }
 
+test "a grab's surplus has the heat of the rest of its load, or else the target" {
+  (stock_kg, heat) = each((500, 8000), (0, good))
+  var bunker = Bunker.new(small_plant([pile(3, 2, stock_kg, wet), pile(8, 3, stock_kg, good)]))
+  bunker.send(:grab(source, 3000, :clear))
+  bunker.apply(:grabbed(Weighing { order: 1, kg: 3000 }))
+  expect bunker.pit.held(:west) == Load { kg: 3000, heat } and bunker.pit.left_kg() == 0
+  expect bunker.pit.received_kg == 3000 and bunker.pit.corrected_kg == 3000 - 2 * stock_kg
+}
+
 // Has the west crane take `seconds` over a grab of 3,000 kg, and returns how long its pile rests.
 fn Bunker.rest_after(edit self, cell: Cell, kg: u16, seconds: Int = 0) -> Int? {
   @send(:grab(cell, 3000, :clear))
@@ -112,7 +121,7 @@ test "events that don't fit are refused" {
   expect bunker.apply(arrival("A", 20_001)) fails Refusal.load_too_large
   expect bunker.apply(:left(TruckName { truck: "A" })) fails Refusal.unknown_truck
   expect bunker.apply(:done(OrderId { order: 1 })) fails Refusal.wrong_answer
-  expect bunker.apply(:grabbed(Weighing { order: 1, kg: 10_001 })) fails Refusal.more_than_pit
+  expect bunker.apply(:grabbed(Weighing { order: 1, kg: 13_001 })) fails Refusal.more_than_pit
   expect bunker.apply(:stalled(Stall { order: 1, column: 4 })) fails Refusal.off_course
   expect bunker.apply(:recovered(CraneName { crane: :west })) fails Refusal.not_stalled
   expect bunker.apply(:level(Level { hopper: 3, kg: 0 })) fails Refusal.unknown_hopper

@@ -60,14 +60,11 @@ pub fn Controller.hear(edit self, event: Event) {
   }
 
   // Whatever the books have, a crane is never held up over a load that its grab can hold.
-  claim if event is :grabbed(it) and it.kg <= old @bunker.plant.grab_kg {
-    every side in Side.all {
-      if (old @bunker).rail.crane(side).order is some(order)
-          and order.id == it.order
-          and order.move is :grab(_, _, _) {
-        succeeds
-      }
-    }
+  claim if event is :grabbed(it)
+      and it.kg <= old @bunker.plant.grab_kg
+      and books(old @bunker).open_order(it.order) is some(order)
+      and order.move is :grab(_, _, _) {
+    succeeds
   }
 
   spec remark = heard(event, @bunker.pit)

@@ -183,10 +183,10 @@ test "a cleared load that has outgrown its spot in storage goes to a hopper" {
   expect c.on([level(2, 9000), c.grabbed(:west, 3000)]).starts_with("west feeds 2")
 }
 
-test "a grab that outweighs the whole pit holds its stretch until it's answered again" {
+test "a grab that's too heavy to be true holds its stretch until it's answered again" {
   var c = start([pile(5, 2, 1000, good)])
   expect c.on([level(2, 0)]) == "east grabs 1000 at 5,2 to feed(2)"
-  expect c.hear(c.grabbed(:east, 1001)) fails Refusal.more_than_pit
+  expect c.hear(c.grabbed(:east, 4001)) fails Refusal.more_than_pit
   expect c.on([arrived("A", 100)]) == ""
   expect c.at(301) == "east is overdue"
   expect c.on([c.grabbed(:east, 1000)]) == "east feeds 2"

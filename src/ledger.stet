@@ -129,8 +129,9 @@ pub spec fn Ledger.accepts(self, event: Event, plant: Plant) -> Bool {
     :arrived(it) => not @is_here(it.truck) and it.kg <= plant.pile_kg
     :tipped(it) => @place_at_doors(it.truck) is not none
     :left(it) => @is_here(it.truck)
-    :grabbed(it) =>
-      @open_order(it.order) is some(order) and order.move is :grab(_, _, _) and it.kg <= @in_pit_kg
+    :grabbed(it) => @open_order(it.order) is some(order)
+      and order.move is :grab(_, _, _)
+      and it.kg <= @in_pit_kg + plant.grab_kg
     :done(it) => @open_order(it.order) is some(order) and order.move is not :grab(_, _, _)
     :stalled(it) => @open_order(it.order) is not none and not @is_off_course(event)
     :recovered(it) => @crane(it.crane).is_stalled
@@ -193,7 +194,8 @@ pub spec fn Ledger.after_event(self, event: Event, booked: Int) -> Ledger {
     :grabbed(it) => {
       order = @open_order(it.order) else return self
       crane = standing_at(goal(order.move), @crane(order.crane).held_kg + it.kg)
-      Ledger { ..@with_crane(order.crane, crane), in_pit_kg: @in_pit_kg - it.kg }
+      lifted = Ledger { ..@with_crane(order.crane, crane), in_pit_kg: @in_pit_kg - it.kg }
+      if it.kg > @in_pit_kg { lifted.corrected_by(it.kg - @in_pit_kg) } else { lifted }
     }
     :done(it) => @after_done(it.order)
     :stalled(it) => {
@@ -263,7 +265,7 @@ spec fn Ledger.place_at_doors(self, name: Str) -> Int? {
   @tipping.find_where(open => open.truck.name == name)
 }
 
-spec fn Ledger.open_order(self, id: Int) -> Order? {
+pub spec fn Ledger.open_order(self, id: Int) -> Order? {
   if @west.order is some(order) and order.id == id { return order }
   if @east.order is some(order) and order.id == id { return order }
   none
@@ -313,7 +315,7 @@ pub spec fn Ledger.is_booked_to_its_pile(self, event: Event, before: Pit, after:
     gains(before, after, Cell { column: @tipping[at].door, row: 1 }, @tipping[at].truck.kg)
   } else if event is :grabbed(it)
       and @open_order(it.order) is some(Order { move: :grab(cell, _, _), .. }) {
-    gives(before, after, cell, it.kg)
+    gives(before, after, cell, min(it.kg, @in_pit_kg))
   } else if event is :done(it)
       and @open_order(it.order) is some(Order { crane, move: :drop(cell), .. }) {
     gains(before, after, cell, @crane(crane).held_kg)

@@ -133,6 +133,18 @@ pub fn Pit.grab(edit self, side: Side, cell: Cell, kg: Size) {
   grab = blend(grab, load)
 }
 
+// Books the part of a grab that the pit's books lacked. It has the heat of the rest of the load.
+pub fn Pit.add_surplus(edit self, side: Side, kg: Size, heat_if_empty: Heat) {
+  claim @held(side).kg == (old self).held(side).kg + kg
+  claim @held(side.other()) == (old self).held(side.other())
+  claim @received_kg == old @received_kg + kg and @corrected_kg == old @corrected_kg + kg
+
+  edit grab = if side is :west { @west_grab } else { @east_grab }
+  grab = Load { kg: grab.kg + kg, heat: if grab.kg > 0 { grab.heat } else { heat_if_empty } }
+  @received_kg += kg
+  @corrected_kg += kg
+}
+
 fn nearest_waste(cells: [Cell], piles: [Pile], to: Cell) -> Int? {
   List
     .filled_by(piles.size, at => at)

@@ -13,7 +13,8 @@
 2. A crane is never sent beneath a door where a truck is tipping, and no truck is told to tip above
    a crane.
 3. A hopper below its minimum comes before mixing.
-4. Kilograms received equal kilograms fed, held in grabs and left in the pit.
+4. Kilograms received equal kilograms fed, held in grabs and left in the pit. Received less
+   corrected is exactly the opening stock and the tipped trucks' weights.
 5. Trucks get doors in the order that they arrived, and only where their load fits.
 6. A light or heavy grab, a stalled crane or a stuck truck doesn't stop the work that can still be
    done, apart from the cases in the questions above, a broken grab, and cranes that are shut in.

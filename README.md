@@ -97,10 +97,13 @@ happen without using those rules, and src/duties.stet says what work can't be le
   light grab doesn't count, until the time that was set for it is up.
 
 **Kilograms**
-- Kilograms received equal kilograms fed, held in grabs and left in the pit. Received is the opening
-  stock and what the trucks that tipped weighed on arrival, and a crane holds what its grab weighed.
-- A tipped or dropped load is added to its own pile alone. A grab comes from its own pile, and only
-  what that lacks from others.
+- Kilograms received equal kilograms fed, held in grabs and left in the pit. Received less corrected
+  is the opening stock and what the trucks that tipped weighed on arrival, and a crane holds what
+  its grab weighed.
+- Corrected is the sum of the surveys' gains and losses, and of what grabs weighed beyond the whole
+  pit. Nothing else is written off. A grab of up to `grab_kg` is never refused for its weight.
+- A tipped or dropped load is added to its own pile alone, and a survey sets the weight of its own
+  alone. A grab comes from its own pile, and only what that lacks from others.
 - A report has those totals and each hopper's kilograms, and its piles add up to what's in the pit.
 
 **Trucks**

@@ -46,6 +46,31 @@ pub proof fn no_truck_tips_onto_a_crane(controller: Controller, earlier: Int, la
   order_stays_open(controller.bunker.plant, controller.transcript[..later], earlier)
 }
 
+// No correction hides in the kilograms received, and no truck's load is lost among the corrections.
+pub proof fn every_kilogram_is_accounted_for(controller: Controller) {
+  claim controller.bunker.pit.received_kg - controller.bunker.pit.corrected_kg
+    == opening_kg(controller.bunker.plant) + tipped_kg(controller.transcript)
+
+  weights_are_kept(controller.bunker.plant, controller.transcript)
+}
+
+spec fn opening_kg(plant: Plant) -> Int {
+  plant.stock.sum(pile => pile.layers.sum(layer => layer.kg))
+}
+
+spec fn tipped_kg(transcript: [Remark]) -> Int {
+  last = transcript.last() else return 0
+  before = transcript[..transcript.size - 1]
+  tipped_kg(before) + if last is :heard(:tipped(it), _) { arrival_kg(it.truck, before) } else { 0 }
+}
+
+// What the last truck of that name weighed when it arrived.
+spec fn arrival_kg(name: Str, transcript: [Remark]) -> Int {
+  last = transcript.last() else return 0
+  if last is :heard(:arrived(it), _) and it.truck == name { return it.kg }
+  arrival_kg(name, transcript[..transcript.size - 1])
+}
+
 pub spec fn is_answered(order: Order, remarks: [Remark]) -> Bool {
   any remark in remarks {
     remark is :heard(:grabbed(it), _) and it.order == order.id
@@ -98,4 +123,15 @@ proof fn door_stays_open(plant: Plant, transcript: [Remark], at: Int) {
 
   before = transcript[..transcript.size - 1]
   if at < before.size { door_stays_open(plant, before, at) }
+}
+
+proof fn weights_are_kept(plant: Plant, transcript: [Remark]) {
+  require keeps_rules(plant, transcript)
+
+  spec ledger = replay(plant, transcript)
+  claim every truck in ledger.waiting { truck.kg == arrival_kg(truck.name, transcript) }
+  claim every open in ledger.tipping { open.truck.kg == arrival_kg(open.truck.name, transcript) }
+  claim ledger.received_kg - ledger.corrected_kg == opening_kg(plant) + tipped_kg(transcript)
+
+  if transcript.size > 0 { weights_are_kept(plant, transcript[..transcript.size - 1]) }
 }

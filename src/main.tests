@@ -360,3 +360,52 @@ test "a grab may outweigh the pit by a full grab, and no more" with scenarios {
       + `"corrected_kg":4000},"stock":[]}`,
   )
 }
+
+test "a second truck of the same name can't free the first one's door" with scenarios {
+  expect_talk(
+    one_door_plant([pile(2, 2, 3000, 9500)]),
+    events: [
+      `{"type":"arrived","truck":"A","kg":8000,"heat":9000}`,
+      `{"type":"level","hopper":1,"kg":1000}`,
+      `{"type":"arrived","truck":"A","kg":7000,"heat":9000}`,
+      `{"type":"left","truck":"A"}`,
+      `{"type":"tipped","truck":"A"}`,
+    ],
+    answers: [
+      `{"type":"tip","truck":"A","door":2}`,
+      `{"type":"refused","line":3,"reason":"a truck of that name is already here"}`,
+      `{"type":"refused","line":4,"reason":"that truck is at a door, so say which"}`,
+      `{"type":"grab","order":1,"crane":"west","column":2,"row":1,"kg":4000,"purpose":"feed",`
+        + `"rail":{"from":0,"to":2}}`,
+    ],
+    report_end: `"balance":{"received_kg":11000,"fed_kg":0,"in_grabs_kg":0,"in_pit_kg":11000},`
+      + `"stock":[{"column":2,"row":1,"layers":[{"kg":8000,"heat":9000}]},`
+      + `{"column":2,"row":2,"layers":[{"kg":3000,"heat":9500}]}]}`,
+  )
+}
+
+test "a truck that leaves gives its own door, or none if it was waiting" with scenarios {
+  expect_talk(
+    one_door_plant([]),
+    events: [
+      `{"type":"arrived","truck":"A","kg":8000,"heat":9000}`,
+      `{"type":"arrived","truck":"B","kg":8000,"heat":9000}`,
+      `{"type":"arrived","truck":"C","kg":8000,"heat":9000}`,
+      `{"type":"left","truck":"A","door":3}`,
+      `{"type":"left","truck":"B","door":2}`,
+      `{"type":"left","truck":"Z","door":2}`,
+      `{"type":"left","truck":"B"}`,
+      `{"type":"left","truck":"A","door":2}`,
+    ],
+    answers: [
+      `{"type":"tip","truck":"A","door":2}`,
+      `{"type":"refused","line":4,"reason":"that truck isn't at that door"}`,
+      `{"type":"refused","line":5,"reason":"that truck isn't at that door"}`,
+      `{"type":"refused","line":6,"reason":"no truck of that name is here"}`,
+      `{"type":"tip","truck":"C","door":2}`,
+    ],
+    report_end: `"departed_trucks":2,"clear_grabs":0,"mix_grabs":0,"feed_grabs":0,"light_grabs":0,`
+      + `"stalls":0},"balance":{"received_kg":0,"fed_kg":0,"in_grabs_kg":0,"in_pit_kg":0},`
+      + `"stock":[]}`,
+  )
+}

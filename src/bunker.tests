@@ -1,4 +1,4 @@
-import ./events { CraneName, Level, OrderId, TruckName, Weighing }
+import ./events { CraneName, Departure, Level, OrderId, TruckName, Weighing }
 import ./orders { Move, Stretch }
 import ./samples { good, pile, small_plant, wet }
 import ./trucks { Tipping }
@@ -33,7 +33,7 @@ test "a truck can leave the queue or a door without tipping" {
   var bunker = Bunker.new(small_plant())
   for name in ["A", "B"] { bunker.apply(arrival(name, 8000)) }
   bunker.rail.open_door(Tipping { truck: bunker.gate.release(0, 0), door: 4, since: 0 })
-  for truck in ["A", "B"] { bunker.apply(:left(TruckName { truck })) }
+  for truck in ["A", "B"] { bunker.apply(:left(Departure { truck })) }
   expect bunker.gate.queue.is_empty() and bunker.rail.tipping.is_empty()
   expect bunker.pit.received_kg == 0 and bunker.counts.departed_trucks == 2
 }
@@ -119,7 +119,7 @@ test "events that don't fit are refused" {
   var bunker = stocked()
   bunker.send(:grab(source, 3000, :mix))
   expect bunker.apply(arrival("A", 20_001)) fails Refusal.load_too_large
-  expect bunker.apply(:left(TruckName { truck: "A" })) fails Refusal.unknown_truck
+  expect bunker.apply(:left(Departure { truck: "A" })) fails Refusal.unknown_truck
   expect bunker.apply(:done(OrderId { order: 1 })) fails Refusal.wrong_answer
   expect bunker.apply(:grabbed(Weighing { order: 1, kg: 13_001 })) fails Refusal.more_than_pit
   expect bunker.apply(:stalled(Stall { order: 1, column: 4 })) fails Refusal.off_course

@@ -1,5 +1,7 @@
 // Short stories in the small plant, which has hoppers at columns 2 and 7 and doors at 4 and 5.
-import ./events { Arrival, CraneName, Level, OrderId, Stall, Survey, TruckName, Weighing }
+import ./events {
+  Arrival, CraneName, Departure, Level, OrderId, Stall, Survey, TruckName, Weighing,
+}
 import ./orders { Side }
 import ./plant { Cell, HopperPlan, Stock }
 import ./report { FurnaceReport, Report }
@@ -86,7 +88,7 @@ test "trucks get doors in order, and only where their loads fit" {
   plant = small_plant(with_full_storage(pile(4, 1, 15_000, wet)))
   var c = Controller.new(Plant { ..plant, doors: [4] })
   expect not c.on([arrived("A", 5001), arrived("B", 100)]).contains("tips")
-  expect c.on([:left(TruckName { truck: "A" })]).contains("B tips at 4")
+  expect c.on([:left(Departure { truck: "A" })]).contains("B tips at 4")
 
   c = start([])
   expect c.on([arrived("A", 100), arrived("B", 100), arrived("C", 100)])
@@ -314,7 +316,7 @@ test "nothing is mixed while a truck waits" {
   var c = start(unmixed)
   expect c.on([arrived("A", 100), arrived("B", 100), arrived("C", 100)])
     == "A tips at 4; B tips at 5"
-  expect c.on([:left(TruckName { truck: "C" })]) == "west grabs 3000 at 2,2 to mix"
+  expect c.on([:left(Departure { truck: "C" })]) == "west grabs 3000 at 2,2 to mix"
 }
 
 test "a timeout runs from its own order" {
@@ -335,7 +337,7 @@ test "a wait runs from arrival until the truck gets a door or leaves" {
   c.advance(150)
   expect c.on([tipped("A")]) == "C tips at 4"
   c.advance(200)
-  expect c.on([:left(TruckName { truck: "D" })]) == ""
+  expect c.on([:left(Departure { truck: "D" })]) == ""
   c.advance(300)
 
   // They've waited for 0, 0, 50, 100 and 200 seconds.
@@ -388,7 +390,7 @@ fn Controller.blurt(edit self, blurt: Blurt) {
   match blurt {
     :arrive(truck, kg, heat) => @hear(:arrived(Arrival { truck: "{truck}", kg, heat }))
     :tip(truck) => @hear(tipped("{truck}"))
-    :leave(truck) => @hear(:left(TruckName { truck: "{truck}" }))
+    :leave(truck) => @hear(:left(Departure { truck: "{truck}" }))
     :weigh(side, kg) => if @has_order(side) { @hear(@grabbed(side, kg)) }
     :finish(side) => if @has_order(side) { @hear(@done(side)) }
     :stall(side, column) => if @has_order(side) { @hear(@stalled(side, column)) }

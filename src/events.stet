@@ -6,7 +6,7 @@ import ./waste { Heat, Weight }
 pub type Event =
   | arrived(Arrival)      // A truck has been weighed in, and wants a door.
   | tipped(TruckName)     // It has tipped its load and left its door.
-  | left(TruckName)       // It has gone without tipping.
+  | left(Departure)       // It has gone without tipping.
   | grabbed(Weighing)     // A crane has carried out a grab order.
   | done(OrderId)         // A crane has carried out any other order.
   | stalled(Stall)        // A crane has given up its order, and holds what it held before.
@@ -18,6 +18,7 @@ pub Event is Json { tag = :member("type") }
 
 pub data Arrival { truck: Text, kg: Weight, heat: Heat }
 pub data TruckName { truck: Text }
+pub data Departure { truck: Text, door: Int? = none }
 pub data Weighing { order: Int, kg: Weight }
 pub data OrderId { order: Int }
 pub data Stall { order: Int, column: Int }

@@ -20,7 +20,8 @@ pub proof fn no_crane_is_sent_at_another(controller: Controller, earlier: Int, l
   order_stays_open(controller.bunker.plant, controller.transcript[..later], earlier)
 }
 
-// A crane is only sent beneath a door once each truck that was told to tip there has gone.
+// A crane is only sent beneath a door once each truck that was told to tip there has tipped, or has
+// left that very door.
 pub proof fn no_crane_is_sent_under_a_truck(controller: Controller, earlier: Int, later: Int) {
   require 0 <= earlier < later < controller.transcript.size
   claim if controller.transcript[earlier] is :sent(:tip(tip))
@@ -81,7 +82,8 @@ pub spec fn is_answered(order: Order, remarks: [Remark]) -> Bool {
 
 pub spec fn has_gone(tip: Tipping, remarks: [Remark]) -> Bool {
   any remark in remarks {
-    remark is :heard(:tipped(it) | :left(it), _) and it.truck == tip.truck.name
+    remark is :heard(:tipped(it), _) and it.truck == tip.truck.name
+      or remark is :heard(:left(it), _) and it.truck == tip.truck.name and it.door == tip.door
   }
 }
 

@@ -1,9 +1,6 @@
 # Notes
 
 ## Open questions about the spec
-- **Are the names of the trucks that are on site all different?** Taken as yes. A second truck of
-  the same name is refused, but a `left` for it would free the door where the first is tipping. The
-  alternative is for `tipped` and `left` to give the door too.
 - **How long can a hopper's reading be trusted?** Taken as until the next one. If its sensor goes
   silent, the hopper isn't fed again, mixing goes on and there's no alarm. The alternative is a
   timeout.
@@ -11,7 +8,7 @@
 ## Rules that must always hold
 1. The two cranes are never sent into overlapping stretches of rail.
 2. A crane is never sent beneath a door where a truck is tipping, and no truck is told to tip above
-   a crane.
+   a crane. A door stays shut to cranes until its truck has tipped, or has left that very door.
 3. A hopper below its minimum comes before mixing.
 4. Kilograms received equal kilograms fed, held in grabs and left in the pit. Received less
    corrected is exactly the opening stock and the tipped trucks' weights.

@@ -43,7 +43,8 @@ JSON object with a `type`.
 |-|-|-|
 | `level` | `hopper`, `kg` | A hopper is measured. Send these regularly |
 | `arrived` | `truck`, `kg`, `heat` | A truck wants a door |
-| `tipped`, `left` | `truck` | It has gone, with or without tipping |
+| `tipped` | `truck` | It has tipped and gone |
+| `left` | `truck`, and `door` if it was given one | It has gone without tipping |
 | `grabbed` | `order`, `kg` | A `grab` is done, and this is its weight |
 | `done` | `order` | A `drop`, `feed` or `park` is done |
 | `stalled` | `order`, `column` | The crane has given up the order, and holds what it held before |
@@ -59,7 +60,9 @@ JSON object with a `type`.
 | `report` | The figures so far, every 15 minutes and at the end |
 
 An order stays open if its answer is refused, so answer it again. Send nothing more about a truck
-whose arrival was refused.
+whose arrival was refused: a `left` with no door still removes a waiting truck of that name, and a
+`tipped` goes by the name alone. A `left` is refused if it lacks the truck's door, gives another, or
+gives one for a truck that's waiting.
 
 Wet loads drain, so survey the piles now and then, or waste that isn't there will shut the doors. A
 loss comes off the pile's layers from the floor up. A gain is added to its floor layer, and a bare
@@ -83,8 +86,8 @@ happen without using those rules, and src/duties.stet says what work can't be le
 **Safety**
 - A crane keeps its whole stretch until it answers that order, overdue or not, and then the column
   where it stands. The other crane is never sent into either, and no truck is told to tip there.
-- No crane is sent beneath a door from when a truck is told to tip there until that truck's own
-  `tipped` or `left`, and no other truck gets that door.
+- No crane is sent beneath a door from when a truck is told to tip there until a `tipped` with
+  its name, or a `left` with its name and that door. No other truck gets that door.
 - An order goes only to a crane that has none and isn't stalled, its way lies in its stretch, and
   its number is new.
 

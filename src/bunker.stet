@@ -1,5 +1,5 @@
 // All that the worker knows about the bunker, and how each event changes it.
-import ./events { Arrival, Event, Refusal, Stall, Survey }
+import ./events { Arrival, Departure, Event, Refusal, Stall, Survey }
 import ./hoppers { Hopper }
 import ./ledger { booked_kg, books }
 import ./orders { Order, Side }
@@ -67,7 +67,7 @@ pub fn Bunker.apply(edit self, event: Event) {
   match event {
     :arrived(arrival) => @admit(arrival)
     :tipped(it) => @book_tipping(it.truck)
-    :left(it) => @book_departure(it.truck)
+    :left(it) => @book_departure(it)
     :grabbed(it) => @book_grab(@order(it.order), it.kg)
     :done(it) => @book_done(@order(it.order))
     :stalled(stall) => @book_stall(stall)
@@ -109,11 +109,17 @@ fn Bunker.book_tipping(edit self, name: Str) {
   @counts.tipped_trucks += 1
 }
 
-fn Bunker.book_departure(edit self, name: Str) {
+// A refused truck may share its name with one that's tipping, so a name alone frees no door.
+fn Bunker.book_departure(edit self, departure: Departure) {
+  Departure { truck: name, door } = departure
   if @gate.position(name) is some(position) {
+    if door is not none { fail Refusal.wrong_door }
     _ = @gate.release(position, @now)
-  } else if @rail.close_door(name) is none {
-    fail Refusal.unknown_truck
+  } else {
+    tip = @rail.tipping.first_where(it => it.truck.name == name) else fail Refusal.unknown_truck
+    if door is none { fail Refusal.door_needed }
+    if door != tip.door { fail Refusal.wrong_door }
+    _ = @rail.close_door(name)
   }
 
   @counts.departed_trucks += 1

@@ -1,4 +1,4 @@
-import ./events { CraneName, Departure, Level, OrderId, TruckName, Weighing }
+import ./events { CraneName, Level, OrderId, TruckName, Weighing }
 import ./orders { Move, Stretch }
 import ./samples { good, pile, small_plant, wet }
 import ./trucks { Tipping }
@@ -33,7 +33,8 @@ test "a truck can leave the queue or a door without tipping" {
   var bunker = Bunker.new(small_plant())
   for name in ["A", "B"] { bunker.apply(arrival(name, 8000)) }
   bunker.rail.open_door(Tipping { truck: bunker.gate.release(0, 0), door: 4, since: 0 })
-  for truck in ["A", "B"] { bunker.apply(:left(Departure { truck })) }
+  bunker.apply(:left(Departure { truck: "A", door: 4 }))
+  bunker.apply(:left(Departure { truck: "B" }))
   expect bunker.gate.queue.is_empty() and bunker.rail.tipping.is_empty()
   expect bunker.pit.received_kg == 0 and bunker.counts.departed_trucks == 2
 }

@@ -377,7 +377,7 @@ test "a crane that can't put its load down takes no other" {
 type Blurt =
   | arrive(truck: Bool, kg: u16, Heat)
   | tip(truck: Bool)
-  | leave(truck: Bool)
+  | leave(truck: Bool, is_west_door: Bool?)
   | weigh(Side, Weight)
   | finish(Side)
   | stall(Side, column: i8)
@@ -390,7 +390,10 @@ fn Controller.blurt(edit self, blurt: Blurt) {
   match blurt {
     :arrive(truck, kg, heat) => @hear(:arrived(Arrival { truck: "{truck}", kg, heat }))
     :tip(truck) => @hear(tipped("{truck}"))
-    :leave(truck) => @hear(:left(Departure { truck: "{truck}" }))
+    :leave(truck, is_west_door) => {
+      door = is_west_door.map(is_west => if is_west { 4 } else { 5 })
+      @hear(:left(Departure { truck: "{truck}", door }))
+    }
     :weigh(side, kg) => if @has_order(side) { @hear(@grabbed(side, kg)) }
     :finish(side) => if @has_order(side) { @hear(@done(side)) }
     :stall(side, column) => if @has_order(side) { @hear(@stalled(side, column)) }

@@ -6,7 +6,7 @@ import ./waste { Heat, Weight }
 pub type Event =
   | arrived(Arrival)      // A truck has been weighed in, and wants a door.
   | tipped(TruckName)     // It has tipped its load and left its door.
-  | left(Departure)       // It has gone without tipping.
+  | left(Departure)       // It has gone without tipping, from the queue or from `door`.
   | grabbed(Weighing)     // A crane has carried out a grab order.
   | done(OrderId)         // A crane has carried out any other order.
   | stalled(Stall)        // A crane has given up its order, and holds what it held before.
@@ -35,6 +35,8 @@ pub table Refusal | message: Str {
   load_too_large  | "the load is more than a pile can hold"
   unknown_truck   | "no truck of that name is here"
   not_at_door     | "that truck isn't at a door"
+  door_needed     | "that truck is at a door, so say which"
+  wrong_door      | "that truck isn't at that door"
   unknown_order   | "no crane has that order"
   wrong_answer    | "a grab is answered by grabbed, and any other order by done"
   more_than_pit   | "the grab weighs more than the pit holds"

@@ -128,7 +128,11 @@ pub spec fn Ledger.accepts(self, event: Event, plant: Plant) -> Bool {
   match event {
     :arrived(it) => not @is_here(it.truck) and it.kg <= plant.pile_kg
     :tipped(it) => @place_at_doors(it.truck) is not none
-    :left(it) => @is_here(it.truck)
+    :left(it) => if @place_in_queue(it.truck) is not none {
+      it.door is none
+    } else {
+      @place_at_doors(it.truck) is some(at) and it.door == @tipping[at].door
+    }
     :grabbed(it) => @open_order(it.order) is some(order)
       and order.move is :grab(_, _, _)
       and it.kg <= @in_pit_kg + plant.grab_kg

@@ -290,6 +290,14 @@ test "nothing is mixed until every hopper has been read" {
   expect c.on([level(7, 12_000)]) == "west grabs 3000 at 2,2 to mix"
 }
 
+test "a silent sensor raises an alarm, and stops mixing" {
+  var c = Controller.new(small_plant(unmixed))
+  expect c.on([level(2, 12_000)]) == ""
+  c.advance(301)
+  expect c.on([level(7, 12_000)]) == "hopper 2 is overdue"
+  expect c.on([level(2, 12_000)]) == "west grabs 3000 at 2,2 to mix"
+}
+
 test "a held load is put down, then doors are given out, then hoppers topped up" {
   var c = start([pile(1, 1, 3000, good), pile(7, 2, 9000, good)])
   expect c.at(0) == "west grabs 3000 at 1,1 to clear"

@@ -1,7 +1,7 @@
 // All that the worker knows about the bunker, and how each event changes it.
 import ./events { Arrival, Departure, Event, Refusal, Stall, Survey }
 import ./hoppers { Hopper }
-import ./ledger { booked_kg, books }
+import ./ledger { Ledger, booked_kg, books }
 import ./orders { Order, Side }
 import ./pit { Pit }
 import ./plant { Cell, Plant }
@@ -45,7 +45,7 @@ pub fn Bunker.new(plant: Plant) -> Bunker {
 
 pub fn Bunker.advance(edit self, now: Int) {
   require now >= @now
-  claim books(self) == books(old self) and @plant == old @plant
+  claim books(self) == Ledger { ..books(old self), now } and @plant == old @plant
   claim @now == now and every _, until in @resting_until { until > now }
 
   for edit hopper in @hoppers { hopper.pass_time(now - @now) }

@@ -426,3 +426,27 @@ test "whatever the plant says, no pile overflows and the report adds up" (blurts
     expect furnaces.sum(furnace => furnace.fed_kg) == balance.fed_kg
   }
 }
+
+test "whatever the plant says, each silence gets one alarm, on time, and nothing is mixed in it" (
+  blurts: List<Blurt>,
+  timeout_s: u8,
+) {
+  plant = Plant { ..small_plant(unmixed), level_timeout_s: 1 + 3 * Int(timeout_s) }
+  var c = Controller.new(plant), read_at = Map.of([2, 7], hopper => (hopper, 0))
+  var reported = Set<Int>()
+  for blurt in blurts {
+    c.blurt(blurt) catch _ {}  // It may be refused.
+    if blurt is :measure(is_west, _) {
+      read_at[if is_west { 2 } else { 7 }] = c.bunker.now
+      reported.swap_remove(if is_west { 2 } else { 7 })
+    }
+
+    said = c.direct().map(describe)
+    for hopper, time in read_at {
+      is_silent = c.bunker.now - time > plant.level_timeout_s
+      alarms = if is_silent and reported.add(hopper) { 1 } else { 0 }
+      expect said.count(it => it == "hopper {hopper} is overdue") == alarms
+      expect not (is_silent and said.any(it => it.ends_with("to mix")))
+    }
+  }
+}

@@ -47,12 +47,40 @@ pub proof fn no_truck_tips_onto_a_crane(controller: Controller, earlier: Int, la
   order_stays_open(controller.bunker.plant, controller.transcript[..later], earlier)
 }
 
+// No grab is ordered for mixing while any hopper's reading is overdue.
+pub proof fn nothing_is_mixed_on_an_old_reading(controller: Controller, at: Int) {
+  require 0 <= at < controller.transcript.size
+
+  spec plant = controller.bunker.plant
+  spec before = controller.transcript[..at]
+  claim if controller.transcript[at] is :sent(:crane(order)) and order.move.is_mixing() {
+    every hopper in plant.hoppers {
+      time_after(before) - last_read_at(hopper.column, before) <= plant.level_timeout_s
+    }
+  }
+
+  held_so_far(plant, controller.transcript, at)
+}
+
 // No correction hides in the kilograms received, and no truck's load is lost among the corrections.
 pub proof fn every_kilogram_is_accounted_for(controller: Controller) {
   claim controller.bunker.pit.received_kg - controller.bunker.pit.corrected_kg
     == opening_kg(controller.bunker.plant) + tipped_kg(controller.transcript)
 
   weights_are_kept(controller.bunker.plant, controller.transcript)
+}
+
+spec fn time_after(transcript: [Remark]) -> Int {
+  last = transcript.last() else return 0
+  if last is :clock(now) { now } else { time_after(transcript[..transcript.size - 1]) }
+}
+
+// This is the start, if the hopper hasn't been read.
+spec fn last_read_at(hopper: Int, transcript: [Remark]) -> Int {
+  last = transcript.last() else return 0
+  before = transcript[..transcript.size - 1]
+  if last is :heard(:level(it), _) and it.hopper == hopper { return time_after(before) }
+  last_read_at(hopper, before)
 }
 
 spec fn opening_kg(plant: Plant) -> Int {

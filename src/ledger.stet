@@ -14,8 +14,9 @@ import ./rail { Crane }
 import ./trucks { Truck }
 
 // An entry in a transcript. An event that was refused isn't in it. A survey comes with what the
-// books had in its pile, since the ledger keeps only the pit's total.
-pub type Remark = heard(Event, booked_kg: Size) | sent(Command)
+// books had in its pile, since the ledger keeps only the pit's total. `clock` gives the seconds
+// since the start.
+pub type Remark = heard(Event, booked_kg: Size) | sent(Command) | clock(Int)
 
 pub spec fn heard(event: Event, pit: Pit) -> Remark { :heard(event, booked_kg(event, pit)) }
 
@@ -37,6 +38,7 @@ pub spec data DoorEntry { truck: TruckEntry, door: Column }
 pub spec data HopperEntry { column: Int, min_kg: Int, level_kg: Int?, fed_kg: Int }
 
 pub spec data Ledger {
+  now: Int,
   west: CraneEntry,
   east: CraneEntry,
   // In the order that they arrived.
@@ -57,6 +59,7 @@ pub spec fn replay(plant: Plant, transcript: [Remark]) -> Ledger {
   match last {
     :heard(event, booked) => before.after_event(event, booked)
     :sent(command) => before.after_command(command)
+    :clock(now) => Ledger { ..before, now }
   }
 }
 
@@ -67,12 +70,14 @@ pub spec fn keeps_rules(plant: Plant, transcript: [Remark]) -> Bool {
   keeps_rules(plant, before) and match last {
     :heard(event, _) => replay(plant, before).accepts(event, plant)
     :sent(command) => replay(plant, before).allows(command)
+    :clock(now) => now >= replay(plant, before).now
   }
 }
 
 pub spec fn at_start(plant: Plant) -> Ledger {
   stock_kg = plant.stock.sum(pile => pile.layers.sum(layer => layer.kg))
   Ledger {
+    now: 0,
     west: standing_at(0, 0),
     east: standing_at(plant.columns + 1, 0),
     waiting: [],
@@ -339,6 +344,7 @@ pub spec fn Ledger.is_booked_to_its_pile(self, event: Event, before: Pit, after:
 // The worker's own books, in the ledger's terms.
 pub spec fn books(bunker: Bunker) -> Ledger {
   Ledger {
+    now: bunker.now,
     west: crane_entry(bunker.rail.west, bunker.pit.west_grab.kg),
     east: crane_entry(bunker.rail.east, bunker.pit.east_grab.kg),
     waiting: bunker.gate.queue.map(truck => truck_entry(truck)),

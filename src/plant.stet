@@ -33,6 +33,7 @@ pub data Plant {
   heat_tolerance: Heat,
   order_timeout_s: Timeout = 300,
   tipping_timeout_s: Timeout = 900,
+  level_timeout_s: Timeout = 300,
   stock: List<Stock> = [],
 }
 

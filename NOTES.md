@@ -1,20 +1,19 @@
 # Notes
 
 ## Open questions about the spec
-- **How long can a hopper's reading be trusted?** Taken as until the next one. If its sensor goes
-  silent, the hopper isn't fed again, mixing goes on and there's no alarm. The alternative is a
-  timeout.
+None.
 
 ## Rules that must always hold
 1. The two cranes are never sent into overlapping stretches of rail.
 2. A crane is never sent beneath a door where a truck is tipping, and no truck is told to tip above
    a crane. A door stays shut to cranes until its truck has tipped, or has left that very door.
-3. A hopper below its minimum comes before mixing.
+3. A hopper below its minimum comes before mixing. No grab is ordered for mixing while any hopper's
+   reading is overdue.
 4. Kilograms received equal kilograms fed, held in grabs and left in the pit. Received less
    corrected is exactly the opening stock and the tipped trucks' weights.
 5. Trucks get doors in the order that they arrived, and only where their load fits.
 6. A light or heavy grab, a stalled crane or a stuck truck doesn't stop the work that can still be
-   done, apart from the cases in the questions above, a broken grab, and cranes that are shut in.
+   done, apart from a broken grab and cranes that are shut in, as below.
 
 ## Other rules
 - The worker reads events and writes orders as lines of JSON, and has a simulated plant for trying
@@ -56,6 +55,8 @@
   the time of a grab between them. So the more there are, the longer each one rests.
 - A grab that outweighs its pile takes the rest from the nearest piles.
 - An overdue crane keeps its whole stretch until it answers, and an overdue truck keeps its door.
-- In a simulation, the hoppers start full, a crane takes 4 s a column, 30 s to grab and 15 s to let
-  go, a truck tips for 3 minutes, and a stall lasts 2 to 20. A truck that's refused, or that arrives
-  after the end, fails the run.
+- Timeouts are counted in whole seconds. A reading that comes in the very second that it would be
+  overdue raises no alarm.
+- In a simulation, the hoppers start full and are read every 10 s, a crane takes 4 s a column, 30 s
+  to grab and 15 s to let go, a truck tips for 3 minutes, and a stall lasts 2 to 20. A truck that's
+  refused, or that arrives after the end, fails the run.

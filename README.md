@@ -33,6 +33,7 @@ See examples/plant.json. Weights are in kg, and heat values in kJ/kg.
 | `hoppers` | Each one's `column`, `min_kg` and `max_kg` |
 | `target_heat`, `heat_tolerance` | What the furnaces want |
 | `order_timeout_s`, `tipping_timeout_s` | When a crane or a truck is overdue: 300 and 900 by default |
+| `level_timeout_s` | When a hopper's reading is overdue: 1 to 86,400, and 300 by default |
 | `stock` | The piles at the start, with layers from the floor up. A JSON report has the same field |
 
 ## Running live
@@ -56,6 +57,7 @@ JSON object with a `type`.
 | `grab`, `drop`, `feed`, `park` | `order`, `crane` (`west` or `east`), `column`, and `rail`, the stretch that it has to stay in. A `drop` adds `row`, and a `grab` adds `row`, `kg` and `purpose` |
 | `tip` | `truck`, `door` |
 | `crane_overdue`, `truck_overdue` | `order` and `crane`, or `truck` and `door` |
+| `hopper_overdue` | `hopper` |
 | `refused` | `line`, `reason`. That line has changed nothing |
 | `report` | The figures so far, every 15 minutes and at the end |
 
@@ -63,6 +65,10 @@ An order stays open if its answer is refused, so answer it again. Send nothing m
 whose arrival was refused: a `left` with no door still removes a waiting truck of that name, and a
 `tipped` goes by the name alone. A `left` is refused if it lacks the truck's door, gives another, or
 gives one for a truck that's waiting.
+
+Once more than `level_timeout_s` has passed since a hopper's last reading, or since the start if it
+has had none, the worker sends one `hopper_overdue`. No grab is ordered for mixing until that hopper
+is read again. It's still fed by its last reading and what it has had since.
 
 Wet loads drain, so survey the piles now and then, or waste that isn't there will shut the doors. A
 loss comes off the pile's layers from the floor up. A gain is added to its floor layer, and a bare
@@ -92,9 +98,11 @@ happen without using those rules, and src/duties.stet says what work can't be le
   its number is new.
 
 **Feeding**
-- No grab is ordered for mixing until every hopper has been read, or while one is below its minimum
-  by its last reading and what it has been fed since. A grab is then only for a hopper, or to clear
-  the trench.
+- No grab is ordered for mixing until every hopper has been read, while any reading is overdue, or
+  while a hopper is below its minimum by its last reading and what it has been fed since. A grab is
+  then only for a hopper, or to clear the trench.
+- Each time that the controller gives its commands, every overdue reading has had its alarm. There's
+  no alarm before a reading is overdue, and no second one until the hopper has been read again.
 - If no working crane is on its way to a low hopper, and an idle one has a clear way to it and to
   some waste, then feeding a low hopper is the next thing ordered. A pile that's resting after a
   light grab doesn't count, until the time that was set for it is up.

@@ -58,7 +58,7 @@ pub fn Bunker.apply(edit self, event: Event) {
   claim (fails Refusal.off_course) == books(old self).is_off_course(event)
   claim if fails { identical(self, old self) }
   claim if succeeds {
-    books(self) == books(old self).after_event(event, booked_kg(event, old @pit))
+    books(self) == books(old self).after_event(event, booked_kg(event, old @pit), old @plant)
   }
 
   claim if succeeds { books(old self).is_booked_to_its_pile(event, old @pit, @pit) }
@@ -74,10 +74,19 @@ pub fn Bunker.apply(edit self, event: Event) {
     :recovered(it) => @book_recovery(it.crane)
     :level(it) => {
       at = @hopper_at(it.hopper) else fail Refusal.unknown_hopper
-      @hoppers[at].level_kg = it.kg
+      @hoppers[at].book_reading(it.kg, @now)
     }
     :surveyed(survey) => @book_survey(survey)
   }
+}
+
+pub fn Bunker.is_reading_overdue(self, hopper: Hopper) -> Bool {
+  @now - hopper.read_at > @plant.level_timeout_s
+}
+
+// The position of the first hopper that needs an alarm.
+pub fn Bunker.unreported_silence(self) -> Int? {
+  @hoppers.find_where(hopper => @is_reading_overdue(hopper) and not hopper.is_silence_reported)
 }
 
 fn Bunker.hopper_at(self, column: Int) -> Int? {

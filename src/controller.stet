@@ -1,15 +1,22 @@
 // Turns events and the passing of time into commands for the plant. It uses no ports, so the live
 // worker and the simulator run the same code.
 import ./bunker { Bunker }
-import ./duties { feeds_a_low_hopper, neglects_a_hopper, neglects_a_truck, strands_a_truck }
+import ./duties {
+  feeds_a_low_hopper, hides_a_silence, neglects_a_hopper, neglects_a_truck, strands_a_truck,
+}
 import ./events { Event, Refusal }
 import ./ledger { Remark, books, heard, keeps_rules, replay }
 import ./orders { Order, Side }
 import ./planner
-import ./plant { Cell, Plant }
+import ./plant { Cell, Column, Plant }
 import ./trucks { Tipping }
 
-pub type Command = crane(Order) | tip(Tipping) | crane_alarm(Order) | door_alarm(Tipping)
+pub type Command =
+  | crane(Order)
+  | tip(Tipping)
+  | crane_alarm(Order)
+  | door_alarm(Tipping)
+  | hopper_alarm(Column)
 
 pub type Controller {
   pub readonly bunker: Bunker,
@@ -91,9 +98,10 @@ pub fn Controller.direct(edit self) -> List<Command> {
   }
 
   claim not neglects_a_hopper(@bunker) and not neglects_a_truck(@bunker)
-  claim not strands_a_truck(@bunker)
+  claim not strands_a_truck(@bunker) and not hides_a_silence(@bunker)
 
   var commands = @raise_alarms()
+  while @report_silence() is some(alarm) { commands.push(alarm) }
   while @start_next() is some(command) { commands.push(command) }
   commands
 }
@@ -135,6 +143,20 @@ proof fn alarms_change_nothing(plant: Plant, transcript: [Remark], alarms: [Comm
   if alarms.size > 0 {
     alarms_change_nothing(plant, transcript, alarms[..alarms.size - 1])
   }
+}
+
+fn Controller.report_silence(edit self) -> Command? {
+  claim if result is some(command) {
+    command is :hopper_alarm(_) and @transcript == old @transcript + [Remark.sent(command)]
+  } else {
+    identical(self, old self) and not hides_a_silence(@bunker)
+  }
+
+  at = try @bunker.unreported_silence()
+  @bunker.hoppers[at].is_silence_reported = true
+  alarm = Command.hopper_alarm(@bunker.hoppers[at].plan.column)
+  @transcript = proof_only(@transcript + [Remark.sent(alarm)])
+  alarm
 }
 
 fn Controller.start_next(edit self) -> Command? {

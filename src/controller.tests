@@ -3,7 +3,7 @@ import ./events {
   Arrival, CraneName, Departure, Level, OrderId, Stall, Survey, TruckName, Weighing,
 }
 import ./orders { Side }
-import ./plant { Cell, HopperPlan, Stock }
+import ./plant { Cell, HopperPlan, Stock, Timeout }
 import ./report { FurnaceReport, Report }
 import ./samples { dry, good, pile, small_plant, wet }
 import ./trucks { Waits }
@@ -21,12 +21,15 @@ fn describe(command: Command) -> Text {
     :tip(tip) => "{tip.truck.name} tips at {tip.door}"
     :crane_alarm(order) => "{order.crane} is overdue"
     :door_alarm(tip) => "{tip.truck.name} is overdue"
+    :hopper_alarm(hopper) => "hopper {hopper} is overdue"
   }
 }
 
-// Both hoppers start full.
-fn start(stock: [Stock]) -> Controller {
-  var controller = Controller.new(small_plant(stock))
+const day_s = 86_400
+
+// Both hoppers start full. Most stories don't read them again, so a reading lasts all day.
+fn start(stock: [Stock], level_timeout_s: Timeout = day_s) -> Controller {
+  var controller = Controller.new(Plant { ..small_plant(stock), level_timeout_s })
   for hopper in [2, 7] { controller.hear(level(hopper, 12_000)) }
   controller
 }
@@ -266,7 +269,8 @@ test "a crane that a truck has shut in doesn't park beneath the door that the ne
 test "two stuck trucks that shut both cranes in don't hold up the others" {
   plant = small_plant([pile(3, 1, 3000, good), pile(6, 1, 3000, good)])
   hopper = HopperPlan { column: 3, min_kg: 5000, max_kg: 12_000 }
-  var c = Controller.new(Plant { ..plant, doors: [2, 7, 8], hoppers: [hopper] })
+  var c =
+    Controller.new(Plant { ..plant, doors: [2, 7, 8], hoppers: [hopper], level_timeout_s: day_s })
   expect c.at(0) == "west grabs 3000 at 3,1 to clear; east grabs 3000 at 6,1 to clear"
   expect c.on([c.grabbed(:west, 3000), c.grabbed(:east, 3000), arrived("A", 0), arrived("B", 0)])
     == "west drops at 3,2; east drops at 6,2; A tips at 2; B tips at 7"
@@ -296,6 +300,36 @@ test "a silent sensor raises an alarm, and stops mixing" {
   c.advance(301)
   expect c.on([level(7, 12_000)]) == "hopper 2 is overdue"
   expect c.on([level(2, 12_000)]) == "west grabs 3000 at 2,2 to mix"
+}
+
+test "mixing stops when a reading is overdue, and starts again with the next" {
+  dry_piles = [(3, 2), (3, 3), (4, 2)].map(((column, row)) => pile(column, row, 3000, dry))
+  plant = small_plant([pile(2, 2, 9000, 5000)] + dry_piles)
+  var c = Controller.new(Plant { ..plant, hoppers: copy plant.hoppers[..1], level_timeout_s: 60 })
+  expect c.on([level(2, 12_000)]) == "west grabs 3000 at 2,2 to mix"
+  expect c.on([c.grabbed(:west, 3000)]) == "west drops at 3,2"
+  c.advance(60)
+  expect c.on([c.done(:west)]) == "west grabs 3000 at 2,2 to mix"
+  expect c.at(61) == "hopper 2 is overdue"
+  expect c.on([c.grabbed(:west, 3000)]) == "west drops at 3,3"
+  expect c.on([c.done(:west)]) == "west parks at 0"
+  expect c.on([c.done(:west)]) == ""
+  expect c.at(200) == ""
+  expect c.on([level(2, 12_000)]) == "west grabs 3000 at 2,2 to mix"
+  expect c.at(260) == ""
+  expect c.at(261) == "hopper 2 is overdue"
+}
+
+test "a silent hopper is fed by its last reading and what it has had since" {
+  var c = start([pile(2, 2, 9000, good), pile(4, 1, 3000, wet)], level_timeout_s: 60)
+  c.hear(level(2, 4000))
+  expect c.at(61)
+    == "hopper 2 is overdue; hopper 7 is overdue; west grabs 3000 at 2,2 to feed(2); east grabs 3000 at 4,1 to clear"
+  expect c.on([c.grabbed(:west, 3000)]) == "west feeds 2"
+  expect c.on([c.done(:west)]) == "west grabs 3000 at 2,2 to feed(2)"
+  expect c.on([c.grabbed(:west, 3000)]) == "west feeds 2"
+  expect c.on([c.done(:west)]) == "west parks at 0"
+  expect c.at(200) == ""
 }
 
 test "a held load is put down, then doors are given out, then hoppers topped up" {

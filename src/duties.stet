@@ -80,3 +80,10 @@ spec fn is_door_free(rail: Rail, door: Int) -> Bool {
     and not rail.east.stretch().has(door)
     and every tip in rail.tipping { tip.door != door }
 }
+
+// Whether a hopper's reading is overdue, and no alarm has been raised.
+pub spec fn hides_a_silence(bunker: Bunker) -> Bool {
+  any hopper in bunker.hoppers {
+    bunker.now - hopper.read_at > bunker.plant.level_timeout_s and not hopper.is_silence_reported
+  }
+}

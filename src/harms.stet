@@ -60,6 +60,7 @@ pub proof fn nothing_is_mixed_on_an_old_reading(controller: Controller, at: Int)
   }
 
   held_so_far(plant, controller.transcript, at)
+  readings_fall_due(plant, before)
 }
 
 // No correction hides in the kilograms received, and no truck's load is lost among the corrections.
@@ -164,4 +165,18 @@ proof fn weights_are_kept(plant: Plant, transcript: [Remark]) {
   claim ledger.received_kg - ledger.corrected_kg == opening_kg(plant) + tipped_kg(transcript)
 
   if transcript.size > 0 { weights_are_kept(plant, transcript[..transcript.size - 1]) }
+}
+
+proof fn readings_fall_due(plant: Plant, transcript: [Remark]) {
+  require keeps_rules(plant, transcript)
+
+  spec ledger = replay(plant, transcript)
+  claim ledger.now == time_after(transcript) and ledger.hoppers.size == plant.hoppers.size
+  claim every at, hopper in ledger.hoppers {
+    hopper.column == plant.hoppers[at].column
+      and hopper.due_at <= last_read_at(hopper.column, transcript) + plant.level_timeout_s
+      and hopper.due_at <= ledger.now + plant.level_timeout_s
+  }
+
+  if transcript.size > 0 { readings_fall_due(plant, transcript[..transcript.size - 1]) }
 }

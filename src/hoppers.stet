@@ -40,9 +40,19 @@ pub fn FeedQuality.on_target_percent(self) -> Int? {
 pub data Hopper {
   plan: HopperPlan,
   level_kg: Size? = none,
+  // When it was last read, or the start if it hasn't been.
+  read_at: Int = 0,
+  // Whether an alarm has been raised since then.
+  is_silence_reported: Bool = false,
   low_s: Int = 0,
   empty_s: Int = 0,
   quality: FeedQuality = FeedQuality {},
+}
+
+pub fn Hopper.book_reading(edit self, kg: Size, now: Int) {
+  @level_kg = kg
+  @read_at = now
+  @is_silence_reported = false
 }
 
 pub fn Hopper.is_low(self) -> Bool { @level_kg is some(level) and level < @plan.min_kg }

@@ -35,7 +35,15 @@ pub spec data TruckEntry { name: Text, kg: Int }
 pub spec data DoorEntry { truck: TruckEntry, door: Column }
 
 // `level_kg` is the last reading and all that has been fed since, or none before the first reading.
-pub spec data HopperEntry { column: Int, min_kg: Int, level_kg: Int?, fed_kg: Int }
+// A reading is overdue after `due_at`, and `has_alarm` says that the plant has been told so.
+pub spec data HopperEntry {
+  column: Int,
+  min_kg: Int,
+  level_kg: Int?,
+  fed_kg: Int,
+  due_at: Int,
+  has_alarm: Bool,
+}
 
 pub spec data Ledger {
   now: Int,
@@ -57,7 +65,7 @@ pub spec fn replay(plant: Plant, transcript: [Remark]) -> Ledger {
   last = transcript.last() else return at_start(plant)
   before = replay(plant, transcript[..transcript.size - 1])
   match last {
-    :heard(event, booked) => before.after_event(event, booked)
+    :heard(event, booked) => before.after_event(event, booked, plant)
     :sent(command) => before.after_command(command)
     :clock(now) => Ledger { ..before, now }
   }
@@ -87,6 +95,8 @@ pub spec fn at_start(plant: Plant) -> Ledger {
       min_kg: plan.min_kg,
       level_kg: none,
       fed_kg: 0,
+      due_at: plant.level_timeout_s,
+      has_alarm: false,
     }),
     received_kg: stock_kg,
     corrected_kg: 0,
@@ -111,7 +121,9 @@ pub spec fn Ledger.allows(self, command: Command) -> Bool {
           open.door < order.stretch.from or order.stretch.to < open.door
         }
         and if order.move is :grab(cell, _, purpose) and not is_urgent(cell, purpose) {
-          every hopper in @hoppers { hopper.level_kg is some(kg) and kg >= hopper.min_kg }
+          every hopper in @hoppers {
+            hopper.level_kg is some(kg) and kg >= hopper.min_kg and @now <= hopper.due_at
+          }
         }
     }
     :tip(tip) => @waiting.first() is some(first)
@@ -121,6 +133,7 @@ pub spec fn Ledger.allows(self, command: Command) -> Bool {
       and not @east.may_be_at(tip.door)
       and every open in @tipping { open.door != tip.door }
     :crane_alarm(_) | :door_alarm(_) => true
+    :hopper_alarm(column) => @place_of_silence(column) is not none
   }
 }
 
@@ -173,10 +186,15 @@ pub spec fn Ledger.after_command(self, command: Command) -> Ledger {
       }
     }
     :crane_alarm(_) | :door_alarm(_) => self
+    :hopper_alarm(column) => {
+      at = @place_of_silence(column) else return self
+      hopper = HopperEntry { ..@hoppers[at], has_alarm: true }
+      Ledger { ..self, hoppers: @hoppers.with_item_at(at, hopper) }
+    }
   }
 }
 
-pub spec fn Ledger.after_event(self, event: Event, booked: Int) -> Ledger {
+pub spec fn Ledger.after_event(self, event: Event, booked: Int, plant: Plant) -> Ledger {
   match event {
     :arrived(it) => Ledger {
       ..self,
@@ -219,10 +237,9 @@ pub spec fn Ledger.after_event(self, event: Event, booked: Int) -> Ledger {
     :recovered(it) => @with_crane(it.crane, CraneEntry { ..@crane(it.crane), is_stalled: false })
     :level(it) => {
       at = @place_of_hopper(it.hopper) else return self
-      Ledger {
-        ..self,
-        hoppers: @hoppers.with_item_at(at, HopperEntry { ..@hoppers[at], level_kg: it.kg }),
-      }
+      due_at = @now + plant.level_timeout_s
+      hopper = HopperEntry { ..@hoppers[at], level_kg: it.kg, due_at, has_alarm: false }
+      Ledger { ..self, hoppers: @hoppers.with_item_at(at, hopper) }
     }
     :surveyed(it) => @corrected_by(it.kg - booked)
   }
@@ -260,6 +277,12 @@ spec fn HopperEntry.after_feed(self, kg: Int) -> HopperEntry {
 
 spec fn Ledger.place_of_hopper(self, column: Int) -> Int? {
   @hoppers.find_where(hopper => hopper.column == column)
+}
+
+spec fn Ledger.place_of_silence(self, column: Int) -> Int? {
+  @hoppers.find_where(
+    hopper => hopper.column == column and @now > hopper.due_at and not hopper.has_alarm
+  )
 }
 
 spec fn Ledger.is_here(self, name: Str) -> Bool {
@@ -352,7 +375,7 @@ pub spec fn books(bunker: Bunker) -> Ledger {
       truck: truck_entry(tip.truck),
       door: tip.door,
     }),
-    hoppers: bunker.hoppers.map(hopper => hopper_entry(hopper)),
+    hoppers: bunker.hoppers.map(hopper => hopper_entry(hopper, bunker.plant)),
     received_kg: bunker.pit.received_kg,
     corrected_kg: bunker.pit.corrected_kg,
     fed_kg: bunker.pit.fed_kg,
@@ -373,11 +396,13 @@ spec fn truck_entry(truck: Truck) -> TruckEntry {
   TruckEntry { name: truck.name, kg: truck.load.kg }
 }
 
-spec fn hopper_entry(hopper: Hopper) -> HopperEntry {
+spec fn hopper_entry(hopper: Hopper, plant: Plant) -> HopperEntry {
   HopperEntry {
     column: hopper.plan.column,
     min_kg: hopper.plan.min_kg,
     level_kg: hopper.level_kg,
     fed_kg: hopper.quality.kg,
+    due_at: hopper.read_at + plant.level_timeout_s,
+    has_alarm: hopper.is_silence_reported,
   }
 }

@@ -138,11 +138,12 @@ test "alarms and reports come while the plant is silent, and a signal ends with 
     wait(299s)
     expect types_in(process.stdout()) == "grab report"
     wait(10s)
-    expect types_in(process.stdout()) == "grab report crane_overdue"
+    expect types_in(process.stdout()) == "grab report crane_overdue hopper_overdue hopper_overdue"
 
     process.signal(each(:term, :int))
     expect process.wait_for_exit(1s) == 0
-    expect types_in(process.stdout()) == "grab report crane_overdue report"
+    expect types_in(process.stdout())
+      == "grab report crane_overdue hopper_overdue hopper_overdue report"
   })
 }
 
@@ -155,7 +156,8 @@ test "an overdue truck keeps its door, and its load is booked when it does tip" 
     process.type_text(`{"type":"tipped","truck":"A"}` + "\n")
     process.close_input()
     expect process.wait_for_exit(5s) == 0
-    expect types_in(process.stdout()) == "tip truck_overdue tip grab report"
+    expect types_in(process.stdout())
+      == "tip hopper_overdue hopper_overdue truck_overdue tip grab report"
     expect process.stdout().contains(`{"type":"tip","truck":"B","door":5}`)
     expect process.stdout().contains(`"received_kg":26000,`)
   })
@@ -276,8 +278,10 @@ test "a survey opens a door that waste on the books had shut" with scenarios {
 
 test "a survey's loss or gain is at the floor of its pile" with scenarios {
   layers: List<Load> = [Load { kg: 3000, heat: 9500 }, Load { kg: 2000, heat: 10_500 }]
+  layout =
+    one_door_plant([Stock { column: 1, row: 2, layers }, Stock { column: 2, row: 2, layers }])
   expect_talk(
-    one_door_plant([Stock { column: 1, row: 2, layers }, Stock { column: 2, row: 2, layers }]),
+    Plant { ..layout, level_timeout_s: 86_400 },
     events: [
       `{"type":"surveyed","column":1,"row":2,"kg":1500}`,
       `{"type":"surveyed","column":2,"row":2,"kg":5600}`,
@@ -408,4 +412,25 @@ test "a truck that leaves gives its own door, or none if it was waiting" with sc
       + `"stalls":0},"balance":{"received_kg":0,"fed_kg":0,"in_grabs_kg":0,"in_pit_kg":0},`
       + `"stock":[]}`,
   )
+}
+
+test "a timeout for readings that's out of range is named" with scenarios {
+  setting = `"level_timeout_s":`
+  source = json.encode(one_door_plant([])).replace("{setting}300", "{setting}{each(0, 86_401)}")
+  with_tool(() => {
+    write_file("plant", source)
+    result = run_command("run plant")
+    expect result.exit_code == 2 and result.stdout == ""
+    expect result.stderr.contains("level_timeout_s")
+  })
+}
+
+test "a simulation raises the alarm too, if its readings are too far apart" with scenarios {
+  with_tool(() => {
+    write_file("plant", json.encode(Plant { ..one_door_plant([]), level_timeout_s: 5 }))
+    expect run_command("simulate plant trucks --hours 1 --trace").stdout.starts_with("""
+      0:00:07 > \{"type":"hopper_overdue","hopper":1}
+      0:00:17 > \{"type":"hopper_overdue","hopper":1}
+      """)
+  })
 }

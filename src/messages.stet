@@ -12,6 +12,7 @@ pub type Message =
   | tip(DoorOrder)
   | crane_overdue(LateCrane)
   | truck_overdue(DoorOrder)
+  | hopper_overdue(SilentHopper)
   | refused(RefusedLine)
   | report(Report)
 
@@ -30,6 +31,7 @@ pub data CraneOrder {
 
 pub data DoorOrder { truck: Text, door: Int }
 pub data LateCrane { order: Int, crane: Side }
+pub data SilentHopper { hopper: Int }
 pub data RefusedLine { line: Int, reason: Text }
 
 // Whether the message is of the command's kind, and has every field right.
@@ -55,6 +57,7 @@ pub spec fn Message.says(self, command: Command) -> Bool {
       self is :crane_overdue(sent) and sent.order == order.id and sent.crane == order.crane
     :door_alarm(tip) =>
       self is :truck_overdue(sent) and sent.truck == tip.truck.name and sent.door == tip.door
+    :hopper_alarm(hopper) => self is :hopper_overdue(sent) and sent.hopper == hopper
   }
 }
 
@@ -85,6 +88,7 @@ pub fn Message.of(command: Command) -> Message {
     :tip(tip) => :tip(DoorOrder { truck: tip.truck.name, door: tip.door })
     :crane_alarm(order) => :crane_overdue(LateCrane { order: order.id, crane: order.crane })
     :door_alarm(tip) => :truck_overdue(DoorOrder { truck: tip.truck.name, door: tip.door })
+    :hopper_alarm(hopper) => :hopper_overdue(SilentHopper { hopper })
   }
 }
 

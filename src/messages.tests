@@ -38,4 +38,5 @@ test "doors and alarms as lines" {
   expect line(:tip(tip)) == `{"type":"tip","truck":"A","door":4}`
   expect line(:door_alarm(tip)) == `{"type":"truck_overdue","truck":"A","door":4}`
   expect line(:crane_alarm(order(:feed(2)))) == `{"type":"crane_overdue","order":7,"crane":"west"}`
+  expect line(:hopper_alarm(2)) == `{"type":"hopper_overdue","hopper":2}`
 }

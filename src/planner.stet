@@ -20,7 +20,9 @@ spec fn is_safe(bunker: Bunker, job: Job) -> Bool {
 pub fn next_step(bunker: Bunker) -> Step? {
   claim if result is some(:send(job)) { is_safe(bunker, job) }
   claim if result is some(:send(job)) and job.move.is_mixing() {
-    every hopper in bunker.hoppers { not hopper.may_be_low() }
+    every hopper in bunker.hoppers {
+      not hopper.may_be_low() and not bunker.is_reading_overdue(hopper)
+    }
   }
 
   // A low hopper comes before all other work.
@@ -185,7 +187,8 @@ fn clear(bunker: Bunker) -> Job? {
 fn mix(bunker: Bunker) -> Job? {
   claim if result is some(job) { is_safe(bunker, job) }
 
-  if bunker.hoppers.any(hopper => hopper.may_be_low()) or not bunker.gate.queue.is_empty() {
+  if bunker.hoppers.any(hopper => hopper.may_be_low() or bunker.is_reading_overdue(hopper))
+      or not bunker.gate.queue.is_empty() {
     return none
   }
 

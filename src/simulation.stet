@@ -45,8 +45,9 @@ pub fn Simulation.step(edit self) -> Exchange {
     }
   }
 
-  // The hoppers are read every few seconds, which is often enough to notice timeouts.
-  commands = if heard.is_empty() { List() } else { @controller.direct() }
+  // The hoppers are read every few seconds, which is often enough to notice other timeouts.
+  is_quiet = heard.is_empty() and @controller.bunker.unreported_silence() is none
+  commands = if is_quiet { List() } else { @controller.direct() }
   sent = commands.map(command => Message.of(command))
   for message in sent { @site.obey(message) }
   Exchange { time_s: now, heard, sent }

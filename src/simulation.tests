@@ -127,7 +127,7 @@ type Share = Int where 0 <= it <= 200
 type Columns = Int where 1 <= it <= 5
 type Rows = Int where 2 <= it <= 3
 
-// The site's cranes and trucks outlast the shorter ones, and so become overdue.
+// The site's cranes, trucks and sensors outlast the shorter ones, and so become overdue.
 type ShortTimeout = Int where 1 <= it <= 300
 
 // `spare` is the hopper's room beyond the one grab that it has to have above its minimum.
@@ -150,6 +150,7 @@ data Shape {
   heat_tolerance: Heat,
   order_timeout_s: ShortTimeout,
   tipping_timeout_s: ShortTimeout,
+  level_timeout_s: ShortTimeout,
 }
 
 fn Shape.column(self, place: Place) -> Column { (place - 1) % @columns + 1 }
@@ -184,6 +185,7 @@ fn Shape.plant(self) -> Plant {
     heat_tolerance: @heat_tolerance,
     order_timeout_s: @order_timeout_s,
     tipping_timeout_s: @tipping_timeout_s,
+    level_timeout_s: @level_timeout_s,
     stock,
   }
 }

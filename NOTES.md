@@ -13,7 +13,8 @@ None.
    corrected is exactly the opening stock and the tipped trucks' weights.
 5. Trucks get doors in the order that they arrived, and only where their load fits.
 6. A light or heavy grab, a stalled crane or a stuck truck doesn't stop the work that can still be
-   done, apart from a broken grab and cranes that are shut in, as below.
+   done. The exceptions are a broken grab and cranes that are shut in, both below, and a grab that's
+   refused as too heavy, whose crane waits for a new answer.
 
 ## Other rules
 - The worker reads events and writes orders as lines of JSON, and has a simulated plant for trying

@@ -64,7 +64,8 @@ JSON object with a `type`.
 An order stays open if its answer is refused, so answer it again. Send nothing more about a truck
 whose arrival was refused: a `left` with no door still removes a waiting truck of that name, and a
 `tipped` goes by the name alone. A `left` is refused if it lacks the truck's door, gives another, or
-gives one for a truck that's waiting.
+gives one for a truck that's waiting. So if a `left` crosses with its truck's `tip`, send it again
+with the door.
 
 Once more than `level_timeout_s` has passed since a hopper's last reading, or since the start if it
 has had none, the worker sends one `hopper_overdue`. No grab is ordered for mixing until that hopper
@@ -86,8 +87,8 @@ bad option or file, 3 if its output was lost, and 4 if a crane reported a stall 
 
 ## What's proved
 These hold for every plant and every run of events. They're proved of a transcript of all that the
-controller has heard and sent, by the rules in src/ledger.stet. src/harms.stet says what must never
-happen without using those rules, and src/duties.stet says what work can't be left undone.
+controller has heard and sent, and when, by the rules in src/ledger.stet. src/harms.stet says what
+must never happen without using those rules, and src/duties.stet says what can't be left undone.
 
 **Safety**
 - A crane keeps its whole stretch until it answers that order, overdue or not, and then the column
@@ -130,8 +131,8 @@ happen without using those rules, and src/duties.stet says what work can't be le
 - Once a crane has reported a stall outside its stretch, nothing more is ordered.
 
 ### Where the proofs stop
-- They're about what's said. They rely on cranes and trucks doing as they're told, on true weights
-  and readings, and on the start that's described above.
+- They're about what's said. They rely on cranes and trucks doing as they're told, on true weights,
+  readings and names, and on the start that's described above.
 - They begin at a line that has been read and end at a message, before it's written as JSON. The
   `simulate` command shares the controller's proofs, but its own loop and its plant have none.
 - They cover calls that return. Overflow, indexes and a few other conditions, such as that only a
@@ -142,11 +143,13 @@ happen without using those rules, and src/duties.stet says what work can't be le
   grabs and stalls are worked around. Generated plants of up to 5 columns, with any size of grab,
   piles of up to 3 grabs, varied hoppers, stock and timeouts, are run until all of their waste is
   burned, and judged by the simulated plant's own positions and weights. They're also run with
-  piles on the books that aren't really there.
+  piles on the books that aren't really there, and with surveys after loads that weigh from nothing
+  to twice what the books were told.
 - That a crane moves from beneath a door that a truck needs. Every layout of doors, stuck trucks and
   cranes in 5 columns is tried.
 - That no pile ends up over `pile_kg`, and that only a heavy grab puts a hopper over `max_kg`.
 - The order of the work after a low hopper, and the choice of door, pile and crane.
 - When a crane or a truck becomes overdue, and which piles rest for how long.
+- Which layers a survey changes, and which reason a refusal gives.
 - Heat values, feed quality, waits, and the text and JSON that go in and out.
 - The live worker's tasks, which carry lines in and messages out, and its clock and signals.

@@ -1,5 +1,5 @@
-// The rules, as someone would check them who knew only the plant file and all that was said. The
-// controller proves that it keeps them, and that its books always match this ledger.
+// The rules, as someone would check them who knew only the plant file, all that was said and when.
+// The controller proves that it keeps them, and that its books always match this ledger.
 //
 // None of this is built. It's meant to be read against SPEC.md, so it calls none of the code that
 // it judges.

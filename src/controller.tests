@@ -324,7 +324,8 @@ test "a silent hopper is fed by its last reading and what it has had since" {
   var c = start([pile(2, 2, 9000, good), pile(4, 1, 3000, wet)], level_timeout_s: 60)
   c.hear(level(2, 4000))
   expect c.at(61)
-    == "hopper 2 is overdue; hopper 7 is overdue; west grabs 3000 at 2,2 to feed(2); east grabs 3000 at 4,1 to clear"
+    == "hopper 2 is overdue; hopper 7 is overdue; "
+      + "west grabs 3000 at 2,2 to feed(2); east grabs 3000 at 4,1 to clear"
   expect c.on([c.grabbed(:west, 3000)]) == "west feeds 2"
   expect c.on([c.done(:west)]) == "west grabs 3000 at 2,2 to feed(2)"
   expect c.on([c.grabbed(:west, 3000)]) == "west feeds 2"

@@ -1,28 +1,34 @@
 # Notes
 
 ## Open questions about the spec
-None.
+- Should mixing go on while trucks wait at doors that are all out of service? Nothing was ever mixed
+  while a truck waited, but a lock must stop no work that can still be done. So it now goes on.
+- Should a locked crane's way to its bay come before trucks? For now it parks last, as any crane
+  does, so a run of trucks at a door on its way puts off its `safe`.
 
 ## Rules that must always hold
 1. The two cranes are never sent into overlapping stretches of rail.
 2. A crane is never sent beneath a door where a truck is tipping, and no truck is told to tip above
    a crane. A door stays shut to cranes until its truck has tipped, or has left that very door.
-3. A hopper below its minimum comes before mixing. No grab is ordered for mixing while any hopper's
-   reading is overdue.
+3. Every unlocked hopper below its minimum comes before mixing. No grab is ordered for mixing while
+   any unlocked hopper's reading is overdue.
 4. Kilograms received equal kilograms fed, held in grabs and left in the pit. Received less
    corrected is exactly the opening stock and the tipped trucks' weights.
 5. Trucks get doors in the order that they arrived, and only where their load fits.
 6. A light or heavy grab, a stalled crane or a stuck truck doesn't stop the work that can still be
    done. The exceptions are a broken grab and cranes that are shut in, both below, and a grab that's
    refused as too heavy, whose crane waits for a new answer.
+7. From a `safe` until its unlock, that hopper has no open `feed`, that door has no truck, and that
+   crane has no order.
+8. A lock stops no work that the rest of the plant can still do.
 
 ## Other rules
 - The worker reads events and writes orders as lines of JSON, and has a simulated plant for trying
   it out.
 - Nothing is saved for a restart. The worker takes it that the cranes are empty and in their bays
-  and that no truck is tipping, so whoever starts it has to see to that. The last report's `stock`
-  can go in the plant file, but it leaves out what's in the grabs. After a kill or a SIGHUP, that
-  report can be 15 minutes old.
+  and that no truck is tipping, so whoever starts it has to see to that, even for a locked crane.
+  The last report's `stock` and `locked` can go in the plant file, but it leaves out what's in the
+  grabs. After a kill or a SIGHUP, that report can be 15 minutes old.
 - The waste that's in the pit at the start counts as received.
 - Only a survey writes waste off. Until then, waste that isn't really there stays in the reports,
   takes up room and is tried again.
@@ -42,11 +48,13 @@ None.
 - A crane parks as near to its bay as it can, but makes way for a truck that's waiting for the door
   above it.
 - While a tipping truck or the other crane keeps an idle crane from a low hopper, no door opens and
-  no other grab begins. A stalled or overdue crane, or an overdue truck, isn't waited for.
-- A hopper isn't fed before its first reading, and nothing is mixed until each has had one.
+  no other grab begins. A stalled, overdue or safe crane, or an overdue truck, isn't waited for.
+- A hopper isn't fed before its first reading, and nothing is mixed until each unlocked one has had
+  one. Once it's unlocked, a hopper counts as never read, and its timeout starts afresh.
 - A hopper that's over a third of the way from its minimum to its maximum only gets new grabs that
   are on target.
-- Nothing is mixed while a truck waits.
+- Nothing is mixed while a truck waits, unless every door is locked, or is above or behind a crane
+  that's safe.
 - A truck gets the free door with least waste beneath it. One whose load exceeds `pile_kg` is
   refused, and so is one whose name is already waiting or tipping.
 - A wait runs from arrival until the truck gets a door or leaves. Reports count unfinished ones too.
@@ -61,3 +69,12 @@ None.
 - In a simulation, the hoppers start full and are read every 10 s, a crane takes 4 s a column, 30 s
   to grab and 15 s to let go, a truck tips for 3 minutes, and a stall lasts 2 to 20. A truck that's
   refused, or that arrives after the end, fails the run.
+- A lock takes effect at once, but recalls no order or truck. It gets one `safe`, as soon as people
+  may go in, or none if it's lifted first. The plant file's get theirs before any line is read.
+- A locked hopper gets no new `feed` or grab, is never low, unread or overdue, and adds no low or
+  empty time. A locked door is given to no truck, but cranes still pass it and clear its pile.
+- A locked crane gets no new grab, puts down its load and parks. It's safe when it's empty in its
+  bay, or stalled anywhere, and then stays where it is until it's unlocked. So while its load has
+  nowhere to go, or a stuck truck bars its way, it gets no `safe`.
+- An outage's lock and unlock come before that second's other events. One that's due after the end
+  is never sent, so it can't be refused. A time before the start makes its row malformed.

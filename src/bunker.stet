@@ -2,6 +2,7 @@
 import ./events { Arrival, Departure, Event, Refusal, Stall, Survey }
 import ./hoppers { Hopper }
 import ./ledger { Ledger, booked_kg, books }
+import ./locks { Lock, Part }
 import ./orders { Order, Side }
 import ./pit { Pit }
 import ./plant { Cell, Plant }
@@ -35,6 +36,8 @@ pub data Bunker {
   resting_until: Map<Cell, Int> = Map(),
   // The piles whose last grab brought up next to nothing.
   missed: Set<Cell> = Set(),
+  // In the order of locking.
+  locks: List<Lock> = [],
   counts: Counts = Counts {},
 }
 
@@ -77,8 +80,12 @@ pub fn Bunker.apply(edit self, event: Event) {
       @hoppers[at].book_reading(it.kg, @now)
     }
     :surveyed(survey) => @book_survey(survey)
+    :lock(name) => @lock(@plant.part_named(name))
+    :unlock(name) => @unlock(@plant.part_named(name))
   }
 }
+
+pub fn Bunker.is_locked(self, part: Part) -> Bool { @locks.any(lock => lock.part == part) }
 
 pub fn Bunker.is_reading_overdue(self, hopper: Hopper) -> Bool {
   @now - hopper.read_at > @plant.level_timeout_s
@@ -221,4 +228,14 @@ fn Bunker.is_in_use(self, cell: Cell) -> Bool {
         and order.move is :grab(at, _, _) | :drop(at)
         and at == cell
     })
+}
+
+fn Bunker.lock(edit self, part: Part) {
+  if @is_locked(part) { fail Refusal.already_locked }
+  @locks.push(Lock { part })
+}
+
+fn Bunker.unlock(edit self, part: Part) {
+  if not @is_locked(part) { fail Refusal.not_locked }
+  @locks.retain(lock => lock.part != part)
 }

@@ -1,4 +1,5 @@
 import ./events { CraneName, Level, OrderId, TruckName, Weighing }
+import ./locks { PartName }
 import ./orders { Move, Stretch }
 import ./samples { good, pile, small_plant, wet }
 import ./trucks { Tipping }
@@ -157,4 +158,29 @@ test "a survey leaves its pile's rest as it was" {
   expect bunker.rest_after(source, 0) == 120
   bunker.apply(survey(3, 2, each(0, 5000, 20_000)))
   expect bunker.resting_until.get(source) == 120 and bunker.missed.has(source)
+}
+
+test "a lock or an unlock is refused for the first reason that applies" {
+  (name, refusal) = each(
+    (PartName {}, Refusal.not_one_part),
+    (PartName { hopper: 3, door: 4 }, Refusal.not_one_part),
+    (PartName { hopper: 2, crane: :west }, Refusal.not_one_part),
+    (PartName { door: 9, crane: :east }, Refusal.not_one_part),
+    (PartName { hopper: 4 }, Refusal.unknown_hopper),
+    (PartName { hopper: -1 }, Refusal.unknown_hopper),
+    (PartName { door: 2 }, Refusal.unknown_door),
+  )
+  var bunker = stocked()
+  expect bunker.apply(each(:lock(name), :unlock(name))) fails reason and reason == refusal
+}
+
+test "locks and unlocks have to take turns" {
+  name = each(Part.hopper(2), Part.door(4), Part.crane(:east)).name()
+  var bunker = stocked()
+  for _ in 0..2 {
+    expect bunker.apply(:unlock(name)) fails Refusal.not_locked
+    bunker.apply(:lock(name))
+    expect bunker.apply(:lock(name)) fails Refusal.already_locked
+    bunker.apply(:unlock(name))
+  }
 }

@@ -1,5 +1,6 @@
 // What the plant tells the worker. Each event is a line of JSON, whose "type" names its case.
 import json { Json }
+import ./locks { PartName }
 import ./orders { Side }
 import ./waste { Heat, Weight }
 
@@ -13,6 +14,8 @@ pub type Event =
   | recovered(CraneName)  // A stalled crane can work again.
   | level(Level)          // A hopper has been measured.
   | surveyed(Survey)      // A pile has been weighed.
+  | lock(PartName)        // A hopper, a door or a crane is to be taken out of service.
+  | unlock(PartName)      // It can be used again.
 
 pub Event is Json { tag = :member("type") }
 
@@ -45,4 +48,8 @@ pub table Refusal | message: Str {
   unknown_hopper  | "there's no hopper at that column"
   unknown_pile    | "there's no such pile"
   pile_in_use     | "that pile is in use"
+  not_one_part    | "name one hopper, door or crane"
+  unknown_door    | "there's no door at that column"
+  already_locked  | "that's already locked"
+  not_locked      | "that isn't locked"
 }

@@ -7,6 +7,7 @@ import ./bunker { Bunker }
 import ./controller { Command }
 import ./events { Event }
 import ./hoppers { Hopper }
+import ./locks { Lock, Part, PartName }
 import ./orders { Move, Order, Purpose, Side }
 import ./pit { Pit, gains, gives }
 import ./plant { Cell, Column, Plant }
@@ -54,6 +55,8 @@ pub spec data Ledger {
   // Those that have been told to tip, and haven't gone.
   tipping: List<DoorEntry>,
   hoppers: List<HopperEntry>,
+  // In the order of locking.
+  locks: List<Lock>,
   received_kg: Int,
   corrected_kg: Int,
   fed_kg: Int,
@@ -98,6 +101,7 @@ pub spec fn at_start(plant: Plant) -> Ledger {
       due_at: plant.level_timeout_s,
       has_alarm: false,
     }),
+    locks: [],
     received_kg: stock_kg,
     corrected_kg: 0,
     fed_kg: 0,
@@ -164,6 +168,30 @@ pub spec fn Ledger.accepts(self, event: Event, plant: Plant) -> Bool {
       and not (it.row == 1 and any open in @tipping { open.door == it.column })
       and not @west.is_sent_to_pile(it.column, it.row)
       and not @east.is_sent_to_pile(it.column, it.row)
+    :lock(name) => named(name) is some(part) and has_part(plant, part) and not @is_locked(part)
+    :unlock(name) => named(name) is some(part) and has_part(plant, part) and @is_locked(part)
+  }
+}
+
+// This is none if there's no name, or more than one.
+pub spec fn named(name: PartName) -> Part? {
+  if name.hopper is some(column) and name.door is none and name.crane is none {
+    return :hopper(column)
+  }
+
+  if name.door is some(column) and name.hopper is none and name.crane is none {
+    return :door(column)
+  }
+
+  if name.crane is some(side) and name.hopper is none and name.door is none { return :crane(side) }
+  none
+}
+
+spec fn has_part(plant: Plant, part: Part) -> Bool {
+  match part {
+    :hopper(column) => any hopper in plant.hoppers { hopper.column == column }
+    :door(column) => any door in plant.doors { door == column }
+    :crane(_) => true
   }
 }
 
@@ -242,6 +270,11 @@ pub spec fn Ledger.after_event(self, event: Event, booked: Int, plant: Plant) ->
       Ledger { ..self, hoppers: @hoppers.with_item_at(at, hopper) }
     }
     :surveyed(it) => @corrected_by(it.kg - booked)
+    :lock(name) => {
+      part = named(name) else return self
+      Ledger { ..self, locks: @locks + [Lock { part }] }
+    }
+    :unlock(name) => Ledger { ..self, locks: @locks.filter(lock => lock.part != named(name)) }
   }
 }
 
@@ -283,6 +316,10 @@ spec fn Ledger.place_of_silence(self, column: Int) -> Int? {
   @hoppers.find_where(
     hopper => hopper.column == column and @now > hopper.due_at and not hopper.has_alarm
   )
+}
+
+pub spec fn Ledger.is_locked(self, part: Part) -> Bool {
+  any lock in @locks { lock.part == part }
 }
 
 spec fn Ledger.is_here(self, name: Str) -> Bool {
@@ -376,6 +413,7 @@ pub spec fn books(bunker: Bunker) -> Ledger {
       door: tip.door,
     }),
     hoppers: bunker.hoppers.map(hopper => hopper_entry(hopper, bunker.plant)),
+    locks: bunker.locks,
     received_kg: bunker.pit.received_kg,
     corrected_kg: bunker.pit.corrected_kg,
     fed_kg: bunker.pit.fed_kg,

@@ -3,6 +3,8 @@
 // Columns run along the rail from 1, west to east, and a door or a hopper is known by its column.
 // Rows run across the pit from 1, which is the trench beneath the doors.
 import json { Json }
+import ./events { Refusal }
+import ./locks { Part, PartName }
 import ./waste { Heat, Load, Weight }
 
 // A cell is about as wide as a crane, so these are far beyond any real bunker.
@@ -76,6 +78,19 @@ fn Plant.are_own_columns(self, columns: [Column]) -> Bool {
   not columns.is_empty()
     and columns.all(column => column <= @columns)
     and Set.of(columns).size == columns.size
+}
+
+pub fn Plant.part_named(self, name: PartName) -> Part {
+  part = name.part()
+  match part {
+    :hopper(column) => if not @hoppers.any(it => it.column == column) {
+      fail Refusal.unknown_hopper
+    }
+    :door(column) => if not @doors.any(door => door == column) { fail Refusal.unknown_door }
+    :crane(_) => {}
+  }
+
+  part
 }
 
 // How far a heat value is from what the furnaces want.

@@ -3,6 +3,7 @@ import json { Json }
 import ./bunker { Bunker, Counts }
 import ./hoppers { Hopper }
 import ./ledger { Ledger, books }
+import ./locks { PartName }
 import ./plant { Stock }
 import ./trucks { Waits }
 import ./waste
@@ -17,6 +18,8 @@ pub data Report {
   balance: Balance,
   // This has the form of the plant file's stock, so that the next run can start from it.
   stock: List<Stock>,
+  // In the order of locking, and none if nothing is locked.
+  locked: List<PartName>? = none,
 }
 
 pub Report is Json
@@ -87,6 +90,7 @@ pub fn Report.of(bunker: Bunker) -> Report {
       corrected_kg: if pit.corrected_kg == 0 { none } else { pit.corrected_kg },
     },
     stock,
+    locked: if bunker.locks.is_empty() { none } else { bunker.locks.map(lock => lock.part.name()) },
   }
 }
 
@@ -131,8 +135,17 @@ pub fn Report.text(self) -> Text {
     "Received {received_kg.with_commas()} kg = {fed_kg.with_commas()} fed "
       + "+ {in_grabs_kg.with_commas()} in grabs + {in_pit_kg.with_commas()} in the pit"
   )
+  if @locked is some(names) { lines.push("Locked: {names.map(name_text).join(", ")}") }
   if not @stock.is_empty() { lines.extend(pit_map(@stock)) }
   lines.join("\n") + "\n"
+}
+
+fn name_text(name: PartName) -> Text {
+  match name.part() catch _ { panic("a report's locks each name one part") } {
+    :hopper(column) => "hopper {column}"
+    :door(column) => "door {column}"
+    :crane(side) => "crane {side}"
+  }
 }
 
 fn FurnaceReport.lines(self) -> List<Text> {

@@ -1,4 +1,5 @@
 import ./events { Arrival, Level }
+import ./locks { Part }
 import ./plant { Cell, Plant }
 import ./samples { dry, good, pile, small_plant, wet }
 
@@ -43,4 +44,18 @@ test "the next run can start from the report's stock" {
   report = Report.of(morning())
   plant = Plant.parse(json.encode(small_plant(report.stock)))
   expect Bunker.new(plant).pit.piles == morning().pit.piles
+}
+
+test "a report lists what's locked, in the order of locking" {
+  var bunker = morning()
+  expect not json.encode(Report.of(bunker)).contains("locked")
+  for part in [Part.door(4), :hopper(7), :crane(:west), :door(5)] {
+    bunker.apply(:lock(part.name()))
+  }
+
+  bunker.apply(:unlock(PartName { door: 4 }))
+
+  report = Report.of(bunker)
+  expect json.encode(report).ends_with(`}]}],"locked":[{"hopper":7},{"crane":"west"},{"door":5}]}`)
+  expect report.text().contains(" in the pit\nLocked: hopper 7, crane west, door 5\n\nLeft in")
 }

@@ -1,0 +1,31 @@
+// What can be taken out of service.
+import json { Json }
+import ./events { Refusal }
+import ./orders { Side }
+
+// A hopper or a door is known by its column.
+pub type Part = hopper(Int) | door(Int) | crane(Side)
+
+// A part as it's written in JSON. Just one of the fields should be given.
+pub data PartName { hopper: Int? = none, door: Int? = none, crane: Side? = none }
+
+pub PartName is Json
+
+pub fn Part.name(self) -> PartName {
+  match self {
+    :hopper(hopper) => PartName { hopper }
+    :door(door) => PartName { door }
+    :crane(crane) => PartName { crane }
+  }
+}
+
+pub fn PartName.part(self) -> Part {
+  match (@hopper, @door, @crane) {
+    (some(hopper), none, none) => :hopper(hopper)
+    (none, some(door), none) => :door(door)
+    (none, none, some(crane)) => :crane(crane)
+    else => fail Refusal.not_one_part
+  }
+}
+
+pub data Lock { part: Part }

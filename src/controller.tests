@@ -2,6 +2,7 @@
 import ./events {
   Arrival, CraneName, Departure, Level, OrderId, Stall, Survey, TruckName, Weighing,
 }
+import ./locks { Part }
 import ./orders { Side }
 import ./plant { Cell, HopperPlan, Stock, Timeout }
 import ./report { FurnaceReport, Report }
@@ -73,6 +74,10 @@ fn level(hopper: Int, kg: Weight) -> Event { :level(Level { hopper, kg }) }
 fn arrived(truck: Str, kg: Weight) -> Event { :arrived(Arrival { truck, kg, heat: wet }) }
 
 fn tipped(truck: Str) -> Event { :tipped(TruckName { truck }) }
+
+fn lock(part: Part) -> Event { :lock(part.name()) }
+
+fn unlock(part: Part) -> Event { :unlock(part.name()) }
 
 test "a hopper gets the waste that's nearest the target, until it's full" {
   var c = start([pile(2, 2, 9000, wet), pile(3, 3, 9000, good), pile(1, 2, 9000, dry)])
@@ -414,6 +419,29 @@ test "a crane that can't put its load down takes no other" {
   var c = Controller.new(Plant { ..plant, grab_kg: 2999 })
   expect c.at(0) == "west grabs 2999 at 1,1 to clear"
   expect c.on([c.grabbed(:west, 3000)]) == "west parks at 0"
+}
+
+test "a locked door is given to no truck, and trucks keep their order" {
+  var c = start([])
+  expect c.on([lock(:door(4)), arrived("A", 0), arrived("B", 0), arrived("C", 0)]) == "A tips at 5"
+  expect c.on([lock(:door(5))]) == ""
+  expect c.on([tipped("A")]) == ""
+  expect c.on([unlock(:door(4))]) == "B tips at 4"
+}
+
+test "cranes pass beneath a locked door, and clear its pile" {
+  var c = start([pile(4, 1, 3000, good)])
+  expect c.on([lock(:door(4))]) == "west grabs 3000 at 4,1 to clear"
+
+  c = start([pile(8, 2, 3000, good)])
+  expect c.on([lock(:door(4)), level(2, 0)]) == "east grabs 3000 at 8,2 to feed(2)"
+  expect c.on([c.grabbed(:east, 3000)]) == "east feeds 2"
+}
+
+test "a truck that waits while every door is locked doesn't stop mixing" {
+  var c = start(unmixed)
+  expect c.on([lock(:door(4)), arrived("A", 0), arrived("B", 0)]) == "A tips at 5"
+  expect c.on([lock(:door(5))]) == "west grabs 3000 at 2,2 to mix"
 }
 
 // What a faulty plant might say, aimed at the orders and trucks that exist.

@@ -2,6 +2,7 @@
 // rule in the ledger, but not these. Only proofs use them.
 import ./bunker { Bunker }
 import ./hoppers { Hopper }
+import ./locks { Part }
 import ./orders { Move, Side }
 import ./rail { Crane, Rail }
 
@@ -67,11 +68,13 @@ pub spec fn strands_a_truck(bunker: Bunker) -> Bool {
 
 pub spec fn has_door_for_first_truck(bunker: Bunker) -> Bool {
   bunker.gate.queue.first() is some(truck) and any door in bunker.plant.doors {
-    is_door_free(bunker.rail, door) and any at, cell in bunker.pit.cells {
-      cell.column == door
-        and cell.row == 1
-        and bunker.pit.piles[at].kg + truck.load.kg <= bunker.plant.pile_kg
-    }
+    not is_locked(bunker, :door(door))
+      and is_door_free(bunker.rail, door)
+      and any at, cell in bunker.pit.cells {
+        cell.column == door
+          and cell.row == 1
+          and bunker.pit.piles[at].kg + truck.load.kg <= bunker.plant.pile_kg
+      }
   }
 }
 
@@ -86,4 +89,8 @@ pub spec fn hides_a_silence(bunker: Bunker) -> Bool {
   any hopper in bunker.hoppers {
     bunker.now - hopper.read_at > bunker.plant.level_timeout_s and not hopper.is_silence_reported
   }
+}
+
+pub spec fn is_locked(bunker: Bunker, part: Part) -> Bool {
+  any lock in bunker.locks { lock.part == part }
 }

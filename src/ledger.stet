@@ -133,6 +133,7 @@ pub spec fn Ledger.allows(self, command: Command) -> Bool {
     :tip(tip) => @waiting.first() is some(first)
       and first.name == tip.truck.name
       and first.kg == tip.truck.load.kg
+      and not @is_locked(:door(tip.door))
       and not @west.may_be_at(tip.door)
       and not @east.may_be_at(tip.door)
       and every open in @tipping { open.door != tip.door }

@@ -156,10 +156,13 @@ fn best_door(bunker: Bunker) -> Column? {
     .min_by(door => trench_kg(bunker, door))
 }
 
-// The doors, free or not, where the first truck's load fits.
+// The unlocked doors, free or not, where the first truck's load fits.
 fn doors_with_room(bunker: Bunker) -> List<Column> {
   truck = bunker.gate.queue.first() else return []
-  bunker.plant.doors.filter(door => trench_kg(bunker, door) + truck.load.kg <= bunker.plant.pile_kg)
+  bunker.plant.doors.filter(door => {
+    trench_kg(bunker, door) + truck.load.kg <= bunker.plant.pile_kg
+      and not bunker.is_locked(:door(door))
+  })
 }
 
 fn trench_kg(bunker: Bunker, door: Column) -> Int {
@@ -183,12 +186,17 @@ fn clear(bunker: Bunker) -> Job? {
   cheapest(bunker, empty_cranes(bunker), (crane, reach) => jobs.clear(bunker, crane, reach))
 }
 
-// A waiting truck stops mixing too, or a crane could stay beneath the door that it needs.
+// Whether a crane that's mixing could stay beneath a door that a waiting truck needs.
+fn could_mixing_delay_a_truck(bunker: Bunker) -> Bool {
+  not bunker.gate.queue.is_empty()
+    and bunker.plant.doors.any(door => not bunker.is_locked(:door(door)))
+}
+
 fn mix(bunker: Bunker) -> Job? {
   claim if result is some(job) { is_safe(bunker, job) }
 
   if bunker.hoppers.any(hopper => hopper.may_be_low() or bunker.is_reading_overdue(hopper))
-      or not bunker.gate.queue.is_empty() {
+      or could_mixing_delay_a_truck(bunker) {
     return none
   }
 

@@ -51,7 +51,10 @@ pub fn Bunker.advance(edit self, now: Int) {
   claim books(self) == Ledger { ..books(old self), now } and @plant == old @plant
   claim @now == now and every _, until in @resting_until { until > now }
 
-  for edit hopper in @hoppers { hopper.pass_time(now - @now) }
+  for at in 0..@hoppers.size {
+    if @is_in_service(@hoppers[at]) { @hoppers[at].pass_time(now - @now) }
+  }
+
   @now = now
   @resting_until.retain((_, until) => until > now)
 }
@@ -87,8 +90,13 @@ pub fn Bunker.apply(edit self, event: Event) {
 
 pub fn Bunker.is_locked(self, part: Part) -> Bool { @locks.any(lock => lock.part == part) }
 
+// Nothing goes by a locked hopper's readings, and its unlock forgets them.
+pub fn Bunker.is_in_service(self, hopper: Hopper) -> Bool {
+  not @is_locked(:hopper(hopper.plan.column))
+}
+
 pub fn Bunker.is_reading_overdue(self, hopper: Hopper) -> Bool {
-  @now - hopper.read_at > @plant.level_timeout_s
+  @now - hopper.read_at > @plant.level_timeout_s and @is_in_service(hopper)
 }
 
 // The position of the first hopper that needs an alarm.
@@ -238,4 +246,7 @@ fn Bunker.lock(edit self, part: Part) {
 fn Bunker.unlock(edit self, part: Part) {
   if not @is_locked(part) { fail Refusal.not_locked }
   @locks.retain(lock => lock.part != part)
+  if part is :hopper(column) and @hopper_at(column) is some(at) {
+    @hoppers[at].forget_reading(@now)
+  }
 }

@@ -2,7 +2,8 @@
 // worker and the simulator run the same code.
 import ./bunker { Bunker }
 import ./duties {
-  feeds_a_low_hopper, hides_a_silence, neglects_a_hopper, neglects_a_truck, strands_a_truck,
+  feeds_a_low_hopper, hides_a_silence, is_locked, neglects_a_hopper, neglects_a_truck,
+  strands_a_truck,
 }
 import ./events { Event, Refusal }
 import ./ledger { Remark, books, heard, keeps_rules, replay }
@@ -167,10 +168,11 @@ fn Controller.start_next(edit self) -> Command? {
       old @transcript
     }
 
-  // No grab is taken for mixing while any hopper is below its minimum, or may be.
+  // No grab is taken for mixing while any unlocked hopper is below its minimum, or may be.
   claim if result is some(:crane(order)) and order.move.is_mixing() {
     every hopper in @bunker.hoppers {
-      hopper.level_kg is some(level) and level >= hopper.plan.min_kg
+      is_locked(@bunker, :hopper(hopper.plan.column))
+        or hopper.level_kg is some(level) and level >= hopper.plan.min_kg
     }
   }
 

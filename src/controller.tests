@@ -444,6 +444,78 @@ test "a truck that waits while every door is locked doesn't stop mixing" {
   expect c.on([lock(:door(5))]) == "west grabs 3000 at 2,2 to mix"
 }
 
+test "a locked hopper isn't fed, and holds up neither trucks nor mixing" {
+  var c = start(unmixed)
+  expect c.on([level(2, 0), lock(:hopper(2))]) == "west grabs 3000 at 2,2 to mix"
+
+  c = start([pile(8, 2, 9000, good)])
+  expect c.on([arrived("A", 0)]) == "A tips at 4"
+  expect c.on([level(2, 0), arrived("B", 0)]) == ""
+  expect c.on([lock(:hopper(2))]) == "B tips at 5"
+}
+
+test "a low hopper still comes before mixing while the other is locked" {
+  var c = start(unmixed + [pile(7, 2, 9000, good)])
+  expect c.on([lock(:hopper(2)), level(7, 4999)]) == "east grabs 3000 at 7,2 to feed(7)"
+}
+
+test "a load that was grabbed for a locked hopper goes to another, or to storage" {
+  (other_kg, said) = each((9000, "west feeds 7"), (9001, "west drops at 2,2"))
+  var c = start([pile(2, 2, 3000, good)])
+  expect c.on([level(2, 0)]) == "west grabs 3000 at 2,2 to feed(2)"
+  expect c.on([lock(:hopper(2)), level(7, other_kg), c.grabbed(:west, 3000)]) == said
+}
+
+test "a hopper adds no low or empty time from its lock until it's read after its unlock" {
+  var c = start([])
+  c.hear(level(2, 0))
+  for (now, event) in [
+    (10, lock(:hopper(2))),
+    (100, level(2, 0)),
+    (200, unlock(:hopper(2))),
+    (300, level(2, 0)),
+  ] {
+    c.advance(now)
+    c.hear(event)
+  }
+
+  c.advance(305)
+  expect Report.of(c.bunker).furnaces[0] is FurnaceReport { low_s: 15, empty_s: 15, .. }
+}
+
+test "a locked hopper is never overdue, and counts as never read once it's unlocked" {
+  dry_piles = [(3, 2), (3, 3), (4, 2)].map(((column, row)) => pile(column, row, 3000, dry))
+  plant = small_plant([pile(2, 2, 9000, 5000)] + dry_piles)
+  hoppers: List<HopperPlan> = [HopperPlan { ..plant.hoppers[0], column: 1 }, plant.hoppers[1]]
+  var c = Controller.new(Plant { ..plant, hoppers, level_timeout_s: 60 }), said = List<Text>()
+  for now in 1..=400 {
+    c.advance(now)
+    if now % 10 == 0 { c.hear(level(7, 12_000)) }
+    if now == 10 { c.hear(lock(:hopper(1))) }
+    if now == 200 { c.hear(unlock(:hopper(1))) }
+    if now is 100 | 210 { c.hear(c.grabbed(:west, 3000)) }
+    if now is 199 | 220 | 230 { c.hear(c.done(:west)) }
+    said.extend(c.direct().map(command => "{now}: {describe(command)}"))
+  }
+
+  expect said == [
+    "10: west grabs 3000 at 2,2 to mix",
+    "100: west drops at 3,2",
+    "199: west grabs 3000 at 2,2 to mix",
+    "210: west drops at 3,3",
+    "220: west parks at 0",
+    "261: hopper 1 is overdue",
+  ]
+}
+
+test "a hopper that had its alarm before its lock has another after its unlock" {
+  var c = start([], level_timeout_s: 60)
+  expect c.at(61) == "hopper 2 is overdue; hopper 7 is overdue"
+  expect c.on([lock(:hopper(2)), unlock(:hopper(2))]) == ""
+  expect c.at(121) == ""
+  expect c.at(122) == "hopper 2 is overdue"
+}
+
 // What a faulty plant might say, aimed at the orders and trucks that exist.
 type Blurt =
   | arrive(truck: Bool, kg: u16, Heat)

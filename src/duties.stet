@@ -17,16 +17,18 @@ pub spec fn is_neglected(bunker: Bunker, hopper: Hopper) -> Bool {
 }
 
 pub spec fn feeds_a_low_hopper(bunker: Bunker, move: Move) -> Bool {
-  any hopper in bunker.hoppers { is_low(hopper) and is_bound_for(move, hopper) }
+  any hopper in bunker.hoppers { is_low(bunker, hopper) and is_bound_for(move, hopper) }
 }
 
-pub spec fn is_low(hopper: Hopper) -> Bool {
-  hopper.level_kg is some(kg) and kg < hopper.plan.min_kg
+pub spec fn is_low(bunker: Bunker, hopper: Hopper) -> Bool {
+  hopper.level_kg is some(kg)
+    and kg < hopper.plan.min_kg
+    and not is_locked(bunker, :hopper(hopper.plan.column))
 }
 
 // The minimum is under the maximum in any plant file that's accepted.
 pub spec fn is_unserved_and_low(bunker: Bunker, hopper: Hopper) -> Bool {
-  is_low(hopper)
+  is_low(bunker, hopper)
     and hopper.plan.min_kg <= hopper.plan.max_kg
     and not serves(bunker.rail.west, hopper)
     and not serves(bunker.rail.east, hopper)
@@ -56,7 +58,7 @@ pub spec fn could_feed(bunker: Bunker, side: Side, hopper: Hopper) -> Bool {
 
 // Whether the first truck in the queue could have a door, with no hopper low to excuse its wait.
 pub spec fn neglects_a_truck(bunker: Bunker) -> Bool {
-  not bunker.hoppers.any(hopper => is_low(hopper)) and has_door_for_first_truck(bunker)
+  not bunker.hoppers.any(hopper => is_low(bunker, hopper)) and has_door_for_first_truck(bunker)
 }
 
 // Whether the first truck could have a door, and there's nothing under way to wait for.
@@ -84,10 +86,12 @@ spec fn is_door_free(rail: Rail, door: Int) -> Bool {
     and every tip in rail.tipping { tip.door != door }
 }
 
-// Whether a hopper's reading is overdue, and no alarm has been raised.
+// Whether an unlocked hopper's reading is overdue, and no alarm has been raised.
 pub spec fn hides_a_silence(bunker: Bunker) -> Bool {
   any hopper in bunker.hoppers {
-    bunker.now - hopper.read_at > bunker.plant.level_timeout_s and not hopper.is_silence_reported
+    bunker.now - hopper.read_at > bunker.plant.level_timeout_s
+      and not hopper.is_silence_reported
+      and not is_locked(bunker, :hopper(hopper.plan.column))
   }
 }
 

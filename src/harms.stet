@@ -2,6 +2,7 @@
 // they'd catch a mistake in it too.
 import ./controller { Controller }
 import ./ledger { Remark, keeps_rules, replay }
+import ./locks { Part, PartName }
 import ./orders { Order }
 import ./plant { Plant }
 import ./trucks { Tipping }
@@ -47,7 +48,7 @@ pub proof fn no_truck_tips_onto_a_crane(controller: Controller, earlier: Int, la
   order_stays_open(controller.bunker.plant, controller.transcript[..later], earlier)
 }
 
-// No grab is ordered for mixing while any hopper's reading is overdue.
+// No grab is ordered for mixing while any unlocked hopper's reading is overdue.
 pub proof fn nothing_is_mixed_on_an_old_reading(controller: Controller, at: Int) {
   require 0 <= at < controller.transcript.size
 
@@ -55,12 +56,14 @@ pub proof fn nothing_is_mixed_on_an_old_reading(controller: Controller, at: Int)
   spec before = controller.transcript[..at]
   claim if controller.transcript[at] is :sent(:crane(order)) and order.move.is_mixing() {
     every hopper in plant.hoppers {
-      time_after(before) - last_read_at(hopper.column, before) <= plant.level_timeout_s
+      is_locked_after(:hopper(hopper.column), plant, before)
+        or time_after(before) - last_read_at(hopper.column, before) <= plant.level_timeout_s
     }
   }
 
   held_so_far(plant, controller.transcript, at)
   readings_fall_due(plant, before)
+  locks_are_kept(plant, before)
 }
 
 // No correction hides in the kilograms received, and no truck's load is lost among the corrections.
@@ -82,6 +85,22 @@ spec fn last_read_at(hopper: Int, transcript: [Remark]) -> Int {
   before = transcript[..transcript.size - 1]
   if last is :heard(:level(it), _) and it.hopper == hopper { return time_after(before) }
   last_read_at(hopper, before)
+}
+
+// Whether the last word on the part was that it's locked.
+spec fn is_locked_after(part: Part, plant: Plant, transcript: [Remark]) -> Bool {
+  last = transcript.last() else return false
+  if last is :heard(:lock(name), _) and names(name, part) { return true }
+  if last is :heard(:unlock(name), _) and names(name, part) { return false }
+  is_locked_after(part, plant, transcript[..transcript.size - 1])
+}
+
+spec fn names(name: PartName, part: Part) -> Bool {
+  match part {
+    :hopper(column) => name.hopper == column
+    :door(column) => name.door == column
+    :crane(side) => name.crane == side
+  }
 }
 
 spec fn opening_kg(plant: Plant) -> Int {
@@ -174,9 +193,19 @@ proof fn readings_fall_due(plant: Plant, transcript: [Remark]) {
   claim ledger.now == time_after(transcript) and ledger.hoppers.size == plant.hoppers.size
   claim every at, hopper in ledger.hoppers {
     hopper.column == plant.hoppers[at].column
-      and hopper.due_at <= last_read_at(hopper.column, transcript) + plant.level_timeout_s
+      and (hopper.level_kg is none
+        or hopper.due_at <= last_read_at(hopper.column, transcript) + plant.level_timeout_s)
       and hopper.due_at <= ledger.now + plant.level_timeout_s
   }
 
   if transcript.size > 0 { readings_fall_due(plant, transcript[..transcript.size - 1]) }
+}
+
+proof fn locks_are_kept(plant: Plant, transcript: [Remark]) {
+  require keeps_rules(plant, transcript)
+  claim every part: Part {
+    replay(plant, transcript).is_locked(part) == is_locked_after(part, plant, transcript)
+  }
+
+  if transcript.size > 0 { locks_are_kept(plant, transcript[..transcript.size - 1]) }
 }

@@ -40,7 +40,7 @@ pub fn FeedQuality.on_target_percent(self) -> Int? {
 pub data Hopper {
   plan: HopperPlan,
   level_kg: Size? = none,
-  // When it was last read, or the start if it hasn't been.
+  // When it was last read. If it hasn't been, this is the start or its last unlock.
   read_at: Int = 0,
   // Whether an alarm has been raised since then.
   is_silence_reported: Bool = false,
@@ -51,6 +51,12 @@ pub data Hopper {
 
 pub fn Hopper.book_reading(edit self, kg: Size, now: Int) {
   @level_kg = kg
+  @read_at = now
+  @is_silence_reported = false
+}
+
+pub fn Hopper.forget_reading(edit self, now: Int) {
+  @level_kg = none
   @read_at = now
   @is_silence_reported = false
 }

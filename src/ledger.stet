@@ -124,9 +124,11 @@ pub spec fn Ledger.allows(self, command: Command) -> Bool {
         and every open in @tipping {
           open.door < order.stretch.from or order.stretch.to < open.door
         }
+        and not @is_for_a_locked_part(order)
         and if order.move is :grab(cell, _, purpose) and not is_urgent(cell, purpose) {
           every hopper in @hoppers {
-            hopper.level_kg is some(kg) and kg >= hopper.min_kg and @now <= hopper.due_at
+            @is_locked(:hopper(hopper.column))
+              or hopper.level_kg is some(kg) and kg >= hopper.min_kg and @now <= hopper.due_at
           }
         }
     }
@@ -140,6 +142,10 @@ pub spec fn Ledger.allows(self, command: Command) -> Bool {
     :crane_alarm(_) | :door_alarm(_) => true
     :hopper_alarm(column) => @place_of_silence(column) is not none
   }
+}
+
+spec fn Ledger.is_for_a_locked_part(self, order: Order) -> Bool {
+  order.move is :feed(column) | :grab(_, _, :feed(column)) and @is_locked(:hopper(column))
 }
 
 // The grabs that may be ordered while a hopper is low: for a hopper, or to clear the trench.
@@ -275,8 +281,18 @@ pub spec fn Ledger.after_event(self, event: Event, booked: Int, plant: Plant) ->
       part = named(name) else return self
       Ledger { ..self, locks: @locks + [Lock { part }] }
     }
-    :unlock(name) => Ledger { ..self, locks: @locks.filter(lock => lock.part != named(name)) }
+    :unlock(name) => if named(name) is some(part) { @after_unlock(part, plant) } else { self }
   }
+}
+
+// A hopper then counts as never read, and its timeout starts afresh.
+spec fn Ledger.after_unlock(self, part: Part, plant: Plant) -> Ledger {
+  unlocked = Ledger { ..self, locks: @locks.filter(lock => lock.part != part) }
+  :hopper(column) = part else return unlocked
+  at = @place_of_hopper(column) else return unlocked
+  due_at = @now + plant.level_timeout_s
+  hopper = HopperEntry { ..@hoppers[at], level_kg: none, due_at, has_alarm: false }
+  Ledger { ..unlocked, hoppers: @hoppers.with_item_at(at, hopper) }
 }
 
 spec fn Ledger.corrected_by(self, kg: Int) -> Ledger {
@@ -314,6 +330,7 @@ spec fn Ledger.place_of_hopper(self, column: Int) -> Int? {
 }
 
 spec fn Ledger.place_of_silence(self, column: Int) -> Int? {
+  if @is_locked(:hopper(column)) { return none }
   @hoppers.find_where(
     hopper => hopper.column == column and @now > hopper.due_at and not hopper.has_alarm
   )

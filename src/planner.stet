@@ -21,7 +21,9 @@ pub fn next_step(bunker: Bunker) -> Step? {
   claim if result is some(:send(job)) { is_safe(bunker, job) }
   claim if result is some(:send(job)) and job.move.is_mixing() {
     every hopper in bunker.hoppers {
-      not hopper.may_be_low() and not bunker.is_reading_overdue(hopper)
+      if bunker.is_in_service(hopper) {
+        not hopper.may_be_low() and not bunker.is_reading_overdue(hopper)
+      }
     }
   }
 
@@ -57,16 +59,16 @@ fn cheapest(bunker: Bunker, cranes: [Side], find: fn(Side, Stretch) -> Job?) -> 
   cranes.filter_map(crane => find(crane, bunker.rail.reach(crane))).min_by(job => job.cost)
 }
 
-// The hoppers that no working crane is on its way to feed, emptiest first.
+// The unlocked hoppers that no working crane is on its way to feed, emptiest first.
 fn unserved_hoppers(bunker: Bunker) -> List<Hopper> {
-  claim every hopper in result { bunker.hoppers.has(hopper) }
+  claim every hopper in result { bunker.hoppers.has(hopper) and bunker.is_in_service(hopper) }
   claim every hopper in bunker.hoppers {
     if is_unserved_and_low(bunker, hopper) { result.has(hopper) }
   }
 
   served = Side.all.filter_map(side => hopper_served_by(bunker, side))
   bunker.hoppers
-    .filter(hopper => not served.has(hopper.plan.column))
+    .filter(hopper => bunker.is_in_service(hopper) and not served.has(hopper.plan.column))
     .sorted_by(hopper => (hopper.level_kg else hopper.plan.max_kg) - hopper.plan.min_kg)
 }
 
@@ -186,6 +188,12 @@ fn clear(bunker: Bunker) -> Job? {
   cheapest(bunker, empty_cranes(bunker), (crane, reach) => jobs.clear(bunker, crane, reach))
 }
 
+fn may_a_hopper_be_low(bunker: Bunker) -> Bool {
+  bunker.hoppers.any(hopper => {
+    hopper.may_be_low() and bunker.is_in_service(hopper) or bunker.is_reading_overdue(hopper)
+  })
+}
+
 // Whether a crane that's mixing could stay beneath a door that a waiting truck needs.
 fn could_mixing_delay_a_truck(bunker: Bunker) -> Bool {
   not bunker.gate.queue.is_empty()
@@ -195,11 +203,7 @@ fn could_mixing_delay_a_truck(bunker: Bunker) -> Bool {
 fn mix(bunker: Bunker) -> Job? {
   claim if result is some(job) { is_safe(bunker, job) }
 
-  if bunker.hoppers.any(hopper => hopper.may_be_low() or bunker.is_reading_overdue(hopper))
-      or could_mixing_delay_a_truck(bunker) {
-    return none
-  }
-
+  if may_a_hopper_be_low(bunker) or could_mixing_delay_a_truck(bunker) { return none }
   cheapest(bunker, empty_cranes(bunker), (crane, reach) => jobs.mix(bunker, crane, reach))
 }
 

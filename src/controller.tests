@@ -516,6 +516,33 @@ test "a hopper that had its alarm before its lock has another after its unlock" 
   expect c.at(122) == "hopper 2 is overdue"
 }
 
+test "a locked crane takes no new grab, and the other does its work" {
+  (stock, level_kg, purpose) = each(
+    (unmixed[..1], 0, "2,2 to feed(2)"),
+    (unmixed[..1], 7000, "2,2 to feed(2)"),
+    ([pile(1, 1, 3000, good)][..], 12_000, "1,1 to clear"),
+    (unmixed[..], 12_000, "2,2 to mix"),
+  )
+  var c = start(stock)
+  expect c.on([lock(:crane(:west)), level(2, level_kg)]) == "east grabs 3000 at {purpose}"
+}
+
+test "a locked crane puts its load down by the usual rules, and parks" {
+  (level_kg, said) = each((12_000, "west drops at 1,2"), (4999, "west feeds 2"))
+  var c = start([pile(1, 1, 9000, good)])
+  expect c.on([lock(:crane(:east))]).ends_with("west grabs 3000 at 1,1 to clear")
+  expect c.on([lock(:crane(:west)), level(2, level_kg), c.grabbed(:west, 3000)]) == said
+  expect c.on([c.done(:west)]) == "west parks at 0"
+  expect c.on([c.done(:west), unlock(:crane(:west))]).starts_with("west grabs")
+}
+
+test "trucks don't wait for a low hopper that only a locked crane could feed" {
+  var c = start([pile(8, 2, 9000, good)])
+  expect c.on([arrived("A", 0)]) == "A tips at 4"
+  expect c.on([level(2, 0), arrived("B", 0), lock(:crane(:west))]).count("tips") == 0
+  expect c.on([lock(:crane(:east))]).ends_with("B tips at 5")
+}
+
 // What a faulty plant might say, aimed at the orders and trucks that exist.
 type Blurt =
   | arrive(truck: Bool, kg: u16, Heat)

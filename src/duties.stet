@@ -43,17 +43,18 @@ pub spec fn is_bound_for(move: Move, hopper: Hopper) -> Bool {
   move is :feed(column) | :grab(_, _, :feed(column)) and column == hopper.plan.column
 }
 
-// The crane is free, can get to the hopper, and holds a load or can get to one.
+// The crane is free, can get to the hopper, and holds a load or may grab one that it can get to.
 pub spec fn could_feed(bunker: Bunker, side: Side, hopper: Hopper) -> Bool {
   crane = bunker.rail.crane(side)
   crane.order is none
     and crane.condition is :working
     and bunker.rail.is_way_clear(side, hopper.plan.column)
-    and (bunker.pit.held(side).kg > 0 or any at, cell in bunker.pit.cells {
-      bunker.pit.piles[at].kg > 0
-        and not bunker.resting_until.has(cell)
-        and bunker.rail.is_way_clear(side, cell.column)
-    })
+    and (bunker.pit.held(side).kg > 0
+      or not is_locked(bunker, :crane(side)) and any at, cell in bunker.pit.cells {
+        bunker.pit.piles[at].kg > 0
+          and not bunker.resting_until.has(cell)
+          and bunker.rail.is_way_clear(side, cell.column)
+      })
 }
 
 // Whether the first truck in the queue could have a door, with no hopper low to excuse its wait.

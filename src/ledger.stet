@@ -146,6 +146,7 @@ pub spec fn Ledger.allows(self, command: Command) -> Bool {
 
 spec fn Ledger.is_for_a_locked_part(self, order: Order) -> Bool {
   order.move is :feed(column) | :grab(_, _, :feed(column)) and @is_locked(:hopper(column))
+    or order.move is :grab(_, _, _) and @is_locked(:crane(order.crane))
 }
 
 // The grabs that may be ordered while a hopper is low: for a hopper, or to clear the trench.

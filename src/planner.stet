@@ -51,8 +51,10 @@ fn loaded_cranes(bunker: Bunker) -> List<Side> {
   idle_cranes(bunker).filter(side => bunker.pit.held(side).kg > 0)
 }
 
+// The cranes that can be given a grab.
 fn empty_cranes(bunker: Bunker) -> List<Side> {
-  idle_cranes(bunker).filter(side => bunker.pit.held(side).kg == 0)
+  idle_cranes(bunker)
+    .filter(side => bunker.pit.held(side).kg == 0 and not bunker.is_locked(:crane(side)))
 }
 
 fn cheapest(bunker: Bunker, cranes: [Side], find: fn(Side, Stretch) -> Job?) -> Job? {
@@ -123,8 +125,9 @@ fn is_low_hopper_cut_off(bunker: Bunker) -> Bool {
     neglects_a_hopper(bunker) or bunker.rail.can_retreat(:west) or bunker.rail.can_retreat(:east)
   }
 
+  feeders = loaded_cranes(bunker) + empty_cranes(bunker)
   unserved_hoppers(bunker).any(
-    hopper => hopper.is_low() and idle_cranes(bunker).any(crane => {
+    hopper => hopper.is_low() and feeders.any(crane => {
       jobs.feed(bunker, crane, bunker.rail.eventual_reach(crane), hopper) is not none
     })
   )

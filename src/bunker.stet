@@ -90,6 +90,30 @@ pub fn Bunker.apply(edit self, event: Event) {
 
 pub fn Bunker.is_locked(self, part: Part) -> Bool { @locks.any(lock => lock.part == part) }
 
+// Whether the crane has become safe, and so stays where it is until it's unlocked.
+pub fn Bunker.is_halted(self, side: Side) -> Bool {
+  @locks.any(lock => lock.part == :crane(side) and (lock.is_announced or lock.has_recovered))
+}
+
+// The position of the first lock that needs its `safe`.
+pub fn Bunker.unannounced_lock(self) -> Int? {
+  @locks.find_where(lock => not lock.is_announced and @may_people_go_in(lock))
+}
+
+fn Bunker.may_people_go_in(self, lock: Lock) -> Bool {
+  match lock.part {
+    :hopper(column) => not Side.all.any(side => {
+      @rail.crane(side).order is some(order) and order.move is :feed(fed) and fed == column
+    })
+    :door(column) => not @rail.tipping.any(tip => tip.door == column)
+    :crane(side) => {
+      crane = @rail.crane(side)
+      is_put_away = crane.column == @rail.bay(side) and @pit.held(side).kg == 0
+      crane.order is none and (is_put_away or crane.condition is :stalled or lock.has_recovered)
+    }
+  }
+}
+
 // Nothing goes by a locked hopper's readings, and its unlock forgets them.
 pub fn Bunker.is_in_service(self, hopper: Hopper) -> Bool {
   not @is_locked(:hopper(hopper.plan.column))
@@ -217,6 +241,9 @@ fn Bunker.book_recovery(edit self, side: Side) {
   crane = @rail.crane(side)
   if crane.condition is not :stalled { fail Refusal.not_stalled }
   @rail.stop(side, crane.column, :working)
+  for edit lock in @locks {
+    if lock.part == :crane(side) { lock.has_recovered = true }
+  }
 }
 
 fn Bunker.book_survey(edit self, survey: Survey) {

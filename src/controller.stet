@@ -2,11 +2,12 @@
 // worker and the simulator run the same code.
 import ./bunker { Bunker }
 import ./duties {
-  feeds_a_low_hopper, hides_a_silence, is_locked, neglects_a_hopper, neglects_a_truck,
+  feeds_a_low_hopper, hides_a_safe, hides_a_silence, is_locked, neglects_a_hopper, neglects_a_truck,
   strands_a_truck,
 }
 import ./events { Event, Refusal }
 import ./ledger { Remark, books, heard, keeps_rules, replay }
+import ./locks { Part }
 import ./orders { Order, Side }
 import ./planner
 import ./plant { Cell, Column, Plant }
@@ -18,6 +19,7 @@ pub type Command =
   | crane_alarm(Order)
   | door_alarm(Tipping)
   | hopper_alarm(Column)
+  | safe(Part)
 
 pub type Controller {
   pub readonly bunker: Bunker,
@@ -100,9 +102,11 @@ pub fn Controller.direct(edit self) -> List<Command> {
 
   claim not neglects_a_hopper(@bunker) and not neglects_a_truck(@bunker)
   claim not strands_a_truck(@bunker) and not hides_a_silence(@bunker)
+  claim not hides_a_safe(@bunker)
 
   var commands = @raise_alarms()
   while @report_silence() is some(alarm) { commands.push(alarm) }
+  while @announce_lock() is some(safe) { commands.push(safe) }
   while @start_next() is some(command) { commands.push(command) }
   commands
 }
@@ -158,6 +162,21 @@ fn Controller.report_silence(edit self) -> Command? {
   alarm = Command.hopper_alarm(@bunker.hoppers[at].plan.column)
   @transcript = proof_only(@transcript + [Remark.sent(alarm)])
   alarm
+}
+
+// The next `safe` that's due.
+fn Controller.announce_lock(edit self) -> Command? {
+  claim if result is some(command) {
+    command is :safe(_) and @transcript == old @transcript + [Remark.sent(command)]
+  } else {
+    identical(self, old self) and not hides_a_safe(@bunker)
+  }
+
+  at = try @bunker.unannounced_lock()
+  @bunker.locks[at].is_announced = true
+  safe = Command.safe(@bunker.locks[at].part)
+  @transcript = proof_only(@transcript + [Remark.sent(safe)])
+  safe
 }
 
 fn Controller.start_next(edit self) -> Command? {

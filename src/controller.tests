@@ -23,6 +23,9 @@ fn describe(command: Command) -> Text {
     :crane_alarm(order) => "{order.crane} is overdue"
     :door_alarm(tip) => "{tip.truck.name} is overdue"
     :hopper_alarm(hopper) => "hopper {hopper} is overdue"
+    :safe(:hopper(hopper)) => "hopper {hopper} is safe"
+    :safe(:door(door)) => "door {door} is safe"
+    :safe(:crane(side)) => "{side} is safe"
   }
 }
 
@@ -423,47 +426,50 @@ test "a crane that can't put its load down takes no other" {
 
 test "a locked door is given to no truck, and trucks keep their order" {
   var c = start([])
-  expect c.on([lock(:door(4)), arrived("A", 0), arrived("B", 0), arrived("C", 0)]) == "A tips at 5"
+  expect c.on([lock(:door(4)), arrived("A", 0), arrived("B", 0), arrived("C", 0)])
+    == "door 4 is safe; A tips at 5"
   expect c.on([lock(:door(5))]) == ""
-  expect c.on([tipped("A")]) == ""
+  expect c.on([tipped("A")]) == "door 5 is safe"
   expect c.on([unlock(:door(4))]) == "B tips at 4"
 }
 
 test "cranes pass beneath a locked door, and clear its pile" {
   var c = start([pile(4, 1, 3000, good)])
-  expect c.on([lock(:door(4))]) == "west grabs 3000 at 4,1 to clear"
+  expect c.on([lock(:door(4))]) == "door 4 is safe; west grabs 3000 at 4,1 to clear"
 
   c = start([pile(8, 2, 3000, good)])
-  expect c.on([lock(:door(4)), level(2, 0)]) == "east grabs 3000 at 8,2 to feed(2)"
+  expect c.on([lock(:door(4)), level(2, 0)]) == "door 4 is safe; east grabs 3000 at 8,2 to feed(2)"
   expect c.on([c.grabbed(:east, 3000)]) == "east feeds 2"
 }
 
 test "a truck that waits while every door is locked doesn't stop mixing" {
   var c = start(unmixed)
-  expect c.on([lock(:door(4)), arrived("A", 0), arrived("B", 0)]) == "A tips at 5"
+  expect c.on([lock(:door(4)), arrived("A", 0), arrived("B", 0)]) == "door 4 is safe; A tips at 5"
   expect c.on([lock(:door(5))]) == "west grabs 3000 at 2,2 to mix"
 }
 
 test "a locked hopper isn't fed, and holds up neither trucks nor mixing" {
   var c = start(unmixed)
-  expect c.on([level(2, 0), lock(:hopper(2))]) == "west grabs 3000 at 2,2 to mix"
+  expect c.on([level(2, 0), lock(:hopper(2))]) == "hopper 2 is safe; west grabs 3000 at 2,2 to mix"
 
   c = start([pile(8, 2, 9000, good)])
   expect c.on([arrived("A", 0)]) == "A tips at 4"
   expect c.on([level(2, 0), arrived("B", 0)]) == ""
-  expect c.on([lock(:hopper(2))]) == "B tips at 5"
+  expect c.on([lock(:hopper(2))]) == "hopper 2 is safe; B tips at 5"
 }
 
 test "a low hopper still comes before mixing while the other is locked" {
   var c = start(unmixed + [pile(7, 2, 9000, good)])
-  expect c.on([lock(:hopper(2)), level(7, 4999)]) == "east grabs 3000 at 7,2 to feed(7)"
+  expect c.on([lock(:hopper(2)), level(7, 4999)])
+    == "hopper 2 is safe; east grabs 3000 at 7,2 to feed(7)"
 }
 
 test "a load that was grabbed for a locked hopper goes to another, or to storage" {
   (other_kg, said) = each((9000, "west feeds 7"), (9001, "west drops at 2,2"))
   var c = start([pile(2, 2, 3000, good)])
   expect c.on([level(2, 0)]) == "west grabs 3000 at 2,2 to feed(2)"
-  expect c.on([lock(:hopper(2)), level(7, other_kg), c.grabbed(:west, 3000)]) == said
+  expect c.on([lock(:hopper(2)), level(7, other_kg), c.grabbed(:west, 3000)])
+    == "hopper 2 is safe; {said}"
 }
 
 test "a hopper adds no low or empty time from its lock until it's read after its unlock" {
@@ -499,6 +505,7 @@ test "a locked hopper is never overdue, and counts as never read once it's unloc
   }
 
   expect said == [
+    "10: hopper 1 is safe",
     "10: west grabs 3000 at 2,2 to mix",
     "100: west drops at 3,2",
     "199: west grabs 3000 at 2,2 to mix",
@@ -524,13 +531,14 @@ test "a locked crane takes no new grab, and the other does its work" {
     (unmixed[..], 12_000, "2,2 to mix"),
   )
   var c = start(stock)
-  expect c.on([lock(:crane(:west)), level(2, level_kg)]) == "east grabs 3000 at {purpose}"
+  expect c.on([lock(:crane(:west)), level(2, level_kg)])
+    == "west is safe; east grabs 3000 at {purpose}"
 }
 
 test "a locked crane puts its load down by the usual rules, and parks" {
   (level_kg, said) = each((12_000, "west drops at 1,2"), (4999, "west feeds 2"))
   var c = start([pile(1, 1, 9000, good)])
-  expect c.on([lock(:crane(:east))]).ends_with("west grabs 3000 at 1,1 to clear")
+  expect c.on([lock(:crane(:east))]) == "east is safe; west grabs 3000 at 1,1 to clear"
   expect c.on([lock(:crane(:west)), level(2, level_kg), c.grabbed(:west, 3000)]) == said
   expect c.on([c.done(:west)]) == "west parks at 0"
   expect c.on([c.done(:west), unlock(:crane(:west))]).starts_with("west grabs")
@@ -539,8 +547,81 @@ test "a locked crane puts its load down by the usual rules, and parks" {
 test "trucks don't wait for a low hopper that only a locked crane could feed" {
   var c = start([pile(8, 2, 9000, good)])
   expect c.on([arrived("A", 0)]) == "A tips at 4"
-  expect c.on([level(2, 0), arrived("B", 0), lock(:crane(:west))]).count("tips") == 0
-  expect c.on([lock(:crane(:east))]).ends_with("B tips at 5")
+  expect c.on([level(2, 0), arrived("B", 0), lock(:crane(:west))]) == "west is safe"
+  expect c.on([lock(:crane(:east))]) == "east is safe; B tips at 5"
+}
+
+test "each safe comes after the alarms and before the orders, in the order of locking" {
+  var c = start([pile(4, 1, 3000, good)], level_timeout_s: 60)
+  c.advance(61)
+  expect c.on([
+    lock(:door(5)),
+    lock(:crane(:west)),
+    lock(:door(4)),
+    lock(:hopper(2)),
+    unlock(:door(4)),
+  ])
+    == "hopper 7 is overdue; door 5 is safe; west is safe; hopper 2 is safe; "
+      + "east grabs 3000 at 4,1 to clear"
+  expect c.at(62) == ""
+  expect c.on([unlock(:door(5)), lock(:door(5))]) == "door 5 is safe"
+}
+
+test "nothing is safe just because its crane or its truck is overdue" {
+  var c = start([pile(2, 2, 3000, good)])
+  expect c.on([level(2, 0), arrived("A", 0)]) == "west grabs 3000 at 2,2 to feed(2); A tips at 4"
+  expect c.on([c.grabbed(:west, 3000)]) == "west feeds 2"
+  expect c.on([lock(:crane(:west)), lock(:door(4)), lock(:hopper(2))]) == ""
+  expect c.at(901) == "west is overdue; A is overdue"
+  expect c.on([c.stalled(:west, 2)]) == "west is safe; hopper 2 is safe"
+  expect c.on([:left(Departure { truck: "A", door: 4 })]) == "door 4 is safe"
+}
+
+test "a crane in its bay isn't safe while it holds a load" {
+  plant = small_plant(with_full_storage(pile(1, 1, 3000, good)))
+  var c = Controller.new(Plant { ..plant, grab_kg: 2999 })
+  expect c.at(0) == "west grabs 2999 at 1,1 to clear"
+  expect c.on([lock(:crane(:west)), c.grabbed(:west, 3000)]) == "west parks at 0"
+  expect c.on([c.done(:west)]) == ""
+  expect c.on([level(2, 9000)]) == "west feeds 2"
+  expect c.on([c.done(:west)]) == "west parks at 0"
+  expect c.on([c.done(:west)]) == "west is safe"
+}
+
+fn recovered(crane: Side) -> Event { :recovered(CraneName { crane }) }
+
+test "a stalled crane is safe with its load, and stays put until it's unlocked and has recovered" {
+  var c = start([pile(1, 2, 3000, good)])
+  expect c.on([level(2, 0)]) == "west grabs 3000 at 1,2 to feed(2)"
+  expect c.on([c.grabbed(:west, 3000)]) == "west feeds 2"
+  expect c.on([c.stalled(:west, 1), lock(:crane(:west))]) == "west is safe"
+  (first, second) =
+    each((recovered(:west), unlock(:crane(:west))), (unlock(:crane(:west)), recovered(:west)))
+  expect c.on([first]) == ""
+  expect c.on([second]) == "west feeds 2"
+}
+
+test "a crane that recovers in the very second of its lock is safe where it stalled" {
+  var c = start([pile(1, 2, 3000, good)])
+  expect c.on([level(2, 0)]) == "west grabs 3000 at 1,2 to feed(2)"
+  expect c.on([c.stalled(:west, 1), lock(:crane(:west)), recovered(:west)]) == "west is safe"
+}
+
+test "trucks don't wait for a safe crane to get out of a low hopper's way" {
+  var c = start([pile(2, 2, 9000, good), pile(8, 2, 9000, good)])
+  expect c.on([level(2, 0)]) == "west grabs 3000 at 2,2 to feed(2)"
+  expect c.on([c.stalled(:west, 2), lock(:crane(:west))]) == "west is safe"
+  expect c.on([recovered(:west), arrived("A", 100)]) == "A tips at 4"
+}
+
+test "a truck that waits for a safe crane's door doesn't stop mixing" {
+  (side, door, wet_at, dry_at) = each((Side.west, 1, 6, 7), (Side.east, 8, 3, 2))
+  stock = [pile(door, 1, 3000, good), pile(wet_at, 2, 3000, 5000), pile(dry_at, 2, 3000, dry)]
+  var c = Controller.new(Plant { ..small_plant(stock), doors: [door] })
+  expect c.at(0) == "{side} grabs 3000 at {door},1 to clear"
+  expect c.on([c.stalled(side, door), arrived("A", 0), level(2, 12_000), level(7, 12_000)]) == ""
+  expect c.on([lock(:crane(side))])
+    == "{side} is safe; {side.other()} grabs 3000 at {wet_at},2 to mix"
 }
 
 // What a faulty plant might say, aimed at the orders and trucks that exist.

@@ -2,6 +2,7 @@
 // rule in the ledger, but not these. Only proofs use them.
 import ./bunker { Bunker }
 import ./hoppers { Hopper }
+import ./ledger { books }
 import ./locks { Part }
 import ./orders { Move, Side }
 import ./rail { Crane, Rail }
@@ -48,6 +49,7 @@ pub spec fn could_feed(bunker: Bunker, side: Side, hopper: Hopper) -> Bool {
   crane = bunker.rail.crane(side)
   crane.order is none
     and crane.condition is :working
+    and not books(bunker).is_halted(side)
     and bunker.rail.is_way_clear(side, hopper.plan.column)
     and (bunker.pit.held(side).kg > 0
       or not is_locked(bunker, :crane(side)) and any at, cell in bunker.pit.cells {
@@ -94,6 +96,11 @@ pub spec fn hides_a_silence(bunker: Bunker) -> Bool {
       and not hopper.is_silence_reported
       and not is_locked(bunker, :hopper(hopper.plan.column))
   }
+}
+
+// Whether people may go in somewhere, and haven't been told.
+pub spec fn hides_a_safe(bunker: Bunker) -> Bool {
+  any lock in bunker.locks { books(bunker).is_safe_due(lock) }
 }
 
 pub spec fn is_locked(bunker: Bunker, part: Part) -> Bool {

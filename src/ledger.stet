@@ -50,6 +50,7 @@ pub spec data Ledger {
   now: Int,
   west: CraneEntry,
   east: CraneEntry,
+  east_bay: Int,
   // In the order that they arrived.
   waiting: List<TruckEntry>,
   // Those that have been told to tip, and haven't gone.
@@ -91,6 +92,7 @@ pub spec fn at_start(plant: Plant) -> Ledger {
     now: 0,
     west: standing_at(0, 0),
     east: standing_at(plant.columns + 1, 0),
+    east_bay: plant.columns + 1,
     waiting: [],
     tipping: [],
     hoppers: plant.hoppers.map(plan => HopperEntry {
@@ -115,6 +117,7 @@ pub spec fn Ledger.allows(self, command: Command) -> Bool {
       crane = @crane(order.crane)
       crane.order is none
         and not crane.is_stalled
+        and not @is_halted(order.crane)
         and order.stretch.from <= crane.column <= order.stretch.to
         and order.stretch.from <= goal(order.move) <= order.stretch.to
         and match order.crane {
@@ -141,6 +144,22 @@ pub spec fn Ledger.allows(self, command: Command) -> Bool {
       and every open in @tipping { open.door != tip.door }
     :crane_alarm(_) | :door_alarm(_) => true
     :hopper_alarm(column) => @place_of_silence(column) is not none
+    :safe(part) => @first_safe_due() is some(at) and @locks[at].part == part
+  }
+}
+
+spec fn Ledger.first_safe_due(self) -> Int? { @locks.find_where(lock => @is_safe_due(lock)) }
+
+pub spec fn Ledger.is_safe_due(self, lock: Lock) -> Bool {
+  not lock.is_announced and match lock.part {
+    :hopper(column) => not @west.is_feeding(column) and not @east.is_feeding(column)
+    :door(column) => every open in @tipping { open.door != column }
+    :crane(side) => {
+      crane = @crane(side)
+      bay = if side is :west { 0 } else { @east_bay }
+      crane.order is none
+        and (crane.column == bay and crane.held_kg == 0 or crane.is_stalled or lock.has_recovered)
+    }
   }
 }
 
@@ -227,6 +246,10 @@ pub spec fn Ledger.after_command(self, command: Command) -> Ledger {
       hopper = HopperEntry { ..@hoppers[at], has_alarm: true }
       Ledger { ..self, hoppers: @hoppers.with_item_at(at, hopper) }
     }
+    :safe(_) => {
+      at = @first_safe_due() else return self
+      Ledger { ..self, locks: @locks.with_item_at(at, Lock { ..@locks[at], is_announced: true }) }
+    }
   }
 }
 
@@ -270,7 +293,13 @@ pub spec fn Ledger.after_event(self, event: Event, booked: Int, plant: Plant) ->
         is_stalled: true,
       })
     }
-    :recovered(it) => @with_crane(it.crane, CraneEntry { ..@crane(it.crane), is_stalled: false })
+    :recovered(it) => Ledger {
+      ..@with_crane(it.crane, CraneEntry { ..@crane(it.crane), is_stalled: false }),
+      locks: @locks.map(lock => Lock {
+        ..lock,
+        has_recovered: lock.has_recovered or lock.part == :crane(it.crane),
+      }),
+    }
     :level(it) => {
       at = @place_of_hopper(it.hopper) else return self
       due_at = @now + plant.level_timeout_s
@@ -341,6 +370,13 @@ pub spec fn Ledger.is_locked(self, part: Part) -> Bool {
   any lock in @locks { lock.part == part }
 }
 
+// Whether the crane has had its `safe`, or has been stalled while it was locked and has recovered.
+pub spec fn Ledger.is_halted(self, side: Side) -> Bool {
+  any lock in @locks {
+    lock.part == :crane(side) and (lock.is_announced or lock.has_recovered)
+  }
+}
+
 spec fn Ledger.is_here(self, name: Str) -> Bool {
   @place_in_queue(name) is not none or @place_at_doors(name) is not none
 }
@@ -381,6 +417,10 @@ spec fn CraneEntry.east_end(self) -> Int {
 }
 
 spec fn CraneEntry.may_be_at(self, column: Int) -> Bool { @west_end() <= column <= @east_end() }
+
+spec fn CraneEntry.is_feeding(self, column: Int) -> Bool {
+  @order is some(order) and order.move is :feed(hopper) and hopper == column
+}
 
 spec fn CraneEntry.is_sent_to_pile(self, column: Int, row: Int) -> Bool {
   @order is some(order)
@@ -426,6 +466,7 @@ pub spec fn books(bunker: Bunker) -> Ledger {
     now: bunker.now,
     west: crane_entry(bunker.rail.west, bunker.pit.west_grab.kg),
     east: crane_entry(bunker.rail.east, bunker.pit.east_grab.kg),
+    east_bay: bunker.rail.east_bay,
     waiting: bunker.gate.queue.map(truck => truck_entry(truck)),
     tipping: bunker.rail.tipping.map(tip => DoorEntry {
       truck: truck_entry(tip.truck),

@@ -28,4 +28,10 @@ pub fn PartName.part(self) -> Part {
   }
 }
 
-pub data Lock { part: Part }
+pub data Lock {
+  part: Part,
+  // Whether its `safe` has been sent.
+  is_announced: Bool = false,
+  // A crane that was stalled stays safe, even if it recovers before that can be sent.
+  has_recovered: Bool = false,
+}

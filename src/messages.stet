@@ -1,6 +1,8 @@
 // What the worker tells the plant. Each message is a line of JSON, whose "type" names its case.
 import json { Json }
 import ./controller { Command }
+import ./ledger { named }
+import ./locks { PartName }
 import ./orders { Order, Purpose, Side, Stretch }
 import ./report { Report }
 
@@ -13,6 +15,7 @@ pub type Message =
   | crane_overdue(LateCrane)
   | truck_overdue(DoorOrder)
   | hopper_overdue(SilentHopper)
+  | safe(PartName)
   | refused(RefusedLine)
   | report(Report)
 
@@ -58,6 +61,7 @@ pub spec fn Message.says(self, command: Command) -> Bool {
     :door_alarm(tip) =>
       self is :truck_overdue(sent) and sent.truck == tip.truck.name and sent.door == tip.door
     :hopper_alarm(hopper) => self is :hopper_overdue(sent) and sent.hopper == hopper
+    :safe(part) => self is :safe(name) and named(name) == part
   }
 }
 
@@ -89,6 +93,7 @@ pub fn Message.of(command: Command) -> Message {
     :crane_alarm(order) => :crane_overdue(LateCrane { order: order.id, crane: order.crane })
     :door_alarm(tip) => :truck_overdue(DoorOrder { truck: tip.truck.name, door: tip.door })
     :hopper_alarm(hopper) => :hopper_overdue(SilentHopper { hopper })
+    :safe(part) => :safe(part.name())
   }
 }
 

@@ -40,3 +40,9 @@ test "doors and alarms as lines" {
   expect line(:crane_alarm(order(:feed(2)))) == `{"type":"crane_overdue","order":7,"crane":"west"}`
   expect line(:hopper_alarm(2)) == `{"type":"hopper_overdue","hopper":2}`
 }
+
+test "each safe as a line" {
+  expect line(:safe(:hopper(2))) == `{"type":"safe","hopper":2}`
+  expect line(:safe(:door(4))) == `{"type":"safe","door":4}`
+  expect line(:safe(:crane(:east))) == `{"type":"safe","crane":"east"}`
+}

@@ -16,6 +16,11 @@ spec fn is_safe(bunker: Bunker, job: Job) -> Bool {
   bunker.rail.can_send(job.crane, job.move, job.stretch)
 }
 
+spec fn can_a_crane_retreat(bunker: Bunker) -> Bool {
+  bunker.rail.can_retreat(:west) and not bunker.is_halted(:west)
+    or bunker.rail.can_retreat(:east) and not bunker.is_halted(:east)
+}
+
 // The most urgent thing that can start now.
 pub fn next_step(bunker: Bunker) -> Step? {
   claim if result is some(:send(job)) { is_safe(bunker, job) }
@@ -44,7 +49,7 @@ pub fn next_step(bunker: Bunker) -> Step? {
 }
 
 fn idle_cranes(bunker: Bunker) -> List<Side> {
-  Side.all.filter(side => bunker.rail.crane(side).is_idle())
+  Side.all.filter(side => bunker.rail.crane(side).is_idle() and not bunker.is_halted(side))
 }
 
 fn loaded_cranes(bunker: Bunker) -> List<Side> {
@@ -122,13 +127,14 @@ fn feed_low_hopper(bunker: Bunker) -> Job? {
 // Whether an idle crane could feed a low hopper, but for a tipping truck or the other crane.
 fn is_low_hopper_cut_off(bunker: Bunker) -> Bool {
   claim if result and strands_a_truck(bunker) {
-    neglects_a_hopper(bunker) or bunker.rail.can_retreat(:west) or bunker.rail.can_retreat(:east)
+    neglects_a_hopper(bunker) or can_a_crane_retreat(bunker)
   }
 
   feeders = loaded_cranes(bunker) + empty_cranes(bunker)
   unserved_hoppers(bunker).any(
     hopper => hopper.is_low() and feeders.any(crane => {
-      jobs.feed(bunker, crane, bunker.rail.eventual_reach(crane), hopper) is not none
+      reach = bunker.rail.eventual_reach(crane, bunker.is_halted(crane.other()))
+      jobs.feed(bunker, crane, reach, hopper) is not none
     })
   )
 }
@@ -199,8 +205,11 @@ fn may_a_hopper_be_low(bunker: Bunker) -> Bool {
 
 // Whether a crane that's mixing could stay beneath a door that a waiting truck needs.
 fn could_mixing_delay_a_truck(bunker: Bunker) -> Bool {
-  not bunker.gate.queue.is_empty()
-    and bunker.plant.doors.any(door => not bunker.is_locked(:door(door)))
+  not bunker.gate.queue.is_empty() and bunker.plant.doors.any(door => {
+    not bunker.is_locked(:door(door))
+      and not (bunker.is_halted(:west) and door <= bunker.rail.west.column)
+      and not (bunker.is_halted(:east) and door >= bunker.rail.east.column)
+  })
 }
 
 fn mix(bunker: Bunker) -> Job? {
@@ -212,10 +221,7 @@ fn mix(bunker: Bunker) -> Job? {
 
 fn park(bunker: Bunker, avoiding: [Column]) -> Job? {
   claim if result is some(job) { is_safe(bunker, job) and not job.move.is_mixing() }
-  claim if avoiding.is_empty()
-      and (bunker.rail.can_retreat(:west) or bunker.rail.can_retreat(:east)) {
-    result is not none
-  }
+  claim if avoiding.is_empty() and can_a_crane_retreat(bunker) { result is not none }
 
   cheapest(bunker, idle_cranes(bunker), (crane, reach) => jobs.park(bunker, crane, reach, avoiding))
 }

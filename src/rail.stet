@@ -124,15 +124,15 @@ pub fn Rail.reach(self, side: Side) -> Stretch {
 }
 
 // What the crane will be able to reach once all that's on time has got out of its way.
-pub fn Rail.eventual_reach(self, side: Side) -> Stretch {
-  claim if @is_at_a_standstill() and not @can_retreat(side.other()) {
+pub fn Rail.eventual_reach(self, side: Side, is_other_halted: Bool = false) -> Stretch {
+  claim if @is_at_a_standstill() and (is_other_halted or not @can_retreat(side.other())) {
     every column: Int {
       if result.has(column) { @is_way_clear(side, column) }
     }
   }
 
   other = @crane(side.other())
-  obstacle = if other.condition is :working {
+  obstacle = if other.condition is :working and not is_other_halted {
     Stretch.at(@farthest_retreat(side.other()))
   } else {
     other.stretch()

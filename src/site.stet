@@ -86,7 +86,12 @@ pub fn Site.obey(edit self, message: Message) {
       arrival = @waiting.swap_remove(order.truck) else panic("only a waiting truck gets a door")
       @open_doors.push(OpenDoor { door: order.door, arrival, until: @now + tipping_s })
     }
-    :crane_overdue(_) | :truck_overdue(_) | :hopper_overdue(_) | :refused(_) | :report(_) => {}
+    :crane_overdue(_)
+      | :truck_overdue(_)
+      | :hopper_overdue(_)
+      | :safe(_)
+      | :refused(_)
+      | :report(_) => {}
   }
 }
 

@@ -43,7 +43,8 @@ pub data Bunker {
 
 pub fn Bunker.new(plant: Plant) -> Bunker {
   hoppers = plant.hoppers.map(plan => Hopper { plan })
-  Bunker { plant, pit: Pit.new(plant), rail: Rail.new(plant.columns), hoppers }
+  locks = plant.locked.map(name => Lock { part: name.checked_part() })
+  Bunker { plant, pit: Pit.new(plant), rail: Rail.new(plant.columns), hoppers, locks }
 }
 
 pub fn Bunker.advance(edit self, now: Int) {

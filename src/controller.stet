@@ -106,7 +106,7 @@ pub fn Controller.direct(edit self) -> List<Command> {
 
   var commands = @raise_alarms()
   while @report_silence() is some(alarm) { commands.push(alarm) }
-  while @announce_lock() is some(safe) { commands.push(safe) }
+  commands.append(@announce_locks())
   while @start_next() is some(command) { commands.push(command) }
   commands
 }
@@ -164,7 +164,16 @@ fn Controller.report_silence(edit self) -> Command? {
   alarm
 }
 
-// The next `safe` that's due.
+// Returns each `safe` that's due, in the order of locking.
+pub fn Controller.announce_locks(edit self) -> List<Command> {
+  claim @transcript == old @transcript + sent(result) and not hides_a_safe(@bunker)
+  claim every command in result { command is :safe(_) }
+
+  var commands = List<Command>()
+  while @announce_lock() is some(command) { commands.push(command) }
+  commands
+}
+
 fn Controller.announce_lock(edit self) -> Command? {
   claim if result is some(command) {
     command is :safe(_) and @transcript == old @transcript + [Remark.sent(command)]

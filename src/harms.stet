@@ -1,7 +1,7 @@
 // What must never happen, said of the transcript itself. These claims don't mention the ledger, so
 // they'd catch a mistake in it too.
 import ./controller { Controller }
-import ./ledger { Remark, keeps_rules, replay }
+import ./ledger { Remark, keeps_rules, named, replay }
 import ./locks { Part, PartName }
 import ./orders { Order }
 import ./plant { Plant }
@@ -89,7 +89,7 @@ spec fn last_read_at(hopper: Int, transcript: [Remark]) -> Int {
 
 // Whether the last word on the part was that it's locked.
 spec fn is_locked_after(part: Part, plant: Plant, transcript: [Remark]) -> Bool {
-  last = transcript.last() else return false
+  last = transcript.last() else return plant.locked.any(name => named(name) == part)
   if last is :heard(:lock(name), _) and names(name, part) { return true }
   if last is :heard(:unlock(name), _) and names(name, part) { return false }
   is_locked_after(part, plant, transcript[..transcript.size - 1])

@@ -103,7 +103,7 @@ pub spec fn at_start(plant: Plant) -> Ledger {
       due_at: plant.level_timeout_s,
       has_alarm: false,
     }),
-    locks: [],
+    locks: plant.locked.filter_map(name => named(name)).map(part => Lock { part }),
     received_kg: stock_kg,
     corrected_kg: 0,
     fed_kg: 0,

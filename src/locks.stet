@@ -28,6 +28,11 @@ pub fn PartName.part(self) -> Part {
   }
 }
 
+// For a name that has been accepted already.
+pub fn PartName.checked_part(self) -> Part {
+  @part() catch _ { panic("an accepted name is of just one part") }
+}
+
 pub data Lock {
   part: Part,
   // Whether its `safe` has been sent.

@@ -6,6 +6,7 @@ import io
 import json
 import sockets
 import system
+import ./events { Refusal }
 import ./messages { Message }
 import ./plant { Plant }
 import ./report { Report }
@@ -53,6 +54,7 @@ fn read_plant(file: cli.File) -> Plant {
       io.Error(error) => "{error}"
       json.Error(error) => "{file}: {error}"
       plant.Flaw(flaw) => "{file}: {flaw.message}"
+      Refusal(refusal) => "{file}: an entry in locked is refused: {refusal.message}"
     })
   }
 }

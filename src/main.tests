@@ -1,5 +1,6 @@
 // These tests run the real main on a simulated machine.
 import server/scenarios { CommandResult, run_command, start_command, wait, write_file }
+import ./locks { PartName }
 import ./plant { HopperPlan, Stock }
 import ./report
 import ./samples { good, pile, small_plant }
@@ -592,4 +593,60 @@ test "a stalled crane is safe at once, and gets no order until it's unlocked" wi
       + `"in_grabs_kg":0,"in_pit_kg":12000},"stock":[{"column":2,"row":2,"layers":[{"kg":12000,`
       + `"heat":10000}]}]}`,
   )
+}
+
+test "the plant file's locks hold from the start, and bad locks are refused" with scenarios {
+  expect_talk(
+    Plant { ..two_door_plant(), locked: [PartName { crane: :west }, PartName { door: 2 }] },
+    events: [
+      `{"type":"arrived","truck":"A","kg":8000,"heat":9000}`,
+      `{"type":"lock","door":2}`,
+      `{"type":"unlock","hopper":1}`,
+      `{"type":"lock","hopper":2}`,
+      `{"type":"unlock","door":1}`,
+      `{"type":"lock"}`,
+      `{"type":"lock","hopper":1,"door":9}`,
+      `{"type":"lock","door":3}`,
+      `{"type":"unlock","door":3}`,
+      `{"type":"left","truck":"A","door":3}`,
+    ],
+    answers: [
+      `{"type":"safe","crane":"west"}`,
+      `{"type":"safe","door":2}`,
+      `{"type":"tip","truck":"A","door":3}`,
+      `{"type":"refused","line":2,"reason":"that's already locked"}`,
+      `{"type":"refused","line":3,"reason":"that isn't locked"}`,
+      `{"type":"refused","line":4,"reason":"there's no hopper at that column"}`,
+      `{"type":"refused","line":5,"reason":"there's no door at that column"}`,
+      `{"type":"refused","line":6,"reason":"name one hopper, door or crane"}`,
+      `{"type":"refused","line":7,"reason":"name one hopper, door or crane"}`,
+    ],
+    report_end: `"counts":{"tipped_trucks":0,"departed_trucks":1,"clear_grabs":0,"mix_grabs":0,`
+      + `"feed_grabs":0,"light_grabs":0,"stalls":0},"balance":{"received_kg":0,"fed_kg":0,`
+      + `"in_grabs_kg":0,"in_pit_kg":0},"stock":[],"locked":[{"crane":"west"},{"door":2}]}`,
+  )
+}
+
+test "the plant file's locks get their safes before any line, even if none comes" with scenarios {
+  locked: List<PartName> = [PartName { hopper: 1 }, PartName { crane: :east }]
+  layout = Plant { ..one_door_plant([pile(2, 1, 3000, good)]), locked }
+  safes = [`{"type":"safe","hopper":1}`, `{"type":"safe","crane":"east"}`]
+  expect_talk(layout, [], safes, `"locked":[{"hopper":1},{"crane":"east"}]}`)
+}
+
+test "a lock that would be refused makes a bad plant file" with scenarios {
+  (entries, reason) = each(
+    (`{}`, "name one hopper, door or crane"),
+    (`{"hopper":1,"door":2}`, "name one hopper, door or crane"),
+    (`{"hopper":2}`, "there's no hopper at that column"),
+    (`{"door":1}`, "there's no door at that column"),
+    (`{"crane":"west"},{"door":2},{"crane":"west"}`, "that's already locked"),
+  )
+  with_tool(() => {
+    source = json.encode(one_door_plant([])).replace(`"locked":[`, `"locked":[` + entries)
+    write_file("plant", source)
+    for command in ["run plant", "simulate plant trucks"] {
+      expect run_command(command) == failure(2, "plant: an entry in locked is refused: {reason}")
+    }
+  })
 }

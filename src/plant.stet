@@ -1,4 +1,4 @@
-// What the plant file says: the bunker's shape, its limits, and what the pit holds at the start.
+// What the plant file says: the bunker's shape, its limits, and how things stand at the start.
 //
 // Columns run along the rail from 1, west to east, and a door or a hopper is known by its column.
 // Rows run across the pit from 1, which is the trench beneath the doors.
@@ -37,6 +37,7 @@ pub data Plant {
   tipping_timeout_s: Timeout = 900,
   level_timeout_s: Timeout = 300,
   stock: List<Stock> = [],
+  locked: List<PartName> = [],
 }
 
 pub Plant is Json
@@ -54,6 +55,13 @@ pub table Flaw   | message: LogLine {
 pub fn Plant.parse(source: [u8]) -> Plant {
   plant = json.decode_strict<Plant>(source)
   if plant.flaw() is some(flaw) { fail flaw }
+
+  // An entry is refused as its `lock` would be.
+  var locked = Set<Part>()
+  for name in plant.locked {
+    if not locked.add(plant.part_named(name)) { fail Refusal.already_locked }
+  }
+
   plant
 }
 

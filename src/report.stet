@@ -141,7 +141,7 @@ pub fn Report.text(self) -> Text {
 }
 
 fn name_text(name: PartName) -> Text {
-  match name.part() catch _ { panic("a report's locks each name one part") } {
+  match name.checked_part() {
     :hopper(column) => "hopper {column}"
     :door(column) => "door {column}"
     :crane(side) => "crane {side}"

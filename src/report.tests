@@ -59,3 +59,11 @@ test "a report lists what's locked, in the order of locking" {
   expect json.encode(report).ends_with(`}]}],"locked":[{"hopper":7},{"crane":"west"},{"door":5}]}`)
   expect report.text().contains(" in the pit\nLocked: hopper 7, crane west, door 5\n\nLeft in")
 }
+
+test "the next run can start from the report's locks" {
+  var bunker = morning()
+  for part in [Part.door(5), :crane(:east), :hopper(2)] { bunker.apply(:lock(part.name())) }
+  locked = Report.of(bunker).locked else panic("something is locked")
+  expect Bunker.new(Plant.parse(json.encode(Plant { ..small_plant(), locked }))).locks
+    == bunker.locks
+}

@@ -26,9 +26,10 @@ type Worker { controller: Controller, refused_lines: Int = 0, off_course_line: I
 // Works until the input ends or the task is canceled, and then sends a last report. Returns the
 // number of lines that it refused.
 pub fn run(plant: Plant, report_every: Duration) -> Int {
-  // The claims on these two cover all that the controller hears and orders.
+  // The claims on these three cover all that the controller hears and says.
   claim never uses Controller.hear except [Worker.answer]
   claim never uses Controller.direct except [Worker.commands]
+  claim never uses Controller.announce_locks except [Worker.opening, Worker.commands]
 
   Queue<Line>.new(queue_size).with_handle(inbox => {
     Queue<Message>.new(queue_size).with_handle(outbox => {
@@ -77,6 +78,7 @@ fn direct(
 ) -> Int {
   var worker = Worker { controller: Controller.new(plant) }, report_due = report_every
   started = Clock.monotonic()
+  for message in worker.opening() { _ = queue.put(outbox, message) }
   while worker.off_course_line is none {
     next = tasks.limit_waits(1s, () => queue.pop(inbox))
     elapsed = Clock.monotonic() - started
@@ -115,6 +117,13 @@ spec fn is_refusal(messages: [Message], line: Line, before: [Remark], after: [Re
   messages.first() is some(:refused(refused))
     and refused.line == line.number
     and is_told(messages[1..], before, after)
+}
+
+// What the plant file locks is safe from the start, even if no line ever comes.
+fn Worker.opening(edit self) -> List<Message> {
+  claim is_told(result, old @controller.transcript, @controller.transcript)
+
+  @controller.announce_locks().map(command => Message.of(command))
 }
 
 fn Worker.answer(edit self, line: Line) -> List<Message> {

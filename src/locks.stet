@@ -6,6 +6,31 @@ import ./orders { Side }
 // A hopper or a door is known by its column.
 pub type Part = hopper(Int) | door(Int) | crane(Side)
 
+pub Part is Shown {
+  fn text(self) -> Text {
+    match self {
+      :hopper(column) => "hopper {column}"
+      :door(column) => "door {column}"
+      :crane(side) => "crane {side}"
+    }
+  }
+}
+
+pub Part is FromText {
+  misfit = "must be like hopper 1, door 2 or crane west"
+
+  fn read(text: Str) -> Part? {
+    (kind, rest) = text.cut(' ')
+    which = try rest
+    match kind {
+      "hopper" => :hopper(try which.to_int())
+      "door" => :door(try which.to_int())
+      "crane" => :crane(try Side.from_name(which))
+      else => none
+    }
+  }
+}
+
 // A part as it's written in JSON. Just one of the fields should be given.
 pub data PartName { hopper: Int? = none, door: Int? = none, crane: Side? = none }
 

@@ -8,6 +8,7 @@ import sockets
 import system
 import ./events { Refusal }
 import ./messages { Message }
+import ./outages { BadOutage, Outage }
 import ./plant { Plant }
 import ./report { Report }
 import ./simulation { BadTruck, Simulation }
@@ -29,6 +30,7 @@ data Simulate {
   light: Percent = 10,  // the percentage of grabs that come back light
   stall: Percent = 1,   // the percentage of orders in which a crane stalls
   seed: Int = 1,        // chooses which ones
+  outages: cli.File?,   // a CSV of what's locked and when
   trace: Bool,          // print the events and orders too
   json: Bool,           // print the report as JSON
 }
@@ -59,6 +61,19 @@ fn read_plant(file: cli.File) -> Plant {
   }
 }
 
+fn bad_outage(bad: BadOutage) -> Failure { bad_input("the outage of {bad.what}: {bad.reason}") }
+
+fn read_outages(file: cli.File) -> List<Outage> {
+  outages.parse(io.read_text(file.path())) catch e {
+    fail match e {
+      io.Error(error) => bad_input("{error}")
+      csv.ParseError(error) => bad_input("{file}: {error}")
+      csv.RecordError(error) => bad_input("{file}: {error}")
+      BadOutage(bad) => bad_outage(bad)
+    }
+  }
+}
+
 // Ctrl-C and SIGTERM are ordinary ways to stop the worker, as the end of its input is.
 fn run_live(layout: Plant, options: Run) {
   (refused_lines, _) = sockets.until_signal([:int, :term], 5s, () => {
@@ -82,6 +97,7 @@ fn run_live(layout: Plant, options: Run) {
 fn run_simulation(layout: Plant, trucks: cli.File, options: Simulate) {
   end_s = 3600 * options.hours
   schedule = io.read_text(trucks.path()) catch e { fail bad_input("{e}") }
+  planned = if options.outages is some(file) { read_outages(file) } else { List() }
   conditions = Conditions {
     burn_kg_per_hour: options.burn,
     light_percent: options.light,
@@ -90,7 +106,8 @@ fn run_simulation(layout: Plant, trucks: cli.File, options: Simulate) {
   }
 
   io.with_stdout(print => {
-    var run = Simulation.new(layout, simulation.parse_schedule(schedule, end_s), conditions)
+    deliveries = simulation.parse_schedule(schedule, end_s)
+    var run = Simulation.new(layout, deliveries, conditions, planned)
     while run.site.now < end_s {
       exchange = run.step()
       if options.trace { print(exchange.trace()) }
@@ -103,6 +120,7 @@ fn run_simulation(layout: Plant, trucks: cli.File, options: Simulate) {
       csv.ParseError(error) => bad_input("{trucks}: {error}")
       csv.RecordError(error) => bad_input("{trucks}: {error}")
       BadTruck(bad) => bad_input("{trucks}: truck {bad.truck}: {bad.reason}")
+      BadOutage(bad) => bad_outage(bad)
       io.Error(error) => lost_output(error)
     }
   }

@@ -650,3 +650,80 @@ test "a lock that would be refused makes a bad plant file" with scenarios {
     }
   })
 }
+
+// An hour in the plant with two doors, with one truck.
+fn simulate_outages(rows: [Str], options: Str = "") -> CommandResult {
+  write_file("plant", json.encode(two_door_plant()))
+  write_file("trucks", "{header}A,0:50:00,3000,9000\n")
+  write_file("outages", "what,from,until\n{rows.join("\n")}\n")
+  run_command("simulate plant trucks --outages outages --hours 1 {options}")
+}
+
+test "a simulation tries out outages" with scenarios {
+  with_tool(() => {
+    rows = [
+      "hopper 1,0:20:00,0:55:00",
+      "door 2,0:45:00,0:58:00",
+      "door 3,0:40:00,2:00:00",
+      "crane west,0:00:30,2:00:00",
+    ]
+    result = simulate_outages(rows, "--burn 24000 --trace")
+    expect result.exit_code == 0
+    expect result.stdout == """
+      0:00:30 < \{"type":"lock","crane":"west"}
+      0:00:30 > \{"type":"safe","crane":"west"}
+      0:20:00 < \{"type":"lock","hopper":1}
+      0:20:00 > \{"type":"safe","hopper":1}
+      0:40:00 < \{"type":"lock","door":3}
+      0:40:00 > \{"type":"safe","door":3}
+      0:45:00 < \{"type":"lock","door":2}
+      0:45:00 > \{"type":"safe","door":2}
+      0:50:00 < \{"type":"arrived","truck":"A","kg":3000,"heat":9000}
+      0:55:00 < \{"type":"unlock","hopper":1}
+      0:58:00 < \{"type":"unlock","door":2}
+      0:58:00 > \{"type":"tip","truck":"A","door":2}
+      After 1:00:00
+
+      Hopper 1: fed 0 kg
+        below its minimum for 0:09:58, empty for 0:04:59
+      Trucks: 0 tipped, 1 tipping, 0 waiting, 0 left without tipping
+        mean wait 0:08:00, longest 0:08:00
+      Grabs: 0 to feed, 0 to clear, 0 to mix
+        0 came back light, 0 stalls
+      Received 0 kg = 0 fed + 0 in grabs + 0 in the pit
+      Locked: crane west, door 3
+
+      """
+  })
+}
+
+test "one outage can follow another at once, and both come before that second's truck"
+    with scenarios {
+  with_tool(() => {
+    rows = ["door 2,0:50:00,2:00:00", "door 2,0:00:00,0:50:00"]
+    expect simulate_outages(rows, "--trace").stdout.starts_with("""
+      0:00:01 < \{"type":"lock","door":2}
+      0:00:01 > \{"type":"safe","door":2}
+      0:50:00 < \{"type":"unlock","door":2}
+      0:50:00 < \{"type":"lock","door":2}
+      0:50:00 < \{"type":"arrived","truck":"A","kg":3000,"heat":9000}
+      0:50:00 > \{"type":"safe","door":2}
+      0:50:00 > \{"type":"tip","truck":"A","door":3}
+      """)
+  })
+}
+
+test "a bad outage fails the run, with the reason" with scenarios {
+  with_tool(() => {
+    expect simulate_outages(["door 2,0:10:00,0:30:00", "door 2,0:20:00,0:40:00"])
+      == failure(2, "the outage of door 2: that's already locked")
+    expect simulate_outages(["hopper 2,1:00:00,2:00:00"])
+      == failure(2, "the outage of hopper 2: there's no hopper at that column")
+    expect simulate_outages(["crane east,2:00:00,2:00:00"])
+      == failure(2, "the outage of crane east: it doesn't end after it begins")
+    expect simulate_outages(["crane north,0:10:00,0:30:00"])
+      == failure(2, "outages: what: must be like hopper 1, door 2 or crane west, on line 2")
+    expect run_command("simulate plant trucks --outages x")
+      == failure(2, `"x": no such file or folder`)
+  })
+}

@@ -135,17 +135,12 @@ pub fn Report.text(self) -> Text {
     "Received {received_kg.with_commas()} kg = {fed_kg.with_commas()} fed "
       + "+ {in_grabs_kg.with_commas()} in grabs + {in_pit_kg.with_commas()} in the pit"
   )
-  if @locked is some(names) { lines.push("Locked: {names.map(name_text).join(", ")}") }
+  if @locked is some(names) {
+    lines.push("Locked: " + names.map(name => name.checked_part().text()).join(", "))
+  }
+
   if not @stock.is_empty() { lines.extend(pit_map(@stock)) }
   lines.join("\n") + "\n"
-}
-
-fn name_text(name: PartName) -> Text {
-  match name.checked_part() {
-    :hopper(column) => "hopper {column}"
-    :door(column) => "door {column}"
-    :crane(side) => "crane {side}"
-  }
 }
 
 fn FurnaceReport.lines(self) -> List<Text> {

@@ -4,6 +4,7 @@ import json
 import ./controller { Controller }
 import ./events { Arrival, Event, Refusal }
 import ./messages { Message }
+import ./outages { BadOutage, Outage }
 import ./plant { Plant }
 import ./report { clock_text }
 import ./site { Conditions, Delivery, Site }
@@ -30,8 +31,16 @@ pub type Simulation { pub readonly site: Site, pub readonly controller: Controll
 // All that was said in one second.
 pub data Exchange { time_s: Int, heard: List<Event>, sent: List<Message> }
 
-pub fn Simulation.new(plant: Plant, deliveries: [Delivery], conditions: Conditions) -> Simulation {
-  Simulation { site: Site.new(plant, deliveries, conditions), controller: Controller.new(plant) }
+pub fn Simulation.new(
+  plant: Plant,
+  deliveries: [Delivery],
+  conditions: Conditions,
+  outages: [Outage] = [],
+) -> Simulation {
+  Simulation {
+    site: Site.new(plant, deliveries, conditions, outages),
+    controller: Controller.new(plant),
+  }
 }
 
 pub fn Simulation.step(edit self) -> Exchange {
@@ -40,8 +49,11 @@ pub fn Simulation.step(edit self) -> Exchange {
   @controller.advance(now)
   for event in heard {
     @controller.hear(event) catch Refusal(refusal) {
-      :arrived(arrival) = event else panic("the site and the books disagree: {refusal.message}")
-      fail BadTruck { truck: arrival.truck, reason: refusal.message }
+      match event {
+        :arrived(arrival) => fail BadTruck { truck: arrival.truck, reason: refusal.message }
+        :lock(name) => fail BadOutage { what: name.checked_part(), reason: refusal.message }
+        else => panic("the site and the books disagree: {refusal.message}")
+      }
     }
   }
 

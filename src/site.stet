@@ -5,6 +5,7 @@ import random
 import ./events { Arrival, CraneName, Event, Level, OrderId, Stall, TruckName, Weighing }
 import ./messages { CraneOrder, Message }
 import ./orders { Side }
+import ./outages { Notice, Outage, notices }
 import ./plant { Cell, Column, Plant, Row }
 import ./waste { Weight }
 
@@ -47,6 +48,7 @@ pub type Site {
   conditions: Conditions,
   rng: random.Rng,
   coming: Deque<Delivery>,
+  planned: Deque<Notice>,
   waiting: Map<Text, Arrival> = Map(),
   pub readonly now: Int = 0,
   pub readonly cranes: List<Crane>,
@@ -56,13 +58,21 @@ pub type Site {
 }
 
 // The hoppers start full, and the cranes in their bays.
-pub fn Site.new(plant: Plant, deliveries: [Delivery], conditions: Conditions) -> Site {
+pub fn Site.new(
+  plant: Plant,
+  deliveries: [Delivery],
+  conditions: Conditions,
+  outages: [Outage] = [],
+) -> Site {
   var coming = Deque<Delivery>()
   for delivery in deliveries.sorted_by(it => it.at_s) { coming.push_back(delivery) }
+  var planned = Deque<Notice>()
+  for notice in notices(outages) { planned.push_back(notice) }
   Site {
     conditions,
     rng: random.new(conditions.seed),
     coming,
+    planned,
     cranes: [Crane { side: :west, column: 0 }, Crane { side: :east, column: plant.columns + 1 }],
     pile_kg: Map.of(
       plant.stock,
@@ -116,6 +126,11 @@ fn Site.start(edit self, order: CraneOrder, work: Work, work_s: Int) {
 pub fn Site.step(edit self) -> List<Event> {
   @now += 1
   var happened = List<Event>()
+  while @planned.first() is some(next) and next.at.seconds() <= @now {
+    happened.push(next.event)
+    _ = @planned.pop_front()
+  }
+
   while @coming.first() is some(next) and next.at_s <= @now {
     @waiting[next.arrival.truck] = next.arrival
     happened.push(:arrived(next.arrival))

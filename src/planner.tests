@@ -1,5 +1,7 @@
-// Every small jam: trucks that never leave their doors, and cranes that never recover.
-import ./events { Arrival, Level, OrderId, Weighing }
+// Every small jam: trucks that never leave their doors, and cranes that never recover or
+// are locked.
+import ./events { Arrival, CraneName, Level, OrderId, Weighing }
+import ./locks { Part }
 import ./orders { Move, Order }
 import ./plant { HopperPlan, Plant }
 import ./samples { good, pile, small_plant }
@@ -101,6 +103,32 @@ test "in any jam, a truck gets a door if the cranes could make way for it" {
     for waste_at in 1..=columns {
       for level_kg in [u16(0), 12_000] {
         expect opens_a_door(jam.bunker(hopper, level_kg, waste_at)) == jam.could_open_a_door()
+      }
+    }
+  }
+}
+
+test "in any jam, a safe crane that has recovered isn't waited for" {
+  jam = each(all_jams().filter(it => it.stalled is not none))
+  crane = jam.stalled else panic("one has stalled")
+  for hopper in 1..=columns {
+    for waste_at in 1..=columns {
+      var bunker = jam.bunker(hopper, 0, waste_at)
+      bunker.apply(:lock(Part.crane(crane).name()))
+      bunker.apply(:recovered(CraneName { crane }))
+      expect opens_a_door(bunker) == jam.could_open_a_door()
+    }
+  }
+}
+
+test "in any jam, a locked crane that isn't safe yet makes way for a truck" {
+  jam = each(all_jams().filter(it => it.stalled is none))
+  for locked in [Side.all[..1], Side.all[1..], Side.all[..]] {
+    for hopper in 1..=columns {
+      for waste_at in 1..=columns {
+        var bunker = jam.bunker(hopper, 0, waste_at)
+        for side in locked { bunker.apply(:lock(Part.crane(side).name())) }
+        expect opens_a_door(bunker) == jam.could_open_a_door()
       }
     }
   }

@@ -1,4 +1,6 @@
 import ./events { Survey }
+import ./locks { Part }
+import ./orders { Side }
 import ./plant { Cell, Column, HopperPlan, Stock }
 import ./report { Report }
 import ./samples { good, pile, small_plant }
@@ -30,9 +32,10 @@ fn expect_rules(simulation: Simulation, plant: Plant, conditions: Conditions, ex
   // A reading is up to ten seconds old.
   unread_kg = (10 * conditions.burn_kg_per_hour).ceil_div(3600)
   if exchange.sent.any(message => message is :grab(order) and order.purpose == "mix") {
-    expect plant.hoppers.all(
-      hopper => hopper_kg.get(hopper.column) is some(kg) and kg + unread_kg >= hopper.min_kg
-    )
+    expect plant.hoppers.all(hopper => {
+      hopper_kg.get(hopper.column) is some(kg) and kg + unread_kg >= hopper.min_kg
+        or simulation.controller.bunker.is_locked(:hopper(hopper.column))
+    })
   }
 }
 
@@ -295,6 +298,165 @@ test "however wrong the scales, surveys get every truck tipped and leave the boo
 
   pit = simulation.controller.bunker.pit
   expect pit.received_kg == site.pile_kg.values().sum() + deliveries.sum(it => Int(it.arrival.kg))
+}
+
+// Judges locks by what was said, and by the site's own cranes and doors.
+data Watch {
+  locked: Set<Part> = Set(),
+  safe: Set<Part> = Set(),
+  // The orders that haven't been answered, with the parts that each one uses.
+  open: Map<Int, List<Part>> = Map(),
+  stalled: Set<Side> = Set(),
+}
+
+fn Watch.hear(edit self, event: Event) {
+  match event {
+    :lock(name) => @locked.add(name.part())
+    :unlock(name) => {
+      @locked.swap_remove(name.part())
+      @safe.swap_remove(name.part())
+    }
+    :grabbed(it) => @open.swap_remove(it.order)
+    :done(it) => @open.swap_remove(it.order)
+    :stalled(it) => if @open.swap_remove(it.order) is some([:crane(side), ..]) {
+      @stalled.add(side)
+    }
+    :recovered(it) => @stalled.swap_remove(it.crane)
+    :arrived(_) | :tipped(_) | :left(_) | :level(_) | :surveyed(_) => {}
+  }
+}
+
+fn Watch.see(edit self, message: Message) {
+  match message {
+    :safe(name) => expect @locked.has(name.part()) and @safe.add(name.part())
+    :grab(it) => {
+      expect not @locked.has(:crane(it.crane))
+      @open[it.order] = [:crane(it.crane)]
+    }
+    :feed(it) => {
+      expect not @locked.has(:hopper(it.column))
+      @open[it.order] = [:crane(it.crane), :hopper(it.column)]
+    }
+    :drop(it) | :park(it) => @open[it.order] = [:crane(it.crane)]
+    :tip(it) => expect not @locked.has(:door(it.door))
+    :hopper_overdue(it) => expect not @locked.has(:hopper(it.hopper))
+    :crane_overdue(_) | :truck_overdue(_) | :refused(_) | :report(_) => {}
+  }
+}
+
+fn Watch.check(edit self, exchange: Exchange, site: Site, plant: Plant) {
+  if exchange.heard.is_empty() and exchange.sent.is_empty() { return }
+  for event in exchange.heard { @hear(event) }
+  for message in exchange.sent { @see(message) }
+  for part in @locked {
+    is_in_use = @open.any((_, parts) => parts.has(part))
+      or site.open_doors.any(open => part == :door(open.door))
+    if @safe.has(part) {
+      expect not is_in_use
+    } else if part is :crane(side) {
+      crane = site.cranes[Int(side)]
+      is_in_pit = 1 <= crane.column <= plant.columns
+      expect not @stalled.has(side) and (is_in_use or is_in_pit or crane.held_kg > 0)
+    } else {
+      expect is_in_use
+    }
+  }
+}
+
+fn expect_all_burned_despite(
+  outages: [Outage],
+  plant: Plant,
+  deliveries: [Delivery],
+  conditions: Conditions,
+) {
+  var simulation = Simulation.new(plant, deliveries, conditions, outages), watch = Watch {}
+  start = simulation.site
+  while not simulation.has_burned(start, deliveries) {
+    expect simulation.site.now < 2 * day_s
+    exchange = simulation.step()
+    expect_rules(simulation, plant, conditions, exchange)
+    watch.check(exchange, simulation.site, plant)
+  }
+}
+
+fn parts_of(plant: Plant) -> List<Part> {
+  Side.all.map(side => Part.crane(side))
+    + plant.hoppers.map(hopper => Part.hopper(hopper.column))
+    + plant.doors.map(door => Part.door(door))
+}
+
+// An outage begins `gap` steps of 7 s after its part's last one, and lasts for `length` more.
+data Spell { part: u8, gap: u8, length: u8 }
+
+type Spells = List<Spell> where it.size <= 12
+
+test "whatever is locked for a while, people are safe and all of the waste is burned in the end" (
+  shape: Shape,
+  convoy: Convoy,
+  spells: Spells,
+  light_percent: FaultPercent,
+  stall_percent: FaultPercent,
+  seed: u16,
+) {
+  set_time_limit(120s)
+  plant = shape.plant()
+  parts = parts_of(plant)
+  var outages = List<Outage>()
+  for spell in spells {
+    what = parts[spell.part % parts.size]
+    from = (outages.last_where(it => it.what == what)?.until else 0s) + 7s * spell.gap
+    outages.push(Outage { what, from, until: from + 1s + 7s * spell.length })
+  }
+
+  burn_kg_per_hour = 30 * plant.grab_kg
+  conditions = Conditions { burn_kg_per_hour, light_percent, stall_percent, seed }
+  expect_all_burned_despite(outages, plant, convoy_deliveries(convoy, plant), conditions)
+}
+
+// A crane that's locked where it stalled may bar the way for good, so none stalls here.
+test "one hopper, one door and one crane burn all of the waste, with the rest locked for good" (
+  shape: Shape,
+  convoy: Convoy,
+  side: Side,
+  starts: [u8; 8],
+  light_percent: FaultPercent,
+  seed: u16,
+) {
+  set_time_limit(120s)
+  plant = shape.plant()
+  kept = [Part.crane(side), :hopper(plant.hoppers[0].column), :door(plant.doors[0])]
+  var outages = List<Outage>()
+  for at, what in parts_of(plant) {
+    if not kept.has(what) {
+      outages.push(Outage { what, from: 3s * starts[at], until: 100h })
+    }
+  }
+
+  burn_kg_per_hour = 30 * plant.grab_kg
+  conditions = Conditions { burn_kg_per_hour, light_percent, stall_percent: 0, seed }
+  expect_all_burned_despite(outages, plant, convoy_deliveries(convoy, plant), conditions)
+}
+
+test "a plant with a hopper and a door locked gives the orders of one that lacks them" (
+  shape: Shape,
+  convoy: Convoy,
+  stall_percent: FaultPercent,
+  seed: u16,
+) {
+  set_time_limit(120s)
+  whole = shape.plant()
+  var smaller = copy whole, locked = List<Part>()
+  if whole.hoppers.size > 1 { locked.push(:hopper(smaller.hoppers.remove(0).column)) }
+  if whole.doors.size > 1 { locked.push(:door(smaller.doors.remove(0))) }
+  deliveries = convoy_deliveries(convoy, whole)
+  burn_kg_per_hour = 30 * whole.grab_kg
+  conditions = Conditions { burn_kg_per_hour, light_percent: 10, stall_percent, seed }
+  plant = Plant { ..whole, locked: locked.map(part => part.name()) }
+  var with_locks = Simulation.new(plant, deliveries, conditions)
+  var without = Simulation.new(smaller, deliveries, conditions)
+  for _ in 0..3600 {
+    expect with_locks.step().sent.filter(message => message is not :safe(_)) == without.step().sent
+  }
 }
 
 test "mixing comes to an end" (heats: [Heat; 5], heat_tolerance: u8) {

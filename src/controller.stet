@@ -107,7 +107,12 @@ pub fn Controller.direct(edit self) -> List<Command> {
   var commands = @raise_alarms()
   while @report_silence() is some(alarm) { commands.push(alarm) }
   commands.append(@announce_locks())
-  while @start_next() is some(command) { commands.push(command) }
+  while @start_next() is some(command) {
+    invariant not hides_a_safe(@bunker)
+
+    commands.push(command)
+  }
+
   commands
 }
 
@@ -210,6 +215,7 @@ fn Controller.start_next(edit self) -> Command? {
 
   claim if result is none { identical(self, old self) and not neglects_a_truck(@bunker) }
   claim if result is none { not strands_a_truck(@bunker) }
+  claim if hides_a_safe(@bunker) { hides_a_safe(old @bunker) }
 
   // What's sent out is what the rail has on record, so the rail's claims cover it.
   claim if result is some(:crane(order)) { @bunker.rail.crane(order.crane).order == order }

@@ -1,6 +1,6 @@
 // What must never happen, said of the transcript itself. These claims don't mention the ledger, so
 // they'd catch a mistake in it too.
-import ./controller { Controller }
+import ./controller { Command, Controller }
 import ./ledger { Remark, keeps_rules, named, replay }
 import ./locks { Part, PartName }
 import ./orders { Order }
@@ -66,12 +66,53 @@ pub proof fn nothing_is_mixed_on_an_old_reading(controller: Controller, at: Int)
   locks_are_kept(plant, before)
 }
 
+// By the time of a `safe`, each order for that crane and each feed to that hopper has been
+// answered, and each truck that was told to tip at that door has gone.
+pub proof fn nothing_is_under_way_at_a_safe(controller: Controller, earlier: Int, later: Int) {
+  require 0 <= earlier < later < controller.transcript.size
+  claim if controller.transcript[earlier] is :sent(command)
+      and controller.transcript[later] is :sent(:safe(part))
+      and endangers(command, part) {
+    command is :crane(order) and is_answered(order, controller.transcript[earlier..later])
+      or command is :tip(tip) and has_gone(tip, controller.transcript[earlier..later])
+  }
+
+  held_so_far(controller.bunker.plant, controller.transcript, later)
+  order_stays_open(controller.bunker.plant, controller.transcript[..later], earlier)
+  door_stays_open(controller.bunker.plant, controller.transcript[..later], earlier)
+}
+
+// After a `safe`, none of those is sent until that very part has been unlocked.
+pub proof fn nothing_starts_after_a_safe(controller: Controller, earlier: Int, later: Int) {
+  require 0 <= earlier < later < controller.transcript.size
+  claim if controller.transcript[earlier] is :sent(:safe(part))
+      and controller.transcript[later] is :sent(command)
+      and endangers(command, part) {
+    is_unlocked_in(part, controller.transcript[earlier..later])
+  }
+
+  held_so_far(controller.bunker.plant, controller.transcript, later)
+  part_stays_safe(controller.bunker.plant, controller.transcript[..later], earlier)
+}
+
 // No correction hides in the kilograms received, and no truck's load is lost among the corrections.
 pub proof fn every_kilogram_is_accounted_for(controller: Controller) {
   claim controller.bunker.pit.received_kg - controller.bunker.pit.corrected_kg
     == opening_kg(controller.bunker.plant) + tipped_kg(controller.transcript)
 
   weights_are_kept(controller.bunker.plant, controller.transcript)
+}
+
+spec fn endangers(command: Command, part: Part) -> Bool {
+  match part {
+    :hopper(column) => command is :crane(order) and order.move is :feed(fed) and fed == column
+    :door(column) => command is :tip(tip) and tip.door == column
+    :crane(side) => command is :crane(order) and order.crane == side
+  }
+}
+
+spec fn is_unlocked_in(part: Part, remarks: [Remark]) -> Bool {
+  any remark in remarks { remark is :heard(:unlock(name), _) and names(name, part) }
 }
 
 spec fn time_after(transcript: [Remark]) -> Int {
@@ -173,6 +214,16 @@ proof fn door_stays_open(plant: Plant, transcript: [Remark], at: Int) {
 
   before = transcript[..transcript.size - 1]
   if at < before.size { door_stays_open(plant, before, at) }
+}
+
+proof fn part_stays_safe(plant: Plant, transcript: [Remark], at: Int) {
+  require keeps_rules(plant, transcript) and 0 <= at < transcript.size
+  claim if transcript[at] is :sent(:safe(part)) and not is_unlocked_in(part, transcript[at..]) {
+    any lock in replay(plant, transcript).locks { lock.part == part and lock.is_announced }
+  }
+
+  before = transcript[..transcript.size - 1]
+  if at < before.size { part_stays_safe(plant, before, at) }
 }
 
 proof fn weights_are_kept(plant: Plant, transcript: [Remark]) {

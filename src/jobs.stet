@@ -78,6 +78,7 @@ pub fn feed(bunker: Bunker, crane: Side, reach: Stretch, hopper: Hopper) -> Job?
     not job.move.is_mixing() and duties.is_bound_for(job.move, hopper)
   }
 
+  claim if result is some(job) and bunker.pit.held(crane).kg > 0 { job.move is :feed(_) }
   claim if result is not none {
     reach.has(hopper.plan.column) and has_waste(bunker, crane, reach)
   }
@@ -138,7 +139,7 @@ pub fn store(bunker: Bunker, crane: Side, reach: Stretch) -> Job? {
     job.crane == crane and job.stays_in(reach, bunker)
   }
 
-  claim if result is some(job) { not job.move.is_mixing() }
+  claim if result is some(job) { job.move is :drop(_) }
 
   start = bunker.rail.crane(crane).column
   Spot { cell, cost } = try best_spot(bunker, samples(bunker, reach), bunker.pit.held(crane), start)
@@ -161,7 +162,7 @@ pub fn clear(bunker: Bunker, crane: Side, reach: Stretch) -> Job? {
     job.crane == crane and job.stays_in(reach, bunker)
   }
 
-  claim if result is some(job) { not job.move.is_mixing() }
+  claim if result is some(job) { job.move is :grab(_, _, :clear) and not job.move.is_mixing() }
 
   all = samples(bunker, reach)
   trench = all.filter(it => it.cell.is_in_trench() and can_grab(bunker, it))
@@ -179,6 +180,8 @@ pub fn mix(bunker: Bunker, crane: Side, reach: Stretch) -> Job? {
   claim if result is some(job) and reach.has(bunker.rail.crane(crane).column) {
     job.crane == crane and job.stays_in(reach, bunker)
   }
+
+  claim if result is some(job) { job.move is :grab(_, _, :mix) }
 
   plant = bunker.plant
   storage = samples(bunker, reach).filter(it => it.pile_kg > 0 and not it.cell.is_in_trench())
@@ -208,7 +211,7 @@ pub fn park(bunker: Bunker, crane: Side, reach: Stretch, doors: [Column]) -> Job
     job.crane == crane and job.stays_in(reach, bunker)
   }
 
-  claim if result is some(job) { not job.move.is_mixing() }
+  claim if result is some(job) { job.move is :park(_) }
   claim if result is none
       and doors.is_empty()
       and 0 <= reach.from

@@ -38,7 +38,7 @@ pub spec data DoorEntry { truck: TruckEntry, door: Column }
 // `level_kg` is the last reading and all that has been fed since, or none before the first reading.
 // A reading is overdue after `due_at`, and `has_alarm` says that the plant has been told so.
 pub spec data HopperEntry {
-  column: Int,
+  column: Column,
   min_kg: Int,
   level_kg: Int?,
   fed_kg: Int,
@@ -359,7 +359,7 @@ spec fn Ledger.place_of_hopper(self, column: Int) -> Int? {
   @hoppers.find_where(hopper => hopper.column == column)
 }
 
-spec fn Ledger.place_of_silence(self, column: Int) -> Int? {
+spec fn Ledger.place_of_silence(self, column: Column) -> Int? {
   if @is_locked(:hopper(column)) { return none }
   @hoppers.find_where(
     hopper => hopper.column == column and @now > hopper.due_at and not hopper.has_alarm

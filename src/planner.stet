@@ -14,6 +14,9 @@ pub type Step = send(Job) | open(door: Column)
 
 spec fn is_safe(bunker: Bunker, job: Job) -> Bool {
   bunker.rail.can_send(job.crane, job.move, job.stretch)
+    and not bunker.is_halted(job.crane)
+    and not (job.move is :grab(_, _, _) and bunker.is_locked(:crane(job.crane)))
+    and not (job.move is :feed(at) | :grab(_, _, :feed(at)) and bunker.is_locked(:hopper(at)))
 }
 
 spec fn can_a_crane_retreat(bunker: Bunker) -> Bool {
@@ -24,6 +27,7 @@ spec fn can_a_crane_retreat(bunker: Bunker) -> Bool {
 // The most urgent thing that can start now.
 pub fn next_step(bunker: Bunker) -> Step? {
   claim if result is some(:send(job)) { is_safe(bunker, job) }
+  claim if result is some(:open(door)) { not bunker.is_locked(:door(door)) }
   claim if result is some(:send(job)) and job.move.is_mixing() {
     every hopper in bunker.hoppers {
       if bunker.is_in_service(hopper) {
@@ -130,13 +134,25 @@ fn is_low_hopper_cut_off(bunker: Bunker) -> Bool {
     neglects_a_hopper(bunker) or can_a_crane_retreat(bunker)
   }
 
-  feeders = loaded_cranes(bunker) + empty_cranes(bunker)
   unserved_hoppers(bunker).any(
-    hopper => hopper.is_low() and feeders.any(crane => {
-      reach = bunker.rail.eventual_reach(crane, bunker.is_halted(crane.other()))
-      jobs.feed(bunker, crane, reach, hopper) is not none
-    })
+    hopper => hopper.is_low()
+      and idle_cranes(bunker).any(crane => could_feed_later(bunker, crane, hopper))
   )
+}
+
+// Whether the idle crane could feed the hopper, once all that will move has got out of its way.
+fn could_feed_later(bunker: Bunker, crane: Side, hopper: Hopper) -> Bool {
+  claim if result
+      and bunker.rail.crane(crane).is_idle()
+      and not bunker.is_halted(crane)
+      and bunker.rail.is_at_a_standstill()
+      and not can_a_crane_retreat(bunker) {
+    could_feed(bunker, crane, hopper)
+  }
+
+  if bunker.pit.held(crane).kg == 0 and bunker.is_locked(:crane(crane)) { return false }
+  reach = bunker.rail.eventual_reach(crane, bunker.is_halted(crane.other()))
+  jobs.feed(bunker, crane, reach, hopper) is not none
 }
 
 // A load goes to a hopper if it was grabbed for one, or if storage has no room for it.
@@ -160,6 +176,7 @@ fn unload(bunker: Bunker) -> Job? {
 // Of the free doors where the first truck's load fits, the one with least waste beneath it.
 fn best_door(bunker: Bunker) -> Column? {
   claim if result is some(door) { bunker.plant.doors.has(door) and bunker.rail.can_open(door) }
+  claim if result is some(door) { not bunker.is_locked(:door(door)) }
   claim if has_door_for_first_truck(bunker) { result is not none }
 
   doors_with_room(bunker)

@@ -2,7 +2,7 @@
 import json { Json }
 import ./bunker { Bunker, Counts }
 import ./hoppers { Hopper }
-import ./ledger { Ledger, books }
+import ./ledger { Ledger, books, named }
 import ./locks { PartName }
 import ./plant { Stock }
 import ./trucks { Waits }
@@ -63,6 +63,12 @@ pub fn Report.of(bunker: Bunker) -> Report {
   claim result.balance.in_pit_kg == result.stock.sum(pile => pile.layers.sum(layer => layer.kg))
   claim result.furnaces.map(furnace => (furnace.hopper, furnace.fed_kg))
     == books(bunker).hoppers.map(hopper => (hopper.column, hopper.fed_kg))
+  claim if result.locked is some(names) {
+    names.size == books(bunker).locks.size
+      and every at, name in names { named(name) == books(bunker).locks[at].part }
+  } else {
+    books(bunker).locks.is_empty()
+  }
 
   pit = bunker.pit
   var stock = List<Stock>()

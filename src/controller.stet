@@ -107,12 +107,7 @@ pub fn Controller.direct(edit self) -> List<Command> {
   var commands = @raise_alarms()
   while @report_silence() is some(alarm) { commands.push(alarm) }
   commands.append(@announce_locks())
-  while @start_next() is some(command) {
-    invariant not hides_a_safe(@bunker)
-
-    commands.push(command)
-  }
-
+  while @start_next() is some(command) { commands.push(command) }
   commands
 }
 

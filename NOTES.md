@@ -50,7 +50,7 @@
 - While a tipping truck or the other crane keeps an idle crane from a low hopper, no door opens and
   no other grab begins. A stalled, overdue or safe crane, or an overdue truck, isn't waited for.
 - A hopper isn't fed before its first reading, and nothing is mixed until each unlocked one has had
-  one. Once it's unlocked, a hopper counts as never read, and its timeout starts afresh.
+  one.
 - A hopper that's over a third of the way from its minimum to its maximum only gets new grabs that
   are on target.
 - Nothing is mixed while a truck waits, unless every door is locked, or is above or behind a crane
@@ -69,12 +69,8 @@
 - In a simulation, the hoppers start full and are read every 10 s, a crane takes 4 s a column, 30 s
   to grab and 15 s to let go, a truck tips for 3 minutes, and a stall lasts 2 to 20. A truck that's
   refused, or that arrives after the end, fails the run.
-- A lock takes effect at once, but recalls no order or truck. It gets one `safe`, as soon as people
-  may go in, or none if it's lifted first. The plant file's get theirs before any line is read.
-- A locked hopper gets no new `feed` or grab, is never low, unread or overdue, and adds no low or
-  empty time. A locked door is given to no truck, but cranes still pass it and clear its pile.
-- A locked crane gets no new grab, puts down its load and parks. It's safe when it's empty in its
-  bay, or stalled anywhere, and then stays where it is until it's unlocked. So while its load has
-  nowhere to go, or a stuck truck bars its way, it gets no `safe`.
+- The plant file's locks get their `safe` before any line is read.
+- A locked crane gets no `safe` while its load has nowhere to go, or a stuck truck keeps it from its
+  bay. One that recovers in the very second of its lock is still safe where it stalled.
 - An outage's lock and unlock come before that second's other events. One that's due after the end
   is never sent, so it can't be refused. A time before the start makes its row malformed.

@@ -2,7 +2,8 @@
 
 Directs the two cranes of a waste-to-energy plant. It gives arriving trucks their doors, clears
 their loads, mixes wet waste with dry and keeps the furnaces' hoppers fed, and it works around light
-grabs and stalled cranes. It reports feed quality, truck waits and what's left in the pit.
+grabs, stalled cranes and whatever is locked out. It reports feed quality, truck waits and what's
+left in the pit.
 
 `stet build` makes tmp/main. To play a day of trucks in a simulated plant, and then to see every
 order on a bad day:
@@ -35,6 +36,7 @@ See examples/plant.json. Weights are in kg, and heat values in kJ/kg.
 | `order_timeout_s`, `tipping_timeout_s` | When a crane or a truck is overdue: 300 and 900 by default |
 | `level_timeout_s` | When a hopper's reading is overdue: 1 to 86,400, and 300 by default |
 | `stock` | The piles at the start, with layers from the floor up. A JSON report has the same field |
+| `locked` | What starts locked, as in `[{"crane":"west"},{"door":3}]`. A JSON report has this too. An entry that would be refused makes it a bad file |
 
 ## Running live
 Start it with both cranes empty and in their bays, and no truck at a door. Each line in or out is a
@@ -51,6 +53,7 @@ JSON object with a `type`.
 | `stalled` | `order`, `column` | The crane has given up the order, and holds what it held before |
 | `recovered` | `crane` | It can work again |
 | `surveyed` | `column`, `row`, `kg` | This is what that pile really weighs |
+| `lock`, `unlock` | one of `hopper`, `door` and `crane` | It's to be taken out of service, or put back |
 
 | The worker sends | With |
 |-|-|
@@ -58,6 +61,7 @@ JSON object with a `type`.
 | `tip` | `truck`, `door` |
 | `crane_overdue`, `truck_overdue` | `order` and `crane`, or `truck` and `door` |
 | `hopper_overdue` | `hopper` |
+| `safe` | `hopper`, `door` or `crane`. People may go in |
 | `refused` | `line`, `reason`. That line has changed nothing |
 | `report` | The figures so far, every 15 minutes and at the end |
 
@@ -85,6 +89,33 @@ with `corrected_kg`, their signed sum, unless that's 0.
 It stops at the end of its input, Ctrl-C or SIGTERM. It exits with 1 if it refused a line, 2 for a
 bad option or file, 3 if its output was lost, and 4 if a crane reported a stall outside its stretch.
 
+## Locking out a hopper, a door or a crane
+A lock takes effect at once, but recalls no order or truck, so **wait for its `safe`**. Each lock
+gets one, unless it's lifted first. They come after any alarms and before new orders and tips, in
+the order of locking. A `safe` doesn't say which lock it's for, so if you unlock and lock again at
+once, one that's already on its way is for the old lock.
+
+| Locked | What changes | It's safe once |
+|-|-|-|
+| A hopper | It gets no new `feed` or grab, and its readings are ignored. It holds up nothing, raises no alarm and adds no low or empty time. Once unlocked, it counts as never read, and its timeout starts afresh | no `feed` to it is open |
+| A door | No truck is given it. Cranes still pass beneath it and clear its pile | no truck has it |
+| A crane | It gets no new grab, puts down any load and parks. Once it's safe it keeps its column, and gets no order until it's unlocked, even after `recovered` | it stands in its bay with no order and no load, or is stalled anywhere |
+
+A `lock` or an `unlock` is refused if it names none or several, if there's no such hopper or door,
+or if that's already locked or isn't locked. Reports list what's locked, in the order of locking.
+To keep the locks over a restart, copy the last report's `locked` into the plant file. **A restart
+takes even a locked crane to be empty and in its bay,** so one that stalled has to be moved there.
+
+To try an outage first, give `simulate` a CSV with `--outages FILE`:
+
+    what,from,until
+    hopper 2,8:00:00,12:00:00
+    crane west,6:00:00,30:00:00
+
+The plant sends `lock` at `from` and `unlock` at `until`, which may lie past the end. A locked
+hopper's furnace burns on until the hopper is empty. A row that's malformed or doesn't end after it
+begins, or a lock that's refused, fails the run with exit code 2.
+
 ## What's proved
 These hold for every plant and every run of events. They're proved of a transcript of all that the
 controller has heard and sent, and when, by the rules in src/ledger.stet. src/harms.stet says what
@@ -98,7 +129,18 @@ must never happen without using those rules, and src/duties.stet says what can't
 - An order goes only to a crane that has none and isn't stalled, its way lies in its stretch, and
   its number is new.
 
-**Feeding**
+**Locks**
+- From a `safe` until its unlock, that hopper has no open `feed`, that door has no truck, and that
+  crane has no order.
+- While it's locked, a hopper gets no new `feed` or grab, a door no new truck and a crane no new
+  grab.
+- Each time that the controller gives its commands, every lock that has become safe has had its
+  `safe`. None gets a second, and those that are due together go in the order of locking.
+- A report lists just what's locked, in that order.
+- Whatever is locked, the duties below to feed a low hopper and to give a truck a door hold for the
+  rest of the plant.
+
+**Feeding.** A hopper here is one that's unlocked, and an unlock wipes its reading.
 - No grab is ordered for mixing until every hopper has been read, while any reading is overdue, or
   while a hopper is below its minimum by its last reading and what it has been fed since. A grab is
   then only for a hopper, or to clear the trench.
@@ -106,7 +148,8 @@ must never happen without using those rules, and src/duties.stet says what can't
   no alarm before a reading is overdue, and no second one until the hopper has been read again.
 - If no working crane is on its way to a low hopper, and an idle one has a clear way to it and to
   some waste, then feeding a low hopper is the next thing ordered. A pile that's resting after a
-  light grab doesn't count, until the time that was set for it is up.
+  light grab doesn't count, until the time that was set for it is up. Nor does a locked crane,
+  unless it holds a load and isn't yet safe.
 
 **Kilograms**
 - Kilograms received equal kilograms fed, held in grabs and left in the pit. Received less corrected
@@ -120,8 +163,9 @@ must never happen without using those rules, and src/duties.stet says what can't
 
 **Trucks**
 - Trucks get doors in the order that they arrived, and only where the load fits beneath, by the books.
-- Unless a hopper is low, the first truck isn't left waiting when a door where it fits is free. Even
-  with one low, it then waits only while some order or tipping is under way and not yet overdue.
+- Unless an unlocked hopper is low, the first truck isn't left waiting when an unlocked door where
+  it fits is free. Even with one low, it then waits only while some order or tipping is under way
+  and not yet overdue.
 
 **Lines in and out**
 - An event is refused just when it doesn't fit what has been said before, and then changes nothing.
@@ -146,7 +190,13 @@ must never happen without using those rules, and src/duties.stet says what can't
   piles on the books that aren't really there, and with surveys after loads that weigh from nothing
   to twice what the books were told.
 - That a crane moves from beneath a door that a truck needs. Every layout of doors, stuck trucks and
-  cranes in 5 columns is tried.
+  cranes in 5 columns is tried, with locked cranes too.
+- That a lock stops no other work, beyond those two duties. Generated plants burn all of their waste
+  through outages, and with all but one hopper, door and crane locked for good. One with a locked
+  hopper and door gives the same orders as one that lacks them.
+- That a locked crane puts down its load and parks, and that a `safe` comes between the alarms and
+  the orders.
+- That a locked hopper adds no low or empty time, and the checking of `locked` and of outages.
 - That no pile ends up over `pile_kg`, and that only a heavy grab puts a hopper over `max_kg`.
 - The order of the work after a low hopper, and the choice of door, pile and crane.
 - When a crane or a truck becomes overdue, and which piles rest for how long.

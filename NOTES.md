@@ -1,17 +1,16 @@
 # Notes
 
 ## Open questions about the spec
-- Should mixing go on while trucks wait at doors that are all out of service? Nothing was ever mixed
-  while a truck waited, but a lock must stop no work that can still be done. So it now goes on.
-- Should a locked crane's way to its bay come before trucks? For now it parks last, as any crane
-  does, so a run of trucks at a door on its way puts off its `safe`.
+- Should an operator's request to mix come before a low hopper? It's meant to be the very next grab,
+  but it's mixing, and rule 3 puts a low hopper first. For now the rule wins: a request waits while
+  any unlocked hopper is low, is overdue, or hasn't been read and so may be low.
 
 ## Rules that must always hold
 1. The two cranes are never sent into overlapping stretches of rail.
 2. A crane is never sent beneath a door where a truck is tipping, and no truck is told to tip above
    a crane. A door stays shut to cranes until its truck has tipped, or has left that very door.
 3. Every unlocked hopper below its minimum comes before mixing. No grab is ordered for mixing while
-   any unlocked hopper's reading is overdue.
+   any unlocked hopper's reading is overdue. Both go for a grab that the operator asks for, too.
 4. Kilograms received equal kilograms fed, held in grabs and left in the pit. Received less
    corrected is exactly the opening stock and the tipped trucks' weights.
 5. Trucks get doors in the order that they arrived, and only where their load fits.
@@ -21,6 +20,9 @@
 7. From a `safe` until its unlock, that hopper has no open `feed`, that door has no truck, and that
    crane has no order.
 8. A lock stops no work that the rest of the plant can still do.
+9. A request to mix gets one grab at most.
+10. A request that no crane can get to holds up no other work.
+11. With no request, the worker answers as it would if there were no such thing.
 
 ## Other rules
 - The worker reads events and writes orders as lines of JSON, and has a simulated plant for trying
@@ -28,7 +30,7 @@
 - Nothing is saved for a restart. The worker takes it that the cranes are empty and in their bays
   and that no truck is tipping, so whoever starts it has to see to that, even for a locked crane.
   The last report's `stock` and `locked` can go in the plant file, but it leaves out what's in the
-  grabs. After a kill or a SIGHUP, that report can be 15 minutes old.
+  grabs and any requests. After a kill or a SIGHUP, that report can be 15 minutes old.
 - The waste that's in the pit at the start counts as received.
 - Only a survey writes waste off. Until then, waste that isn't really there stays in the reports,
   takes up room and is tried again.
@@ -43,8 +45,14 @@
   the blame. The plant has to report it as `stalled` for the other crane to take over.
 - One crane never passes waste to the other. So if stuck trucks shut both cranes in, with one at a
   hopper and the other above the only waste, that hopper starves.
-- Work goes in this order: feed a low hopper, put down a held load, give out doors, top up a hopper
-  that has room for a full grab, clear the trench, mix, and park. A crane with nothing to do parks.
+- Work goes in this order: feed a low hopper, put down a held load, give out doors, take a grab that
+  the operator asked for, top up a hopper that has room for a full grab, clear the trench, mix, and
+  park. A crane with nothing to do parks. Even a locked one parks last, so a run of trucks at a door
+  on its way puts off its `safe`.
+- A `mix` asks for one grab from a pile in storage that isn't empty and isn't already asked for.
+  The oldest request that a free crane can get to goes first, to the nearer crane, or west on a tie.
+  The pile may be on target or resting. The request ends when its grab is ordered, or silently when
+  its pile becomes empty.
 - A crane parks as near to its bay as it can, but makes way for a truck that's waiting for the door
   above it.
 - While a tipping truck or the other crane keeps an idle crane from a low hopper, no door opens and
@@ -53,13 +61,14 @@
   one.
 - A hopper that's over a third of the way from its minimum to its maximum only gets new grabs that
   are on target.
-- Nothing is mixed while a truck waits, unless every door is locked, or is above or behind a crane
-  that's safe.
+- Nothing is mixed unasked while a truck waits, unless every door is locked, or is above or behind a
+  crane that's safe.
 - A truck gets the free door with least waste beneath it. One whose load exceeds `pile_kg` is
   refused, and so is one whose name is already waiting or tipping.
 - A wait runs from arrival until the truck gets a door or leaves. Reports count unfinished ones too.
 - A grab is light if it's under three quarters of what was ordered. Its pile is then left alone for
-  two minutes, or until new waste lands on it. A survey doesn't change that.
+  two minutes, or until new waste lands on it. A survey doesn't change that. A request gets its grab
+  anyway, and that grab starts or ends a rest only as any other would.
 - Piles that yield under a tenth twice running are tried again one at a time, with two minutes and
   the time of a grab between them. So the more there are, the longer each one rests.
 - A grab that outweighs its pile takes the rest from the nearest piles.

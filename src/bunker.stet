@@ -1,7 +1,7 @@
 // All that the worker knows about the bunker, and how each event changes it.
-import ./events { Arrival, Departure, Event, Refusal, Stall, Survey }
+import ./events { Arrival, Departure, Event, PileName, Refusal, Stall, Survey }
 import ./hoppers { Hopper }
-import ./ledger { Ledger, booked_kg, books }
+import ./ledger { Ledger, books }
 import ./locks { Lock, Part }
 import ./orders { Order, Side }
 import ./pit { Pit }
@@ -38,6 +38,8 @@ pub data Bunker {
   missed: Set<Cell> = Set(),
   // In the order of locking.
   locks: List<Lock> = [],
+  // The piles that the operator wants mixed, oldest first.
+  requests: List<Cell> = [],
   counts: Counts = Counts {},
 }
 
@@ -61,11 +63,12 @@ pub fn Bunker.advance(edit self, now: Int) {
 }
 
 pub fn Bunker.apply(edit self, event: Event) {
-  claim succeeds == books(old self).accepts(event, old @plant)
+  claim succeeds == books(old self).accepts(event, old @pit, old @plant)
   claim (fails Refusal.off_course) == books(old self).is_off_course(event)
   claim if fails { identical(self, old self) }
   claim if succeeds {
-    books(self) == books(old self).after_event(event, booked_kg(event, old @pit), old @plant)
+    books(self)
+      == books(old self).after_event(event, old @pit, old @plant).without_empty_requests(@pit)
   }
 
   claim if succeeds { books(old self).is_booked_to_its_pile(event, old @pit, @pit) }
@@ -86,7 +89,11 @@ pub fn Bunker.apply(edit self, event: Event) {
     :surveyed(survey) => @book_survey(survey)
     :lock(name) => @lock(@plant.part_named(name))
     :unlock(name) => @unlock(@plant.part_named(name))
+    :mix(name) => @book_request(name)
   }
+
+  // A heavy grab can empty piles that it wasn't sent to.
+  @requests.retain(cell => @pit.pile(cell).kg > 0)
 }
 
 pub fn Bunker.is_locked(self, part: Part) -> Bool { @locks.any(lock => lock.part == part) }
@@ -249,9 +256,8 @@ fn Bunker.book_recovery(edit self, side: Side) {
 
 fn Bunker.book_survey(edit self, survey: Survey) {
   Survey { column, row, kg } = survey
-  if not (1 <= column <= @plant.columns and 1 <= row <= @plant.rows) { fail Refusal.unknown_pile }
+  cell = @plant.cell_at(column, row)
   if kg > @plant.pile_kg { fail Refusal.load_too_large }
-  cell = Cell { column, row }
   if @is_in_use(cell) { fail Refusal.pile_in_use }
   @pit.survey(cell, kg, @plant.target_heat)
 }
@@ -264,6 +270,14 @@ fn Bunker.is_in_use(self, cell: Cell) -> Bool {
         and order.move is :grab(at, _, _) | :drop(at)
         and at == cell
     })
+}
+
+fn Bunker.book_request(edit self, name: PileName) {
+  cell = @plant.cell_at(name.column, name.row)
+  if cell.is_in_trench() { fail Refusal.not_in_storage }
+  if @pit.pile(cell).kg == 0 { fail Refusal.empty_pile }
+  if @requests.has(cell) { fail Refusal.already_asked }
+  @requests.push(cell)
 }
 
 fn Bunker.lock(edit self, part: Part) {

@@ -184,3 +184,41 @@ test "locks and unlocks have to take turns" {
     bunker.apply(:unlock(name))
   }
 }
+
+fn request(column: Int, row: Int) -> Event { :mix(PileName { column, row }) }
+
+test "a request is refused for the first reason that applies" {
+  (column, row, refusal) = each(
+    (0, 1, Refusal.unknown_pile),
+    (9, 2, Refusal.unknown_pile),
+    (3, 0, Refusal.unknown_pile),
+    (3, 4, Refusal.unknown_pile),
+    (Int.max_value(), Int.min_value(), Refusal.unknown_pile),
+    (3, 1, Refusal.not_in_storage),
+    (4, 1, Refusal.not_in_storage),
+    (8, 3, Refusal.empty_pile),
+    (3, 2, Refusal.already_asked),
+  )
+  var bunker = Bunker.new(small_plant([pile(3, 1, 1, good), pile(3, 2, 1, good)]))
+  bunker.apply(request(3, 2))
+  expect bunker.apply(request(column, row)) fails reason and reason == refusal
+  expect bunker.requests == [source]
+}
+
+test "a request ends when a survey empties its pile, and new waste doesn't bring it back" {
+  var bunker = stocked()
+  for event in [request(3, 2), survey(3, 2, 1)] { bunker.apply(event) }
+  expect bunker.requests == [source]
+  for event in [survey(3, 2, 0), survey(3, 2, 5000)] { bunker.apply(event) }
+  expect bunker.requests.is_empty()
+  expect bunker.apply(request(3, 2)) succeeds
+}
+
+test "a request ends when a grab empties its pile, even a grab from another" {
+  (kg, waiting) = each((999, 3), (1000, 2), (1999, 2), (2000, 1), (3500, 0))
+  var bunker = Bunker.new(small_plant([8, 4, 3].map(column => pile(column, 2, 1000, good))))
+  bunker.send(:grab(source, 1000, :feed(2)))
+  for column in [8, 4, 3] { bunker.apply(request(column, 2)) }
+  bunker.apply(:grabbed(Weighing { order: 1, kg }))
+  expect bunker.requests.map(cell => Int(cell.column)) == [8, 4, 3][..waiting]
+}

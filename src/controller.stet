@@ -59,11 +59,11 @@ pub fn Controller.advance(edit self, now: Int) {
 }
 
 pub fn Controller.hear(edit self, event: Event) {
-  claim succeeds == books(old @bunker).accepts(event, old @bunker.plant)
+  claim succeeds == books(old @bunker).accepts(event, old @bunker.pit, old @bunker.plant)
   claim (fails Refusal.off_course) == books(old @bunker).is_off_course(event)
   claim if fails { identical(self, old self) }
   claim if succeeds {
-    @transcript == old @transcript + [heard(event, old @bunker.pit)]
+    @transcript == old @transcript + [heard(event, old @bunker.pit, @bunker.pit)]
   }
 
   claim if succeeds {
@@ -78,9 +78,9 @@ pub fn Controller.hear(edit self, event: Event) {
     succeeds
   }
 
-  spec remark = heard(event, @bunker.pit)
+  spec before = @bunker.pit
   @bunker.apply(event)
-  @transcript = proof_only(@transcript + [remark])
+  @transcript = proof_only(@transcript + [heard(event, before, @bunker.pit)])
 }
 
 // Whether the door is one of the plant's, and the truck's load fits on the pile beneath it.

@@ -16,6 +16,7 @@ pub type Event =
   | surveyed(Survey)      // A pile has been weighed.
   | lock(PartName)        // A hopper, a door or a crane is to be taken out of service.
   | unlock(PartName)      // It can be used again.
+  | mix(PileName)         // The operator wants one grab from this pile.
 
 pub Event is Json { tag = :member("type") }
 
@@ -28,6 +29,7 @@ pub data Stall { order: Int, column: Int }
 pub data CraneName { crane: Side }
 pub data Level { hopper: Int, kg: Weight }
 pub data Survey { column: Int, row: Int, kg: SurveyKg }
+pub data PileName { column: Int, row: Int }
 
 // This has no upper limit, so that any weight over `pile_kg` is refused for that reason.
 pub type SurveyKg = Int where it >= 0
@@ -52,4 +54,7 @@ pub table Refusal | message: Str {
   unknown_door    | "there's no door at that column"
   already_locked  | "that's already locked"
   not_locked      | "that isn't locked"
+  not_in_storage  | "that pile isn't in storage"
+  empty_pile      | "that pile is empty"
+  already_asked   | "that's already asked for"
 }

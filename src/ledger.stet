@@ -10,20 +10,24 @@ import ./hoppers { Hopper }
 import ./locks { Lock, Part, PartName }
 import ./orders { Move, Order, Purpose, Side }
 import ./pit { Pit, gains, gives }
-import ./plant { Cell, Column, Plant }
+import ./plant { Cell, Column, Plant, Row }
 import ./rail { Crane }
 import ./trucks { Truck }
 
-// An entry in a transcript. An event that was refused isn't in it. A survey comes with what the
-// books had in its pile, since the ledger keeps only the pit's total. `clock` gives the seconds
-// since the start.
-pub type Remark = heard(Event, booked_kg: Size) | sent(Command) | clock(Int)
+// An entry in a transcript. An event that was refused isn't in it. `clock` gives the seconds since
+// the start.
+pub type Remark = heard(Event, Piles) | sent(Command) | clock(Int)
 
-pub spec fn heard(event: Event, pit: Pit) -> Remark { :heard(event, booked_kg(event, pit)) }
+// The ledger keeps only the pit's total, so an event comes with the books' piles on each side of
+// it.
+pub data Piles { before: Pit, after: Pit }
 
-pub spec fn booked_kg(event: Event, pit: Pit) -> Size {
-  :surveyed(it) = event else return 0
-  at = pit.cells.find_where(cell => cell.column == it.column and cell.row == it.row) else return 0
+pub spec fn heard(event: Event, before: Pit, after: Pit) -> Remark {
+  :heard(event, Piles { before, after })
+}
+
+pub spec fn booked_kg(pit: Pit, column: Int, row: Int) -> Size {
+  at = pit.cells.find_where(cell => cell.column == column and cell.row == row) else return 0
   pit.piles[at].kg
 }
 
@@ -58,6 +62,8 @@ pub spec data Ledger {
   hoppers: List<HopperEntry>,
   // In the order of locking.
   locks: List<Lock>,
+  // The piles that have been asked for and have had no grab for mixing since, oldest first.
+  requests: List<Cell>,
   received_kg: Int,
   corrected_kg: Int,
   fed_kg: Int,
@@ -69,7 +75,8 @@ pub spec fn replay(plant: Plant, transcript: [Remark]) -> Ledger {
   last = transcript.last() else return at_start(plant)
   before = replay(plant, transcript[..transcript.size - 1])
   match last {
-    :heard(event, booked) => before.after_event(event, booked, plant)
+    :heard(event, piles) =>
+      before.after_event(event, piles.before, plant).without_empty_requests(piles.after)
     :sent(command) => before.after_command(command)
     :clock(now) => Ledger { ..before, now }
   }
@@ -80,7 +87,7 @@ pub spec fn keeps_rules(plant: Plant, transcript: [Remark]) -> Bool {
   last = transcript.last() else return true
   before = transcript[..transcript.size - 1]
   keeps_rules(plant, before) and match last {
-    :heard(event, _) => replay(plant, before).accepts(event, plant)
+    :heard(event, piles) => replay(plant, before).accepts(event, piles.before, plant)
     :sent(command) => replay(plant, before).allows(command)
     :clock(now) => now >= replay(plant, before).now
   }
@@ -104,6 +111,7 @@ pub spec fn at_start(plant: Plant) -> Ledger {
       has_alarm: false,
     }),
     locks: plant.locked.filter_map(name => named(name)).map(part => Lock { part }),
+    requests: [],
     received_kg: stock_kg,
     corrected_kg: 0,
     fed_kg: 0,
@@ -173,7 +181,7 @@ spec fn is_urgent(cell: Cell, purpose: Purpose) -> Bool {
   purpose is :feed(_) or purpose is :clear and cell.row == 1
 }
 
-pub spec fn Ledger.accepts(self, event: Event, plant: Plant) -> Bool {
+pub spec fn Ledger.accepts(self, event: Event, pit: Pit, plant: Plant) -> Bool {
   match event {
     :arrived(it) => not @is_here(it.truck) and it.kg <= plant.pile_kg
     :tipped(it) => @place_at_doors(it.truck) is not none
@@ -197,6 +205,10 @@ pub spec fn Ledger.accepts(self, event: Event, plant: Plant) -> Bool {
       and not @east.is_sent_to_pile(it.column, it.row)
     :lock(name) => named(name) is some(part) and has_part(plant, part) and not @is_locked(part)
     :unlock(name) => named(name) is some(part) and has_part(plant, part) and @is_locked(part)
+    :mix(it) => 1 <= it.column <= plant.columns
+      and 2 <= it.row <= plant.rows
+      and booked_kg(pit, it.column, it.row) > 0
+      and every cell in @requests { cell.column != it.column or cell.row != it.row }
   }
 }
 
@@ -253,7 +265,7 @@ pub spec fn Ledger.after_command(self, command: Command) -> Ledger {
   }
 }
 
-pub spec fn Ledger.after_event(self, event: Event, booked: Int, plant: Plant) -> Ledger {
+pub spec fn Ledger.after_event(self, event: Event, pit: Pit, plant: Plant) -> Ledger {
   match event {
     :arrived(it) => Ledger {
       ..self,
@@ -306,13 +318,22 @@ pub spec fn Ledger.after_event(self, event: Event, booked: Int, plant: Plant) ->
       hopper = HopperEntry { ..@hoppers[at], level_kg: it.kg, due_at, has_alarm: false }
       Ledger { ..self, hoppers: @hoppers.with_item_at(at, hopper) }
     }
-    :surveyed(it) => @corrected_by(it.kg - booked)
+    :surveyed(it) => @corrected_by(it.kg - booked_kg(pit, it.column, it.row))
     :lock(name) => {
       part = named(name) else return self
       Ledger { ..self, locks: @locks + [Lock { part }] }
     }
     :unlock(name) => if named(name) is some(part) { @after_unlock(part, plant) } else { self }
+    :mix(it) => {
+      column = Column.of(it.column) else return self
+      row = Row.of(it.row) else return self
+      Ledger { ..self, requests: @requests + [Cell { column, row }] }
+    }
   }
+}
+
+pub spec fn Ledger.without_empty_requests(self, pit: Pit) -> Ledger {
+  Ledger { ..self, requests: @requests.filter(cell => booked_kg(pit, cell.column, cell.row) > 0) }
 }
 
 // A hopper then counts as never read, and its timeout starts afresh.
@@ -474,6 +495,7 @@ pub spec fn books(bunker: Bunker) -> Ledger {
     }),
     hoppers: bunker.hoppers.map(hopper => hopper_entry(hopper, bunker.plant)),
     locks: bunker.locks,
+    requests: bunker.requests,
     received_kg: bunker.pit.received_kg,
     corrected_kg: bunker.pit.corrected_kg,
     fed_kg: bunker.pit.fed_kg,

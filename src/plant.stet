@@ -88,6 +88,11 @@ fn Plant.are_own_columns(self, columns: [Column]) -> Bool {
     and Set.of(columns).size == columns.size
 }
 
+pub fn Plant.cell_at(self, column: Int, row: Int) -> Cell {
+  if not (1 <= column <= @columns and 1 <= row <= @rows) { fail Refusal.unknown_pile }
+  Cell { column, row }
+}
+
 pub fn Plant.part_named(self, name: PartName) -> Part {
   part = name.part()
   match part {

@@ -322,7 +322,7 @@ fn Watch.hear(edit self, event: Event) {
       @stalled.add(side)
     }
     :recovered(it) => @stalled.swap_remove(it.crane)
-    :arrived(_) | :tipped(_) | :left(_) | :level(_) | :surveyed(_) => {}
+    :arrived(_) | :tipped(_) | :left(_) | :level(_) | :surveyed(_) | :mix(_) => {}
   }
 }
 

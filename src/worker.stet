@@ -131,10 +131,12 @@ fn Worker.answer(edit self, line: Line) -> List<Message> {
   claim if line.bytes.trim().is_empty() {
     is_told(result, old @controller.transcript, @controller.transcript)
   } else if json.decode_strict<Event>(line.bytes, ignores_unknown_names: true) returns event
-      and books(old @controller.bunker).accepts(event, old @controller.bunker.plant) {
+      and books(old @controller.bunker)
+        .accepts(event, old @controller.bunker.pit, old @controller.bunker.plant) {
     is_told(
       result,
-      old @controller.transcript + [heard(event, old @controller.bunker.pit)],
+      old @controller.transcript
+        + [heard(event, old @controller.bunker.pit, @controller.bunker.pit)],
       @controller.transcript,
     )
   } else {

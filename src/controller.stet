@@ -233,6 +233,7 @@ fn Controller.start_next(edit self) -> Command? {
       }
 
       @bunker.rail.send(order)
+      if job.move is :grab(cell, _, :mix) { @bunker.requests.retain(asked => asked != cell) }
       :crane(order)
     }
     :open(door) => {

@@ -1,6 +1,6 @@
 // Short stories in the small plant, which has hoppers at columns 2 and 7 and doors at 4 and 5.
 import ./events {
-  Arrival, CraneName, Departure, Level, OrderId, Stall, Survey, TruckName, Weighing,
+  Arrival, CraneName, Departure, Level, OrderId, PileName, Stall, Survey, TruckName, Weighing,
 }
 import ./locks { Part }
 import ./orders { Side }
@@ -622,6 +622,73 @@ test "a truck that waits for a safe crane's door doesn't stop mixing" {
   expect c.on([c.stalled(side, door), arrived("A", 0), level(2, 12_000), level(7, 12_000)]) == ""
   expect c.on([lock(:crane(side))])
     == "{side} is safe; {side.other()} grabs 3000 at {wet_at},2 to mix"
+}
+
+fn request(column: Int, row: Int) -> Event { :mix(PileName { column, row }) }
+
+test "a request comes after held loads and doors, and before topping up, clearing and mixing" {
+  var c = start([pile(1, 1, 3000, good), pile(7, 2, 9000, good), pile(8, 3, 2999, good)])
+  expect c.at(0) == "west grabs 3000 at 1,1 to clear"
+  expect c.on([request(8, 3), level(7, 9000), arrived("A", 100), c.grabbed(:west, 3000)])
+    == "west drops at 1,2; A tips at 4; east grabs 2999 at 8,3 to mix"
+
+  c = start(unmixed + [pile(3, 1, 3000, good), pile(1, 3, 9000, good)])
+  expect c.on([request(1, 3)]) == "west grabs 3000 at 1,3 to mix; east grabs 3000 at 3,1 to clear"
+}
+
+test "the oldest request goes first, to the crane that's nearer where it stands" {
+  stock = [1, 4, 5, 8].map(column => pile(column, 2, 9000, good))
+  var c = start(stock)
+  expect c.on([request(8, 2), request(4, 2), request(1, 2)])
+    == "east grabs 3000 at 8,2 to mix; west grabs 3000 at 4,2 to mix"
+  expect c.on([c.grabbed(:west, 0), c.grabbed(:east, 0), request(5, 2)])
+    == "west grabs 3000 at 1,2 to mix; east grabs 3000 at 5,2 to mix"
+  expect c.on([c.grabbed(:west, 0), c.grabbed(:east, 0), request(4, 2)])
+    == "east grabs 3000 at 4,2 to mix; west parks at 0"
+}
+
+test "a request waits until no hopper is low, even with a crane to spare" {
+  var c = start([pile(2, 2, 9000, good), pile(7, 2, 9000, good)])
+  expect c.on([request(2, 2), level(7, 1999)]) == "east grabs 3000 at 7,2 to feed(7)"
+  expect c.on([c.grabbed(:east, 3000)]) == "east feeds 7"
+  expect c.on([c.done(:east)]) == "east grabs 3000 at 7,2 to feed(7)"
+  expect c.on([c.grabbed(:east, 3000)]) == "east feeds 7"
+  expect c.on([c.done(:east)]) == "west grabs 3000 at 2,2 to mix; east grabs 3000 at 7,2 to feed(7)"
+}
+
+test "a request waits until every unlocked hopper has been read, and other work doesn't" {
+  var c = Controller.new(small_plant([pile(2, 2, 9000, good), pile(8, 1, 3000, good)]))
+  expect c.on([level(2, 12_000), request(2, 2)]) == "east grabs 3000 at 8,1 to clear"
+  expect c.on([each(level(7, 12_000), lock(:hopper(7)))]).ends_with("west grabs 3000 at 2,2 to mix")
+}
+
+test "a request waits while a reading is overdue" {
+  var c = start([pile(2, 2, 9000, good)], level_timeout_s: 60)
+  c.advance(61)
+  expect c.on([level(2, 12_000), request(2, 2)]) == "hopper 7 is overdue"
+  expect c.on([level(7, 12_000)]) == "west grabs 3000 at 2,2 to mix"
+}
+
+test "a grab that was asked for goes to a hopper that falls low" {
+  var c = start([pile(3, 2, 3000, good)])
+  expect c.on([request(3, 2)]) == "west grabs 3000 at 3,2 to mix"
+  expect c.on([level(2, 4999), c.grabbed(:west, 3000)]) == "west feeds 2"
+}
+
+test "a grab for a hopper doesn't end its pile's request" {
+  var c = start([pile(2, 2, 4000, good)])
+  expect c.on([request(2, 2), level(2, 4999)]) == "west grabs 3000 at 2,2 to feed(2)"
+  expect c.on([c.grabbed(:west, 3000)]) == "west feeds 2"
+  expect c.on([c.done(:west)]) == "west grabs 1000 at 2,2 to mix"
+}
+
+test "a request that no crane can get to holds up neither a later one nor the worker's own mixing" {
+  var c = start(unmixed + [pile(1, 3, 9000, good), pile(8, 2, 9000, good)])
+  expect c.on([lock(:crane(:east)), arrived("A", 0), request(8, 2), request(1, 3)])
+    == "east is safe; A tips at 4; west grabs 3000 at 1,3 to mix"
+  expect c.on([c.grabbed(:west, 0)]) == "west grabs 3000 at 2,2 to mix"
+  expect c.on([c.grabbed(:west, 3000), tipped("A")]) == "west drops at 3,2"
+  expect c.on([c.done(:west)]) == "west grabs 3000 at 8,2 to mix"
 }
 
 // What a faulty plant might say, aimed at the orders and trucks that exist.

@@ -205,6 +205,17 @@ pub fn mix(bunker: Bunker, crane: Side, reach: Stretch) -> Job? {
   none
 }
 
+// Grabs from a pile that the operator asked for. Where the load goes is settled once it's lifted.
+pub fn mix_on_request(bunker: Bunker, crane: Side, reach: Stretch, cell: Cell) -> Job? {
+  if not reach.has(cell.column) { return none }
+  Job {
+    crane,
+    move: :grab(cell, min(bunker.pit.pile(cell).kg, bunker.plant.grab_kg), :mix),
+    stretch: route(bunker, crane, cell.column),
+    cost: column_cost * distance(bunker.rail.crane(crane).column, cell.column),
+  }
+}
+
 // Goes as near to the crane's bay as it can, but not beneath one of `doors` if there's a choice.
 pub fn park(bunker: Bunker, crane: Side, reach: Stretch, doors: [Column]) -> Job? {
   claim if result is some(job) and reach.has(bunker.rail.crane(crane).column) {

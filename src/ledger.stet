@@ -243,7 +243,11 @@ pub spec fn Ledger.is_off_course(self, event: Event) -> Bool {
 // An alarm frees nothing.
 pub spec fn Ledger.after_command(self, command: Command) -> Ledger {
   match command {
-    :crane(order) => @with_crane(order.crane, CraneEntry { ..@crane(order.crane), order })
+    :crane(order) => {
+      ordered = @with_crane(order.crane, CraneEntry { ..@crane(order.crane), order })
+      :grab(cell, _, :mix) = order.move else return ordered
+      Ledger { ..ordered, requests: @requests.filter(asked => asked != cell) }
+    }
     :tip(tip) => {
       truck = @waiting.first() else return self
       Ledger {

@@ -48,6 +48,7 @@ pub fn next_step(bunker: Bunker) -> Step? {
   // Starting nothing new lets the doors and the other crane clear the way.
   if is_low_hopper_cut_off(bunker) { return :send(try park(bunker, avoiding: [])) }
   if best_door(bunker) is some(door) { return :open(door) }
+  if mix_on_request(bunker) is some(job) { return :send(job) }
   if (top_up(bunker) else clear(bunker) else mix(bunker)) is some(job) { return :send(job) }
   :send(try park(bunker, avoiding: doors_with_room(bunker)))
 }
@@ -195,6 +196,15 @@ fn doors_with_room(bunker: Bunker) -> List<Column> {
 
 fn trench_kg(bunker: Bunker, door: Column) -> Int {
   bunker.pit.pile(Cell { column: door, row: 1 }).kg
+}
+
+// The oldest request that a crane can get to. It's still mixing, so a low hopper comes first.
+fn mix_on_request(bunker: Bunker) -> Job? {
+  cranes = empty_cranes(bunker)
+  reaches = cranes.map(crane => bunker.rail.reach(crane))
+  cell = try bunker.requests.first_where(it => reaches.any(reach => reach.has(it.column)))
+  if may_a_hopper_be_low(bunker) { return none }
+  cheapest(bunker, cranes, (crane, reach) => jobs.mix_on_request(bunker, crane, reach, cell))
 }
 
 fn top_up(bunker: Bunker) -> Job? {

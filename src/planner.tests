@@ -1,6 +1,6 @@
 // Every small jam: trucks that never leave their doors, and cranes that never recover or
 // are locked.
-import ./events { Arrival, CraneName, Level, OrderId, Weighing }
+import ./events { Arrival, CraneName, Level, OrderId, PileName, Weighing }
 import ./locks { Part }
 import ./orders { Move, Order }
 import ./plant { HopperPlan, Plant }
@@ -130,6 +130,31 @@ test "in any jam, a locked crane that isn't safe yet makes way for a truck" {
         for side in locked { bunker.apply(:lock(Part.crane(side).name())) }
         expect opens_a_door(bunker) == jam.could_open_a_door()
       }
+    }
+  }
+}
+
+// Whether the crane could go straight to the column, with the other one staying where it is.
+fn Jam.can_get_to(self, side: Side, column: Int) -> Bool {
+  @stalled != side and match side {
+    :west => column < @east and @can_move(side, @west, column)
+    :east => column > @west and @can_move(side, @east, column)
+  }
+}
+
+test "in any jam, a request that no crane can get to changes nothing, and any other is next" {
+  jam = each(all_jams())
+  is_truck_waiting = each(false, true)
+  for column in 1..=columns {
+    var bunker = jam.bunker(1, 7000, column)
+    if not is_truck_waiting { bunker.gate.queue.clear() }
+    usual = next_step(bunker)
+    bunker.apply(:mix(PileName { column, row: 2 }))
+    if usual is some(:open(_)) or not Side.all.any(side => jam.can_get_to(side, column)) {
+      expect next_step(bunker) == usual
+    } else {
+      expect next_step(bunker) is some(:send(job))
+        and job.move == :grab(Cell { column, row: 2 }, 3000, :mix)
     }
   }
 }

@@ -1,4 +1,4 @@
-import ./events { Survey }
+import ./events { PileName, Survey }
 import ./locks { Part }
 import ./orders { Side }
 import ./plant { Cell, Column, HopperPlan, Stock }
@@ -456,6 +456,97 @@ test "a plant with a hopper and a door locked gives the orders of one that lacks
   var without = Simulation.new(smaller, deliveries, conditions)
   for _ in 0..3600 {
     expect with_locks.step().sent.filter(message => message is not :safe(_)) == without.step().sent
+  }
+}
+
+// Each request comes `gap` seconds after the one before, for one of the piles in storage.
+data Wish { gap: u8, place: Place, is_at_back: Bool }
+
+type Wishes = List<Wish> where it.size <= 12
+
+// The simulated plant makes no requests, so this makes them, and keeps its own list.
+data Operator { wishes: List<Wish>, last_s: Int = 0, waiting: Set<Cell> = Set() }
+
+fn Operator.ask(edit self, edit simulation: Simulation, shape: Shape) {
+  while @wishes.first() is some(next) and simulation.site.now >= @last_s + next.gap {
+    wish = @wishes.remove(0)
+    @last_s = simulation.site.now
+    cell = Cell {
+      column: shape.column(wish.place),
+      row: if wish.is_at_back { shape.rows } else { 2 },
+    }
+
+    request = Event.mix(PileName { column: cell.column, row: cell.row })
+    if simulation.site.pile_kg.get(cell) == 0 {
+      expect simulation.controller.hear(request) fails Refusal.empty_pile
+    } else if @waiting.add(cell) {
+      simulation.controller.hear(request)
+    } else {
+      expect simulation.controller.hear(request) fails Refusal.already_asked
+    }
+  }
+}
+
+// Returns whether each grab for mixing had been asked for.
+fn Operator.watch(edit self, exchange: Exchange, site: Site) -> Bool {
+  @waiting.retain(cell => site.pile_kg.get(cell) != 0)
+  var was_asked_for = true
+  for message in exchange.sent {
+    if message is :grab(order) and order.purpose == "mix" and order.row is some(row) {
+      if not @waiting.swap_remove(Cell { column: order.column, row }) { was_asked_for = false }
+    }
+  }
+
+  was_asked_for
+}
+
+test "whatever is asked for, the rules hold and all of the waste is burned in the end" (
+  shape: Shape,
+  convoy: Convoy,
+  wishes: Wishes,
+  light_percent: FaultPercent,
+  stall_percent: FaultPercent,
+  seed: u16,
+) {
+  set_time_limit(120s)
+  plant = shape.plant()
+  deliveries = convoy_deliveries(convoy, plant)
+  burn_kg_per_hour = 30 * plant.grab_kg
+  conditions = Conditions { burn_kg_per_hour, light_percent, stall_percent, seed }
+  var simulation = Simulation.new(plant, deliveries, conditions), operator = Operator { wishes }
+  start = simulation.site
+  while not simulation.has_burned(start, deliveries) {
+    expect simulation.site.now < 2 * day_s
+    operator.ask(edit simulation, shape)
+    exchange = simulation.step()
+    expect_rules(simulation, plant, conditions, exchange)
+    _ = operator.watch(exchange, simulation.site)
+  }
+}
+
+// Everything is on target and nothing burns, so only a request takes waste from storage.
+test "each request gets just one grab, through light grabs and stalls" (
+  shape: Shape,
+  convoy: Convoy,
+  wishes: Wishes,
+  light_percent: FaultPercent,
+  stall_percent: FaultPercent,
+  seed: u16,
+) {
+  set_time_limit(120s)
+  plant = Plant { ..shape.plant(), heat_tolerance: 150_000 }
+  conditions = Conditions { burn_kg_per_hour: 0, light_percent, stall_percent, seed }
+  var simulation = Simulation.new(plant, convoy_deliveries(convoy, plant), conditions)
+  var operator = Operator { wishes }, last_order_s = 0
+  while not operator.wishes.is_empty()
+      or not operator.waiting.is_empty()
+      or simulation.site.now < last_order_s + 200 {
+    expect simulation.site.now < 2 * day_s
+    operator.ask(edit simulation, shape)
+    exchange = simulation.step()
+    expect_rules(simulation, plant, conditions, exchange)
+    expect operator.watch(exchange, simulation.site)
+    if exchange.sent.any(message => message is :grab(_)) { last_order_s = simulation.site.now }
   }
 }
 

@@ -1,7 +1,7 @@
 // All that the worker knows about the bunker, and how each event changes it.
 import ./events { Arrival, Departure, Event, PileName, Refusal, Stall, Survey }
 import ./hoppers { Hopper }
-import ./ledger { Ledger, books }
+import ./ledger { Ledger, booked_kg, books }
 import ./locks { Lock, Part }
 import ./orders { Order, Side }
 import ./pit { Pit }
@@ -92,8 +92,21 @@ pub fn Bunker.apply(edit self, event: Event) {
     :mix(name) => @book_request(name)
   }
 
-  // A heavy grab can empty piles that it wasn't sent to.
-  @requests.retain(cell => @pit.pile(cell).kg > 0)
+  @end_empty_requests()
+}
+
+// This looks at every request, since a heavy grab can empty piles that it wasn't sent to.
+fn Bunker.end_empty_requests(edit self) {
+  claim books(self) == books(old self).without_empty_requests(@pit)
+
+  var waiting = List<Cell>()
+  for at, cell in @requests {
+    invariant waiting == @requests[..at].filter(it => booked_kg(@pit, it.column, it.row) > 0)
+
+    if @pit.pile(cell).kg > 0 { waiting.push(cell) }
+  }
+
+  @requests = waiting
 }
 
 pub fn Bunker.is_locked(self, part: Part) -> Bool { @locks.any(lock => lock.part == part) }

@@ -207,6 +207,12 @@ pub fn mix(bunker: Bunker, crane: Side, reach: Stretch) -> Job? {
 
 // Grabs from a pile that the operator asked for. Where the load goes is settled once it's lifted.
 pub fn mix_on_request(bunker: Bunker, crane: Side, reach: Stretch, cell: Cell) -> Job? {
+  claim if result is some(job) and reach.has(bunker.rail.crane(crane).column) {
+    job.crane == crane and job.stays_in(reach, bunker)
+  }
+
+  claim if result is some(job) { job.move is :grab(_, _, :mix) }
+
   if not reach.has(cell.column) { return none }
   Job {
     crane,

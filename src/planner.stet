@@ -200,6 +200,8 @@ fn trench_kg(bunker: Bunker, door: Column) -> Int {
 
 // The oldest request that a crane can get to. It's still mixing, so a low hopper comes first.
 fn mix_on_request(bunker: Bunker) -> Job? {
+  claim if result is some(job) { is_safe(bunker, job) }
+
   cranes = empty_cranes(bunker)
   reaches = cranes.map(crane => bunker.rail.reach(crane))
   cell = try bunker.requests.first_where(it => reaches.any(reach => reach.has(it.column)))

@@ -2,8 +2,8 @@
 // worker and the simulator run the same code.
 import ./bunker { Bunker }
 import ./duties {
-  feeds_a_low_hopper, hides_a_safe, hides_a_silence, is_locked, neglects_a_hopper, neglects_a_truck,
-  strands_a_truck,
+  feeds_a_low_hopper, grants_a_request, neglects_a_request, hides_a_safe, hides_a_silence,
+  is_locked, neglects_a_hopper, neglects_a_truck, strands_a_truck,
 }
 import ./events { Event, Refusal }
 import ./ledger { Remark, books, heard, keeps_rules, replay }
@@ -102,7 +102,7 @@ pub fn Controller.direct(edit self) -> List<Command> {
 
   claim not neglects_a_hopper(@bunker) and not neglects_a_truck(@bunker)
   claim not strands_a_truck(@bunker) and not hides_a_silence(@bunker)
-  claim not hides_a_safe(@bunker)
+  claim not hides_a_safe(@bunker) and not neglects_a_request(@bunker)
 
   var commands = @raise_alarms()
   while @report_silence() is some(alarm) { commands.push(alarm) }
@@ -206,6 +206,13 @@ fn Controller.start_next(edit self) -> Command? {
 
   claim if neglects_a_hopper(old @bunker) {
     result is some(:crane(order)) and feeds_a_low_hopper(old @bunker, order.move)
+  }
+
+  claim if neglects_a_request(old @bunker) {
+    result is some(:tip(_))
+      or result is some(:crane(order))
+        and (order.move is :drop(_) | :feed(_)
+          or grants_a_request(old @bunker, order.crane, order.move, order.stretch))
   }
 
   claim if result is none { identical(self, old self) and not neglects_a_truck(@bunker) }

@@ -2,9 +2,10 @@
 // rule in the ledger, but not these. Only proofs use them.
 import ./bunker { Bunker }
 import ./hoppers { Hopper }
-import ./ledger { books }
+import ./ledger { booked_kg, books }
 import ./locks { Part }
-import ./orders { Move, Side }
+import ./orders { Move, Side, Stretch }
+import ./plant { Cell }
 import ./rail { Crane, Rail }
 
 // Whether a crane stands idle that could start to feed a low hopper, which no other is seeing to.
@@ -87,6 +88,54 @@ spec fn is_door_free(rail: Rail, door: Int) -> Bool {
   not rail.west.stretch().has(door)
     and not rail.east.stretch().has(door)
     and every tip in rail.tipping { tip.door != door }
+}
+
+// Whether a crane could be sent to a pile that's asked for, with no hopper to excuse the wait.
+pub spec fn neglects_a_request(bunker: Bunker) -> Bool {
+  hoppers_allow_mixing(bunker) and any cell in bunker.requests { is_within_reach(bunker, cell) }
+}
+
+pub spec fn hoppers_allow_mixing(bunker: Bunker) -> Bool {
+  every hopper in bunker.hoppers {
+    is_locked(bunker, :hopper(hopper.plan.column))
+      or hopper.level_kg is some(kg)
+        and kg >= hopper.plan.min_kg
+        and bunker.now - hopper.read_at <= bunker.plant.level_timeout_s
+  }
+}
+
+pub spec fn is_within_reach(bunker: Bunker, cell: Cell) -> Bool {
+  could_grab(bunker, :west, cell) or could_grab(bunker, :east, cell)
+}
+
+// The crane is free to take a grab, and can get to the pile.
+pub spec fn could_grab(bunker: Bunker, side: Side, cell: Cell) -> Bool {
+  crane = bunker.rail.crane(side)
+  crane.order is none
+    and crane.condition is :working
+    and bunker.pit.held(side).kg == 0
+    and not is_locked(bunker, :crane(side))
+    and bunker.rail.is_way_clear(side, cell.column)
+}
+
+// Whether this is just the grab that's owed to the oldest request within reach.
+pub spec fn grants_a_request(bunker: Bunker, side: Side, move: Move, stretch: Stretch) -> Bool {
+  start = bunker.rail.crane(side).column
+  move is :grab(cell, kg, :mix)
+    and bunker.requests.find_where(asked => is_within_reach(bunker, asked)) is some(oldest)
+    and bunker.requests[oldest] == cell
+    and side == nearer_crane(bunker, cell)
+    and kg == min(booked_kg(bunker.pit, cell.column, cell.row), bunker.plant.grab_kg)
+    and stretch.from == min(start, cell.column)
+    and stretch.to == max(start, cell.column)
+}
+
+// Of those that could grab from the pile. If both could, it lies between them.
+pub spec fn nearer_crane(bunker: Bunker, cell: Cell) -> Side {
+  if not could_grab(bunker, :west, cell) { return :east }
+  if not could_grab(bunker, :east, cell) { return :west }
+  is_east_nearer = bunker.rail.east.column - cell.column < cell.column - bunker.rail.west.column
+  if is_east_nearer { :east } else { :west }
 }
 
 // Whether an unlocked hopper's reading is overdue, and no alarm has been raised.

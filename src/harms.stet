@@ -4,7 +4,7 @@ import ./controller { Command, Controller }
 import ./ledger { Remark, keeps_rules, named, replay }
 import ./locks { Part, PartName }
 import ./orders { Order }
-import ./plant { Plant }
+import ./plant { Cell, Plant }
 import ./trucks { Tipping }
 
 // A crane is only sent into part of an earlier order's stretch once that order has been answered.
@@ -95,6 +95,15 @@ pub proof fn nothing_starts_after_a_safe(controller: Controller, earlier: Int, l
   part_stays_safe(controller.bunker.plant, controller.transcript[..later], earlier)
 }
 
+// Once a pile has had a grab ordered for mixing, it's owed no other until it's asked for again.
+pub proof fn no_request_outlives_its_grab(controller: Controller, cell: Cell) {
+  claim if controller.bunker.requests.has(cell) {
+    is_asked_for_since_mixed(cell, controller.transcript)
+  }
+
+  requests_are_fresh(controller.bunker.plant, controller.transcript, cell)
+}
+
 // No correction hides in the kilograms received, and no truck's load is lost among the corrections.
 pub proof fn every_kilogram_is_accounted_for(controller: Controller) {
   claim controller.bunker.pit.received_kg - controller.bunker.pit.corrected_kg
@@ -142,6 +151,16 @@ spec fn names(name: PartName, part: Part) -> Bool {
     :door(column) => name.door == column
     :crane(side) => name.crane == side
   }
+}
+
+spec fn is_asked_for_since_mixed(cell: Cell, transcript: [Remark]) -> Bool {
+  last = transcript.last() else return false
+  if last is :heard(:mix(it), _) and it.column == cell.column and it.row == cell.row { return true }
+  if last is :sent(:crane(order)) and order.move is :grab(at, _, :mix) and at == cell {
+    return false
+  }
+
+  is_asked_for_since_mixed(cell, transcript[..transcript.size - 1])
 }
 
 spec fn opening_kg(plant: Plant) -> Int {
@@ -259,4 +278,14 @@ proof fn locks_are_kept(plant: Plant, transcript: [Remark]) {
   }
 
   if transcript.size > 0 { locks_are_kept(plant, transcript[..transcript.size - 1]) }
+}
+
+proof fn requests_are_fresh(plant: Plant, transcript: [Remark], cell: Cell) {
+  claim if replay(plant, transcript).requests.has(cell) {
+    is_asked_for_since_mixed(cell, transcript)
+  }
+
+  if transcript.size > 0 {
+    requests_are_fresh(plant, transcript[..transcript.size - 1], cell)
+  }
 }

@@ -1,8 +1,9 @@
 // Decides what comes next. It only reads the bunker.
 import ./bunker { Bunker }
 import ./duties {
-  could_feed, feeds_a_low_hopper, has_door_for_first_truck, is_bound_for, is_neglected,
-  is_unserved_and_low, neglects_a_hopper, neglects_a_truck, strands_a_truck,
+  could_feed, could_grab, feeds_a_low_hopper, grants_a_request, hoppers_allow_mixing,
+  is_within_reach, nearer_crane, neglects_a_request, has_door_for_first_truck, is_bound_for,
+  is_neglected, is_unserved_and_low, neglects_a_hopper, neglects_a_truck, strands_a_truck,
 }
 import ./hoppers { Hopper }
 import ./jobs { Job }
@@ -42,6 +43,14 @@ pub fn next_step(bunker: Bunker) -> Step? {
   }
 
   claim if neglects_a_truck(bunker) or strands_a_truck(bunker) { result is not none }
+
+  // Only a held load or a door comes before a request.
+  claim if neglects_a_request(bunker) {
+    result is some(:open(_))
+      or result is some(:send(job))
+        and (job.move is :drop(_) | :feed(_)
+          or grants_a_request(bunker, job.crane, job.move, job.stretch))
+  }
 
   if (feed_low_hopper(bunker) else unload(bunker)) is some(job) { return :send(job) }
 
@@ -159,6 +168,7 @@ fn could_feed_later(bunker: Bunker, crane: Side, hopper: Hopper) -> Bool {
 // A load goes to a hopper if it was grabbed for one, or if storage has no room for it.
 fn unload(bunker: Bunker) -> Job? {
   claim if result is some(job) { is_safe(bunker, job) and not job.move.is_mixing() }
+  claim if result is some(job) { job.move is :drop(_) | :feed(_) }
 
   cheapest(bunker, loaded_cranes(bunker), (crane, reach) => {
     to_storage = jobs.store(bunker, crane, reach)
@@ -201,6 +211,8 @@ fn trench_kg(bunker: Bunker, door: Column) -> Int {
 // The oldest request that a crane can get to. It's still mixing, so a low hopper comes first.
 fn mix_on_request(bunker: Bunker) -> Job? {
   claim if result is some(job) { is_safe(bunker, job) }
+  claim (result is not none) == neglects_a_request(bunker)
+  claim if result is some(job) { grants_a_request(bunker, job.crane, job.move, job.stretch) }
 
   cranes = empty_cranes(bunker)
   reaches = cranes.map(crane => bunker.rail.reach(crane))

@@ -49,10 +49,6 @@
   the operator asked for, top up a hopper that has room for a full grab, clear the trench, mix, and
   park. A crane with nothing to do parks. Even a locked one parks last, so a run of trucks at a door
   on its way puts off its `safe`.
-- A `mix` asks for one grab from a pile in storage that isn't empty and isn't already asked for.
-  The oldest request that a free crane can get to goes first, to the nearer crane, or west on a tie.
-  The pile may be on target or resting. The request ends when its grab is ordered, or silently when
-  its pile becomes empty.
 - A crane parks as near to its bay as it can, but makes way for a truck that's waiting for the door
   above it.
 - While a tipping truck or the other crane keeps an idle crane from a low hopper, no door opens and

@@ -54,6 +54,7 @@ JSON object with a `type`.
 | `recovered` | `crane` | It can work again |
 | `surveyed` | `column`, `row`, `kg` | This is what that pile really weighs |
 | `lock`, `unlock` | one of `hopper`, `door` and `crane` | It's to be taken out of service, or put back |
+| `mix` | `column`, `row` | The operator wants one grab from that pile |
 
 | The worker sends | With |
 |-|-|
@@ -88,6 +89,25 @@ with `corrected_kg`, their signed sum, unless that's 0.
 
 It stops at the end of its input, Ctrl-C or SIGTERM. It exits with 1 if it refused a line, 2 for a
 bad option or file, 3 if its output was lost, and 4 if a crane reported a stall outside its stretch.
+
+## Having a pile mixed
+Heat values are estimates, so if a pile looks sodden or lumpy, ask for a grab from it:
+
+    {"type":"mix","column":3,"row":2}
+
+That's refused if there's no such pile, or if it's in the trench, empty or already asked for.
+Otherwise it's the next grab of a crane that's free and can get there, even if the pile is on target
+or resting, or trucks are waiting. Held loads are still put down, and doors given out, first. The
+oldest request that such a crane can get to goes first, to the nearer crane, or west on a tie.
+
+**A low hopper still comes before mixing.** So a request waits, with no message, while any unlocked
+hopper is below its minimum, is overdue or hasn't been read. Other work goes on meanwhile.
+
+The order is a `grab` with the purpose `mix`, for a full grab or the whole pile if that's less, and
+its stretch runs just from the crane to the pile. Its load is put down by the usual rules, which may
+be on the same pile. A request ends when its grab is ordered, even if that stalls or comes back
+light, and with no message if its pile becomes empty. Reports and the plant file don't list
+requests, so a restart forgets them. The simulated plant makes none.
 
 ## Locking out a hopper, a door or a crane
 A lock takes effect at once, but recalls no order or truck, so **wait for its `safe`**. Each lock
@@ -151,6 +171,14 @@ must never happen without using those rules, and src/duties.stet says what can't
   light grab doesn't count, until the time that was set for it is up. Nor does a locked crane,
   unless it holds a load and isn't yet safe.
 
+**Requests to mix.** The rules on feeding hold for these grabs too.
+- A request waits until a grab for mixing is ordered from its pile, or the books have that pile
+  empty, and no longer. The pile is then owed no grab until it's asked for again.
+- If the hoppers allow mixing, and an idle, empty, unlocked crane has a clear way to a pile that's
+  asked for, the next thing ordered is a `drop`, a `feed`, a `tip` or the oldest such request's grab.
+  That goes to the nearer such crane, or west on a tie, with the weight and stretch given above.
+  The controller doesn't stop giving commands while there's such a request.
+
 **Kilograms**
 - Kilograms received equal kilograms fed, held in grabs and left in the pit. Received less corrected
   is the opening stock and what the trucks that tipped weighed on arrival, and a crane holds what
@@ -168,7 +196,8 @@ must never happen without using those rules, and src/duties.stet says what can't
   and not yet overdue.
 
 **Lines in and out**
-- An event is refused just when it doesn't fit what has been said before, and then changes nothing.
+- An event is refused just when it doesn't fit what has been said before, or asks to mix a pile that
+  the books have empty. It then changes nothing.
 - The live worker answers a line that isn't blank by booking its event or by refusing it by its
   number, and then with the controller's commands, in order. Each such message has its command's
   kind and all of its fields.
@@ -197,8 +226,13 @@ must never happen without using those rules, and src/duties.stet says what can't
 - That a locked crane puts down its load and parks, and that a `safe` comes between the alarms and
   the orders.
 - That a locked hopper adds no low or empty time, and the checking of `locked` and of outages.
+- That a request which no crane can get to holds up no other work, in every layout of 5 columns, and
+  that held loads and doors come before a request.
+- That the worker adds no grab of its own for a request. In generated plants where all is on target,
+  each request gets just one, through light grabs and stalls. Others burn all of their waste,
+  whatever is asked for.
 - That no pile ends up over `pile_kg`, and that only a heavy grab puts a hopper over `max_kg`.
-- The order of the work after a low hopper, and the choice of door, pile and crane.
+- The rest of the order of the work, and the worker's own choice of door, pile and crane.
 - When a crane or a truck becomes overdue, and which piles rest for how long.
 - Which layers a survey changes, and which reason a refusal gives.
 - Heat values, feed quality, waits, and the text and JSON that go in and out.

@@ -175,9 +175,9 @@ must never happen without using those rules, and src/duties.stet says what can't
 - A request waits until a grab for mixing is ordered from its pile, or the books have that pile
   empty, and no longer. The pile is then owed no grab until it's asked for again.
 - If the hoppers allow mixing, and an idle, empty, unlocked crane has a clear way to a pile that's
-  asked for, the next thing ordered is a `drop`, a `feed`, a `tip` or the oldest such request's grab.
-  That goes to the nearer such crane, or west on a tie, with the weight and stretch given above.
-  The controller doesn't stop giving commands while there's such a request.
+  asked for, the next thing ordered is a `drop`, a `feed`, a `tip` or the oldest such request's
+  grab. That goes to the nearer such crane, or west on a tie, with the weight and stretch given
+  above. The controller doesn't stop giving commands while there's such a request.
 
 **Kilograms**
 - Kilograms received equal kilograms fed, held in grabs and left in the pit. Received less corrected
@@ -196,8 +196,8 @@ must never happen without using those rules, and src/duties.stet says what can't
   and not yet overdue.
 
 **Lines in and out**
-- An event is refused just when it doesn't fit what has been said before, or asks to mix a pile that
-  the books have empty. It then changes nothing.
+- An event is refused just when it doesn't fit what has been said before, or asks to mix a pile
+  that the books have empty. It then changes nothing.
 - The live worker answers a line that isn't blank by booking its event or by refusing it by its
   number, and then with the controller's commands, in order. Each such message has its command's
   kind and all of its fields.
@@ -229,8 +229,8 @@ must never happen without using those rules, and src/duties.stet says what can't
 - That a request which no crane can get to holds up no other work, in every layout of 5 columns, and
   that held loads and doors come before a request.
 - That the worker adds no grab of its own for a request. In generated plants where all is on target,
-  each request gets just one, through light grabs and stalls. Others burn all of their waste,
-  whatever is asked for.
+  each request gets just one, through light grabs and stalls, unless its pile is emptied or both
+  cranes are stuck with loads. Others burn all of their waste, whatever is asked for.
 - That no pile ends up over `pile_kg`, and that only a heavy grab puts a hopper over `max_kg`.
 - The rest of the order of the work, and the worker's own choice of door, pile and crane.
 - When a crane or a truck becomes overdue, and which piles rest for how long.

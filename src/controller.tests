@@ -669,6 +669,18 @@ test "a request waits while a reading is overdue" {
   expect c.on([level(7, 12_000)]) == "west grabs 3000 at 2,2 to mix"
 }
 
+test "a request waits while both cranes hold loads that they can't put down" {
+  plant = small_plant(with_full_storage(pile(1, 1, 9000, good)) + [pile(8, 1, 3000, good)])
+  var c = Controller.new(Plant { ..plant, grab_kg: 2999 })
+  expect c.on([level(2, 12_000), level(7, 12_000)])
+    == "west grabs 2999 at 1,1 to clear; east grabs 2999 at 8,1 to clear"
+  expect c.on([request(3, 2), c.grabbed(:west, 3000), c.grabbed(:east, 3000)])
+    == "west parks at 0; east parks at 9"
+  expect c.on([c.done(:west), c.done(:east)]) == ""
+  expect c.on([level(2, 9000)]) == "west feeds 2"
+  expect c.on([c.done(:west)]) == "west grabs 2999 at 3,2 to mix"
+}
+
 test "a grab that was asked for goes to a hopper that falls low" {
   var c = start([pile(3, 2, 3000, good)])
   expect c.on([request(3, 2)]) == "west grabs 3000 at 3,2 to mix"

@@ -524,6 +524,13 @@ test "whatever is asked for, the rules hold and all of the waste is burned in th
   }
 }
 
+// Whether each crane holds a load that no pile in storage has room for, so that neither is free.
+fn are_both_stuck_with_loads(site: Site, plant: Plant) -> Bool {
+  site.cranes.all(crane => site.pile_kg.all((cell, kg) => {
+    cell.is_in_trench() or kg + crane.held_kg > plant.pile_kg
+  }))
+}
+
 // Everything is on target and nothing burns, so only a request takes waste from storage.
 test "each request gets just one grab, through light grabs and stalls" (
   shape: Shape,
@@ -539,7 +546,7 @@ test "each request gets just one grab, through light grabs and stalls" (
   var simulation = Simulation.new(plant, convoy_deliveries(convoy, plant), conditions)
   var operator = Operator { wishes }, last_order_s = 0
   while not operator.wishes.is_empty()
-      or not operator.waiting.is_empty()
+      or not operator.waiting.is_empty() and not are_both_stuck_with_loads(simulation.site, plant)
       or simulation.site.now < last_order_s + 200 {
     expect simulation.site.now < 2 * day_s
     operator.ask(edit simulation, shape)

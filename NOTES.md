@@ -22,7 +22,8 @@
 8. A lock stops no work that the rest of the plant can still do.
 9. A request to mix gets one grab at most.
 10. A request that no crane can get to holds up no other work.
-11. With no request, the worker answers as it would if there were no such thing.
+11. With no request, the worker answers as it would if there were no such thing. The one exception is
+    that the refusal of an unknown `type` lists `mix` among the known ones.
 
 ## Other rules
 - The worker reads events and writes orders as lines of JSON, and has a simulated plant for trying

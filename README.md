@@ -137,9 +137,10 @@ hopper's furnace burns on until the hopper is empty. A row that's malformed or d
 begins, or a lock that's refused, fails the run with exit code 2.
 
 ## What's proved
-These hold for every plant and every run of events. They're proved of a transcript of all that the
-controller has heard and sent, and when, by the rules in src/ledger.stet. src/harms.stet says what
-must never happen without using those rules, and src/duties.stet says what can't be left undone.
+These hold for every plant and every run of events. They're proved of the controller, the part of
+the program that books events and decides what to send. Its *turn* is when it's asked for all that's
+due. The rules are in src/ledger.stet, what must never happen is in src/harms.stet, and what a turn
+can't leave undone is in src/duties.stet.
 
 **Safety**
 - A crane keeps its whole stretch until it answers that order, overdue or not, and then the column
@@ -154,8 +155,8 @@ must never happen without using those rules, and src/duties.stet says what can't
   crane has no order.
 - While it's locked, a hopper gets no new `feed` or grab, a door no new truck and a crane no new
   grab.
-- Each time that the controller gives its commands, every lock that has become safe has had its
-  `safe`. None gets a second, and those that are due together go in the order of locking.
+- By the end of a turn, every lock that has become safe has had its `safe`. None gets a second, and
+  those that are due together go in the order of locking.
 - A report lists just what's locked, in that order.
 - Whatever is locked, the duties below to feed a low hopper and to give a truck a door hold for the
   rest of the plant.
@@ -164,20 +165,20 @@ must never happen without using those rules, and src/duties.stet says what can't
 - No grab is ordered for mixing until every hopper has been read, while any reading is overdue, or
   while a hopper is below its minimum by its last reading and what it has been fed since. A grab is
   then only for a hopper, or to clear the trench.
-- Each time that the controller gives its commands, every overdue reading has had its alarm. There's
-  no alarm before a reading is overdue, and no second one until the hopper has been read again.
+- By the end of a turn, every overdue reading has had its alarm. There's no alarm before a reading
+  is overdue, and no second one until the hopper has been read again.
 - If no working crane is on its way to a low hopper, and an idle one has a clear way to it and to
-  some waste, then feeding a low hopper is the next thing ordered. A pile that's resting after a
-  light grab doesn't count, until the time that was set for it is up. Nor does a locked crane,
-  unless it holds a load and isn't yet safe.
+  some waste, the next order is a `feed` or a grab for a low hopper. That such a grab goes to a pile
+  with waste in it is only tested. A pile that's resting after a light grab doesn't count, until its
+  time is up. Nor does a locked crane, unless it holds a load and isn't yet safe.
 
 **Requests to mix.** The rules on feeding hold for these grabs too.
 - A request waits until a grab for mixing is ordered from its pile, or the books have that pile
   empty, and no longer. The pile is then owed no grab until it's asked for again.
 - If the hoppers allow mixing, and an idle, empty, unlocked crane has a clear way to a pile that's
   asked for, the next thing ordered is a `drop`, a `feed`, a `tip` or the oldest such request's
-  grab. That goes to the nearer such crane, or west on a tie, with the weight and stretch given
-  above. The controller doesn't stop giving commands while there's such a request.
+  grab. No turn ends while there's such a request.
+- That grab goes to the nearer such crane, or west on a tie, with the weight and stretch above.
 
 **Kilograms**
 - Kilograms received equal kilograms fed, held in grabs and left in the pit. Received less corrected
@@ -191,23 +192,26 @@ must never happen without using those rules, and src/duties.stet says what can't
 
 **Trucks**
 - Trucks get doors in the order that they arrived, and only where the load fits beneath, by the books.
-- Unless an unlocked hopper is low, the first truck isn't left waiting when an unlocked door where
-  it fits is free. Even with one low, it then waits only while some order or tipping is under way
-  and not yet overdue.
+- A turn doesn't leave the first truck waiting if there's a free door where it fits. A door is free
+  if it's unlocked, has no truck, and isn't above a crane or its stretch. If an unlocked hopper is
+  low, the truck may wait, but only while some order or tipping is under way and not yet overdue.
 
 **Lines in and out**
-- An event is refused just when it doesn't fit what has been said before, or asks to mix a pile
-  that the books have empty. It then changes nothing.
-- The live worker answers a line that isn't blank by booking its event or by refusing it by its
-  number, and then with the controller's commands, in order. Each such message has its command's
-  kind and all of its fields.
+- An event is refused just when it doesn't fit the plant file or what has been said before, or asks
+  to mix a pile that the books have empty. It then changes nothing.
+- The live worker either books a line that isn't blank, or refuses it by its number. Whatever the
+  controller then decides becomes messages, in order, each of the right kind and with every field.
 - Once a crane has reported a stall outside its stretch, nothing more is ordered.
 
 ### Where the proofs stop
 - They're about what's said. They rely on cranes and trucks doing as they're told, on true weights,
   readings and names, and on the start that's described above.
-- They begin at a line that has been read and end at a message, before it's written as JSON. The
-  `simulate` command shares the controller's proofs, but its own loop and its plant have none.
+- That the controller gets its turns is only tested. The live worker gives it one after each line,
+  and each second while none comes. Without them, no order, alarm or `safe` would be sent.
+- The promises to feed, to give doors and to serve requests go by the controller's own record of
+  what's overdue and which piles are resting. What goes in that record is only tested.
+- The proofs begin at a line that has been read and end at a message, before it's written as JSON.
+  The `simulate` command shares the controller's proofs, but its own loop and its plant have none.
 - They cover calls that return. Overflow, indexes and a few other conditions, such as that only a
   hopper is fed, are checked at run time, and a failure stops the program.
 
@@ -217,7 +221,8 @@ must never happen without using those rules, and src/duties.stet says what can't
   piles of up to 3 grabs, varied hoppers, stock and timeouts, are run until all of their waste is
   burned, and judged by the simulated plant's own positions and weights. They're also run with
   piles on the books that aren't really there, and with surveys after loads that weigh from nothing
-  to twice what the books were told.
+  to twice what the books were told. Mixing doesn't always end if grabs keep coming back light or
+  heavy: REVIEWS.md has two such cases.
 - That a crane moves from beneath a door that a truck needs. Every layout of doors, stuck trucks and
   cranes in 5 columns is tried, with locked cranes too.
 - That a lock stops no other work, beyond those two duties. Generated plants burn all of their waste
@@ -234,6 +239,7 @@ must never happen without using those rules, and src/duties.stet says what can't
 - That no pile ends up over `pile_kg`, and that only a heavy grab puts a hopper over `max_kg`.
 - The rest of the order of the work, and the worker's own choice of door, pile and crane.
 - When a crane or a truck becomes overdue, and which piles rest for how long.
+- That each pile of the opening stock, and of a report, is in its own cell. The totals are proved.
 - Which layers a survey changes, and which reason a refusal gives.
 - Heat values, feed quality, waits, and the text and JSON that go in and out.
 - The live worker's tasks, which carry lines in and messages out, and its clock and signals.

@@ -956,3 +956,80 @@ test "a door is given out before a request is served" with scenarios {
       + `"locked":[{"crane":"west"}]}`,
   )
 }
+
+// Twelve columns and four rows, with hoppers at 2 and 11.
+fn wide_plant(stock: [Stock]) -> Plant {
+  Plant {
+    ..small_plant(stock),
+    columns: 12,
+    rows: 4,
+    pile_kg: 30_000,
+    grab_kg: 4000,
+    doors: [4, 6, 7, 9],
+    hoppers: [2, 11].map(column => HopperPlan { column, min_kg: 6000, max_kg: 18_000 }),
+  }
+}
+
+test "a load goes to the hopper that it was grabbed for, past a nearer one" with scenarios {
+  expect_talk(
+    wide_plant([pile(10, 2, 4000, 5000)]),
+    events: [
+      `{"type":"level","hopper":11,"kg":14000}`,
+      `{"type":"level","hopper":2,"kg":6000}`,
+      `{"type":"grabbed","order":1,"kg":4000}`,
+      `{"type":"done","order":2}`,
+    ],
+    answers: [
+      `{"type":"grab","order":1,"crane":"east","column":10,"row":2,"kg":4000,"purpose":"feed",`
+        + `"rail":{"from":2,"to":13}}`,
+      `{"type":"feed","order":2,"crane":"east","column":2,"rail":{"from":2,"to":10}}`,
+      `{"type":"park","order":3,"crane":"east","column":13,"rail":{"from":2,"to":13}}`,
+    ],
+    report_end: `"balance":{"received_kg":4000,"fed_kg":4000,"in_grabs_kg":0,"in_pit_kg":0},`
+      + `"stock":[]}`,
+  )
+}
+
+test "a wet load whose hopper is locked goes to storage, not to a well-filled one" with scenarios {
+  expect_talk(
+    wide_plant([pile(10, 2, 4000, 5000)]),
+    events: [
+      `{"type":"level","hopper":11,"kg":14000}`,
+      `{"type":"level","hopper":2,"kg":6000}`,
+      `{"type":"lock","hopper":2}`,
+      `{"type":"grabbed","order":1,"kg":4000}`,
+      `{"type":"done","order":2}`,
+    ],
+    answers: [
+      `{"type":"grab","order":1,"crane":"east","column":10,"row":2,"kg":4000,"purpose":"feed",`
+        + `"rail":{"from":2,"to":13}}`,
+      `{"type":"safe","hopper":2}`,
+      `{"type":"drop","order":2,"crane":"east","column":10,"row":2,"rail":{"from":10,"to":10}}`,
+      `{"type":"park","order":3,"crane":"east","column":13,"rail":{"from":10,"to":13}}`,
+    ],
+    report_end: `"balance":{"received_kg":4000,"fed_kg":0,"in_grabs_kg":0,"in_pit_kg":4000},`
+      + `"stock":[{"column":10,"row":2,"layers":[{"kg":4000,"heat":5000}]}],`
+      + `"locked":[{"hopper":2}]}`,
+  )
+}
+
+test "a low hopper takes a load that was grabbed for another" with scenarios {
+  expect_talk(
+    wide_plant([pile(10, 2, 4000, 5000)]),
+    events: [
+      `{"type":"level","hopper":11,"kg":14000}`,
+      `{"type":"level","hopper":2,"kg":6000}`,
+      `{"type":"level","hopper":11,"kg":5000}`,
+      `{"type":"grabbed","order":1,"kg":4000}`,
+      `{"type":"done","order":2}`,
+    ],
+    answers: [
+      `{"type":"grab","order":1,"crane":"east","column":10,"row":2,"kg":4000,"purpose":"feed",`
+        + `"rail":{"from":2,"to":13}}`,
+      `{"type":"feed","order":2,"crane":"east","column":11,"rail":{"from":10,"to":11}}`,
+      `{"type":"park","order":3,"crane":"east","column":13,"rail":{"from":11,"to":13}}`,
+    ],
+    report_end: `"balance":{"received_kg":4000,"fed_kg":4000,"in_grabs_kg":0,"in_pit_kg":0},`
+      + `"stock":[]}`,
+  )
+}

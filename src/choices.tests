@@ -1,0 +1,173 @@
+// Random runs of a small, crowded plant. The worker's choices are judged by the test's own record
+// of where each load came from.
+import random
+import ./bunker { Bunker }
+import ./controller { Controller }
+import ./events {
+  Arrival, CraneName, Event, Level, OrderId, PileName, Refusal, Stall, Survey, TruckName, Weighing,
+}
+import ./hoppers { Hopper }
+import ./locks { Part }
+import ./orders { Order, Purpose, Side }
+import ./plant { Cell, Column, HopperPlan, Plant, Stock }
+import ./samples { good, pile, small_plant }
+
+const steps = 600
+const columns = 6
+const hopper_columns: List<Column> = [1, 3, 6]
+
+// These lie on both sides of the minimum, of a third of the way up, and of room for a full grab.
+const levels_kg: List<Int> = [0, 4999, 5000, 7333, 7334, 8900, 9000, 9000, 9001, 12_000, 12_000]
+
+// Most have room for a full grab and not a kilogram more, or for less.
+const piles_kg: List<Int> = [0, 2000, 6000, 6000, 6000, 7000, 9000]
+
+fn pick(edit rng: random.Rng, choices: [Int]) -> Int { choices[rng.below(choices.size)] }
+
+fn draw_plant(edit rng: random.Rng) -> Plant {
+  choices_kg = piles_kg[rng.below(piles_kg.size)..]
+  var stock = List<Stock>()
+  for column in 1..=columns {
+    for row in 1..=3 {
+      stock.push(pile(column, row, pick(edit rng, choices_kg), rng.between(6000, 14_000)))
+    }
+  }
+
+  Plant {
+    ..small_plant(stock),
+    columns,
+    pile_kg: 9000,
+    doors: [2, 4],
+    hoppers: hopper_columns.map(column => HopperPlan { column, min_kg: 5000, max_kg: 12_000 }),
+    level_timeout_s: 86_400,
+  }
+}
+
+data Grab { cell: Cell, purpose: Purpose }
+
+// `last_grabs` has the grab that any load a crane holds came from.
+data Run { rng: random.Rng, controller: Controller, last_grabs: Map<Side, Grab> = Map() }
+
+fn Run.new(seed: Int) -> Run {
+  var rng = random.new(seed)
+  var controller = Controller.new(draw_plant(edit rng))
+  for hopper in hopper_columns { controller.hear(:level(Level { hopper, kg: 12_000 })) }
+  Run { rng, controller }
+}
+
+// Half of the time, a crane that has an order carries it out. The rest can be anything.
+fn Run.draw_event(edit self) -> Event {
+  side = Side.all[@rng.below(2)]
+  crane = @controller.bunker.rail.crane(side)
+  if crane.condition is :stalled and @rng.below(3) == 0 {
+    return :recovered(CraneName { crane: side })
+  }
+
+  if crane.order is some(order) and @rng.below(2) == 0 {
+    if @rng.below(10) == 0 {
+      return :stalled(Stall { order: order.id, column: crane.column })
+    }
+
+    :grab(_, kg, _) = order.move else return :done(OrderId { order: order.id })
+    weighed_kg = pick(edit @rng, [0, kg / 2, kg, kg, kg + 1, kg + 1, kg + 200])
+    return :grabbed(Weighing { order: order.id, kg: weighed_kg })
+  }
+
+  hopper = hopper_columns[@rng.below(hopper_columns.size)]
+  part = if @rng.below(3) == 0 { Part.crane(side) } else { Part.hopper(hopper) }
+  column = @rng.between(1, columns)
+  row = @rng.between(1, 3)
+  match @rng.below(20) {
+    0 => :arrived(Arrival { truck: "{side}", kg: 3000, heat: @rng.between(6000, 14_000) })
+    1..=3 => :tipped(TruckName { truck: "{side}" })
+    4 => :lock(part.name())
+    5..=9 => :unlock(part.name())
+    10..=12 => :surveyed(Survey { column, row, kg: pick(edit @rng, piles_kg) })
+    13 => :mix(PileName { column, row })
+    else => :level(Level { hopper, kg: pick(edit @rng, levels_kg) })
+  }
+}
+
+// Returns the order that the event answers, if any. An event that's refused changes nothing.
+fn Run.hear(edit self, event: Event) -> Order? {
+  open = Side.all.filter_map(side => @controller.bunker.rail.crane(side).order)
+  @controller.hear(event) catch Refusal(_) { return none }
+  order = try open.first_where(it => @controller.bunker.rail.crane(it.crane).order is none)
+  if event is :grabbed(_) and order.move is :grab(cell, _, purpose) {
+    @last_grabs[order.crane] = Grab { cell, purpose }
+  }
+
+  order
+}
+
+fn Run.direct(edit self) -> List<Order> {
+  @controller.direct().filter_map(command => if command is :crane(order) { order } else { none })
+}
+
+fn hopper_at(bunker: Bunker, column: Column) -> Hopper {
+  bunker.hoppers.first_where(it => it.plan.column == column) else panic("only hoppers are fed")
+}
+
+fn is_low(bunker: Bunker, column: Column) -> Bool {
+  hopper_at(bunker, column).level_kg is some(kg)
+    and kg < 5000
+    and not bunker.is_locked(:hopper(column))
+}
+
+fn has_room(bunker: Bunker, column: Column, load_kg: Int) -> Bool {
+  hopper_at(bunker, column).level_kg is some(kg) and kg + load_kg <= 12_000
+}
+
+// The hopper that the crane's load was grabbed for.
+fn Run.own_hopper(self, side: Side) -> Column? {
+  if @controller.bunker.pit.held(side).kg == 0 { return none }
+  if @last_grabs.get(side)?.purpose is some(:feed(column)) { column } else { none }
+}
+
+test "a load goes to its own hopper if it can, unless another is low" (seed: u32) {
+  var run = Run.new(seed)
+  for _ in 0..steps {
+    // A simulation gives the worker all of a second's events at once.
+    for _ in 0..run.rng.between(1, 3) { _ = run.hear(run.draw_event()) }
+    before = run.controller.bunker
+    sent = run.direct()
+    for side in Side.all {
+      own = run.own_hopper(side) else continue
+      can_go = before.rail.crane(side).is_idle()
+        and not run.controller.bunker.is_halted(side)
+        and before.rail.reach(side).has(own)
+        and not before.is_locked(:hopper(own))
+        and has_room(before, own, before.pit.held(side).kg)
+      if not can_go or hopper_columns.any(it => it != own and is_low(before, it)) { continue }
+
+      // If the other crane has as good a reason to go, there may be no room for both.
+      is_outranked = sent.any(order => {
+        order.crane != side
+          and order.move is :feed(fed)
+          and (is_low(before, fed) or run.own_hopper(order.crane) == fed)
+      })
+
+      expect is_outranked or sent.any(order => order.crane == side and order.move == :feed(own))
+    }
+  }
+}
+
+test "a well-filled hopper gets no off-target load but its own, if storage has room" (seed: u32) {
+  var run = Run.new(seed)
+  for _ in 0..steps {
+    _ = run.hear(run.draw_event())
+    for order in run.direct() {
+      :feed(fed) = order.move else continue
+      bunker = run.controller.bunker
+      load = bunker.pit.held(order.crane)
+      is_well_filled = hopper_at(bunker, fed).level_kg is some(kg) and kg > 7333
+      if is_well_filled and (load.heat - good).abs() > 1000 and run.own_hopper(order.crane) != fed {
+        expect not bunker.pit.cells.any(cell => {
+          cell.row > 1
+            and bunker.rail.reach(order.crane).has(cell.column)
+            and bunker.pit.pile(cell).kg + load.kg <= bunker.plant.pile_kg
+        })
+      }
+    }
+  }
+}

@@ -24,6 +24,8 @@
 10. A request that no crane can get to holds up no other work.
 11. With no request, the worker answers as it would if there were no such thing. The one exception is
     that the refusal of an unknown `type` lists `mix` among the known ones.
+12. A load that was grabbed for a hopper goes nowhere else while it can go there, unless another
+    hopper is low.
 
 ## Other rules
 - The worker reads events and writes orders as lines of JSON, and has a simulated plant for trying
@@ -57,7 +59,10 @@
 - A hopper isn't fed before its first reading, and nothing is mixed until each unlocked one has had
   one.
 - A hopper that's over a third of the way from its minimum to its maximum only gets new grabs that
-  are on target.
+  are on target. It still gets a load that was grabbed for it. Any other off-target load goes to it
+  only if the crane can't put that in storage.
+- A load that can't go to the hopper that it was grabbed for goes to the nearest other that has
+  room and wants it, or else to storage.
 - Nothing is mixed unasked while a truck waits, unless every door is locked, or is above or behind a
   crane that's safe.
 - A truck gets the free door with least waste beneath it. One whose load exceeds `pile_kg` is

@@ -3,9 +3,9 @@ import ./events { Arrival, Departure, Event, PileName, Refusal, Stall, Survey }
 import ./hoppers { Hopper }
 import ./ledger { Ledger, booked_kg, books }
 import ./locks { Lock, Part }
-import ./orders { Order, Side }
+import ./orders { Order, Purpose, Side }
 import ./pit { Pit }
-import ./plant { Cell, Plant }
+import ./plant { Cell, Column, Plant }
 import ./rail { Rail }
 import ./trucks { Gate, Truck }
 import ./waste { Load }
@@ -23,6 +23,9 @@ pub data Counts {
   stalls: Int = 0,
 }
 
+// The grab that a load came from.
+pub data Origin { cell: Cell, purpose: Purpose }
+
 pub data Bunker {
   plant: Plant,
   pit: Pit,
@@ -31,8 +34,8 @@ pub data Bunker {
   gate: Gate = Gate {},
   // Seconds since the start.
   now: Int = 0,
-  // The cranes whose loads were grabbed for a hopper.
-  carrying_feed: Set<Side> = Set(),
+  // For each crane that holds a load.
+  origins: Map<Side, Origin> = Map(),
   resting_until: Map<Cell, Int> = Map(),
   // The piles whose last grab brought up next to nothing.
   missed: Set<Cell> = Set(),
@@ -149,6 +152,11 @@ pub fn Bunker.unreported_silence(self) -> Int? {
   @hoppers.find_where(hopper => @is_reading_overdue(hopper) and not hopper.is_silence_reported)
 }
 
+// The hopper that the crane's load was grabbed for.
+pub fn Bunker.intended_hopper(self, side: Side) -> Column? {
+  if @origins.get(side)?.purpose is some(:feed(column)) { column } else { none }
+}
+
 fn Bunker.hopper_at(self, column: Int) -> Int? {
   @hoppers.find_where(hopper => hopper.plan.column == column)
 }
@@ -209,7 +217,7 @@ fn Bunker.book_grab(edit self, order: Order, kg: Size) {
   }
 
   @rail.stop(order.crane, cell.column, :working)
-  if kg > 0 and purpose is :feed(_) { @carrying_feed.add(order.crane) }
+  if kg > 0 { @origins[order.crane] = Origin { cell, purpose } }
   match purpose {
     :clear => @counts.clear_grabs += 1
     :mix => @counts.mix_grabs += 1
@@ -247,7 +255,7 @@ fn Bunker.book_done(edit self, order: Order) {
     :park(_) => {}
   }
 
-  if @pit.held(order.crane).kg == 0 { @carrying_feed.swap_remove(order.crane) }
+  if @pit.held(order.crane).kg == 0 { @origins.swap_remove(order.crane) }
   @rail.stop(order.crane, order.move.column(), :working)
 }
 

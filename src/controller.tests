@@ -296,6 +296,38 @@ test "a well-filled hopper passes up waste that's off target" {
   expect c.on([level(2, 7333)]) == "west grabs 3000 at 2,2 to feed(2)"
 }
 
+test "a load goes to its own hopper, even if that's well filled by now" {
+  var c = start([pile(6, 2, 3000, wet)])
+  expect c.on([level(2, 7333)]) == "east grabs 3000 at 6,2 to feed(2)"
+  expect c.on([level(2, 9000), level(7, 5000), c.grabbed(:east, 3000)]) == "east feeds 2"
+}
+
+test "a wet load that its own hopper can't take goes to another only if that can't wait" {
+  (other_kg, said) = each((7333, "west feeds 7"), (7334, "west drops at 2,2"))
+  var c = start([pile(2, 2, 3000, wet)])
+  expect c.on([level(2, 5000)]) == "west grabs 3000 at 2,2 to feed(2)"
+  expect c.on([level(2, 9001), level(7, other_kg), c.grabbed(:west, 3000)]) == said
+}
+
+test "a wet load goes to a well-filled hopper if storage has no room for it" {
+  var c = start(with_full_storage(pile(2, 1, 3000, wet)).map(it => {
+    if it.row == 1 { it } else { pile(it.column, it.row, 17_001, 1000) }
+  }))
+
+  expect c.on([level(2, 5000)]) == "west grabs 3000 at 2,1 to feed(2)"
+  expect c.on([level(2, 9001), level(7, 9000), c.grabbed(:west, 3000)]) == "west feeds 7"
+}
+
+test "a drop doesn't cut the other crane off from its load's hopper" {
+  var c = start([pile(1, 1, 3000, wet), pile(2, 2, 3000, dry), pile(8, 2, 3000, good)])
+  expect c.at(0) == "west grabs 3000 at 1,1 to clear"
+  expect c.on([c.stalled(:west, 1), level(2, 9000)]) == "east grabs 3000 at 8,2 to feed(2)"
+  expect c.on([recovered(:west)]) == "west grabs 3000 at 1,1 to clear"
+
+  // The dry pile at column 2 is the best place for west's load.
+  expect c.on([c.grabbed(:west, 3000), c.grabbed(:east, 3000)]) == "east feeds 2; west drops at 1,2"
+}
+
 test "nothing is mixed until every hopper has been read" {
   var c = Controller.new(small_plant(unmixed))
   expect c.on([level(2, 12_000)]) == ""

@@ -165,23 +165,68 @@ fn could_feed_later(bunker: Bunker, crane: Side, hopper: Hopper) -> Bool {
   jobs.feed(bunker, crane, reach, hopper) is not none
 }
 
-// A load goes to a hopper if it was grabbed for one, or if storage has no room for it.
 fn unload(bunker: Bunker) -> Job? {
   claim if result is some(job) { is_safe(bunker, job) and not job.move.is_mixing() }
   claim if result is some(job) { job.move is :drop(_) | :feed(_) }
 
-  cheapest(bunker, loaded_cranes(bunker), (crane, reach) => {
-    to_storage = jobs.store(bunker, crane, reach)
-    to_hopper = unserved_hoppers(bunker)
-      .filter(hopper => hopper.can_take(bunker.pit.held(crane).kg))
-      .filter_map(hopper => jobs.feed(bunker, crane, reach, hopper))
-      .min_by(job => job.cost)
-    if bunker.carrying_feed.has(crane) {
-      to_hopper else to_storage
-    } else {
-      to_storage else to_hopper
+  cheapest(bunker, loaded_cranes(bunker), (crane, _) => {
+    if deliver(bunker, crane) is some(delivery) { return delivery }
+    job = try put_elsewhere(bunker, crane)
+
+    // If this would get between the other crane and its hopper, that one goes first.
+    if deliver(bunker, crane.other()) is some(other) and other.stretch.has(job.move.column()) {
+      return none
     }
+
+    job
   })
+}
+
+fn hoppers_with_room(bunker: Bunker, crane: Side) -> List<Hopper> {
+  claim every hopper in result { bunker.is_in_service(hopper) }
+
+  unserved_hoppers(bunker).filter(hopper => hopper.can_take(bunker.pit.held(crane).kg))
+}
+
+// Takes the crane's load to the hopper that it was grabbed for, if it can go there now.
+fn deliver(bunker: Bunker, crane: Side) -> Job? {
+  claim if result is some(job) { is_safe(bunker, job) and job.move is :feed(_) }
+
+  if not loaded_cranes(bunker).has(crane) { return none }
+  column = try bunker.intended_hopper(crane)
+  feed_one_of(
+    bunker,
+    crane,
+    hoppers_with_room(bunker, crane).filter(it => it.plan.column == column),
+  )
+}
+
+// A load that was grabbed for a hopper goes to another that wants it. Failing that, a load goes to
+// storage, or if that has no room, to any hopper that has.
+fn put_elsewhere(bunker: Bunker, crane: Side) -> Job? {
+  claim if result is some(job) and loaded_cranes(bunker).has(crane) {
+    is_safe(bunker, job) and job.move is :drop(_) | :feed(_)
+  }
+
+  with_room = hoppers_with_room(bunker, crane)
+  is_on_target = bunker.plant.is_on_target(bunker.pit.held(crane).heat)
+  if bunker.intended_hopper(crane) is not none {
+    willing = with_room.filter(hopper => is_on_target or not hopper.can_wait())
+    if feed_one_of(bunker, crane, willing) is some(job) { return job }
+  }
+
+  jobs.store(bunker, crane, bunker.rail.reach(crane)) else feed_one_of(bunker, crane, with_room)
+}
+
+fn feed_one_of(bunker: Bunker, crane: Side, hoppers: [Hopper]) -> Job? {
+  claim if result is some(job)
+      and loaded_cranes(bunker).has(crane)
+      and every hopper in hoppers { bunker.is_in_service(hopper) } {
+    is_safe(bunker, job) and job.move is :feed(_)
+  }
+
+  reach = bunker.rail.reach(crane)
+  hoppers.filter_map(hopper => jobs.feed(bunker, crane, reach, hopper)).min_by(job => job.cost)
 }
 
 // Of the free doors where the first truck's load fits, the one with least waste beneath it.

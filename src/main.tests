@@ -1033,3 +1033,39 @@ test "a low hopper takes a load that was grabbed for another" with scenarios {
       + `"stock":[]}`,
   )
 }
+
+test "no door opens in the way of a parking crane that an empty hopper needs" with scenarios {
+  expect_talk(
+    Plant {
+      ..wide_plant([pile(5, 2, 20_000, good)]),
+      doors: [4, 6],
+      locked: [PartName { crane: :east }],
+    },
+    events: [
+      `{"type":"level","hopper":2,"kg":14000}`,
+      `{"type":"arrived","truck":"A","kg":9000,"heat":9000}`,
+      `{"type":"arrived","truck":"B","kg":9000,"heat":10000}`,
+      `{"type":"grabbed","order":1,"kg":4000}`,
+      `{"type":"level","hopper":11,"kg":0}`,
+      `{"type":"done","order":2}`,
+      `{"type":"done","order":3}`,
+      `{"type":"tipped","truck":"A"}`,
+      `{"type":"grabbed","order":4,"kg":4000}`,
+    ],
+    answers: [
+      `{"type":"safe","crane":"east"}`,
+      `{"type":"grab","order":1,"crane":"west","column":5,"row":2,"kg":4000,"purpose":"feed",`
+        + `"rail":{"from":0,"to":5}}`,
+      `{"type":"tip","truck":"A","door":6}`,
+      `{"type":"feed","order":2,"crane":"west","column":2,"rail":{"from":2,"to":5}}`,
+      `{"type":"park","order":3,"crane":"west","column":0,"rail":{"from":0,"to":2}}`,
+      `{"type":"grab","order":4,"crane":"west","column":5,"row":2,"kg":4000,"purpose":"feed",`
+        + `"rail":{"from":0,"to":11}}`,
+      `{"type":"feed","order":5,"crane":"west","column":11,"rail":{"from":5,"to":11}}`,
+      `{"type":"tip","truck":"B","door":4}`,
+    ],
+    report_end: `"balance":{"received_kg":29000,"fed_kg":4000,"in_grabs_kg":4000,"in_pit_kg":21000},`
+      + `"stock":[{"column":5,"row":2,"layers":[{"kg":12000,"heat":10000}]},{"column":6,"row":1,`
+      + `"layers":[{"kg":9000,"heat":9000}]}],"locked":[{"crane":"east"}]}`,
+  )
+}

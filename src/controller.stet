@@ -3,7 +3,7 @@
 import ./bunker { Bunker }
 import ./duties {
   feeds_a_low_hopper, grants_a_request, neglects_a_request, hides_a_safe, hides_a_silence,
-  is_locked, neglects_a_hopper, neglects_a_truck, strands_a_truck,
+  is_locked, keeps_a_hopper_waiting, neglects_a_hopper, neglects_a_truck, strands_a_truck,
 }
 import ./events { Event, Refusal }
 import ./ledger { Remark, books, heard, keeps_rules, replay }
@@ -206,6 +206,11 @@ fn Controller.start_next(edit self) -> Command? {
 
   claim if neglects_a_hopper(old @bunker) {
     result is some(:crane(order)) and feeds_a_low_hopper(old @bunker, order.move)
+  }
+
+  claim if keeps_a_hopper_waiting(old @bunker) and result is some(command) {
+    command is :crane(order)
+      and if order.move is :grab(_, _, _) { feeds_a_low_hopper(old @bunker, order.move) }
   }
 
   claim if neglects_a_request(old @bunker) {

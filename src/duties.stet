@@ -60,6 +60,29 @@ pub spec fn could_feed(bunker: Bunker, side: Side, hopper: Hopper) -> Bool {
       })
 }
 
+// Whether a low hopper waits for a crane that has no other work, and whose way will clear.
+pub spec fn keeps_a_hopper_waiting(bunker: Bunker) -> Bool {
+  any hopper in bunker.hoppers {
+    is_unserved_and_low(bunker, hopper)
+      and (could_feed_soon(bunker, :west, hopper) or could_feed_soon(bunker, :east, hopper))
+  }
+}
+
+pub spec fn could_feed_soon(bunker: Bunker, side: Side, hopper: Hopper) -> Bool {
+  crane = bunker.rail.crane(side)
+  is_other_halted = books(bunker).is_halted(side.other())
+  (if crane.order is some(order) { order.move is :park(_) })
+    and crane.condition is :working
+    and not books(bunker).is_halted(side)
+    and bunker.rail.will_way_clear(side, hopper.plan.column, is_other_halted)
+    and (bunker.pit.held(side).kg > 0
+      or not is_locked(bunker, :crane(side)) and any at, cell in bunker.pit.cells {
+        bunker.pit.piles[at].kg > 0
+          and not bunker.resting_until.has(cell)
+          and bunker.rail.will_way_clear(side, cell.column, is_other_halted)
+      })
+}
+
 // Whether the first truck in the queue could have a door, with no hopper low to excuse its wait.
 pub spec fn neglects_a_truck(bunker: Bunker) -> Bool {
   not bunker.hoppers.any(hopper => is_low(bunker, hopper)) and has_door_for_first_truck(bunker)

@@ -1,9 +1,10 @@
 // Decides what comes next. It only reads the bunker.
 import ./bunker { Bunker }
 import ./duties {
-  could_feed, could_grab, feeds_a_low_hopper, grants_a_request, hoppers_allow_mixing,
-  is_within_reach, nearer_crane, neglects_a_request, has_door_for_first_truck, is_bound_for,
-  is_neglected, is_unserved_and_low, neglects_a_hopper, neglects_a_truck, strands_a_truck,
+  could_feed, could_feed_soon, could_grab, keeps_a_hopper_waiting, feeds_a_low_hopper,
+  grants_a_request, hoppers_allow_mixing, is_within_reach, nearer_crane, neglects_a_request,
+  has_door_for_first_truck, is_bound_for, is_neglected, is_unserved_and_low, neglects_a_hopper,
+  neglects_a_truck, strands_a_truck,
 }
 import ./hoppers { Hopper }
 import ./jobs { Job }
@@ -40,6 +41,11 @@ pub fn next_step(bunker: Bunker) -> Step? {
   // A low hopper comes before all other work.
   claim if neglects_a_hopper(bunker) {
     result is some(:send(job)) and feeds_a_low_hopper(bunker, job.move)
+  }
+
+  // While it waits for a crane's way to clear, no door opens and no other grab begins.
+  claim if keeps_a_hopper_waiting(bunker) and result is some(step) {
+    step is :send(job) and if job.move is :grab(_, _, _) { feeds_a_low_hopper(bunker, job.move) }
   }
 
   claim if neglects_a_truck(bunker) or strands_a_truck(bunker) { result is not none }
@@ -144,6 +150,8 @@ fn is_low_hopper_cut_off(bunker: Bunker) -> Bool {
     neglects_a_hopper(bunker) or can_a_crane_retreat(bunker)
   }
 
+  claim if keeps_a_hopper_waiting(bunker) { result }
+
   unserved_hoppers(bunker).any(
     hopper => hopper.is_low()
       and idle_cranes(bunker).any(crane => could_feed_later(bunker, crane, hopper))
@@ -159,6 +167,8 @@ fn could_feed_later(bunker: Bunker, crane: Side, hopper: Hopper) -> Bool {
       and not can_a_crane_retreat(bunker) {
     could_feed(bunker, crane, hopper)
   }
+
+  claim if is_unserved_and_low(bunker, hopper) and could_feed_soon(bunker, crane, hopper) { result }
 
   if bunker.pit.held(crane).kg == 0 and bunker.is_locked(:crane(crane)) { return false }
   reach = bunker.rail.eventual_reach(crane, bunker.is_halted(crane.other()))
@@ -307,6 +317,7 @@ fn mix(bunker: Bunker) -> Job? {
 
 fn park(bunker: Bunker, avoiding: [Column]) -> Job? {
   claim if result is some(job) { is_safe(bunker, job) and not job.move.is_mixing() }
+  claim if result is some(job) { job.move is :park(_) }
   claim if avoiding.is_empty() and can_a_crane_retreat(bunker) { result is not none }
 
   cheapest(bunker, idle_cranes(bunker), (crane, reach) => jobs.park(bunker, crane, reach, avoiding))

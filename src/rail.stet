@@ -97,6 +97,28 @@ pub spec fn Rail.is_way_clear(self, side: Side, column: Int) -> Bool {
     }
 }
 
+// Whether the crane could go to the column once the trucks that are on time have gone, and the
+// other crane has drawn back as far as it will.
+pub spec fn Rail.will_way_clear(self, side: Side, column: Int, is_other_halted: Bool) -> Bool {
+  start = @crane(side).column
+  other = @crane(side.other())
+  will_other_move = other.condition is :working and not is_other_halted
+  0 < column < @east_bay
+    and (will_other_move
+      or if side is :west { column < other.stretch().from } else { other.stretch().to < column })
+    and every tip in @tipping {
+      // The other crane needs a column short of a stuck truck that's behind it.
+      if tip.is_overdue {
+        (tip.door < min(start, column) or max(start, column) < tip.door)
+          and if side is :west {
+            not (other.column < tip.door <= column + 1)
+          } else {
+            not (column - 1 <= tip.door < other.column)
+          }
+      }
+    }
+}
+
 // No crane is at work and no truck is tipping, apart from those that are overdue.
 pub spec fn Rail.is_at_a_standstill(self) -> Bool {
   (@west.order is none or @west.condition is not :working)
@@ -131,6 +153,10 @@ pub fn Rail.eventual_reach(self, side: Side, is_other_halted: Bool = false) -> S
     }
   }
 
+  claim every column: Int {
+    if @will_way_clear(side, column, is_other_halted) { result.has(column) }
+  }
+
   other = @crane(side.other())
   obstacle = if other.condition is :working and not is_other_halted {
     Stretch.at(@farthest_retreat(side.other()))
@@ -154,6 +180,14 @@ fn Rail.short_of_overdue_trucks(self, side: Side, stretch: Stretch) -> Stretch {
     if tip.is_overdue {
       if tip.door < @crane(side).column { tip.door < result.from } else { result.to < tip.door }
     }
+  }
+
+  claim result.from == stretch.from or any tip in @tipping {
+    tip.is_overdue and tip.door < @crane(side).column and result.from == tip.door + 1
+  }
+
+  claim result.to == stretch.to or any tip in @tipping {
+    tip.is_overdue and tip.door >= @crane(side).column and result.to == tip.door - 1
   }
 
   var reach = stretch

@@ -54,8 +54,9 @@
   on its way puts off its `safe`.
 - A crane parks as near to its bay as it can, but makes way for a truck that's waiting for the door
   above it.
-- While a tipping truck or the other crane keeps an idle crane from a low hopper, no door opens and
-  no other grab begins. A stalled, overdue or safe crane, or an overdue truck, isn't waited for.
+- While a tipping truck or the other crane keeps an idle or parking crane from a low hopper, no door
+  opens and no other grab begins. That lasts until a parking crane has parked, even if its way has
+  cleared meanwhile. A stalled, overdue or safe crane, or an overdue truck, isn't waited for.
 - A hopper isn't fed before its first reading, and nothing is mixed until each unlocked one has had
   one.
 - A hopper that's over a third of the way from its minimum to its maximum only gets new grabs that

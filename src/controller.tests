@@ -263,6 +263,31 @@ test "a truck that's stuck at its door doesn't hold up the others for good" {
   expect c.at(901) == "A is overdue; B tips at 5"
 }
 
+// West is on its way to its bay, and truck A keeps it from hopper 7, which is empty.
+fn parking_behind_a_truck() -> Controller {
+  var c = start([pile(3, 2, 9000, good)])
+  expect c.on([lock(:crane(:east)), level(2, 9000), arrived("A", 0), lock(:door(4))])
+    == "east is safe; door 4 is safe; A tips at 5; west grabs 3000 at 3,2 to feed(2)"
+  expect c.on([c.grabbed(:west, 3000)]) == "west feeds 2"
+  expect c.on([level(7, 0), c.done(:west), unlock(:door(4)), arrived("B", 0)]) == "west parks at 0"
+  c
+}
+
+test "a truck waits for a parking crane that a low hopper needs, even once its way is clear" {
+  var c = parking_behind_a_truck()
+  expect c.on([tipped("A")]) == ""
+  expect c.on([c.done(:west)]) == "west grabs 3000 at 3,2 to feed(7)"
+}
+
+test "a truck doesn't wait for a parking crane that's overdue, or locked and empty" {
+  var c = parking_behind_a_truck()
+  expect c.at(300) == ""
+  expect c.at(301) == "west is overdue; B tips at 4"
+
+  c = parking_behind_a_truck()
+  expect c.on([lock(:crane(:west))]) == "B tips at 4"
+}
+
 test "a crane that a truck has shut in doesn't park beneath the door that the next one needs" {
   var c = start([pile(8, 2, 3000, good)])
   expect c.on([level(2, 4000)]) == "east grabs 3000 at 8,2 to feed(2)"

@@ -144,7 +144,8 @@ fn feed_low_hopper(bunker: Bunker) -> Job? {
   none
 }
 
-// Whether an idle crane could feed a low hopper, but for a tipping truck or the other crane.
+// Whether a crane with no other work could feed a low hopper, but for a tipping truck, the other
+// crane or its own order to park.
 fn is_low_hopper_cut_off(bunker: Bunker) -> Bool {
   claim if result and strands_a_truck(bunker) {
     neglects_a_hopper(bunker) or can_a_crane_retreat(bunker)
@@ -152,13 +153,12 @@ fn is_low_hopper_cut_off(bunker: Bunker) -> Bool {
 
   claim if keeps_a_hopper_waiting(bunker) { result }
 
-  unserved_hoppers(bunker).any(
-    hopper => hopper.is_low()
-      and idle_cranes(bunker).any(crane => could_feed_later(bunker, crane, hopper))
-  )
+  cranes = idle_cranes(bunker) + Side.all.filter(side => bunker.rail.crane(side).is_parking())
+  unserved_hoppers(bunker)
+    .any(hopper => hopper.is_low() and cranes.any(crane => could_feed_later(bunker, crane, hopper)))
 }
 
-// Whether the idle crane could feed the hopper, once all that will move has got out of its way.
+// Whether the crane could feed the hopper, once all that will move has got out of its way.
 fn could_feed_later(bunker: Bunker, crane: Side, hopper: Hopper) -> Bool {
   claim if result
       and bunker.rail.crane(crane).is_idle()

@@ -16,6 +16,11 @@ pub fn Crane.stretch(self) -> Stretch {
 
 pub fn Crane.is_idle(self) -> Bool { @order is none and @condition is :working }
 
+// One that's overdue doesn't count.
+pub fn Crane.is_parking(self) -> Bool {
+  @order is some(order) and order.move is :park(_) and @condition is :working
+}
+
 // Whether the column is on the crane's way. The claims use this in place of its stretch.
 spec fn passes(crane: Crane, column: Int) -> Bool {
   goal = if crane.order is some(order) { order.move.column() } else { crane.column }

@@ -1069,3 +1069,66 @@ test "no door opens in the way of a parking crane that an empty hopper needs" wi
       + `"layers":[{"kg":9000,"heat":9000}]}],"locked":[{"crane":"east"}]}`,
   )
 }
+
+test "a pile whose heavy load went back on it isn't chosen for mixing again" with scenarios {
+  expect_talk(
+    wide_plant([pile(2, 2, 20_000, 7000), pile(3, 2, 26_000, 12_000)]),
+    events: [
+      `{"type":"level","hopper":2,"kg":18000}`,
+      `{"type":"level","hopper":11,"kg":18000}`,
+      `{"type":"grabbed","order":1,"kg":4001}`,
+      `{"type":"done","order":2}`,
+      `{"type":"grabbed","order":3,"kg":4001}`,
+      `{"type":"done","order":4}`,
+      `{"type":"grabbed","order":5,"kg":4001}`,
+      `{"type":"done","order":6}`,
+    ],
+    answers: [
+      `{"type":"grab","order":1,"crane":"west","column":2,"row":2,"kg":4000,"purpose":"mix",`
+        + `"rail":{"from":0,"to":3}}`,
+      `{"type":"drop","order":2,"crane":"west","column":2,"row":2,"rail":{"from":2,"to":2}}`,
+      `{"type":"grab","order":3,"crane":"west","column":3,"row":2,"kg":4000,"purpose":"mix",`
+        + `"rail":{"from":2,"to":3}}`,
+      `{"type":"drop","order":4,"crane":"west","column":2,"row":2,"rail":{"from":2,"to":3}}`,
+      `{"type":"grab","order":5,"crane":"west","column":3,"row":2,"kg":4000,"purpose":"mix",`
+        + `"rail":{"from":2,"to":3}}`,
+      `{"type":"drop","order":6,"crane":"west","column":2,"row":2,"rail":{"from":2,"to":3}}`,
+      `{"type":"park","order":7,"crane":"west","column":0,"rail":{"from":0,"to":2}}`,
+    ],
+    report_end: `"balance":{"received_kg":46000,"fed_kg":0,"in_grabs_kg":0,"in_pit_kg":46000},`
+      + `"stock":[{"column":2,"row":2,"layers":[{"kg":11999,"heat":7000},{"kg":4001,"heat":7000},`
+      + `{"kg":4001,"heat":9500},{"kg":8001,"heat":10750}]},{"column":3,"row":2,`
+      + `"layers":[{"kg":17998,"heat":12000}]}]}`,
+  )
+}
+
+test "a hopper that had no room for its load isn't topped up until its level changes"
+    with scenarios {
+  expect_talk(
+    wide_plant([pile(2, 2, 20_000, good)]),
+    events: [
+      `{"type":"level","hopper":11,"kg":18000}`,
+      `{"type":"level","hopper":2,"kg":14000}`,
+      `{"type":"grabbed","order":1,"kg":4001}`,
+      `{"type":"done","order":2}`,
+      `{"type":"done","order":3}`,
+      `{"type":"level","hopper":2,"kg":14000}`,
+      `{"type":"arrived","truck":"A","kg":9000,"heat":10000}`,
+      `{"type":"level","hopper":2,"kg":13900}`,
+      `{"type":"grabbed","order":4,"kg":4001}`,
+    ],
+    answers: [
+      `{"type":"grab","order":1,"crane":"west","column":2,"row":2,"kg":4000,"purpose":"feed",`
+        + `"rail":{"from":0,"to":2}}`,
+      `{"type":"drop","order":2,"crane":"west","column":2,"row":2,"rail":{"from":2,"to":2}}`,
+      `{"type":"park","order":3,"crane":"west","column":0,"rail":{"from":0,"to":2}}`,
+      `{"type":"tip","truck":"A","door":4}`,
+      `{"type":"grab","order":4,"crane":"west","column":2,"row":2,"kg":4000,"purpose":"feed",`
+        + `"rail":{"from":0,"to":2}}`,
+      `{"type":"feed","order":5,"crane":"west","column":2,"rail":{"from":2,"to":2}}`,
+    ],
+    report_end: `"balance":{"received_kg":20000,"fed_kg":0,"in_grabs_kg":4001,"in_pit_kg":15999},`
+      + `"stock":[{"column":2,"row":2,"layers":[{"kg":11999,"heat":10000},{"kg":4000,`
+      + `"heat":10000}]}]}`,
+  )
+}

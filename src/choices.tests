@@ -171,3 +171,96 @@ test "a well-filled hopper gets no off-target load but its own, if storage has r
     }
   }
 }
+
+// The pile that this `drop` put a load back on, if that's where the load came from.
+fn Run.put_back(self, order: Order) -> Grab? {
+  grab = try @last_grabs.get(order.crane)
+  if order.move == :drop(grab.cell) { grab } else { none }
+}
+
+test "a pile that got its own load back is only mixed on request, until its weight changes" (
+  seed: u32,
+) {
+  var run = Run.new(seed), futile_kg = Map<Cell, Int>()
+  for _ in 0..steps {
+    event = run.draw_event()
+    answered = run.hear(event)
+    bunker = run.controller.bunker
+    if event is :done(_)
+        and answered is some(order)
+        and run.put_back(order) is some(Grab { cell, purpose: :mix }) {
+      futile_kg[cell] = bunker.pit.pile(cell).kg
+    }
+
+    futile_kg.retain((cell, kg) => bunker.pit.pile(cell).kg == kg)
+    for order in run.direct() {
+      if order.move is :grab(cell, _, :mix) {
+        expect bunker.requests.has(cell) or not futile_kg.has(cell)
+      }
+    }
+  }
+}
+
+// Notes the level of the hopper that the crane's load was grabbed for, if the load doesn't fit.
+fn Run.note_misfit(self, side: Side, edit levels: Map<Column, Size?>) {
+  own = @own_hopper(side) else return
+  if not has_room(@controller.bunker, own, @controller.bunker.pit.held(side).kg) {
+    levels[own] = hopper_at(@controller.bunker, own).level_kg
+  }
+}
+
+test "a hopper that had no room for its load isn't topped up at that level" (seed: u32) {
+  var run = Run.new(seed), misfit_at = Map<Column, Size?>()
+  for _ in 0..steps {
+    event = run.draw_event()
+    if run.hear(event) is some(order) and event is :grabbed(_) {
+      run.note_misfit(order.crane, edit misfit_at)
+    }
+
+    bunker = run.controller.bunker
+    misfit_at.retain((column, kg) => hopper_at(bunker, column).level_kg == kg)
+    for order in run.direct() {
+      match order.move {
+        :grab(_, _, :feed(column)) => expect is_low(bunker, column) or not misfit_at.has(column)
+        :drop(_) | :feed(_) => run.note_misfit(order.crane, edit misfit_at)
+        :grab(_, _, :clear | :mix) | :park(_) => {}
+      }
+    }
+  }
+}
+
+// Lighter grabs than these need more than a day for the work itself.
+type GrabPercent = Int where 50 <= it <= 110
+
+// After a busy spell, the plant does nothing but answer orders, in 30 s each.
+test "the cranes come to rest, if every grab is light or heavy by the same share" (
+  seed: u32,
+  percent: GrabPercent,
+  extra_kg: u8,
+) {
+  var run = Run.new(seed)
+  for _ in 0..50 {
+    _ = run.hear(run.draw_event())
+    _ = run.direct()
+  }
+
+  var quiet_s = 0
+  while quiet_s < 1000 {
+    expect run.controller.bunker.now < 80_000
+    run.controller.advance(run.controller.bunker.now + 30)
+    quiet_s += 30
+    for side in Side.all {
+      order = run.controller.bunker.rail.crane(side).order else continue
+      quiet_s = 0
+      run.controller.hear(
+        if order.move is :grab(_, kg, _) {
+          :grabbed(Weighing { order: order.id, kg: (kg * percent).ceil_div(100) + extra_kg })
+        } else {
+          :done(OrderId { order: order.id })
+        }
+      )
+    }
+
+    _ = run.direct()
+  }
+}

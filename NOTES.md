@@ -26,6 +26,8 @@
     that the refusal of an unknown `type` lists `mix` among the known ones.
 12. A load that was grabbed for a hopper goes nowhere else while it can go there, unless another
     hopper is low.
+13. While nothing else changes, no grab whose load was put back is repeated unasked.
+14. A low hopper is fed first, from any pile that isn't resting.
 
 ## Other rules
 - The worker reads events and writes orders as lines of JSON, and has a simulated plant for trying
@@ -72,6 +74,12 @@
 - A grab is light if it's under three quarters of what was ordered. Its pile is then left alone for
   two minutes, or until new waste lands on it. A survey doesn't change that. A request gets its grab
   anyway, and that grab starts or ends a rest only as any other would.
+- Once a load that was grabbed for mixing, asked for or not, has gone back on its own pile, the
+  worker doesn't choose that pile for mixing until its weight changes, even if only for a while. It
+  can still be fed from, dropped on or asked for.
+- A hopper that had no room for the load that was grabbed for it, when that was weighed or was sent
+  elsewhere, isn't topped up until its level changes. A feed, a different reading or an unlock does
+  that. If it's low, it's fed anyway.
 - Piles that yield under a tenth twice running are tried again one at a time, with two minutes and
   the time of a grab between them. So the more there are, the longer each one rests.
 - A grab that outweighs its pile takes the rest from the nearest piles.

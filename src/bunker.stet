@@ -39,6 +39,8 @@ pub data Bunker {
   resting_until: Map<Cell, Int> = Map(),
   // The piles whose last grab brought up next to nothing.
   missed: Set<Cell> = Set(),
+  // The piles that got their own load back from mixing, with the weight that they've had since.
+  put_back_kg: Map<Cell, Size> = Map(),
   // In the order of locking.
   locks: List<Lock> = [],
   // The piles that the operator wants mixed, oldest first.
@@ -96,6 +98,7 @@ pub fn Bunker.apply(edit self, event: Event) {
   }
 
   @end_empty_requests()
+  @put_back_kg.retain((cell, kg) => @pit.pile(cell).kg == kg)
 }
 
 // This looks at every request, since a heavy grab can empty piles that it wasn't sent to.
@@ -155,6 +158,16 @@ pub fn Bunker.unreported_silence(self) -> Int? {
 // The hopper that the crane's load was grabbed for.
 pub fn Bunker.intended_hopper(self, side: Side) -> Column? {
   if @origins.get(side)?.purpose is some(:feed(column)) { column } else { none }
+}
+
+// Notes if the crane's load doesn't fit the hopper that it was grabbed for, since the next grab
+// would likely weigh as much.
+pub fn Bunker.note_misfit(edit self, side: Side) {
+  claim books(self) == books(old self)
+
+  column = @intended_hopper(side) else return
+  at = @hopper_at(column) else panic("only hoppers are fed")
+  if not @hoppers[at].can_take(@pit.held(side).kg) { @hoppers[at].has_turned_load_away = true }
 }
 
 fn Bunker.hopper_at(self, column: Int) -> Int? {
@@ -218,6 +231,7 @@ fn Bunker.book_grab(edit self, order: Order, kg: Size) {
 
   @rail.stop(order.crane, cell.column, :working)
   if kg > 0 { @origins[order.crane] = Origin { cell, purpose } }
+  @note_misfit(order.crane)
   match purpose {
     :clear => @counts.clear_grabs += 1
     :mix => @counts.mix_grabs += 1
@@ -246,6 +260,9 @@ fn Bunker.book_done(edit self, order: Order) {
     :drop(cell) => {
       @pit.drop(order.crane, cell, @plant.grab_kg)
       @resting_until.swap_remove(cell)
+      if @origins.get(order.crane) == Origin { cell, purpose: :mix } {
+        @put_back_kg[cell] = @pit.pile(cell).kg
+      }
     }
     :feed(column) => {
       at = @hopper_at(column) else panic("only hoppers are fed")

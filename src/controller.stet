@@ -246,6 +246,9 @@ fn Controller.start_next(edit self) -> Command? {
 
       @bunker.rail.send(order)
       if job.move is :grab(cell, _, :mix) { @bunker.requests.retain(asked => asked != cell) }
+
+      // The hopper may have filled up since the grab, while the crane was stalled.
+      if job.move is :drop(_) | :feed(_) { @bunker.note_misfit(job.crane) }
       :crane(order)
     }
     :open(door) => {

@@ -221,6 +221,57 @@ test "wet waste is mixed with dry, until that's no more use" {
   expect c.bunker.pit.pile(Cell { column: 3, row: 2 }).top(3000).heat == 9500
 }
 
+// The wet pile's load has just gone back on it, since it was a kilogram too much for the dry one.
+fn after_a_put_back() -> Controller {
+  var c = start([pile(2, 2, 18_000, wet), pile(3, 2, 17_000, dry)])
+  expect c.at(0) == "west grabs 3000 at 2,2 to mix"
+  expect c.on([c.grabbed(:west, 3001)]) == "west drops at 2,2"
+  expect c.on([c.done(:west)]) == "west parks at 0"
+  expect c.on([c.done(:west)]) == ""
+  c
+}
+
+fn survey(column: Int, row: Int, kg: Int) -> Event { :surveyed(Survey { column, row, kg }) }
+
+test "a pile that got its own load back is mixed again once its weight changes, and not before" {
+  var c = after_a_put_back()
+  expect c.at(10_000) == ""
+  expect c.on([survey(2, 2, 18_000), survey(3, 2, 16_000)]) == ""
+  expect c.on([survey(2, 2, 17_999), survey(2, 2, 18_000)]) == "west grabs 3000 at 2,2 to mix"
+}
+
+test "a pile that got its own load back can be fed from, or asked for" {
+  (event, purpose) =
+    each((level(2, 4999), "feed(2)"), (level(2, 7000), "feed(2)"), (request(2, 2), "mix"))
+  var c = after_a_put_back()
+  expect c.on([event]) == "west grabs 3000 at 2,2 to {purpose}"
+}
+
+test "a pile whose load came back from a hopper can still be mixed" {
+  var c = start([pile(2, 2, 18_000, wet), pile(3, 2, 17_000, dry)])
+  expect c.on([level(2, 7000)]) == "west grabs 3000 at 2,2 to feed(2)"
+  expect c.on([level(2, 12_000), c.grabbed(:west, 3001)]) == "west drops at 2,2"
+  expect c.on([c.done(:west)]) == "west grabs 3000 at 2,2 to mix"
+}
+
+test "a hopper that filled up while its crane was stalled isn't topped up at that level" {
+  var c = start([pile(2, 2, 9000, good)])
+  expect c.on([level(2, 8000)]) == "west grabs 3000 at 2,2 to feed(2)"
+  expect c.on([c.grabbed(:west, 3001)]) == "west feeds 2"
+  expect c.on([c.stalled(:west, 2), level(2, 9000), recovered(:west)]) == "west drops at 2,2"
+  expect c.on([c.done(:west)]) == "west parks at 0"
+  expect c.on([c.done(:west), level(2, 9000)]) == ""
+  expect c.on([lock(:hopper(2)), unlock(:hopper(2)), level(2, 9000)])
+    == "west grabs 3000 at 2,2 to feed(2)"
+}
+
+test "a hopper whose level changes while its load is being put back is topped up again" {
+  var c = start([pile(2, 2, 9000, good)])
+  expect c.on([level(2, 9000)]) == "west grabs 3000 at 2,2 to feed(2)"
+  expect c.on([c.grabbed(:west, 3200)]) == "west drops at 2,2"
+  expect c.on([level(2, 8999), c.done(:west)]) == "west grabs 3000 at 2,2 to feed(2)"
+}
+
 test "wet waste alone isn't mixed" {
   var c = start([pile(2, 2, 3000, wet), pile(3, 2, 3000, good), pile(4, 2, 3000, 4000)])
   expect c.at(0) == ""

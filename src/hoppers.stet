@@ -44,19 +44,26 @@ pub data Hopper {
   read_at: Int = 0,
   // Whether an alarm has been raised since then.
   is_silence_reported: Bool = false,
+  // Whether it has had no room, at this level, for a load that was grabbed for it.
+  has_turned_load_away: Bool = false,
   low_s: Int = 0,
   empty_s: Int = 0,
   quality: FeedQuality = FeedQuality {},
 }
 
-pub fn Hopper.book_reading(edit self, kg: Size, now: Int) {
+fn Hopper.set_level(edit self, kg: Size?) {
+  if kg != @level_kg { @has_turned_load_away = false }
   @level_kg = kg
+}
+
+pub fn Hopper.book_reading(edit self, kg: Size, now: Int) {
+  @set_level(kg)
   @read_at = now
   @is_silence_reported = false
 }
 
 pub fn Hopper.forget_reading(edit self, now: Int) {
-  @level_kg = none
+  @set_level(none)
   @read_at = now
   @is_silence_reported = false
 }
@@ -85,6 +92,6 @@ pub fn Hopper.pass_time(edit self, seconds: Int) {
 }
 
 pub fn Hopper.fill(edit self, load: Load, is_on_target: Bool) {
-  if edit @level_kg is some(level) { level += load.kg }
+  if @level_kg is some(level) { @set_level(level + load.kg) }
   @quality.add(load, is_on_target)
 }

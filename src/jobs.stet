@@ -185,7 +185,12 @@ pub fn mix(bunker: Bunker, crane: Side, reach: Stretch) -> Job? {
 
   plant = bunker.plant
   storage = samples(bunker, reach).filter(it => it.pile_kg > 0 and not it.cell.is_in_trench())
-  sources = storage.filter(it => can_grab(bunker, it) and not plant.is_on_target(it.top.heat))
+  sources = storage.filter(it => {
+    can_grab(bunker, it)
+      and not plant.is_on_target(it.top.heat)
+      and not bunker.put_back_kg.has(it.cell)
+  })
+
   wettest = try sources.min_by(it => it.top.heat)
   driest = try sources.max_by(it => it.top.heat)
   for source in [wettest, driest].sorted_by(it => -plant.heat_error(it.top.heat)) {

@@ -280,7 +280,7 @@ fn top_up(bunker: Bunker) -> Job? {
   claim if result is some(job) { is_safe(bunker, job) and not job.move.is_mixing() }
 
   for hopper in unserved_hoppers(bunker) {
-    if not hopper.has_room(bunker.plant.grab_kg) { continue }
+    if hopper.has_turned_load_away or not hopper.has_room(bunker.plant.grab_kg) { continue }
     if feed(bunker, empty_cranes(bunker), hopper) is some(job) { return job }
   }
 

@@ -1132,3 +1132,28 @@ test "a hopper that had no room for its load isn't topped up until its level cha
       + `"heat":10000}]}]}`,
   )
 }
+
+test "a pile rests after a light grab, even if the load goes back on it" with scenarios {
+  expect_talk(
+    wide_plant([pile(3, 2, 20_000, 6500), pile(4, 2, 28_000, 11_500)]),
+    events: [
+      `{"type":"level","hopper":2,"kg":18000}`,
+      `{"type":"level","hopper":11,"kg":18000}`,
+      `{"type":"grabbed","order":1,"kg":2000}`,
+      `{"type":"done","order":2}`,
+      `{"type":"done","order":3}`,
+      `{"type":"level","hopper":2,"kg":5000}`,
+    ],
+    answers: [
+      `{"type":"grab","order":1,"crane":"west","column":4,"row":2,"kg":4000,"purpose":"mix",`
+        + `"rail":{"from":0,"to":4}}`,
+      `{"type":"drop","order":2,"crane":"west","column":4,"row":2,"rail":{"from":4,"to":4}}`,
+      `{"type":"park","order":3,"crane":"west","column":0,"rail":{"from":0,"to":4}}`,
+      `{"type":"grab","order":4,"crane":"west","column":3,"row":2,"kg":4000,"purpose":"feed",`
+        + `"rail":{"from":0,"to":3}}`,
+    ],
+    report_end: `"balance":{"received_kg":48000,"fed_kg":0,"in_grabs_kg":0,"in_pit_kg":48000},`
+      + `"stock":[{"column":3,"row":2,"layers":[{"kg":20000,"heat":6500}]},{"column":4,"row":2,`
+      + `"layers":[{"kg":22000,"heat":11500},{"kg":6000,"heat":11500}]}]}`,
+  )
+}

@@ -264,3 +264,42 @@ test "the cranes come to rest, if every grab is light or heavy by the same share
     _ = run.direct()
   }
 }
+
+test "after a light grab, a pile is left alone for two minutes or until other waste lands on it" (
+  seed: u32,
+) {
+  var run = Run.new(seed), light_at = Map<Cell, Int>()
+  for step in 0..steps {
+    now = 5 * step
+    run.controller.advance(now)
+    tipping = run.controller.bunker.rail.tipping
+    event = run.draw_event()
+    var landed: Cell? = none
+    if event is :tipped(it)
+        and tipping.first_where(tip => tip.truck.name == it.truck) is some(tip) {
+      landed = Cell { column: tip.door, row: 1 }
+    }
+
+    if run.hear(event) is some(order) {
+      if event is :grabbed(it) and order.move is :grab(cell, kg, _) and 4 * it.kg < 3 * kg {
+        light_at[cell] = now
+      }
+
+      if event is :done(_) and order.move is :drop(cell) and run.put_back(order) is none {
+        landed = cell
+      }
+    }
+
+    bunker = run.controller.bunker
+    if landed is some(cell) {
+      light_at.swap_remove(cell)
+      expect not bunker.resting_until.has(cell)
+    }
+
+    for order in run.direct() {
+      if order.move is :grab(cell, _, purpose) and light_at.get(cell) is some(then) {
+        expect now >= then + 120 or purpose is :mix and bunker.requests.has(cell)
+      }
+    }
+  }
+}

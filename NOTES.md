@@ -72,8 +72,8 @@
   refused, and so is one whose name is already waiting or tipping.
 - A wait runs from arrival until the truck gets a door or leaves. Reports count unfinished ones too.
 - A grab is light if it's under three quarters of what was ordered. Its pile is then left alone for
-  two minutes, or until new waste lands on it. A survey doesn't change that. A request gets its grab
-  anyway, and that grab starts or ends a rest only as any other would.
+  two minutes, or until new waste lands on it. Its own load isn't new waste, and a survey doesn't
+  end a rest either. A request gets its grab anyway, and that starts a rest only if it's light.
 - Once a load that was grabbed for mixing, asked for or not, has gone back on its own pile, the
   worker doesn't choose that pile for mixing until its weight changes, even if only for a while. It
   can still be fed from, dropped on or asked for.

@@ -259,8 +259,10 @@ fn Bunker.book_done(edit self, order: Order) {
     :grab(_, _, _) => fail Refusal.wrong_answer
     :drop(cell) => {
       @pit.drop(order.crane, cell, @plant.grab_kg)
-      @resting_until.swap_remove(cell)
-      if @origins.get(order.crane) == Origin { cell, purpose: :mix } {
+      origin = @origins.get(order.crane) else panic("only a load is dropped")
+      if origin.cell != cell {
+        @resting_until.swap_remove(cell)
+      } else if origin.purpose is :mix {
         @put_back_kg[cell] = @pit.pile(cell).kg
       }
     }

@@ -87,9 +87,14 @@ test "piles that miss twice running wake one at a time" {
   expect bunker.rest_after(source, 0, seconds: 30) == 120
 }
 
-test "new waste ends a pile's rest" {
+test "new waste ends a pile's rest, and its own load doesn't" {
   var bunker = stocked()
   expect bunker.rest_after(source, 100) == 120
+  bunker.send(:drop(source))
+  bunker.apply(:done(OrderId { order: 1 }))
+  expect bunker.resting_until.get(source) == 120
+
+  expect bunker.rest_after(Cell { column: 3, row: 3 }, 3000) is none
   bunker.send(:drop(source))
   bunker.apply(:done(OrderId { order: 1 }))
   expect bunker.resting_until.is_empty()

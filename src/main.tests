@@ -1157,3 +1157,23 @@ test "a pile rests after a light grab, even if the load goes back on it" with sc
       + `"layers":[{"kg":22000,"heat":11500},{"kg":6000,"heat":11500}]}]}`,
   )
 }
+
+test "a wet pile that can't be mixed doesn't stop the mixing of others" with scenarios {
+  expect_talk(
+    wide_plant([pile(1, 2, 28_000, 8500), pile(11, 2, 28_000, 8600), pile(12, 2, 12_000, 13_000)]),
+    events: [
+      `{"type":"level","hopper":2,"kg":18000}`,
+      `{"type":"level","hopper":11,"kg":18000}`,
+      `{"type":"grabbed","order":1,"kg":4000}`,
+    ],
+    answers: [
+      `{"type":"grab","order":1,"crane":"east","column":11,"row":2,"kg":4000,"purpose":"mix",`
+        + `"rail":{"from":11,"to":13}}`,
+      `{"type":"drop","order":2,"crane":"east","column":12,"row":2,"rail":{"from":11,"to":12}}`,
+    ],
+    report_end: `"balance":{"received_kg":68000,"fed_kg":0,"in_grabs_kg":4000,"in_pit_kg":64000},`
+      + `"stock":[{"column":1,"row":2,"layers":[{"kg":28000,"heat":8500}]},{"column":11,"row":2,`
+      + `"layers":[{"kg":24000,"heat":8600}]},{"column":12,"row":2,"layers":[{"kg":12000,`
+      + `"heat":13000}]}]}`,
+  )
+}

@@ -66,6 +66,9 @@
   only if the crane can't put that in storage.
 - A load that can't go to the hopper that it was grabbed for goes to the nearest other that has
   room and wants it, or else to storage.
+- Unasked, a crane mixes the pile that's furthest off target of those that it can, or the wet one on
+  a tie. A pile can be mixed if a grab from it fits on one that's on the other side of the target,
+  and gets nearer the target there by more than 100 kJ/kg for each column that it's carried.
 - Nothing is mixed unasked while a truck waits, unless every door is locked, or is above or behind a
   crane that's safe.
 - A truck gets the free door with least waste beneath it. One whose load exceeds `pile_kg` is

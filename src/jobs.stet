@@ -4,7 +4,7 @@ import ./bunker { Bunker }
 import ./duties
 import ./hoppers { Hopper }
 import ./orders { Move, Purpose, Side, Stretch }
-import ./plant { Cell, Column }
+import ./plant { Cell, Column, Plant }
 import ./waste { Load, blend }
 
 // A job's cost is in kJ/kg off target. These say what else is as bad as that.
@@ -175,7 +175,8 @@ pub fn clear(bunker: Bunker, crane: Side, reach: Stretch) -> Job? {
   none
 }
 
-// Takes the wettest top in storage to a dry one, or the driest to a wet one, the worse one first.
+// Takes a wet top in storage to a dry one, or a dry one to a wet one. Of those that can be mixed,
+// it picks the furthest off target, or the wet one on a tie.
 pub fn mix(bunker: Bunker, crane: Side, reach: Stretch) -> Job? {
   claim if result is some(job) and reach.has(bunker.rail.crane(crane).column) {
     job.crane == crane and job.stays_in(reach, bunker)
@@ -191,23 +192,48 @@ pub fn mix(bunker: Bunker, crane: Side, reach: Stretch) -> Job? {
       and not bunker.put_back_kg.has(it.cell)
   })
 
-  wettest = try sources.min_by(it => it.top.heat)
-  driest = try sources.max_by(it => it.top.heat)
-  for source in [wettest, driest].sorted_by(it => -plant.heat_error(it.top.heat)) {
-    is_wet = source.top.heat < plant.target_heat
-    partners = storage.filter(it => {
-      if is_wet { it.top.heat > plant.target_heat } else { it.top.heat < plant.target_heat }
-    })
+  wet = Partners.of(storage.filter(it => it.top.heat < plant.target_heat), plant)
+  dry = Partners.of(storage.filter(it => it.top.heat > plant.target_heat), plant)
+  var tried = Set<(Column, Size, Bool)>()
+  for source in sources.sorted_by(it => (-plant.heat_error(it.top.heat), it.top.heat)) {
+    Sample { cell, top, .. } = source
+    is_wet = top.heat < plant.target_heat
 
-    spot = best_spot(bunker, partners, source.top, source.cell.column) else continue
+    // A load that's like one that was passed over, but nearer the target, gains no more anywhere.
+    if not tried.add((cell.column, top.kg, is_wet)) { continue }
+    partners = if is_wet { dry } else { wet }
+    spot = best_spot(bunker, partners.worth_trying(source, plant), top, cell.column) else continue
 
-    // Otherwise `store` would put the load back where it came from, again and again.
-    if spot.cost < plant.heat_error(source.top.heat) {
-      return carry(bunker, crane, source, spot, :mix)
-    }
+    // Otherwise `store` would put the load back where it came from.
+    if spot.cost < plant.heat_error(top.heat) { return carry(bunker, crane, source, spot, :mix) }
   }
 
   none
+}
+
+// The piles on one side of the target, in the pit's order, with bounds that save trying every pair
+// in a large pit. None weighs less than `least_kg`, or shifts a load's heat more than `strongest`.
+data Partners { piles: List<Sample>, least_kg: Int, strongest: Load }
+
+fn Partners.of(take piles: List<Sample>, plant: Plant) -> Partners {
+  var least_kg: Int = plant.pile_kg, strongest = Load { kg: 0, heat: plant.target_heat }
+  for Sample { pile_kg, top, .. } in piles {
+    least_kg = min(least_kg, pile_kg)
+    strongest.kg = max(strongest.kg, top.kg)
+    if plant.heat_error(top.heat) > plant.heat_error(strongest.heat) { strongest.heat = top.heat }
+  }
+
+  Partners { piles, least_kg, strongest }
+}
+
+// Any others have no room for the source's load, or cost more in travel than it can gain.
+fn Partners.worth_trying(self, source: Sample, plant: Plant) -> [Sample] {
+  Sample { cell, top, .. } = source
+  if @least_kg + top.kg > plant.pile_kg { return [] }
+  most_gain = min(plant.heat_error(top.heat), distance(top.heat, blend(@strongest, top).heat))
+  columns = most_gain / column_cost
+  from = @piles.partition_point(it => it.cell.column < cell.column - columns)
+  @piles[from..@piles.partition_point(it => it.cell.column <= cell.column + columns)]
 }
 
 // Grabs from a pile that the operator asked for. Where the load goes is settled once it's lifted.

@@ -254,6 +254,20 @@ test "a pile whose load came back from a hopper can still be mixed" {
   expect c.on([c.done(:west)]) == "west grabs 3000 at 2,2 to mix"
 }
 
+test "two small piles aren't put back in turn for good, though each grab takes from the other" {
+  var c = start([pile(2, 2, 3000, 5000), pile(3, 2, 3000, 5000), pile(5, 2, 17_000, 11_000)])
+  expect c.on([lock(:crane(:east))]) == "east is safe; west grabs 3000 at 2,2 to mix"
+  expect c.on([c.grabbed(:west, 3002)]) == "west drops at 2,2"
+  expect c.on([c.done(:west)]) == "west grabs 2998 at 3,2 to mix"
+  expect c.on([c.grabbed(:west, 3002)]) == "west drops at 3,2"
+
+  // The first pile's weight has changed, to one that it hasn't been grabbed at.
+  expect c.on([c.done(:west)]) == "west grabs 2998 at 2,2 to mix"
+  expect c.on([c.grabbed(:west, 3002)]) == "west drops at 2,2"
+  expect c.on([c.done(:west)]) == "west parks at 0"
+  expect c.on([c.done(:west), survey(5, 2, 16_000)]) == "west grabs 2998 at 3,2 to mix"
+}
+
 test "a hopper that filled up while its crane was stalled isn't topped up at that level" {
   var c = start([pile(2, 2, 9000, good)])
   expect c.on([level(2, 8000)]) == "west grabs 3000 at 2,2 to feed(2)"

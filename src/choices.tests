@@ -232,7 +232,29 @@ test "a hopper that had no room for its load isn't topped up at that level" (see
 // Lighter grabs than these need more than a day for the work itself.
 type GrabPercent = Int where 50 <= it <= 110
 
-// After a busy spell, the plant does nothing but answer orders, in 30 s each.
+// The plant does nothing but answer orders, in 30 s each.
+fn expect_rest(take controller: Controller, weigh: fn(Int) -> Int) {
+  var quiet_s = 0
+  while quiet_s < 1000 {
+    expect controller.bunker.now < 80_000
+    controller.advance(controller.bunker.now + 30)
+    quiet_s += 30
+    for side in Side.all {
+      order = controller.bunker.rail.crane(side).order else continue
+      quiet_s = 0
+      controller.hear(
+        if order.move is :grab(_, kg, _) {
+          :grabbed(Weighing { order: order.id, kg: weigh(kg) })
+        } else {
+          :done(OrderId { order: order.id })
+        }
+      )
+    }
+
+    _ = controller.direct()
+  }
+}
+
 test "the cranes come to rest, if every grab is light or heavy by the same share" (
   seed: u32,
   percent: GrabPercent,
@@ -244,25 +266,20 @@ test "the cranes come to rest, if every grab is light or heavy by the same share
     _ = run.direct()
   }
 
-  var quiet_s = 0
-  while quiet_s < 1000 {
-    expect run.controller.bunker.now < 80_000
-    run.controller.advance(run.controller.bunker.now + 30)
-    quiet_s += 30
-    for side in Side.all {
-      order = run.controller.bunker.rail.crane(side).order else continue
-      quiet_s = 0
-      run.controller.hear(
-        if order.move is :grab(_, kg, _) {
-          :grabbed(Weighing { order: order.id, kg: (kg * percent).ceil_div(100) + extra_kg })
-        } else {
-          :done(OrderId { order: order.id })
-        }
-      )
-    }
+  expect_rest(run.controller, kg => (kg * percent).ceil_div(100) + extra_kg)
+}
 
-    _ = run.direct()
+// The dry pile has room for a full grab, and no more.
+test "the cranes come to rest, if heavy grabs outweigh their piles" (seed: u32, is_fixed: Bool) {
+  var rng = random.new(seed), stock: List<Stock> = [pile(5, 2, 17_000, 11_000)]
+  for column in 1..=rng.between(2, 4) {
+    stock.push(pile(column, 2, rng.between(2900, 3050), rng.between(5000, 5050)))
   }
+
+  var controller = Controller.new(Plant { ..small_plant(stock), level_timeout_s: 86_400 })
+  for hopper in [2, 7] { controller.hear(:level(Level { hopper, kg: 12_000 })) }
+  extra_kg = rng.between(1, 200)
+  expect_rest(controller, kg => extra_kg + if is_fixed { 3000 } else { kg })
 }
 
 test "after a light grab, a pile is left alone for two minutes or until other waste lands on it" (

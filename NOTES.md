@@ -79,7 +79,8 @@
   end a rest either. A request gets its grab anyway, and that starts a rest only if it's light.
 - Once a load that was grabbed for mixing, asked for or not, has gone back on its own pile, the
   worker doesn't choose that pile for mixing until its weight changes, even if only for a while. It
-  can still be fed from, dropped on or asked for.
+  can still be fed from, dropped on or asked for. If other piles' put-backs bring it back to a weight
+  at which it was grabbed in vain, rule 13 keeps it out, until a survey or a load that goes elsewhere.
 - A hopper that had no room for the load that was grabbed for it, when that was weighed or was sent
   elsewhere, isn't topped up until its level changes. A feed, a different reading or an unlock does
   that. If it's low, it's fed anyway.

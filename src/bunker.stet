@@ -23,8 +23,8 @@ pub data Counts {
   stalls: Int = 0,
 }
 
-// The grab that a load came from.
-pub data Origin { cell: Cell, purpose: Purpose }
+// The grab that a load came from, and what its pile weighed before that.
+pub data Origin { cell: Cell, pile_kg: Size, purpose: Purpose }
 
 pub data Bunker {
   plant: Plant,
@@ -41,6 +41,10 @@ pub data Bunker {
   missed: Set<Cell> = Set(),
   // The piles that got their own load back from mixing, with the weight that they've had since.
   put_back_kg: Map<Cell, Size> = Map(),
+  // The same piles, with what they weighed before those grabs. Grabs that outweigh their piles take
+  // from the neighbours, so put-backs alone can bring these weights round again. A survey, or a
+  // load that's put down in any other way, clears this.
+  futile_grabs: Set<(Cell, Size)> = Set(),
   // In the order of locking.
   locks: List<Lock> = [],
   // The piles that the operator wants mixed, oldest first.
@@ -155,6 +159,11 @@ pub fn Bunker.unreported_silence(self) -> Int? {
   @hoppers.find_where(hopper => @is_reading_overdue(hopper) and not hopper.is_silence_reported)
 }
 
+// Whether a grab for mixing from this pile would likely be put back, as an earlier one was.
+pub fn Bunker.is_mixing_futile(self, cell: Cell) -> Bool {
+  @put_back_kg.has(cell) or @futile_grabs.has((cell, @pit.pile(cell).kg))
+}
+
 // The hopper that the crane's load was grabbed for.
 pub fn Bunker.intended_hopper(self, side: Side) -> Column? {
   if @origins.get(side)?.purpose is some(:feed(column)) { column } else { none }
@@ -224,13 +233,16 @@ fn Bunker.book_grab(edit self, order: Order, kg: Size) {
   surplus_kg = max(kg - @pit.left_kg(), 0)
   if surplus_kg > @plant.grab_kg { fail Refusal.more_than_pit }
 
+  if kg > 0 {
+    @origins[order.crane] = Origin { cell, pile_kg: @pit.pile(cell).kg, purpose }
+  }
+
   @pit.grab(order.crane, cell, kg - surplus_kg)
   if surplus_kg > 0 {
     @pit.add_surplus(order.crane, surplus_kg, @plant.target_heat)
   }
 
   @rail.stop(order.crane, cell.column, :working)
-  if kg > 0 { @origins[order.crane] = Origin { cell, purpose } }
   @note_misfit(order.crane)
   match purpose {
     :clear => @counts.clear_grabs += 1
@@ -260,16 +272,19 @@ fn Bunker.book_done(edit self, order: Order) {
     :drop(cell) => {
       @pit.drop(order.crane, cell, @plant.grab_kg)
       origin = @origins.get(order.crane) else panic("only a load is dropped")
-      if origin.cell != cell {
-        @resting_until.swap_remove(cell)
-      } else if origin.purpose is :mix {
+      if origin.cell != cell { @resting_until.swap_remove(cell) }
+      if origin.cell == cell and origin.purpose is :mix {
         @put_back_kg[cell] = @pit.pile(cell).kg
+        @futile_grabs.add((cell, origin.pile_kg))
+      } else {
+        @futile_grabs.clear()
       }
     }
     :feed(column) => {
       at = @hopper_at(column) else panic("only hoppers are fed")
       load = @pit.feed(order.crane)
       @hoppers[at].fill(load, @plant.is_on_target(load.heat))
+      @futile_grabs.clear()
     }
     :park(_) => {}
   }
@@ -300,6 +315,7 @@ fn Bunker.book_survey(edit self, survey: Survey) {
   if kg > @plant.pile_kg { fail Refusal.load_too_large }
   if @is_in_use(cell) { fail Refusal.pile_in_use }
   @pit.survey(cell, kg, @plant.target_heat)
+  @futile_grabs.clear()
 }
 
 // Whether the pile may have gained or lost a load that hasn't been booked yet.

@@ -189,7 +189,7 @@ pub fn mix(bunker: Bunker, crane: Side, reach: Stretch) -> Job? {
   sources = storage.filter(it => {
     can_grab(bunker, it)
       and not plant.is_on_target(it.top.heat)
-      and not bunker.put_back_kg.has(it.cell)
+      and not bunker.is_mixing_futile(it.cell)
   })
 
   wet = Partners.of(storage.filter(it => it.top.heat < plant.target_heat), plant)

@@ -2,8 +2,9 @@
 // worker and the simulator run the same code.
 import ./bunker { Bunker }
 import ./duties {
-  feeds_a_low_hopper, grants_a_request, neglects_a_request, hides_a_safe, hides_a_silence,
-  is_locked, keeps_a_hopper_waiting, neglects_a_hopper, neglects_a_truck, strands_a_truck,
+  diverts_a_load, feeds_a_low_hopper, grants_a_request, neglects_a_request, hides_a_safe,
+  hides_a_silence, is_locked, keeps_a_hopper_waiting, neglects_a_hopper, neglects_a_truck,
+  strands_a_truck,
 }
 import ./events { Event, Refusal }
 import ./ledger { Remark, books, heard, keeps_rules, replay }
@@ -211,6 +212,10 @@ fn Controller.start_next(edit self) -> Command? {
   claim if keeps_a_hopper_waiting(old @bunker) and result is some(command) {
     command is :crane(order)
       and if order.move is :grab(_, _, _) { feeds_a_low_hopper(old @bunker, order.move) }
+  }
+
+  claim if result is some(:crane(order)) {
+    not diverts_a_load(old @bunker, order.crane, order.move)
   }
 
   claim if neglects_a_request(old @bunker) {

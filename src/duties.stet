@@ -83,6 +83,26 @@ pub spec fn could_feed_soon(bunker: Bunker, side: Side, hopper: Hopper) -> Bool 
       })
 }
 
+// The crane is free, and could take its load to this hopper, which it was grabbed for.
+pub spec fn could_deliver(bunker: Bunker, side: Side, hopper: Hopper) -> Bool {
+  load_kg = bunker.pit.held(side).kg
+  load_kg > 0
+    and bunker.origins.get(side) is some(origin)
+    and origin.purpose == :feed(hopper.plan.column)
+    and could_feed(bunker, side, hopper)
+    and not is_locked(bunker, :hopper(hopper.plan.column))
+    and not serves(bunker.rail.crane(side.other()), hopper)
+    and hopper.level_kg is some(kg)
+    and kg + load_kg <= hopper.plan.max_kg
+}
+
+// Whether the move keeps the crane's load from its own hopper, with no low hopper to excuse that.
+pub spec fn diverts_a_load(bunker: Bunker, side: Side, move: Move) -> Bool {
+  not feeds_a_low_hopper(bunker, move) and any hopper in bunker.hoppers {
+    could_deliver(bunker, side, hopper) and move != :feed(hopper.plan.column)
+  }
+}
+
 // Whether the first truck in the queue could have a door, with no hopper low to excuse its wait.
 pub spec fn neglects_a_truck(bunker: Bunker) -> Bool {
   not bunker.hoppers.any(hopper => is_low(bunker, hopper)) and has_door_for_first_truck(bunker)

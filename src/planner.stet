@@ -1,10 +1,10 @@
 // Decides what comes next. It only reads the bunker.
 import ./bunker { Bunker }
 import ./duties {
-  could_feed, could_feed_soon, could_grab, keeps_a_hopper_waiting, feeds_a_low_hopper,
-  grants_a_request, hoppers_allow_mixing, is_within_reach, nearer_crane, neglects_a_request,
-  has_door_for_first_truck, is_bound_for, is_neglected, is_unserved_and_low, neglects_a_hopper,
-  neglects_a_truck, strands_a_truck,
+  could_deliver, could_feed, could_feed_soon, could_grab, diverts_a_load, feeds_a_low_hopper,
+  grants_a_request, has_door_for_first_truck, hoppers_allow_mixing, is_bound_for, is_neglected,
+  is_unserved_and_low, is_within_reach, keeps_a_hopper_waiting, nearer_crane, neglects_a_hopper,
+  neglects_a_request, neglects_a_truck, serves, strands_a_truck,
 }
 import ./hoppers { Hopper }
 import ./jobs { Job }
@@ -48,6 +48,7 @@ pub fn next_step(bunker: Bunker) -> Step? {
     step is :send(job) and if job.move is :grab(_, _, _) { feeds_a_low_hopper(bunker, job.move) }
   }
 
+  claim if result is some(:send(job)) { not diverts_a_load(bunker, job.crane, job.move) }
   claim if neglects_a_truck(bunker) or strands_a_truck(bunker) { result is not none }
 
   // Only a held load or a door comes before a request.
@@ -90,7 +91,11 @@ fn cheapest(bunker: Bunker, cranes: [Side], find: fn(Side, Stretch) -> Job?) -> 
 fn unserved_hoppers(bunker: Bunker) -> List<Hopper> {
   claim every hopper in result { bunker.hoppers.has(hopper) and bunker.is_in_service(hopper) }
   claim every hopper in bunker.hoppers {
-    if is_unserved_and_low(bunker, hopper) { result.has(hopper) }
+    if bunker.is_in_service(hopper)
+        and not serves(bunker.rail.west, hopper)
+        and not serves(bunker.rail.east, hopper) {
+      result.has(hopper)
+    }
   }
 
   served = Side.all.filter_map(side => hopper_served_by(bunker, side))
@@ -178,6 +183,12 @@ fn could_feed_later(bunker: Bunker, crane: Side, hopper: Hopper) -> Bool {
 fn unload(bunker: Bunker) -> Job? {
   claim if result is some(job) { is_safe(bunker, job) and not job.move.is_mixing() }
   claim if result is some(job) { job.move is :drop(_) | :feed(_) }
+  claim if result is some(job) { not diverts_a_load(bunker, job.crane, job.move) }
+  claim every hopper in bunker.hoppers {
+    if could_deliver(bunker, :west, hopper) or could_deliver(bunker, :east, hopper) {
+      result is not none
+    }
+  }
 
   cheapest(bunker, loaded_cranes(bunker), (crane, _) => {
     if deliver(bunker, crane) is some(delivery) { return delivery }
@@ -200,7 +211,15 @@ fn hoppers_with_room(bunker: Bunker, crane: Side) -> List<Hopper> {
 
 // Takes the crane's load to the hopper that it was grabbed for, if it can go there now.
 fn deliver(bunker: Bunker, crane: Side) -> Job? {
-  claim if result is some(job) { is_safe(bunker, job) and job.move is :feed(_) }
+  claim if result is some(job) {
+    is_safe(bunker, job) and job.move is :feed(_) and job.crane == crane
+  }
+
+  claim every hopper in bunker.hoppers {
+    if could_deliver(bunker, crane, hopper) {
+      result is some(job) and job.move == :feed(hopper.plan.column)
+    }
+  }
 
   if not loaded_cranes(bunker).has(crane) { return none }
   column = try bunker.intended_hopper(crane)
@@ -215,7 +234,7 @@ fn deliver(bunker: Bunker, crane: Side) -> Job? {
 // storage, or if that has no room, to any hopper that has.
 fn put_elsewhere(bunker: Bunker, crane: Side) -> Job? {
   claim if result is some(job) and loaded_cranes(bunker).has(crane) {
-    is_safe(bunker, job) and job.move is :drop(_) | :feed(_)
+    is_safe(bunker, job) and job.move is :drop(_) | :feed(_) and job.crane == crane
   }
 
   with_room = hoppers_with_room(bunker, crane)
@@ -232,7 +251,7 @@ fn feed_one_of(bunker: Bunker, crane: Side, hoppers: [Hopper]) -> Job? {
   claim if result is some(job)
       and loaded_cranes(bunker).has(crane)
       and every hopper in hoppers { bunker.is_in_service(hopper) } {
-    is_safe(bunker, job) and job.move is :feed(_)
+    is_safe(bunker, job) and job.move is :feed(_) and job.crane == crane
   }
 
   reach = bunker.rail.reach(crane)

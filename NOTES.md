@@ -1,22 +1,24 @@
 # Notes
 
 ## Open questions about the spec
-- Should an operator's request to mix come before a low hopper? It's meant to be the very next grab,
-  but it's mixing, and rule 3 puts a low hopper first. For now the rule wins: a request waits while
-  any unlocked hopper is low, is overdue, or hasn't been read and so may be low.
+- Should doors wait for a parking crane that a low hopper needs, if nothing but its own order keeps
+  it away? For now they do, since a door that opened could be in its way.
+- Should they also wait for a crane that's putting a load in storage? For now they don't, so a door
+  can open in its way to a low hopper.
 
 ## Rules that must always hold
 1. The two cranes are never sent into overlapping stretches of rail.
 2. A crane is never sent beneath a door where a truck is tipping, and no truck is told to tip above
    a crane. A door stays shut to cranes until its truck has tipped, or has left that very door.
 3. Every unlocked hopper below its minimum comes before mixing. No grab is ordered for mixing while
-   any unlocked hopper's reading is overdue. Both go for a grab that the operator asks for, too.
+   any unlocked hopper's reading is overdue. Both go for a grab that the operator asks for, too: a
+   request waits while any unlocked hopper is low, overdue or unread.
 4. Kilograms received equal kilograms fed, held in grabs and left in the pit. Received less
    corrected is exactly the opening stock and the tipped trucks' weights.
 5. Trucks get doors in the order that they arrived, and only where their load fits.
 6. A light or heavy grab, a stalled crane or a stuck truck doesn't stop the work that can still be
-   done. The exceptions are a broken grab and cranes that are shut in, both below, and a grab that's
-   refused as too heavy, whose crane waits for a new answer.
+   done. The exceptions are a broken grab, cranes that are shut in and a load that's put back, all
+   below, and a grab that's refused as too heavy, whose crane waits for a new answer.
 7. From a `safe` until its unlock, that hopper has no open `feed`, that door has no truck, and that
    crane has no order.
 8. A lock stops no work that the rest of the plant can still do.
@@ -79,8 +81,8 @@
   end a rest either. A request gets its grab anyway, and that starts a rest only if it's light.
 - Once a load that was grabbed for mixing, asked for or not, has gone back on its own pile, the
   worker doesn't choose that pile for mixing until its weight changes, even if only for a while. It
-  can still be fed from, dropped on or asked for. If other piles' put-backs bring it back to a weight
-  at which it was grabbed in vain, rule 13 keeps it out, until a survey or a load that goes elsewhere.
+  can still be fed from, dropped on or asked for. If put-backs alone bring it back to a weight at
+  which it was grabbed in vain, rule 13 keeps it out, until a survey or a load that goes elsewhere.
 - A hopper that had no room for the load that was grabbed for it, when that was weighed or was sent
   elsewhere, isn't topped up until its level changes. A feed, a different reading or an unlock does
   that. If it's low, it's fed anyway.
@@ -89,7 +91,7 @@
 - A grab that outweighs its pile takes the rest from the nearest piles.
 - An overdue crane keeps its whole stretch until it answers, and an overdue truck keeps its door.
 - Timeouts are counted in whole seconds. A reading that comes in the very second that it would be
-  overdue raises no alarm.
+  overdue raises no alarm in a simulation. Live, it may.
 - In a simulation, the hoppers start full and are read every 10 s, a crane takes 4 s a column, 30 s
   to grab and 15 s to let go, a truck tips for 3 minutes, and a stall lasts 2 to 20. A truck that's
   refused, or that arrives after the end, fails the run.

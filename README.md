@@ -136,6 +136,13 @@ The plant sends `lock` at `from` and `unlock` at `until`, which may lie past the
 hopper's furnace burns on until the hopper is empty. A row that's malformed or doesn't end after it
 begins, or a lock that's refused, fails the run with exit code 2.
 
+## Limits
+- Of two low hoppers, the one that's more kilograms below its minimum goes first. So with unequal
+  minimums, a shortage isn't shared.
+- A mistyped grab weight is believed, and the load can't be corrected. Surveys only put the piles
+  right.
+- A live reading that comes in the second that it's overdue may still raise an alarm.
+
 ## What's proved
 These hold for every plant and every run of events. They're proved of the controller, the part of
 the program that books events and decides what to send. Its *turn* is when it's asked for all that's
@@ -171,6 +178,12 @@ can't leave undone is in src/duties.stet.
   some waste, the next order is a `feed` or a grab for a low hopper. That such a grab goes to a pile
   with waste in it is only tested. A pile that's resting after a light grab doesn't count, until its
   time is up. Nor does a locked crane, unless it holds a load and isn't yet safe.
+- If an idle or parking crane will have such a way once the tipping trucks have gone and the other
+  crane has drawn back, no door opens, and no grab is ordered but for a low hopper. This doesn't
+  cover waiting for a crane that's stalled, overdue or safe, or for an overdue truck.
+- If a load was grabbed for a hopper that has room for it, and its crane has a clear way there, any
+  order that the crane gets is to feed that hopper or a low one. The exception is a hopper that the
+  other crane is already on its way to feed.
 
 **Requests to mix.** The rules on feeding hold for these grabs too.
 - A request waits until a grab for mixing is ordered from its pile, or the books have that pile
@@ -209,7 +222,8 @@ can't leave undone is in src/duties.stet.
 - That the controller gets its turns is only tested. The live worker gives it one after each line,
   and each second while none comes. Without them, no order, alarm or `safe` would be sent.
 - The promises to feed, to give doors and to serve requests go by the controller's own record of
-  what's overdue and which piles are resting. What goes in that record is only tested.
+  what's overdue, which piles are resting and what each load was grabbed for. What goes in that
+  record is only tested.
 - The proofs begin at a line that has been read and end at a message, before it's written as JSON.
   The `simulate` command shares the controller's proofs, but its own loop and its plant have none.
 - They cover calls that return. Overflow, indexes and a few other conditions, such as that only a
@@ -221,8 +235,12 @@ can't leave undone is in src/duties.stet.
   piles of up to 3 grabs, varied hoppers, stock and timeouts, are run until all of their waste is
   burned, and judged by the simulated plant's own positions and weights. They're also run with
   piles on the books that aren't really there, and with surveys after loads that weigh from nothing
-  to twice what the books were told. Mixing doesn't always end if grabs keep coming back light or
-  heavy: REVIEWS.md has two such cases.
+  to twice what the books were told.
+- That a grab whose load was put back isn't repeated, and that the cranes come to rest if all grabs
+  are heavy, or up to half light, by the same share. Random runs of a plant of 6 columns are judged
+  by the test's own record of each load, which also checks where off-target loads go.
+- That the pile to be mixed is the furthest off target of those that can be. It's compared with a
+  search of every pair of piles, in generated pits of 16 columns.
 - That a crane moves from beneath a door that a truck needs. Every layout of doors, stuck trucks and
   cranes in 5 columns is tried, with locked cranes too.
 - That a lock stops no other work, beyond those two duties. Generated plants burn all of their waste

@@ -1,53 +1,38 @@
 # Notes
 
-## Open questions about the spec
-- Should doors wait for a parking crane that a low hopper needs, if nothing but its own order keeps
-  it away? For now they do, since a door that opened could be in its way.
-- Should they also wait for a crane that's putting a load in storage? For now they don't, so a door
-  can open in its way to a low hopper.
-
 ## Rules that must always hold
 1. The two cranes are never sent into overlapping stretches of rail.
 2. A crane is never sent beneath a door where a truck is tipping, and no truck is told to tip above
    a crane. A door stays shut to cranes until its truck has tipped, or has left that very door.
-3. Every unlocked hopper below its minimum comes before mixing. No grab is ordered for mixing while
-   any unlocked hopper's reading is overdue. Both go for a grab that the operator asks for, too: a
-   request waits while any unlocked hopper is low, overdue or unread.
+3. An unlocked hopper that's below its minimum is fed first, from any pile that isn't resting. No
+   grab is ordered for mixing, even on request, while any unlocked hopper is low, overdue or unread.
 4. Kilograms received equal kilograms fed, held in grabs and left in the pit. Received less
    corrected is exactly the opening stock and the tipped trucks' weights.
 5. Trucks get doors in the order that they arrived, and only where their load fits.
-6. A light or heavy grab, a stalled crane or a stuck truck doesn't stop the work that can still be
-   done. The exceptions are a broken grab, cranes that are shut in and a load that's put back, all
-   below, and a grab that's refused as too heavy, whose crane waits for a new answer.
+6. The work that can still be done goes on, despite a light or heavy grab, a stalled crane, a stuck
+   truck, a lock or a request that no crane can get to. The exceptions are a broken grab, cranes
+   that are shut in and a grab that was in vain, all below, and a grab that's refused as too heavy,
+   whose crane waits for a new answer.
 7. From a `safe` until its unlock, that hopper has no open `feed`, that door has no truck, and that
    crane has no order.
-8. A lock stops no work that the rest of the plant can still do.
-9. A request to mix gets one grab at most.
-10. A request that no crane can get to holds up no other work.
-11. With no request, the worker answers as it would if there were no such thing. The one exception is
-    that the refusal of an unknown `type` lists `mix` among the known ones.
-12. A load that was grabbed for a hopper goes nowhere else while it can go there, unless another
-    hopper is low.
-13. While nothing else changes, no grab whose load was put back is repeated unasked.
-14. A low hopper is fed first, from any pile that isn't resting.
+8. A request to mix gets one grab at most.
+9. A load that was grabbed for a hopper goes nowhere else while it can go there, unless another
+   hopper is low.
+10. While nothing else changes, no grab whose load was put back is repeated unasked.
 
 ## Other rules
-- The worker reads events and writes orders as lines of JSON, and has a simulated plant for trying
-  it out.
-- Nothing is saved for a restart. The worker takes it that the cranes are empty and in their bays
-  and that no truck is tipping, so whoever starts it has to see to that, even for a locked crane.
-  The last report's `stock` and `locked` can go in the plant file, but it leaves out what's in the
-  grabs and any requests. After a kill or a SIGHUP, that report can be 15 minutes old.
-- The waste that's in the pit at the start counts as received.
-- Only a survey writes waste off. Until then, waste that isn't really there stays in the reports,
-  takes up room and is tried again.
+- Nothing is saved for a restart. The last report's `stock` leaves out what's in the grabs, and
+  after a kill or a SIGHUP, that report can be 15 minutes old.
+- Until a survey writes it off, waste that isn't really there stays in the reports and is tried
+  again.
 - A crane that only passes a door is beneath it, so a tipping truck closes the rail at its column.
 - A crane mixes by scattering: a load that's dropped in the pit blends with the top grab's worth of
   that pile. A truck's load stays a layer of its own.
 - A low hopper doesn't recall an order that was sent. But no new grab is taken for mixing, and a
   grab that's already full goes to the hopper if it can.
 - A heavy grab may put a hopper over `max_kg`, but only if the hopper is low or empty.
-- A reading includes just the feeds whose `done` came before it.
+- A hopper isn't fed before its first reading. A reading includes just the feeds whose `done` came
+  before it.
 - A crane whose grab is broken, but which still answers, keeps getting the work, and its piles get
   the blame. The plant has to report it as `stalled` for the other crane to take over.
 - One crane never passes waste to the other. So if stuck trucks shut both cranes in, with one at a
@@ -61,8 +46,6 @@
 - While a tipping truck or the other crane keeps an idle or parking crane from a low hopper, no door
   opens and no other grab begins. That lasts until a parking crane has parked, even if its way has
   cleared meanwhile. A stalled, overdue or safe crane, or an overdue truck, isn't waited for.
-- A hopper isn't fed before its first reading, and nothing is mixed until each unlocked one has had
-  one.
 - A hopper that's over a third of the way from its minimum to its maximum only gets new grabs that
   are on target. It still gets a load that was grabbed for it. Any other off-target load goes to it
   only if the crane can't put that in storage.
@@ -76,22 +59,22 @@
 - A truck gets the free door with least waste beneath it. One whose load exceeds `pile_kg` is
   refused, and so is one whose name is already waiting or tipping.
 - A wait runs from arrival until the truck gets a door or leaves. Reports count unfinished ones too.
-- A grab is light if it's under three quarters of what was ordered. Its pile is then left alone for
-  two minutes, or until new waste lands on it. Its own load isn't new waste, and a survey doesn't
-  end a rest either. A request gets its grab anyway, and that starts a rest only if it's light.
-- Once a load that was grabbed for mixing, asked for or not, has gone back on its own pile, the
-  worker doesn't choose that pile for mixing until its weight changes, even if only for a while. It
-  can still be fed from, dropped on or asked for. If put-backs alone bring it back to a weight at
-  which it was grabbed in vain, rule 13 keeps it out, until a survey or a load that goes elsewhere.
-- A hopper that had no room for the load that was grabbed for it, when that was weighed or was sent
-  elsewhere, isn't topped up until its level changes. A feed, a different reading or an unlock does
-  that. If it's low, it's fed anyway.
-- Piles that yield under a tenth twice running are tried again one at a time, with two minutes and
-  the time of a grab between them. So the more there are, the longer each one rests.
+- A grab is light if it's under three quarters of what was ordered. Its pile then rests for two
+  minutes, or until new waste lands on it. Its own load isn't new waste, and a survey doesn't end a
+  rest either. A request's grab starts a rest only if it's light. Piles that yield under a tenth
+  twice running are tried again one at a time, with two minutes and the time of a grab between them.
+  So the more there are, the longer each one rests.
+- A grab that was in vain isn't repeated:
+  - Once a load that was grabbed for mixing, asked for or not, has gone back on its own pile, the
+    worker doesn't choose that pile for mixing until its weight changes, even if only for a while.
+    It can still be fed from, dropped on or asked for. If put-backs alone bring it back to a weight
+    at which it was grabbed in vain, it stays out until a survey or a load that goes elsewhere.
+  - A hopper that had no room for the load that was grabbed for it, when that was weighed or was
+    sent elsewhere, isn't topped up until its level changes. A feed, a different reading or an
+    unlock does that. If it's low, it's fed anyway.
 - A grab that outweighs its pile takes the rest from the nearest piles.
-- An overdue crane keeps its whole stretch until it answers, and an overdue truck keeps its door.
 - Timeouts are counted in whole seconds. A reading that comes in the very second that it would be
-  overdue raises no alarm in a simulation. Live, it may.
+  overdue raises no alarm in a simulation.
 - In a simulation, the hoppers start full and are read every 10 s, a crane takes 4 s a column, 30 s
   to grab and 15 s to let go, a truck tips for 3 minutes, and a stall lasts 2 to 20. A truck that's
   refused, or that arrives after the end, fails the run.

@@ -139,6 +139,8 @@ begins, or a lock that's refused, fails the run with exit code 2.
 ## Limits
 - Of two low hoppers, the one that's more kilograms below its minimum goes first. So with unequal
   minimums, a shortage isn't shared.
+- Doors don't wait for a crane that's putting a load in storage. So a door can open in that crane's
+  way to a low hopper, which then waits for the truck to tip.
 - A mistyped grab weight is believed, and the load can't be corrected. Surveys only put the piles
   right.
 - A live reading that comes in the second that it's overdue may still raise an alarm.

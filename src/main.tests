@@ -2,15 +2,17 @@
 import server/scenarios { CommandResult, run_command, start_command, wait, write_file }
 import ./locks { PartName }
 import ./orders { Side }
-import ./plant { HopperPlan, Stock }
+import ./plant { Stock }
 import ./report
-import ./samples { good, pile, small_plant }
+import ./samples {
+  good, one_door_plant, pile, small_plant, two_door_plant, two_hopper_plant, wide_plant,
+}
 import ./site { Site }
 import ./waste { Load }
 
 const header = "truck,arrives,kg,heat\n"
 
-fn with_tool(scene: fn()) {
+pub fn with_tool(scene: fn()) {
   plant = json.encode(small_plant([pile(2, 2, 9000, good), pile(7, 2, 9000, good)]))
   trucks = "{header}B,0:20:00,6000,14000\nA,0:10:00,6000,6000\n"
   scenarios.run(main, autostart: false, files: [("plant", plant), ("trucks", trucks)], scene)
@@ -232,12 +234,6 @@ test "the live worker runs a busy plant safely, however its tasks take turns" wi
   })
 }
 
-// Four columns and two rows, with a hopper at column 1 and a door at 2.
-fn one_door_plant(stock: [Stock]) -> Plant {
-  hoppers: List<HopperPlan> = [HopperPlan { column: 1, min_kg: 6000, max_kg: 12_000 }]
-  Plant { ..small_plant(stock), columns: 4, rows: 2, grab_kg: 4000, doors: [2], hoppers }
-}
-
 // The worker has to send just `answers`, and then a report that ends with `report_end`.
 fn expect_talk(layout: Plant, events: [Str], answers: [Str], report_end: Str) {
   with_tool(() => {
@@ -248,123 +244,6 @@ fn expect_talk(layout: Plant, events: [Str], answers: [Str], report_end: Str) {
     expect lines[lines.size - 1].last_bytes(report_end.size) == report_end
     expect result.exit_code == if answers.any(line => line.contains("refused")) { 1 } else { 0 }
   })
-}
-
-test "a survey opens a door that waste on the books had shut" with scenarios {
-  expect_talk(
-    one_door_plant([pile(2, 1, 3000, 9500)]),
-    events: [
-      `{"type":"arrived","truck":"A","kg":18000,"heat":9000}`,
-      `{"type":"surveyed","column":2,"row":1,"kg":0}`,
-      `{"type":"grabbed","order":1,"kg":0}`,
-      `{"type":"done","order":2}`,
-      `{"type":"surveyed","column":2,"row":1,"kg":0}`,
-      `{"type":"surveyed","column":2,"row":1,"kg":0}`,
-      `{"type":"tipped","truck":"A"}`,
-    ],
-    answers: [
-      `{"type":"grab","order":1,"crane":"west","column":2,"row":1,"kg":3000,"purpose":"clear",`
-        + `"rail":{"from":0,"to":2}}`,
-      `{"type":"refused","line":2,"reason":"that pile is in use"}`,
-      `{"type":"park","order":2,"crane":"west","column":0,"rail":{"from":0,"to":2}}`,
-      `{"type":"tip","truck":"A","door":2}`,
-      `{"type":"refused","line":6,"reason":"that pile is in use"}`,
-      `{"type":"grab","order":3,"crane":"west","column":2,"row":1,"kg":4000,"purpose":"clear",`
-        + `"rail":{"from":0,"to":2}}`,
-    ],
-    report_end: `"balance":{"received_kg":18000,"fed_kg":0,"in_grabs_kg":0,"in_pit_kg":18000,`
-      + `"corrected_kg":-3000},`
-      + `"stock":[{"column":2,"row":1,"layers":[{"kg":18000,"heat":9000}]}]}`,
-  )
-}
-
-test "a survey's loss or gain is at the floor of its pile" with scenarios {
-  layers: List<Load> = [Load { kg: 3000, heat: 9500 }, Load { kg: 2000, heat: 10_500 }]
-  layout =
-    one_door_plant([Stock { column: 1, row: 2, layers }, Stock { column: 2, row: 2, layers }])
-  expect_talk(
-    Plant { ..layout, level_timeout_s: 86_400 },
-    events: [
-      `{"type":"surveyed","column":1,"row":2,"kg":1500}`,
-      `{"type":"surveyed","column":2,"row":2,"kg":5600}`,
-      `{"type":"surveyed","column":3,"row":2,"kg":20000}`,
-      `{"type":"surveyed","column":4,"row":2,"kg":0}`,
-    ],
-    answers: [],
-    report_end: `"balance":{"received_kg":27100,"fed_kg":0,"in_grabs_kg":0,"in_pit_kg":27100,`
-      + `"corrected_kg":17100},"stock":[{"column":1,"row":2,"layers":[{"kg":1500,"heat":10500}]},`
-      + `{"column":2,"row":2,"layers":[{"kg":3600,"heat":9500},{"kg":2000,"heat":10500}]},`
-      + `{"column":3,"row":2,"layers":[{"kg":20000,"heat":10000}]}]}`,
-  )
-}
-
-test "a survey has to fit the pit, and corrections that cancel out aren't reported" with scenarios {
-  expect_talk(
-    one_door_plant([pile(2, 2, 3000, 9500)]),
-    events: [
-      `{"type":"surveyed","column":5,"row":2,"kg":0}`,
-      `{"type":"surveyed","column":2,"row":3,"kg":20001}`,
-      `{"type":"surveyed","column":0,"row":1,"kg":0}`,
-      `{"type":"surveyed","column":2,"row":2,"kg":20001}`,
-      `{"type":"surveyed","column":2,"row":2,"kg":2000}`,
-      `{"type":"surveyed","column":3,"row":2,"kg":1000}`,
-    ],
-    answers: [
-      `{"type":"refused","line":1,"reason":"there's no such pile"}`,
-      `{"type":"refused","line":2,"reason":"there's no such pile"}`,
-      `{"type":"refused","line":3,"reason":"there's no such pile"}`,
-      `{"type":"refused","line":4,"reason":"the load is more than a pile can hold"}`,
-    ],
-    report_end: `"balance":{"received_kg":3000,"fed_kg":0,"in_grabs_kg":0,"in_pit_kg":3000},`
-      + `"stock":[{"column":2,"row":2,"layers":[{"kg":2000,"heat":9500}]},`
-      + `{"column":3,"row":2,"layers":[{"kg":1000,"heat":10000}]}]}`,
-  )
-}
-
-const grab_of_3000 =
-  `{"type":"grab","order":1,"crane":"west","column":2,"row":2,"kg":3000,"purpose":"feed",`
-    + `"rail":{"from":0,"to":2}}`
-
-test "a kilogram more than the pit holds doesn't stop a crane" with scenarios {
-  expect_talk(
-    one_door_plant([pile(2, 2, 3000, 9500)]),
-    events: [
-      `{"type":"level","hopper":1,"kg":1000}`,
-      `{"type":"grabbed","order":1,"kg":3001}`,
-      `{"type":"done","order":2}`,
-      `{"type":"arrived","truck":"A","kg":8000,"heat":9000}`,
-    ],
-    answers: [
-      grab_of_3000,
-      `{"type":"feed","order":2,"crane":"west","column":1,"rail":{"from":1,"to":2}}`,
-      `{"type":"park","order":3,"crane":"west","column":0,"rail":{"from":0,"to":1}}`,
-      `{"type":"tip","truck":"A","door":2}`,
-    ],
-    report_end: `"fed_kg":3001,"mean_heat":9500,"heat_deviation":0,"on_target_percent":100,`
-      + `"low_s":0,"empty_s":0}],"waiting_trucks":0,"tipping_trucks":1,`
-      + `"waits":{"mean_s":0,"longest_s":0},"counts":{"tipped_trucks":0,"departed_trucks":0,`
-      + `"clear_grabs":0,"mix_grabs":0,"feed_grabs":1,"light_grabs":0,"stalls":0},`
-      + `"balance":{"received_kg":3001,"fed_kg":3001,"in_grabs_kg":0,"in_pit_kg":0,`
-      + `"corrected_kg":1},"stock":[]}`,
-  )
-}
-
-test "a grab may outweigh the pit by a full grab, and no more" with scenarios {
-  expect_talk(
-    one_door_plant([pile(2, 2, 3000, 9500)]),
-    events: [
-      `{"type":"level","hopper":1,"kg":1000}`,
-      `{"type":"grabbed","order":1,"kg":7001}`,
-      `{"type":"grabbed","order":1,"kg":7000}`,
-    ],
-    answers: [
-      grab_of_3000,
-      `{"type":"refused","line":2,"reason":"the grab weighs more than the pit holds"}`,
-      `{"type":"feed","order":2,"crane":"west","column":1,"rail":{"from":1,"to":2}}`,
-    ],
-    report_end: `"balance":{"received_kg":7000,"fed_kg":0,"in_grabs_kg":7000,"in_pit_kg":0,`
-      + `"corrected_kg":4000},"stock":[]}`,
-  )
 }
 
 test "a second truck of the same name can't free the first one's door" with scenarios {
@@ -436,13 +315,6 @@ test "a simulation raises the alarm too, if its readings are too far apart" with
       """)
   })
 }
-
-fn two_hopper_plant(stock: [Stock]) -> Plant {
-  layout = one_door_plant(stock)
-  Plant { ..layout, hoppers: layout.hoppers + [HopperPlan { ..layout.hoppers[0], column: 4 }] }
-}
-
-fn two_door_plant() -> Plant { Plant { ..one_door_plant([]), doors: [2, 3] } }
 
 test "a drained hopper that's locked doesn't stop mixing" with scenarios {
   expect_talk(
@@ -955,19 +827,6 @@ test "a door is given out before a request is served" with scenarios {
       + `"stock":[{"column":1,"row":2,"layers":[{"kg":8000,"heat":10000}]}],`
       + `"locked":[{"crane":"west"}]}`,
   )
-}
-
-// Twelve columns and four rows, with hoppers at 2 and 11.
-fn wide_plant(stock: [Stock]) -> Plant {
-  Plant {
-    ..small_plant(stock),
-    columns: 12,
-    rows: 4,
-    pile_kg: 30_000,
-    grab_kg: 4000,
-    doors: [4, 6, 7, 9],
-    hoppers: [2, 11].map(column => HopperPlan { column, min_kg: 6000, max_kg: 18_000 }),
-  }
 }
 
 test "a load goes to the hopper that it was grabbed for, past a nearer one" with scenarios {

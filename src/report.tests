@@ -1,5 +1,6 @@
-import ./events { Arrival, Level }
+import ./events { Arrival, Level, Survey }
 import ./locks { Part }
+import ./messages { Message }
 import ./plant { Cell, Plant }
 import ./samples { dry, good, pile, small_plant, wet }
 
@@ -38,6 +39,45 @@ test "the report for people" {
          4      1.5 @  6.0               -               -
 
     """
+}
+
+// A real report is one line, with no spaces.
+fn unspaced(text: Str) -> Text { text.lines().map(line => line.trim()).join("") }
+
+test "the report for programs" {
+  var bunker = morning()
+  bunker.apply(:surveyed(Survey { column: 4, row: 1, kg: 1000 }))
+  for part in [Part.door(4), :hopper(7), :crane(:west)] { bunker.apply(:lock(part.name())) }
+  expect json.encode(Message.report(Report.of(bunker))) == unspaced(`
+    {"type":"report","time_s":600,
+    "furnaces":[
+      {"hopper":2,"fed_kg":3000,"mean_heat":10000,"heat_deviation":0,"on_target_percent":100,
+        "low_s":0,"empty_s":0},
+      {"hopper":7,"fed_kg":0,"low_s":600,"empty_s":600}],
+    "waiting_trucks":1,"tipping_trucks":0,"waits":{"mean_s":600,"longest_s":600},
+    "counts":{"tipped_trucks":0,"departed_trucks":0,"clear_grabs":0,"mix_grabs":0,"feed_grabs":0,
+      "light_grabs":0,"stalls":0},
+    "balance":{"received_kg":14000,"fed_kg":3000,"in_grabs_kg":2000,"in_pit_kg":9000,
+      "corrected_kg":-500},
+    "stock":[
+      {"column":1,"row":3,"layers":[{"kg":4000,"heat":10000},{"kg":4000,"heat":14000}]},
+      {"column":4,"row":1,"layers":[{"kg":1000,"heat":6000}]}],
+    "locked":[{"door":4},{"hopper":7},{"crane":"west"}]}
+    `)
+}
+
+test "the report for programs leaves out waits, corrections and locks if there are none" {
+  expect json.encode(Message.report(Report.of(Bunker.new(small_plant())))) == unspaced(`
+    {"type":"report","time_s":0,
+    "furnaces":[
+      {"hopper":2,"fed_kg":0,"low_s":0,"empty_s":0},
+      {"hopper":7,"fed_kg":0,"low_s":0,"empty_s":0}],
+    "waiting_trucks":0,"tipping_trucks":0,
+    "counts":{"tipped_trucks":0,"departed_trucks":0,"clear_grabs":0,"mix_grabs":0,"feed_grabs":0,
+      "light_grabs":0,"stalls":0},
+    "balance":{"received_kg":0,"fed_kg":0,"in_grabs_kg":0,"in_pit_kg":0},
+    "stock":[]}
+    `)
 }
 
 test "the next run can start from the report's stock" {

@@ -1,4 +1,5 @@
-// A small bunker for the tests.
+// The plants and piles that the tests share.
+import ./locks { Part }
 import ./plant { Column, HopperPlan, Plant, Row, Stock }
 import ./waste { Heat, Load }
 
@@ -8,6 +9,11 @@ pub const dry: Heat = 14_000
 
 pub fn pile(column: Column, row: Row, kg: Size, heat: Heat) -> Stock {
   Stock { column, row, layers: [Load { kg, heat }] }
+}
+
+// Each layer is a weight and a heat value, from the floor up.
+pub fn layered(column: Column, row: Row, layers: [(Size, Heat)]) -> Stock {
+  Stock { column, row, layers: layers.map(((kg, heat)) => Load { kg, heat }) }
 }
 
 // Eight columns, with hoppers at 2 and 7 and doors at 4 and 5.
@@ -26,4 +32,36 @@ pub fn small_plant(stock: [Stock] = []) -> Plant {
     heat_tolerance: 1000,
     stock,
   }
+}
+
+// Four columns and two rows, with a hopper at column 1 and a door at 2.
+pub fn one_door_plant(stock: [Stock]) -> Plant {
+  hoppers: List<HopperPlan> = [HopperPlan { column: 1, min_kg: 6000, max_kg: 12_000 }]
+  Plant { ..small_plant(stock), columns: 4, rows: 2, grab_kg: 4000, doors: [2], hoppers }
+}
+
+// As `one_door_plant`, with another hopper at column 4.
+pub fn two_hopper_plant(stock: [Stock]) -> Plant {
+  layout = one_door_plant(stock)
+  Plant { ..layout, hoppers: layout.hoppers + [HopperPlan { ..layout.hoppers[0], column: 4 }] }
+}
+
+// As `one_door_plant`, with another door at column 3, and no stock.
+pub fn two_door_plant() -> Plant { Plant { ..one_door_plant([]), doors: [2, 3] } }
+
+// Twelve columns and four rows, with hoppers at 2 and 11, as in examples/plant.json.
+pub fn wide_plant(stock: [Stock]) -> Plant {
+  Plant {
+    ..small_plant(stock),
+    columns: 12,
+    rows: 4,
+    pile_kg: 30_000,
+    grab_kg: 4000,
+    doors: [4, 6, 7, 9],
+    hoppers: [2, 11].map(column => HopperPlan { column, min_kg: 6000, max_kg: 18_000 }),
+  }
+}
+
+pub fn with_locks(plant: Plant, parts: [Part]) -> Plant {
+  Plant { ..plant, locked: parts.map(part => part.name()) }
 }

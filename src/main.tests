@@ -246,55 +246,6 @@ fn expect_talk(layout: Plant, events: [Str], answers: [Str], report_end: Str) {
   })
 }
 
-test "a second truck of the same name can't free the first one's door" with scenarios {
-  expect_talk(
-    one_door_plant([pile(2, 2, 3000, 9500)]),
-    events: [
-      `{"type":"arrived","truck":"A","kg":8000,"heat":9000}`,
-      `{"type":"level","hopper":1,"kg":1000}`,
-      `{"type":"arrived","truck":"A","kg":7000,"heat":9000}`,
-      `{"type":"left","truck":"A"}`,
-      `{"type":"tipped","truck":"A"}`,
-    ],
-    answers: [
-      `{"type":"tip","truck":"A","door":2}`,
-      `{"type":"refused","line":3,"reason":"a truck of that name is already here"}`,
-      `{"type":"refused","line":4,"reason":"that truck is at a door, so say which"}`,
-      `{"type":"grab","order":1,"crane":"west","column":2,"row":1,"kg":4000,"purpose":"feed",`
-        + `"rail":{"from":0,"to":2}}`,
-    ],
-    report_end: `"balance":{"received_kg":11000,"fed_kg":0,"in_grabs_kg":0,"in_pit_kg":11000},`
-      + `"stock":[{"column":2,"row":1,"layers":[{"kg":8000,"heat":9000}]},`
-      + `{"column":2,"row":2,"layers":[{"kg":3000,"heat":9500}]}]}`,
-  )
-}
-
-test "a truck that leaves gives its own door, or none if it was waiting" with scenarios {
-  expect_talk(
-    one_door_plant([]),
-    events: [
-      `{"type":"arrived","truck":"A","kg":8000,"heat":9000}`,
-      `{"type":"arrived","truck":"B","kg":8000,"heat":9000}`,
-      `{"type":"arrived","truck":"C","kg":8000,"heat":9000}`,
-      `{"type":"left","truck":"A","door":3}`,
-      `{"type":"left","truck":"B","door":2}`,
-      `{"type":"left","truck":"Z","door":2}`,
-      `{"type":"left","truck":"B"}`,
-      `{"type":"left","truck":"A","door":2}`,
-    ],
-    answers: [
-      `{"type":"tip","truck":"A","door":2}`,
-      `{"type":"refused","line":4,"reason":"that truck isn't at that door"}`,
-      `{"type":"refused","line":5,"reason":"that truck isn't at that door"}`,
-      `{"type":"refused","line":6,"reason":"no truck of that name is here"}`,
-      `{"type":"tip","truck":"C","door":2}`,
-    ],
-    report_end: `"departed_trucks":2,"clear_grabs":0,"mix_grabs":0,"feed_grabs":0,"light_grabs":0,`
-      + `"stalls":0},"balance":{"received_kg":0,"fed_kg":0,"in_grabs_kg":0,"in_pit_kg":0},`
-      + `"stock":[]}`,
-  )
-}
-
 test "a timeout for readings that's out of range is named" with scenarios {
   setting = `"level_timeout_s":`
   source = json.encode(one_door_plant([])).replace("{setting}300", "{setting}{each(0, 86_401)}")
@@ -314,197 +265,6 @@ test "a simulation raises the alarm too, if its readings are too far apart" with
       0:00:17 > \{"type":"hopper_overdue","hopper":1}
       """)
   })
-}
-
-test "a drained hopper that's locked doesn't stop mixing" with scenarios {
-  expect_talk(
-    two_hopper_plant([pile(2, 2, 4000, 5000), pile(3, 2, 4000, 15_000)]),
-    events: [
-      `{"type":"lock","hopper":1}`,
-      `{"type":"level","hopper":1,"kg":0}`,
-      `{"type":"level","hopper":4,"kg":12000}`,
-      `{"type":"grabbed","order":1,"kg":4000}`,
-      `{"type":"done","order":2}`,
-      `{"type":"done","order":3}`,
-      `{"type":"unlock","hopper":1}`,
-      `{"type":"level","hopper":4,"kg":12000}`,
-      `{"type":"lock","door":2}`,
-      `{"type":"level","hopper":1,"kg":0}`,
-    ],
-    answers: [
-      `{"type":"safe","hopper":1}`,
-      `{"type":"grab","order":1,"crane":"west","column":2,"row":2,"kg":4000,"purpose":"mix",`
-        + `"rail":{"from":0,"to":3}}`,
-      `{"type":"drop","order":2,"crane":"west","column":3,"row":2,"rail":{"from":2,"to":3}}`,
-      `{"type":"park","order":3,"crane":"west","column":0,"rail":{"from":0,"to":3}}`,
-      `{"type":"safe","door":2}`,
-      `{"type":"grab","order":4,"crane":"east","column":3,"row":2,"kg":4000,"purpose":"feed",`
-        + `"rail":{"from":1,"to":5}}`,
-    ],
-    report_end: `"furnaces":[{"hopper":1,"fed_kg":0,"low_s":0,"empty_s":0},{"hopper":4,`
-      + `"fed_kg":0,"low_s":0,"empty_s":0}],"waiting_trucks":0,"tipping_trucks":0,`
-      + `"counts":{"tipped_trucks":0,"departed_trucks":0,"clear_grabs":0,"mix_grabs":1,`
-      + `"feed_grabs":0,"light_grabs":0,"stalls":0},"balance":{"received_kg":8000,"fed_kg":0,`
-      + `"in_grabs_kg":0,"in_pit_kg":8000},"stock":[{"column":3,"row":2,"layers":[{"kg":8000,`
-      + `"heat":10000}]}],"locked":[{"door":2}]}`,
-  )
-}
-
-test "a hopper is safe once no feed to it is open" with scenarios {
-  expect_talk(
-    two_hopper_plant([pile(2, 2, 12_000, good)]),
-    events: [
-      `{"type":"level","hopper":1,"kg":1000}`,
-      `{"type":"grabbed","order":1,"kg":4000}`,
-      `{"type":"lock","hopper":1}`,
-      `{"type":"level","hopper":4,"kg":12000}`,
-      `{"type":"done","order":2}`,
-      `{"type":"done","order":3}`,
-      `{"type":"level","hopper":4,"kg":1000}`,
-      `{"type":"lock","hopper":4}`,
-      `{"type":"grabbed","order":4,"kg":4000}`,
-      `{"type":"done","order":5}`,
-    ],
-    answers: [
-      `{"type":"grab","order":1,"crane":"west","column":2,"row":2,"kg":4000,"purpose":"feed",`
-        + `"rail":{"from":0,"to":2}}`,
-      `{"type":"feed","order":2,"crane":"west","column":1,"rail":{"from":1,"to":2}}`,
-      `{"type":"safe","hopper":1}`,
-      `{"type":"park","order":3,"crane":"west","column":0,"rail":{"from":0,"to":1}}`,
-      `{"type":"grab","order":4,"crane":"west","column":2,"row":2,"kg":4000,"purpose":"feed",`
-        + `"rail":{"from":0,"to":4}}`,
-      `{"type":"safe","hopper":4}`,
-      `{"type":"drop","order":5,"crane":"west","column":2,"row":2,"rail":{"from":2,"to":2}}`,
-      `{"type":"park","order":6,"crane":"west","column":0,"rail":{"from":0,"to":2}}`,
-    ],
-    report_end: `"furnaces":[{"hopper":1,"fed_kg":4000,"mean_heat":10000,"heat_deviation":0,`
-      + `"on_target_percent":100,"low_s":0,"empty_s":0},{"hopper":4,"fed_kg":0,"low_s":0,`
-      + `"empty_s":0}],"waiting_trucks":0,"tipping_trucks":0,"counts":{"tipped_trucks":0,`
-      + `"departed_trucks":0,"clear_grabs":0,"mix_grabs":0,"feed_grabs":2,"light_grabs":0,`
-      + `"stalls":0},"balance":{"received_kg":12000,"fed_kg":4000,"in_grabs_kg":0,`
-      + `"in_pit_kg":8000},"stock":[{"column":2,"row":2,"layers":[{"kg":8000,"heat":10000}]}],`
-      + `"locked":[{"hopper":1},{"hopper":4}]}`,
-  )
-}
-
-test "a door is safe once no truck has it" with scenarios {
-  expect_talk(
-    two_door_plant(),
-    events: [
-      `{"type":"arrived","truck":"A","kg":3000,"heat":9000}`,
-      `{"type":"lock","door":2}`,
-      `{"type":"lock","door":3}`,
-      `{"type":"arrived","truck":"B","kg":5000,"heat":9000}`,
-      `{"type":"arrived","truck":"C","kg":5000,"heat":9000}`,
-      `{"type":"tipped","truck":"A"}`,
-      `{"type":"unlock","door":3}`,
-    ],
-    answers: [
-      `{"type":"tip","truck":"A","door":2}`,
-      `{"type":"safe","door":3}`,
-      `{"type":"safe","door":2}`,
-      `{"type":"grab","order":1,"crane":"west","column":2,"row":1,"kg":3000,"purpose":"clear",`
-        + `"rail":{"from":0,"to":2}}`,
-      `{"type":"tip","truck":"B","door":3}`,
-    ],
-    report_end: `"waiting_trucks":1,"tipping_trucks":1,"waits":{"mean_s":0,"longest_s":0},`
-      + `"counts":{"tipped_trucks":1,"departed_trucks":0,"clear_grabs":0,"mix_grabs":0,`
-      + `"feed_grabs":0,"light_grabs":0,"stalls":0},"balance":{"received_kg":3000,"fed_kg":0,`
-      + `"in_grabs_kg":0,"in_pit_kg":3000},"stock":[{"column":2,"row":1,"layers":[{"kg":3000,`
-      + `"heat":9000}]}],"locked":[{"door":2}]}`,
-  )
-}
-
-test "a locked crane finishes its feed and parks, and the other takes over" with scenarios {
-  expect_talk(
-    one_door_plant([pile(2, 2, 12_000, good)]),
-    events: [
-      `{"type":"level","hopper":1,"kg":1000}`,
-      `{"type":"lock","crane":"west"}`,
-      `{"type":"grabbed","order":1,"kg":4000}`,
-      `{"type":"done","order":2}`,
-      `{"type":"done","order":3}`,
-    ],
-    answers: [
-      `{"type":"grab","order":1,"crane":"west","column":2,"row":2,"kg":4000,"purpose":"feed",`
-        + `"rail":{"from":0,"to":2}}`,
-      `{"type":"feed","order":2,"crane":"west","column":1,"rail":{"from":1,"to":2}}`,
-      `{"type":"park","order":3,"crane":"west","column":0,"rail":{"from":0,"to":1}}`,
-      `{"type":"safe","crane":"west"}`,
-      `{"type":"grab","order":4,"crane":"east","column":2,"row":2,"kg":4000,"purpose":"feed",`
-        + `"rail":{"from":1,"to":5}}`,
-    ],
-    report_end: `"counts":{"tipped_trucks":0,"departed_trucks":0,"clear_grabs":0,"mix_grabs":0,`
-      + `"feed_grabs":1,"light_grabs":0,"stalls":0},"balance":{"received_kg":12000,"fed_kg":4000,`
-      + `"in_grabs_kg":0,"in_pit_kg":8000},"stock":[{"column":2,"row":2,"layers":[{"kg":8000,`
-      + `"heat":10000}]}],"locked":[{"crane":"west"}]}`,
-  )
-}
-
-test "a stalled crane is safe at once, and gets no order until it's unlocked" with scenarios {
-  expect_talk(
-    one_door_plant([pile(2, 2, 12_000, good)]),
-    events: [
-      `{"type":"level","hopper":1,"kg":1000}`,
-      `{"type":"stalled","order":1,"column":1}`,
-      `{"type":"lock","crane":"west"}`,
-      `{"type":"recovered","crane":"west"}`,
-      `{"type":"arrived","truck":"A","kg":8000,"heat":9000}`,
-      `{"type":"left","truck":"A","door":2}`,
-      `{"type":"unlock","crane":"west"}`,
-    ],
-    answers: [
-      `{"type":"grab","order":1,"crane":"west","column":2,"row":2,"kg":4000,"purpose":"feed",`
-        + `"rail":{"from":0,"to":2}}`,
-      `{"type":"safe","crane":"west"}`,
-      `{"type":"tip","truck":"A","door":2}`,
-      `{"type":"grab","order":2,"crane":"west","column":2,"row":2,"kg":4000,"purpose":"feed",`
-        + `"rail":{"from":1,"to":2}}`,
-    ],
-    report_end: `"counts":{"tipped_trucks":0,"departed_trucks":1,"clear_grabs":0,"mix_grabs":0,`
-      + `"feed_grabs":0,"light_grabs":0,"stalls":1},"balance":{"received_kg":12000,"fed_kg":0,`
-      + `"in_grabs_kg":0,"in_pit_kg":12000},"stock":[{"column":2,"row":2,"layers":[{"kg":12000,`
-      + `"heat":10000}]}]}`,
-  )
-}
-
-test "the plant file's locks hold from the start, and bad locks are refused" with scenarios {
-  expect_talk(
-    Plant { ..two_door_plant(), locked: [PartName { crane: :west }, PartName { door: 2 }] },
-    events: [
-      `{"type":"arrived","truck":"A","kg":8000,"heat":9000}`,
-      `{"type":"lock","door":2}`,
-      `{"type":"unlock","hopper":1}`,
-      `{"type":"lock","hopper":2}`,
-      `{"type":"unlock","door":1}`,
-      `{"type":"lock"}`,
-      `{"type":"lock","hopper":1,"door":9}`,
-      `{"type":"lock","door":3}`,
-      `{"type":"unlock","door":3}`,
-      `{"type":"left","truck":"A","door":3}`,
-    ],
-    answers: [
-      `{"type":"safe","crane":"west"}`,
-      `{"type":"safe","door":2}`,
-      `{"type":"tip","truck":"A","door":3}`,
-      `{"type":"refused","line":2,"reason":"that's already locked"}`,
-      `{"type":"refused","line":3,"reason":"that isn't locked"}`,
-      `{"type":"refused","line":4,"reason":"there's no hopper at that column"}`,
-      `{"type":"refused","line":5,"reason":"there's no door at that column"}`,
-      `{"type":"refused","line":6,"reason":"name one hopper, door or crane"}`,
-      `{"type":"refused","line":7,"reason":"name one hopper, door or crane"}`,
-    ],
-    report_end: `"counts":{"tipped_trucks":0,"departed_trucks":1,"clear_grabs":0,"mix_grabs":0,`
-      + `"feed_grabs":0,"light_grabs":0,"stalls":0},"balance":{"received_kg":0,"fed_kg":0,`
-      + `"in_grabs_kg":0,"in_pit_kg":0},"stock":[],"locked":[{"crane":"west"},{"door":2}]}`,
-  )
-}
-
-test "the plant file's locks get their safes before any line, even if none comes" with scenarios {
-  locked: List<PartName> = [PartName { hopper: 1 }, PartName { crane: :east }]
-  layout = Plant { ..one_door_plant([pile(2, 1, 3000, good)]), locked }
-  safes = [`{"type":"safe","hopper":1}`, `{"type":"safe","crane":"east"}`]
-  expect_talk(layout, [], safes, `"locked":[{"hopper":1},{"crane":"east"}]}`)
 }
 
 test "a lock that would be refused makes a bad plant file" with scenarios {

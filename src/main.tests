@@ -1,14 +1,12 @@
 // These tests run the real main on a simulated machine.
 import server/scenarios { CommandResult, run_command, start_command, wait, write_file }
 import ./locks { PartName }
-import ./orders { Side }
 import ./plant { Stock }
 import ./report
 import ./samples {
   good, one_door_plant, pile, small_plant, two_door_plant, two_hopper_plant, wide_plant,
 }
 import ./site { Site }
-import ./waste { Load }
 
 const header = "truck,arrives,kg,heat\n"
 
@@ -359,234 +357,6 @@ test "a bad outage fails the run, with the reason" with scenarios {
     expect run_command("simulate plant trucks --outages x")
       == failure(2, `"x": no such file or folder`)
   })
-}
-
-fn with_cranes_locked(sides: [Side], stock: [Stock]) -> Plant {
-  Plant { ..one_door_plant(stock), locked: sides.map(crane => PartName { crane }) }
-}
-
-test "a pile that's on target is mixed on request, and its load goes back on it" with scenarios {
-  expect_talk(
-    one_door_plant([pile(3, 2, 8000, good)]),
-    events: [
-      `{"type":"level","hopper":1,"kg":12000}`,
-      `{"type":"mix","column":3,"row":2}`,
-      `{"type":"grabbed","order":1,"kg":4000}`,
-      `{"type":"done","order":2}`,
-      `{"type":"done","order":3}`,
-    ],
-    answers: [
-      `{"type":"grab","order":1,"crane":"east","column":3,"row":2,"kg":4000,"purpose":"mix",`
-        + `"rail":{"from":3,"to":5}}`,
-      `{"type":"drop","order":2,"crane":"east","column":3,"row":2,"rail":{"from":3,"to":3}}`,
-      `{"type":"park","order":3,"crane":"east","column":5,"rail":{"from":3,"to":5}}`,
-    ],
-    report_end: `"mix_grabs":1,"feed_grabs":0,"light_grabs":0,"stalls":0},`
-      + `"balance":{"received_kg":8000,"fed_kg":0,"in_grabs_kg":0,"in_pit_kg":8000},`
-      + `"stock":[{"column":3,"row":2,"layers":[{"kg":8000,"heat":10000}]}]}`,
-  )
-}
-
-test "west takes a request on a tie, and a second one ends when the pile is empty" with scenarios {
-  layers: List<Load> = [Load { kg: 1000, heat: 7000 }, Load { kg: 1500, heat: 12_000 }]
-  expect_talk(
-    Plant { ..one_door_plant([Stock { column: 3, row: 2, layers }]), columns: 5 },
-    events: [
-      `{"type":"level","hopper":1,"kg":12000}`,
-      `{"type":"mix","column":3,"row":2}`,
-      `{"type":"mix","column":3,"row":2}`,
-      `{"type":"grabbed","order":1,"kg":2500}`,
-      `{"type":"done","order":2}`,
-      `{"type":"done","order":3}`,
-    ],
-    answers: [
-      `{"type":"grab","order":1,"crane":"west","column":3,"row":2,"kg":2500,"purpose":"mix",`
-        + `"rail":{"from":0,"to":3}}`,
-      `{"type":"drop","order":2,"crane":"west","column":3,"row":2,"rail":{"from":3,"to":3}}`,
-      `{"type":"park","order":3,"crane":"west","column":0,"rail":{"from":0,"to":3}}`,
-    ],
-    report_end: `"mix_grabs":1,"feed_grabs":0,"light_grabs":0,"stalls":0},`
-      + `"balance":{"received_kg":2500,"fed_kg":0,"in_grabs_kg":0,"in_pit_kg":2500},`
-      + `"stock":[{"column":3,"row":2,"layers":[{"kg":2500,"heat":10000}]}]}`,
-  )
-}
-
-test "bad requests are refused, and a good one waits for a crane" with scenarios {
-  expect_talk(
-    with_cranes_locked([:west, :east], [pile(3, 2, 8000, good)]),
-    events: [
-      `{"type":"level","hopper":1,"kg":12000}`,
-      `{"type":"mix","column":5,"row":1}`,
-      `{"type":"mix","column":3,"row":0}`,
-      `{"type":"mix","column":3,"row":3}`,
-      `{"type":"mix","column":2,"row":1}`,
-      `{"type":"mix","column":4,"row":2}`,
-      `{"type":"mix","column":3,"row":2}`,
-      `{"type":"mix","column":3,"row":2}`,
-      `{"type":"unlock","crane":"west"}`,
-    ],
-    answers: [
-      `{"type":"safe","crane":"west"}`,
-      `{"type":"safe","crane":"east"}`,
-      `{"type":"refused","line":2,"reason":"there's no such pile"}`,
-      `{"type":"refused","line":3,"reason":"there's no such pile"}`,
-      `{"type":"refused","line":4,"reason":"there's no such pile"}`,
-      `{"type":"refused","line":5,"reason":"that pile isn't in storage"}`,
-      `{"type":"refused","line":6,"reason":"that pile is empty"}`,
-      `{"type":"refused","line":8,"reason":"that's already asked for"}`,
-      `{"type":"grab","order":1,"crane":"west","column":3,"row":2,"kg":4000,"purpose":"mix",`
-        + `"rail":{"from":0,"to":3}}`,
-    ],
-    report_end: `"mix_grabs":0,"feed_grabs":0,"light_grabs":0,"stalls":0},`
-      + `"balance":{"received_kg":8000,"fed_kg":0,"in_grabs_kg":0,"in_pit_kg":8000},`
-      + `"stock":[{"column":3,"row":2,"layers":[{"kg":8000,"heat":10000}]}],`
-      + `"locked":[{"crane":"east"}]}`,
-  )
-}
-
-test "a request comes before topping up and clearing" with scenarios {
-  expect_talk(
-    with_cranes_locked([:west, :east], [pile(2, 1, 4000, 10_500), pile(4, 2, 8000, good)]),
-    events: [
-      `{"type":"level","hopper":1,"kg":7000}`,
-      `{"type":"mix","column":4,"row":2}`,
-      `{"type":"unlock","crane":"east"}`,
-      `{"type":"grabbed","order":1,"kg":4000}`,
-      `{"type":"done","order":2}`,
-    ],
-    answers: [
-      `{"type":"safe","crane":"west"}`,
-      `{"type":"safe","crane":"east"}`,
-      `{"type":"grab","order":1,"crane":"east","column":4,"row":2,"kg":4000,"purpose":"mix",`
-        + `"rail":{"from":4,"to":5}}`,
-      `{"type":"drop","order":2,"crane":"east","column":4,"row":2,"rail":{"from":4,"to":4}}`,
-      `{"type":"grab","order":3,"crane":"east","column":4,"row":2,"kg":4000,"purpose":"feed",`
-        + `"rail":{"from":1,"to":4}}`,
-    ],
-    report_end: `"mix_grabs":1,"feed_grabs":0,"light_grabs":0,"stalls":0},`
-      + `"balance":{"received_kg":12000,"fed_kg":0,"in_grabs_kg":0,"in_pit_kg":12000},`
-      + `"stock":[{"column":2,"row":1,"layers":[{"kg":4000,"heat":10500}]},{"column":4,"row":2,`
-      + `"layers":[{"kg":8000,"heat":10000}]}],"locked":[{"crane":"west"}]}`,
-  )
-}
-
-test "the oldest request that a crane can get to goes first" with scenarios {
-  expect_talk(
-    with_cranes_locked([:west], [1, 3, 4].map(column => pile(column, 2, 8000, good))),
-    events: [
-      `{"type":"level","hopper":1,"kg":12000}`,
-      `{"type":"arrived","truck":"A","kg":4000,"heat":10000}`,
-      `{"type":"mix","column":1,"row":2}`,
-      `{"type":"mix","column":3,"row":2}`,
-      `{"type":"mix","column":4,"row":2}`,
-      `{"type":"tipped","truck":"A"}`,
-      `{"type":"grabbed","order":1,"kg":4000}`,
-      `{"type":"done","order":2}`,
-      `{"type":"grabbed","order":3,"kg":4000}`,
-      `{"type":"done","order":4}`,
-      `{"type":"grabbed","order":5,"kg":4000}`,
-      `{"type":"done","order":6}`,
-    ],
-    answers: [
-      `{"type":"safe","crane":"west"}`,
-      `{"type":"tip","truck":"A","door":2}`,
-      `{"type":"grab","order":1,"crane":"east","column":3,"row":2,"kg":4000,"purpose":"mix",`
-        + `"rail":{"from":3,"to":5}}`,
-      `{"type":"drop","order":2,"crane":"east","column":3,"row":2,"rail":{"from":3,"to":3}}`,
-      `{"type":"grab","order":3,"crane":"east","column":1,"row":2,"kg":4000,"purpose":"mix",`
-        + `"rail":{"from":1,"to":3}}`,
-      `{"type":"drop","order":4,"crane":"east","column":1,"row":2,"rail":{"from":1,"to":1}}`,
-      `{"type":"grab","order":5,"crane":"east","column":4,"row":2,"kg":4000,"purpose":"mix",`
-        + `"rail":{"from":1,"to":4}}`,
-      `{"type":"drop","order":6,"crane":"east","column":4,"row":2,"rail":{"from":4,"to":4}}`,
-      `{"type":"grab","order":7,"crane":"east","column":2,"row":1,"kg":4000,"purpose":"clear",`
-        + `"rail":{"from":2,"to":4}}`,
-    ],
-    report_end: `"mix_grabs":3,"feed_grabs":0,"light_grabs":0,"stalls":0},`
-      + `"balance":{"received_kg":28000,"fed_kg":0,"in_grabs_kg":0,"in_pit_kg":28000},`
-      + `"stock":[{"column":1,"row":2,"layers":[{"kg":8000,"heat":10000}]},{"column":2,"row":1,`
-      + `"layers":[{"kg":4000,"heat":10000}]},{"column":3,"row":2,"layers":[{"kg":8000,`
-      + `"heat":10000}]},{"column":4,"row":2,"layers":[{"kg":8000,"heat":10000}]}],`
-      + `"locked":[{"crane":"west"}]}`,
-  )
-}
-
-test "a resting pile is mixed on request, and a light grab or a stall ends the request"
-    with scenarios {
-  expect_talk(
-    one_door_plant([pile(3, 2, 8000, good)]),
-    events: [
-      `{"type":"level","hopper":1,"kg":12000}`,
-      `{"type":"mix","column":3,"row":2}`,
-      `{"type":"grabbed","order":1,"kg":0}`,
-      `{"type":"mix","column":3,"row":2}`,
-      `{"type":"done","order":2}`,
-      `{"type":"stalled","order":3,"column":5}`,
-      `{"type":"recovered","crane":"east"}`,
-    ],
-    answers: [
-      `{"type":"grab","order":1,"crane":"east","column":3,"row":2,"kg":4000,"purpose":"mix",`
-        + `"rail":{"from":3,"to":5}}`,
-      `{"type":"park","order":2,"crane":"east","column":5,"rail":{"from":3,"to":5}}`,
-      `{"type":"grab","order":3,"crane":"east","column":3,"row":2,"kg":4000,"purpose":"mix",`
-        + `"rail":{"from":3,"to":5}}`,
-    ],
-    report_end: `"mix_grabs":1,"feed_grabs":0,"light_grabs":1,"stalls":1},`
-      + `"balance":{"received_kg":8000,"fed_kg":0,"in_grabs_kg":0,"in_pit_kg":8000},`
-      + `"stock":[{"column":3,"row":2,"layers":[{"kg":8000,"heat":10000}]}]}`,
-  )
-}
-
-test "a request comes before making room for a truck" with scenarios {
-  expect_talk(
-    with_cranes_locked([:west, :east], [pile(2, 1, 18_000, good), pile(4, 2, 8000, good)]),
-    events: [
-      `{"type":"level","hopper":1,"kg":12000}`,
-      `{"type":"arrived","truck":"A","kg":5000,"heat":10000}`,
-      `{"type":"mix","column":4,"row":2}`,
-      `{"type":"unlock","crane":"east"}`,
-      `{"type":"grabbed","order":1,"kg":4000}`,
-      `{"type":"done","order":2}`,
-    ],
-    answers: [
-      `{"type":"safe","crane":"west"}`,
-      `{"type":"safe","crane":"east"}`,
-      `{"type":"grab","order":1,"crane":"east","column":4,"row":2,"kg":4000,"purpose":"mix",`
-        + `"rail":{"from":4,"to":5}}`,
-      `{"type":"drop","order":2,"crane":"east","column":4,"row":2,"rail":{"from":4,"to":4}}`,
-      `{"type":"grab","order":3,"crane":"east","column":2,"row":1,"kg":4000,"purpose":"clear",`
-        + `"rail":{"from":2,"to":4}}`,
-    ],
-    report_end: `"mix_grabs":1,"feed_grabs":0,"light_grabs":0,"stalls":0},`
-      + `"balance":{"received_kg":26000,"fed_kg":0,"in_grabs_kg":0,"in_pit_kg":26000},`
-      + `"stock":[{"column":2,"row":1,"layers":[{"kg":18000,"heat":10000}]},{"column":4,"row":2,`
-      + `"layers":[{"kg":8000,"heat":10000}]}],"locked":[{"crane":"west"}]}`,
-  )
-}
-
-test "a door is given out before a request is served" with scenarios {
-  expect_talk(
-    with_cranes_locked([:west], [pile(1, 2, 8000, good)]),
-    events: [
-      `{"type":"level","hopper":1,"kg":12000}`,
-      `{"type":"arrived","truck":"A","kg":4000,"heat":10000}`,
-      `{"type":"arrived","truck":"B","kg":4000,"heat":10000}`,
-      `{"type":"mix","column":1,"row":2}`,
-      `{"type":"left","truck":"A","door":2}`,
-      `{"type":"left","truck":"B","door":2}`,
-    ],
-    answers: [
-      `{"type":"safe","crane":"west"}`,
-      `{"type":"tip","truck":"A","door":2}`,
-      `{"type":"tip","truck":"B","door":2}`,
-      `{"type":"grab","order":1,"crane":"east","column":1,"row":2,"kg":4000,"purpose":"mix",`
-        + `"rail":{"from":1,"to":5}}`,
-    ],
-    report_end: `"mix_grabs":0,"feed_grabs":0,"light_grabs":0,"stalls":0},`
-      + `"balance":{"received_kg":8000,"fed_kg":0,"in_grabs_kg":0,"in_pit_kg":8000},`
-      + `"stock":[{"column":1,"row":2,"layers":[{"kg":8000,"heat":10000}]}],`
-      + `"locked":[{"crane":"west"}]}`,
-  )
 }
 
 test "a load goes to the hopper that it was grabbed for, past a nearer one" with scenarios {

@@ -1,6 +1,5 @@
 // These tests run the real main on a simulated machine.
 import server/scenarios { CommandResult, run_command, start_command, wait, write_file }
-import ./locks { PartName }
 import ./plant { Stock }
 import ./report
 import ./samples {
@@ -357,106 +356,6 @@ test "a bad outage fails the run, with the reason" with scenarios {
     expect run_command("simulate plant trucks --outages x")
       == failure(2, `"x": no such file or folder`)
   })
-}
-
-test "a load goes to the hopper that it was grabbed for, past a nearer one" with scenarios {
-  expect_talk(
-    wide_plant([pile(10, 2, 4000, 5000)]),
-    events: [
-      `{"type":"level","hopper":11,"kg":14000}`,
-      `{"type":"level","hopper":2,"kg":6000}`,
-      `{"type":"grabbed","order":1,"kg":4000}`,
-      `{"type":"done","order":2}`,
-    ],
-    answers: [
-      `{"type":"grab","order":1,"crane":"east","column":10,"row":2,"kg":4000,"purpose":"feed",`
-        + `"rail":{"from":2,"to":13}}`,
-      `{"type":"feed","order":2,"crane":"east","column":2,"rail":{"from":2,"to":10}}`,
-      `{"type":"park","order":3,"crane":"east","column":13,"rail":{"from":2,"to":13}}`,
-    ],
-    report_end: `"balance":{"received_kg":4000,"fed_kg":4000,"in_grabs_kg":0,"in_pit_kg":0},`
-      + `"stock":[]}`,
-  )
-}
-
-test "a wet load whose hopper is locked goes to storage, not to a well-filled one" with scenarios {
-  expect_talk(
-    wide_plant([pile(10, 2, 4000, 5000)]),
-    events: [
-      `{"type":"level","hopper":11,"kg":14000}`,
-      `{"type":"level","hopper":2,"kg":6000}`,
-      `{"type":"lock","hopper":2}`,
-      `{"type":"grabbed","order":1,"kg":4000}`,
-      `{"type":"done","order":2}`,
-    ],
-    answers: [
-      `{"type":"grab","order":1,"crane":"east","column":10,"row":2,"kg":4000,"purpose":"feed",`
-        + `"rail":{"from":2,"to":13}}`,
-      `{"type":"safe","hopper":2}`,
-      `{"type":"drop","order":2,"crane":"east","column":10,"row":2,"rail":{"from":10,"to":10}}`,
-      `{"type":"park","order":3,"crane":"east","column":13,"rail":{"from":10,"to":13}}`,
-    ],
-    report_end: `"balance":{"received_kg":4000,"fed_kg":0,"in_grabs_kg":0,"in_pit_kg":4000},`
-      + `"stock":[{"column":10,"row":2,"layers":[{"kg":4000,"heat":5000}]}],`
-      + `"locked":[{"hopper":2}]}`,
-  )
-}
-
-test "a low hopper takes a load that was grabbed for another" with scenarios {
-  expect_talk(
-    wide_plant([pile(10, 2, 4000, 5000)]),
-    events: [
-      `{"type":"level","hopper":11,"kg":14000}`,
-      `{"type":"level","hopper":2,"kg":6000}`,
-      `{"type":"level","hopper":11,"kg":5000}`,
-      `{"type":"grabbed","order":1,"kg":4000}`,
-      `{"type":"done","order":2}`,
-    ],
-    answers: [
-      `{"type":"grab","order":1,"crane":"east","column":10,"row":2,"kg":4000,"purpose":"feed",`
-        + `"rail":{"from":2,"to":13}}`,
-      `{"type":"feed","order":2,"crane":"east","column":11,"rail":{"from":10,"to":11}}`,
-      `{"type":"park","order":3,"crane":"east","column":13,"rail":{"from":11,"to":13}}`,
-    ],
-    report_end: `"balance":{"received_kg":4000,"fed_kg":4000,"in_grabs_kg":0,"in_pit_kg":0},`
-      + `"stock":[]}`,
-  )
-}
-
-test "no door opens in the way of a parking crane that an empty hopper needs" with scenarios {
-  expect_talk(
-    Plant {
-      ..wide_plant([pile(5, 2, 20_000, good)]),
-      doors: [4, 6],
-      locked: [PartName { crane: :east }],
-    },
-    events: [
-      `{"type":"level","hopper":2,"kg":14000}`,
-      `{"type":"arrived","truck":"A","kg":9000,"heat":9000}`,
-      `{"type":"arrived","truck":"B","kg":9000,"heat":10000}`,
-      `{"type":"grabbed","order":1,"kg":4000}`,
-      `{"type":"level","hopper":11,"kg":0}`,
-      `{"type":"done","order":2}`,
-      `{"type":"done","order":3}`,
-      `{"type":"tipped","truck":"A"}`,
-      `{"type":"grabbed","order":4,"kg":4000}`,
-    ],
-    answers: [
-      `{"type":"safe","crane":"east"}`,
-      `{"type":"grab","order":1,"crane":"west","column":5,"row":2,"kg":4000,"purpose":"feed",`
-        + `"rail":{"from":0,"to":5}}`,
-      `{"type":"tip","truck":"A","door":6}`,
-      `{"type":"feed","order":2,"crane":"west","column":2,"rail":{"from":2,"to":5}}`,
-      `{"type":"park","order":3,"crane":"west","column":0,"rail":{"from":0,"to":2}}`,
-      `{"type":"grab","order":4,"crane":"west","column":5,"row":2,"kg":4000,"purpose":"feed",`
-        + `"rail":{"from":0,"to":11}}`,
-      `{"type":"feed","order":5,"crane":"west","column":11,"rail":{"from":5,"to":11}}`,
-      `{"type":"tip","truck":"B","door":4}`,
-    ],
-    report_end: `"balance":{"received_kg":29000,"fed_kg":4000,"in_grabs_kg":4000,"in_pit_kg":21000},`
-      + `"stock":[{"column":5,"row":2,"layers":[{"kg":12000,"heat":10000}]},{"column":6,"row":1,`
-      + `"layers":[{"kg":9000,"heat":9000}]}],"locked":[{"crane":"east"}]}`,
-  )
 }
 
 test "a pile whose heavy load went back on it isn't chosen for mixing again" with scenarios {

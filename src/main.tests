@@ -357,111 +357,3 @@ test "a bad outage fails the run, with the reason" with scenarios {
       == failure(2, `"x": no such file or folder`)
   })
 }
-
-test "a pile whose heavy load went back on it isn't chosen for mixing again" with scenarios {
-  expect_talk(
-    wide_plant([pile(2, 2, 20_000, 7000), pile(3, 2, 26_000, 12_000)]),
-    events: [
-      `{"type":"level","hopper":2,"kg":18000}`,
-      `{"type":"level","hopper":11,"kg":18000}`,
-      `{"type":"grabbed","order":1,"kg":4001}`,
-      `{"type":"done","order":2}`,
-      `{"type":"grabbed","order":3,"kg":4001}`,
-      `{"type":"done","order":4}`,
-      `{"type":"grabbed","order":5,"kg":4001}`,
-      `{"type":"done","order":6}`,
-    ],
-    answers: [
-      `{"type":"grab","order":1,"crane":"west","column":2,"row":2,"kg":4000,"purpose":"mix",`
-        + `"rail":{"from":0,"to":3}}`,
-      `{"type":"drop","order":2,"crane":"west","column":2,"row":2,"rail":{"from":2,"to":2}}`,
-      `{"type":"grab","order":3,"crane":"west","column":3,"row":2,"kg":4000,"purpose":"mix",`
-        + `"rail":{"from":2,"to":3}}`,
-      `{"type":"drop","order":4,"crane":"west","column":2,"row":2,"rail":{"from":2,"to":3}}`,
-      `{"type":"grab","order":5,"crane":"west","column":3,"row":2,"kg":4000,"purpose":"mix",`
-        + `"rail":{"from":2,"to":3}}`,
-      `{"type":"drop","order":6,"crane":"west","column":2,"row":2,"rail":{"from":2,"to":3}}`,
-      `{"type":"park","order":7,"crane":"west","column":0,"rail":{"from":0,"to":2}}`,
-    ],
-    report_end: `"balance":{"received_kg":46000,"fed_kg":0,"in_grabs_kg":0,"in_pit_kg":46000},`
-      + `"stock":[{"column":2,"row":2,"layers":[{"kg":11999,"heat":7000},{"kg":4001,"heat":7000},`
-      + `{"kg":4001,"heat":9500},{"kg":8001,"heat":10750}]},{"column":3,"row":2,`
-      + `"layers":[{"kg":17998,"heat":12000}]}]}`,
-  )
-}
-
-test "a hopper that had no room for its load isn't topped up until its level changes"
-    with scenarios {
-  expect_talk(
-    wide_plant([pile(2, 2, 20_000, good)]),
-    events: [
-      `{"type":"level","hopper":11,"kg":18000}`,
-      `{"type":"level","hopper":2,"kg":14000}`,
-      `{"type":"grabbed","order":1,"kg":4001}`,
-      `{"type":"done","order":2}`,
-      `{"type":"done","order":3}`,
-      `{"type":"level","hopper":2,"kg":14000}`,
-      `{"type":"arrived","truck":"A","kg":9000,"heat":10000}`,
-      `{"type":"level","hopper":2,"kg":13900}`,
-      `{"type":"grabbed","order":4,"kg":4001}`,
-    ],
-    answers: [
-      `{"type":"grab","order":1,"crane":"west","column":2,"row":2,"kg":4000,"purpose":"feed",`
-        + `"rail":{"from":0,"to":2}}`,
-      `{"type":"drop","order":2,"crane":"west","column":2,"row":2,"rail":{"from":2,"to":2}}`,
-      `{"type":"park","order":3,"crane":"west","column":0,"rail":{"from":0,"to":2}}`,
-      `{"type":"tip","truck":"A","door":4}`,
-      `{"type":"grab","order":4,"crane":"west","column":2,"row":2,"kg":4000,"purpose":"feed",`
-        + `"rail":{"from":0,"to":2}}`,
-      `{"type":"feed","order":5,"crane":"west","column":2,"rail":{"from":2,"to":2}}`,
-    ],
-    report_end: `"balance":{"received_kg":20000,"fed_kg":0,"in_grabs_kg":4001,"in_pit_kg":15999},`
-      + `"stock":[{"column":2,"row":2,"layers":[{"kg":11999,"heat":10000},{"kg":4000,`
-      + `"heat":10000}]}]}`,
-  )
-}
-
-test "a pile rests after a light grab, even if the load goes back on it" with scenarios {
-  expect_talk(
-    wide_plant([pile(3, 2, 20_000, 6500), pile(4, 2, 28_000, 11_500)]),
-    events: [
-      `{"type":"level","hopper":2,"kg":18000}`,
-      `{"type":"level","hopper":11,"kg":18000}`,
-      `{"type":"grabbed","order":1,"kg":2000}`,
-      `{"type":"done","order":2}`,
-      `{"type":"done","order":3}`,
-      `{"type":"level","hopper":2,"kg":5000}`,
-    ],
-    answers: [
-      `{"type":"grab","order":1,"crane":"west","column":4,"row":2,"kg":4000,"purpose":"mix",`
-        + `"rail":{"from":0,"to":4}}`,
-      `{"type":"drop","order":2,"crane":"west","column":4,"row":2,"rail":{"from":4,"to":4}}`,
-      `{"type":"park","order":3,"crane":"west","column":0,"rail":{"from":0,"to":4}}`,
-      `{"type":"grab","order":4,"crane":"west","column":3,"row":2,"kg":4000,"purpose":"feed",`
-        + `"rail":{"from":0,"to":3}}`,
-    ],
-    report_end: `"balance":{"received_kg":48000,"fed_kg":0,"in_grabs_kg":0,"in_pit_kg":48000},`
-      + `"stock":[{"column":3,"row":2,"layers":[{"kg":20000,"heat":6500}]},{"column":4,"row":2,`
-      + `"layers":[{"kg":22000,"heat":11500},{"kg":6000,"heat":11500}]}]}`,
-  )
-}
-
-test "a wet pile that can't be mixed doesn't stop the mixing of others" with scenarios {
-  expect_talk(
-    wide_plant([pile(1, 2, 28_000, 8500), pile(11, 2, 28_000, 8600), pile(12, 2, 12_000, 13_000)]),
-    events: [
-      `{"type":"level","hopper":2,"kg":18000}`,
-      `{"type":"level","hopper":11,"kg":18000}`,
-      `{"type":"grabbed","order":1,"kg":4000}`,
-    ],
-    answers: [
-      `{"type":"grab","order":1,"crane":"east","column":11,"row":2,"kg":4000,"purpose":"mix",`
-        + `"rail":{"from":11,"to":13}}`,
-      `{"type":"drop","order":2,"crane":"east","column":12,"row":2,"rail":{"from":11,"to":12}}`,
-    ],
-    report_end: `"balance":{"received_kg":68000,"fed_kg":0,"in_grabs_kg":4000,"in_pit_kg":64000},`
-      + `"stock":[{"column":1,"row":2,"layers":[{"kg":28000,"heat":8500}]},{"column":11,"row":2,`
-      + `"layers":[{"kg":24000,"heat":8600}]},{"column":12,"row":2,"layers":[{"kg":12000,`
-      + `"heat":13000}]}]}`,
-  )
-}

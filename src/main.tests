@@ -1,14 +1,15 @@
-// These tests run the real main on a simulated machine.
+// These tests run the real main on a simulated machine. They cover the command itself: its files
+// and options, its simulations, and the live worker's lines, clock, signals and tasks. What the
+// worker answers to each event is in talks/.
 import server/scenarios { CommandResult, run_command, start_command, wait, write_file }
-import ./plant { Stock }
 import ./report
-import ./samples {
-  good, one_door_plant, pile, small_plant, two_door_plant, two_hopper_plant, wide_plant,
-}
+import ./samples { good, one_door_plant, pile, small_plant, two_door_plant }
 import ./site { Site }
 
 const header = "truck,arrives,kg,heat\n"
+const low_hopper = `{"type":"level","hopper":2,"kg":0}`
 
+// Runs the scene with the small plant in the file `plant`, and two trucks in `trucks`.
 pub fn with_tool(scene: fn()) {
   plant = json.encode(small_plant([pile(2, 2, 9000, good), pile(7, 2, 9000, good)]))
   trucks = "{header}B,0:20:00,6000,14000\nA,0:10:00,6000,6000\n"
@@ -19,27 +20,15 @@ fn failure(exit_code: Int, message: Str) -> CommandResult {
   CommandResult { exit_code, stderr: "bunker: {message}\n" }
 }
 
-test "a simulation prints its report, and a seed repeats it" with scenarios {
-  with_tool(() => {
-    result = run_command("simulate plant trucks --hours 2")
-    expect result.exit_code == 0 and result.stdout.starts_with("After 2:00:00\n")
-    expect result.stdout.contains("Received 30,000 kg = 30,000 fed + 0 in grabs + 0 in the pit")
-    expect run_command("simulate plant trucks --hours 2") == result
-  })
+fn messages_in(output: Str) -> List<Message> {
+  output.lines().map(line => json.decode<Message>(line))
 }
 
-test "a simulation can print its orders, and its report as JSON" with scenarios {
-  with_tool(() => {
-    output = run_command("simulate plant trucks --hours 1 --burn 0 --trace --json").stdout
-    expect output.starts_with("""
-      0:10:00 < \{"type":"arrived","truck":"A","kg":6000,"heat":6000}
-      0:10:00 > \{"type":"tip","truck":"A","door":4}
-      """)
-    expect output.lines().last() is some(line)
-      and json.decode<Message>(line) is :report(summary)
-      and summary.balance.received_kg == 30_000
-  })
+fn types_in(output: Str) -> Text {
+  output.lines().map(line => copy json.parse(line).at("type").text()).join(" ")
 }
+
+// Bad files and options
 
 test "a bad file is named, with what's wrong" with scenarios {
   with_tool(() => {
@@ -72,177 +61,6 @@ test "a file that can't be parsed, or a bad option, stops it before any order" w
   })
 }
 
-const low_hopper = `{"type":"level","hopper":2,"kg":0}`
-
-fn messages_in(output: Str) -> List<Message> {
-  output.lines().map(line => json.decode<Message>(line))
-}
-
-fn types_in(output: Str) -> Text {
-  output.lines().map(line => copy json.parse(line).at("type").text()).join(" ")
-}
-
-test "the worker answers each event, and ends with a report" with scenarios {
-  with_tool(() => {
-    input = """
-      {low_hopper}
-
-      \{"type":"grabbed","order":1,"kg":2900}
-      \{"type":"arrived","truck":"A","kg":8000,"heat":7000}
-      \{"type":"tipped","truck":"A"}
-      """
-    result = run_command("run plant", input: input)
-    expect result.exit_code == 0 and types_in(result.stdout) == "grab feed tip grab report"
-    expect messages_in(result.stdout).last() is some(:report(summary))
-      and summary.balance
-        == report.Balance { received_kg: 26_000, fed_kg: 0, in_grabs_kg: 2900, in_pit_kg: 23_100 }
-  })
-}
-
-test "a bad line is refused, and the work goes on" with scenarios {
-  with_tool(() => {
-    input = "nonsense\n\{\"type\":\"done\",\"order\":9}\n{low_hopper}\n"
-    result = run_command("run plant", input: input)
-    expect result.exit_code == 1 and result.stderr == "bunker: refused 2 lines\n"
-    expect types_in(result.stdout) == "refused refused grab report"
-    expect result.stdout.contains(`{"type":"refused","line":2,"reason":"no crane has that order"}`)
-  })
-}
-
-test "two trucks' names are never read as one, and an extra field does no harm" with scenarios {
-  with_tool(() => {
-    arrived = `{"type":"arrived","truck":"A\ufffd","kg":8000,"heat":7000,"lane":2}`
-    result = run_command("run plant", input: arrived + "\n" + `{"type":"tipped","truck":"A\ud83d"}`)
-    expect types_in(result.stdout) == "tip refused report"
-  })
-}
-
-test "the worker stops when a crane is off course" with scenarios {
-  with_tool(() => {
-    process = start_command("run plant")
-    process.type_text("""
-      {low_hopper}
-      \{"type":"stalled","order":1,"column":6}
-      \{"type":"level","hopper":7,"kg":0}
-
-      """)
-    expect process.wait_for_exit(5s) == 4
-    expect types_in(process.stdout()) == "grab refused report"
-  })
-}
-
-test "alarms and reports come while the plant is silent, and a signal ends with a report"
-    with scenarios {
-  with_tool(() => {
-    process = start_command("run plant --report-every 4m")
-    process.type_text("{low_hopper}\n")
-    wait(299s)
-    expect types_in(process.stdout()) == "grab report"
-    wait(10s)
-    expect types_in(process.stdout()) == "grab report crane_overdue hopper_overdue hopper_overdue"
-
-    process.signal(each(:term, :int))
-    expect process.wait_for_exit(1s) == 0
-    expect types_in(process.stdout())
-      == "grab report crane_overdue hopper_overdue hopper_overdue report"
-  })
-}
-
-test "an overdue truck keeps its door, and its load is booked when it does tip" with scenarios {
-  with_tool(() => {
-    process = start_command("run plant --report-every 1h")
-    process.type_text(`{"type":"arrived","truck":"A","kg":8000,"heat":7000}` + "\n")
-    wait(1000s)
-    process.type_text(`{"type":"arrived","truck":"B","kg":1,"heat":7000}` + "\n")
-    process.type_text(`{"type":"tipped","truck":"A"}` + "\n")
-    process.close_input()
-    expect process.wait_for_exit(5s) == 0
-    expect types_in(process.stdout())
-      == "tip hopper_overdue hopper_overdue truck_overdue tip grab report"
-    expect process.stdout().contains(`{"type":"tip","truck":"B","door":5}`)
-    expect process.stdout().contains(`"received_kg":26000,`)
-  })
-}
-
-test "the worker stops when nobody takes its orders" with scenarios {
-  with_tool(() => {
-    process = start_command("run plant")
-    process.close_output()
-    process.type_text("{low_hopper}\n")
-    expect process.wait_for_exit(5s) == 3
-  })
-}
-
-test "no message is lost, repeated or out of order, however the tasks take turns" with scenarios {
-  with_tool(() => {
-    input = """
-      {low_hopper}
-      \{"type":"arrived","truck":"A","kg":8000,"heat":7000}
-      \{"type":"done","order":1}
-      \{"type":"grabbed","order":1,"kg":2900}
-      \{"type":"tipped","truck":"A"}
-      """
-    simulate(only: [], () => {
-      result = run_command("run plant", input: input)
-      expect result.exit_code == 1
-      expect types_in(result.stdout) == "grab tip refused feed grab report"
-      expect result.stdout.contains(`"received_kg":26000,"fed_kg":0,"in_grabs_kg":2900,`)
-    })
-  })
-}
-
-// The site hears of each order up to a few seconds late, as it would over a real link.
-test "the live worker runs a busy plant safely, however its tasks take turns" with scenarios {
-  set_time_limit(120s)
-  with_tool(() => {
-    layout = small_plant([pile(2, 2, 9000, good), pile(7, 2, 9000, good)])
-    schedule = "{header}A,0:00:05,4000,6000\nB,0:00:05,4000,14000\nC,0:00:40,4000,6000\n"
-    conditions = Conditions {
-      burn_kg_per_hour: 60_000,
-      light_percent: 20,
-      stall_percent: 0,
-      seed: 3,
-    }
-
-    var site = Site.new(layout, simulation.parse_schedule(schedule, 60), conditions)
-    process = start_command("run plant")
-    simulate(only: [], () => {
-      var obeyed = 0
-      while site.now < 900 {
-        for event in site.step() { process.type_text("{json.encode(event)}\n") }
-        expect site.cranes[0].column < site.cranes[1].column
-        expect site.open_doors.all(open => site.cranes.all(crane => crane.column != open.door))
-        if site.now % 5 != 0 { continue }
-
-        wait(5s)
-        lines = process.stdout().lines().map(line => copy line)
-        for line in lines[obeyed..] { site.obey(json.decode<Message>(line)) }
-        obeyed = lines.size
-      }
-    })
-
-    process.close_input()
-    expect process.wait_for_exit(5s) == 0
-    some(:report(summary)) =
-      messages_in(process.stdout()).last() else panic("it ends with a report")
-    expect summary.counts.tipped_trucks == 3 and summary.furnaces.all(furnace => furnace.fed_kg > 0)
-    expect summary.balance.in_pit_kg == site.pile_kg.values().sum()
-    expect summary.balance.in_grabs_kg == site.cranes.sum(crane => crane.held_kg)
-  })
-}
-
-// The worker has to send just `answers`, and then a report that ends with `report_end`.
-fn expect_talk(layout: Plant, events: [Str], answers: [Str], report_end: Str) {
-  with_tool(() => {
-    write_file("plant", json.encode(layout))
-    result = run_command("run plant", input: events.join("\n"))
-    lines = result.stdout.lines()
-    expect lines[..lines.size - 1].join("\n") == answers.join("\n")
-    expect lines[lines.size - 1].last_bytes(report_end.size) == report_end
-    expect result.exit_code == if answers.any(line => line.contains("refused")) { 1 } else { 0 }
-  })
-}
-
 test "a timeout for readings that's out of range is named" with scenarios {
   setting = `"level_timeout_s":`
   source = json.encode(one_door_plant([])).replace("{setting}300", "{setting}{each(0, 86_401)}")
@@ -251,16 +69,6 @@ test "a timeout for readings that's out of range is named" with scenarios {
     result = run_command("run plant")
     expect result.exit_code == 2 and result.stdout == ""
     expect result.stderr.contains("level_timeout_s")
-  })
-}
-
-test "a simulation raises the alarm too, if its readings are too far apart" with scenarios {
-  with_tool(() => {
-    write_file("plant", json.encode(Plant { ..one_door_plant([]), level_timeout_s: 5 }))
-    expect run_command("simulate plant trucks --hours 1 --trace").stdout.starts_with("""
-      0:00:07 > \{"type":"hopper_overdue","hopper":1}
-      0:00:17 > \{"type":"hopper_overdue","hopper":1}
-      """)
   })
 }
 
@@ -280,6 +88,42 @@ test "a lock that would be refused makes a bad plant file" with scenarios {
     }
   })
 }
+
+// Simulations
+
+test "a simulation prints its report, and a seed repeats it" with scenarios {
+  with_tool(() => {
+    result = run_command("simulate plant trucks --hours 2")
+    expect result.exit_code == 0 and result.stdout.starts_with("After 2:00:00\n")
+    expect result.stdout.contains("Received 30,000 kg = 30,000 fed + 0 in grabs + 0 in the pit")
+    expect run_command("simulate plant trucks --hours 2") == result
+  })
+}
+
+test "a simulation can print its orders, and its report as JSON" with scenarios {
+  with_tool(() => {
+    output = run_command("simulate plant trucks --hours 1 --burn 0 --trace --json").stdout
+    expect output.starts_with("""
+      0:10:00 < \{"type":"arrived","truck":"A","kg":6000,"heat":6000}
+      0:10:00 > \{"type":"tip","truck":"A","door":4}
+      """)
+    expect output.lines().last() is some(line)
+      and json.decode<Message>(line) is :report(summary)
+      and summary.balance.received_kg == 30_000
+  })
+}
+
+test "a simulation raises the alarm too, if its readings are too far apart" with scenarios {
+  with_tool(() => {
+    write_file("plant", json.encode(Plant { ..one_door_plant([]), level_timeout_s: 5 }))
+    expect run_command("simulate plant trucks --hours 1 --trace").stdout.starts_with("""
+      0:00:07 > \{"type":"hopper_overdue","hopper":1}
+      0:00:17 > \{"type":"hopper_overdue","hopper":1}
+      """)
+  })
+}
+
+// Outages in a simulation
 
 // An hour in the plant with two doors, with one truck.
 fn simulate_outages(rows: [Str], options: Str = "") -> CommandResult {
@@ -355,5 +199,160 @@ test "a bad outage fails the run, with the reason" with scenarios {
       == failure(2, "outages: what: must be like hopper 1, door 2 or crane west, on line 2")
     expect run_command("simulate plant trucks --outages x")
       == failure(2, `"x": no such file or folder`)
+  })
+}
+
+// The live worker's lines
+
+test "the worker answers each event, and ends with a report" with scenarios {
+  with_tool(() => {
+    input = """
+      {low_hopper}
+
+      \{"type":"grabbed","order":1,"kg":2900}
+      \{"type":"arrived","truck":"A","kg":8000,"heat":7000}
+      \{"type":"tipped","truck":"A"}
+      """
+    result = run_command("run plant", input: input)
+    expect result.exit_code == 0 and types_in(result.stdout) == "grab feed tip grab report"
+    expect messages_in(result.stdout).last() is some(:report(summary))
+      and summary.balance
+        == report.Balance { received_kg: 26_000, fed_kg: 0, in_grabs_kg: 2900, in_pit_kg: 23_100 }
+  })
+}
+
+test "a bad line is refused, and the work goes on" with scenarios {
+  with_tool(() => {
+    input = "nonsense\n\{\"type\":\"done\",\"order\":9}\n{low_hopper}\n"
+    result = run_command("run plant", input: input)
+    expect result.exit_code == 1 and result.stderr == "bunker: refused 2 lines\n"
+    expect types_in(result.stdout) == "refused refused grab report"
+    expect result.stdout.contains(`{"type":"refused","line":2,"reason":"no crane has that order"}`)
+  })
+}
+
+test "two trucks' names are never read as one, and an extra field does no harm" with scenarios {
+  with_tool(() => {
+    arrived = `{"type":"arrived","truck":"A\ufffd","kg":8000,"heat":7000,"lane":2}`
+    result = run_command("run plant", input: arrived + "\n" + `{"type":"tipped","truck":"A\ud83d"}`)
+    expect types_in(result.stdout) == "tip refused report"
+  })
+}
+
+// Its clock, and how it stops
+
+test "an overdue truck keeps its door, and its load is booked when it does tip" with scenarios {
+  with_tool(() => {
+    process = start_command("run plant --report-every 1h")
+    process.type_text(`{"type":"arrived","truck":"A","kg":8000,"heat":7000}` + "\n")
+    wait(1000s)
+    process.type_text(`{"type":"arrived","truck":"B","kg":1,"heat":7000}` + "\n")
+    process.type_text(`{"type":"tipped","truck":"A"}` + "\n")
+    process.close_input()
+    expect process.wait_for_exit(5s) == 0
+    expect types_in(process.stdout())
+      == "tip hopper_overdue hopper_overdue truck_overdue tip grab report"
+    expect process.stdout().contains(`{"type":"tip","truck":"B","door":5}`)
+    expect process.stdout().contains(`"received_kg":26000,`)
+  })
+}
+
+test "alarms and reports come while the plant is silent, and a signal ends with a report"
+    with scenarios {
+  with_tool(() => {
+    process = start_command("run plant --report-every 4m")
+    process.type_text("{low_hopper}\n")
+    wait(299s)
+    expect types_in(process.stdout()) == "grab report"
+    wait(10s)
+    expect types_in(process.stdout()) == "grab report crane_overdue hopper_overdue hopper_overdue"
+
+    process.signal(each(:term, :int))
+    expect process.wait_for_exit(1s) == 0
+    expect types_in(process.stdout())
+      == "grab report crane_overdue hopper_overdue hopper_overdue report"
+  })
+}
+
+test "the worker stops when a crane is off course" with scenarios {
+  with_tool(() => {
+    process = start_command("run plant")
+    process.type_text("""
+      {low_hopper}
+      \{"type":"stalled","order":1,"column":6}
+      \{"type":"level","hopper":7,"kg":0}
+
+      """)
+    expect process.wait_for_exit(5s) == 4
+    expect types_in(process.stdout()) == "grab refused report"
+  })
+}
+
+test "the worker stops when nobody takes its orders" with scenarios {
+  with_tool(() => {
+    process = start_command("run plant")
+    process.close_output()
+    process.type_text("{low_hopper}\n")
+    expect process.wait_for_exit(5s) == 3
+  })
+}
+
+// Its tasks
+
+test "no message is lost, repeated or out of order, however the tasks take turns" with scenarios {
+  with_tool(() => {
+    input = """
+      {low_hopper}
+      \{"type":"arrived","truck":"A","kg":8000,"heat":7000}
+      \{"type":"done","order":1}
+      \{"type":"grabbed","order":1,"kg":2900}
+      \{"type":"tipped","truck":"A"}
+      """
+    simulate(only: [], () => {
+      result = run_command("run plant", input: input)
+      expect result.exit_code == 1
+      expect types_in(result.stdout) == "grab tip refused feed grab report"
+      expect result.stdout.contains(`"received_kg":26000,"fed_kg":0,"in_grabs_kg":2900,`)
+    })
+  })
+}
+
+// The site hears of each order up to a few seconds late, as it would over a real link.
+test "the live worker runs a busy plant safely, however its tasks take turns" with scenarios {
+  set_time_limit(120s)
+  with_tool(() => {
+    layout = small_plant([pile(2, 2, 9000, good), pile(7, 2, 9000, good)])
+    schedule = "{header}A,0:00:05,4000,6000\nB,0:00:05,4000,14000\nC,0:00:40,4000,6000\n"
+    conditions = Conditions {
+      burn_kg_per_hour: 60_000,
+      light_percent: 20,
+      stall_percent: 0,
+      seed: 3,
+    }
+
+    var site = Site.new(layout, simulation.parse_schedule(schedule, 60), conditions)
+    process = start_command("run plant")
+    simulate(only: [], () => {
+      var obeyed = 0
+      while site.now < 900 {
+        for event in site.step() { process.type_text("{json.encode(event)}\n") }
+        expect site.cranes[0].column < site.cranes[1].column
+        expect site.open_doors.all(open => site.cranes.all(crane => crane.column != open.door))
+        if site.now % 5 != 0 { continue }
+
+        wait(5s)
+        lines = process.stdout().lines().map(line => copy line)
+        for line in lines[obeyed..] { site.obey(json.decode<Message>(line)) }
+        obeyed = lines.size
+      }
+    })
+
+    process.close_input()
+    expect process.wait_for_exit(5s) == 0
+    some(:report(summary)) =
+      messages_in(process.stdout()).last() else panic("it ends with a report")
+    expect summary.counts.tipped_trucks == 3 and summary.furnaces.all(furnace => furnace.fed_kg > 0)
+    expect summary.balance.in_pit_kg == site.pile_kg.values().sum()
+    expect summary.balance.in_grabs_kg == site.cranes.sum(crane => crane.held_kg)
   })
 }

@@ -123,6 +123,49 @@ test "a simulation raises the alarm too, if its readings are too far apart" with
   })
 }
 
+test "a simulation's trace has a slow truck's and a slow crane's alarms, and their work goes on"
+    with scenarios {
+  layout = Plant {
+    ..one_door_plant([pile(3, 2, 3000, 12_000)]),
+    order_timeout_s: 20,
+    tipping_timeout_s: 60,
+  }
+
+  with_tool(() => {
+    write_file("plant", json.encode(layout))
+    write_file("trucks", "{header}A,0:01:00,3000,8000\n")
+    result = run_command("simulate plant trucks --hours 1 --burn 0 --light 0 --stall 0 --trace")
+    expect result.exit_code == 0
+    expect result.stdout == `
+      0:01:00 < {"type":"arrived","truck":"A","kg":3000,"heat":8000}
+      0:01:00 > {"type":"tip","truck":"A","door":2}
+      0:02:01 > {"type":"truck_overdue","truck":"A","door":2}
+      0:04:00 < {"type":"tipped","truck":"A"}
+      0:04:00 > {"type":"grab","order":1,"crane":"west","column":2,"row":1,"kg":3000,"purpose":"clear","rail":{"from":0,"to":3}}
+      0:04:21 > {"type":"crane_overdue","order":1,"crane":"west"}
+      0:04:38 < {"type":"grabbed","order":1,"kg":3000}
+      0:04:38 > {"type":"drop","order":2,"crane":"west","column":3,"row":2,"rail":{"from":2,"to":3}}
+      0:04:57 < {"type":"done","order":2}
+      0:04:57 > {"type":"park","order":3,"crane":"west","column":0,"rail":{"from":0,"to":3}}
+      0:05:09 < {"type":"done","order":3}
+      After 1:00:00
+
+      Hopper 1: fed 0 kg
+        below its minimum for 0:00:00, empty for 0:00:00
+      Trucks: 1 tipped, 0 tipping, 0 waiting, 0 left without tipping
+        mean wait 0:00:00, longest 0:00:00
+      Grabs: 0 to feed, 1 to clear, 0 to mix
+        0 came back light, 0 stalls
+      Received 6,000 kg = 0 fed + 0 in grabs + 6,000 in the pit
+
+      Left in the pit, as tonnes @ MJ/kg
+      column          trench           row 2
+           3               -      6.0 @ 10.0
+
+      `
+  })
+}
+
 // Outages in a simulation
 
 // An hour in the plant with two doors, with one truck.

@@ -71,12 +71,17 @@ fn Ending.report(self, plant: Plant) -> Report {
   }
 }
 
+fn exit_code_after(answers: [Str]) -> Int {
+  if answers.any(line => line.contains("the crane is outside the stretch")) { return 4 }
+  if answers.any(line => line.contains("refused")) { 1 } else { 0 }
+}
+
 // Runs the worker on the events, expects just these answers and one more line, and returns that.
 fn last_line_after(events: [Str], answers: [Str]) -> Text {
   result = run_command("run plant", input: events.join("\n"))
   lines = result.stdout.lines()
   expect lines[..lines.size - 1].join("\n") == answers.join("\n")
-  expect result.exit_code == if answers.any(line => line.contains("refused")) { 1 } else { 0 }
+  expect result.exit_code == exit_code_after(answers)
   lines[lines.size - 1]
 }
 

@@ -1,4 +1,4 @@
-import ./events { CraneName, Level, OrderId, TruckName, Weighing }
+import ./events { OrderId, Weighing, arrived, left, level, recovered, request, survey, tipped }
 import ./locks { PartName }
 import ./orders { Move, Stretch }
 import ./samples { good, pile, small_plant, wet }
@@ -14,28 +14,26 @@ fn Bunker.send(edit self, move: Move) {
   @rail.send(Order { id: 1, crane: :west, move, stretch, sent_at: @now })
 }
 
-fn arrival(truck: Str, kg: u16) -> Event { :arrived(Arrival { truck, kg, heat: wet }) }
-
 test "a load is received when it has been tipped, and not before" {
   var bunker = Bunker.new(small_plant())
-  bunker.apply(arrival("A", 8000))
-  expect bunker.apply(:tipped(TruckName { truck: "A" })) fails Refusal.not_at_door
+  bunker.apply(arrived("A", 8000))
+  expect bunker.apply(tipped("A")) fails Refusal.not_at_door
   bunker.rail.open_door(Tipping { truck: bunker.gate.release(0, 0), door: 4, since: 0 })
-  expect bunker.apply(arrival("A", 8000)) fails Refusal.duplicate_truck
+  expect bunker.apply(arrived("A", 8000)) fails Refusal.duplicate_truck
   expect bunker.pit.received_kg == 0
 
-  bunker.apply(:tipped(TruckName { truck: "A" }))
+  bunker.apply(tipped("A"))
   expect bunker.pit.pile(Cell { column: 4, row: 1 }).layers == [Load { kg: 8000, heat: wet }]
-  expect bunker.apply(:tipped(TruckName { truck: "A" })) fails Refusal.not_at_door
-  expect bunker.apply(arrival("A", 8000)) succeeds
+  expect bunker.apply(tipped("A")) fails Refusal.not_at_door
+  expect bunker.apply(arrived("A", 8000)) succeeds
 }
 
 test "a truck can leave the queue or a door without tipping" {
   var bunker = Bunker.new(small_plant())
-  for name in ["A", "B"] { bunker.apply(arrival(name, 8000)) }
+  for name in ["A", "B"] { bunker.apply(arrived(name, 8000)) }
   bunker.rail.open_door(Tipping { truck: bunker.gate.release(0, 0), door: 4, since: 0 })
-  bunker.apply(:left(Departure { truck: "A", door: 4 }))
-  bunker.apply(:left(Departure { truck: "B" }))
+  bunker.apply(left("A", door: 4))
+  bunker.apply(left("B"))
   expect bunker.gate.queue.is_empty() and bunker.rail.tipping.is_empty()
   expect bunker.pit.received_kg == 0 and bunker.counts.departed_trucks == 2
 }
@@ -100,22 +98,22 @@ test "new waste ends a pile's rest, and its own load doesn't" {
   expect bunker.resting_until.is_empty()
 
   bunker.resting_until[Cell { column: 4, row: 1 }] = 120
-  bunker.apply(arrival("A", 8000))
+  bunker.apply(arrived("A", 8000))
   bunker.rail.open_door(Tipping { truck: bunker.gate.release(0, 0), door: 4, since: 0 })
-  bunker.apply(:tipped(TruckName { truck: "A" }))
+  bunker.apply(tipped("A"))
   expect bunker.resting_until.is_empty()
 }
 
 test "a stalled crane keeps its load, and a feed counts once" {
   var bunker = stocked()
-  bunker.apply(:level(Level { hopper: 2, kg: 100 }))
+  bunker.apply(level(2, 100))
   bunker.send(:grab(source, 3000, :feed(2)))
   bunker.apply(:grabbed(Weighing { order: 1, kg: 3000 }))
   bunker.send(:feed(2))
   bunker.apply(:stalled(Stall { order: 1, column: 2 }))
   expect bunker.pit.held(:west).kg == 3000 and not bunker.rail.west.is_idle()
 
-  bunker.apply(:recovered(CraneName { crane: :west }))
+  bunker.apply(recovered(:west))
   bunker.send(:feed(2))
   bunker.apply(:done(OrderId { order: 1 }))
   expect bunker.apply(:done(OrderId { order: 1 })) fails Refusal.unknown_order
@@ -125,16 +123,14 @@ test "a stalled crane keeps its load, and a feed counts once" {
 test "events that don't fit are refused" {
   var bunker = stocked()
   bunker.send(:grab(source, 3000, :mix))
-  expect bunker.apply(arrival("A", 20_001)) fails Refusal.load_too_large
-  expect bunker.apply(:left(Departure { truck: "A" })) fails Refusal.unknown_truck
+  expect bunker.apply(arrived("A", 20_001)) fails Refusal.load_too_large
+  expect bunker.apply(left("A")) fails Refusal.unknown_truck
   expect bunker.apply(:done(OrderId { order: 1 })) fails Refusal.wrong_answer
   expect bunker.apply(:grabbed(Weighing { order: 1, kg: 13_001 })) fails Refusal.more_than_pit
   expect bunker.apply(:stalled(Stall { order: 1, column: 4 })) fails Refusal.off_course
-  expect bunker.apply(:recovered(CraneName { crane: :west })) fails Refusal.not_stalled
-  expect bunker.apply(:level(Level { hopper: 3, kg: 0 })) fails Refusal.unknown_hopper
+  expect bunker.apply(recovered(:west)) fails Refusal.not_stalled
+  expect bunker.apply(level(3, 0)) fails Refusal.unknown_hopper
 }
-
-fn survey(column: Int, row: Int, kg: Int) -> Event { :surveyed(Survey { column, row, kg }) }
 
 test "a survey is refused while a grab or a drop names its pile" {
   var bunker = stocked()
@@ -151,7 +147,7 @@ test "a survey is refused while a grab or a drop names its pile" {
 
 test "a truck at a door keeps only its own trench pile from a survey" {
   var bunker = stocked()
-  bunker.apply(arrival("A", 8000))
+  bunker.apply(arrived("A", 8000))
   bunker.rail.open_door(Tipping { truck: bunker.gate.release(0, 0), door: 4, since: 0 })
   expect bunker.apply(survey(4, 1, 0)) fails Refusal.pile_in_use
   expect bunker.apply(survey(4, 2, 0)) succeeds
@@ -189,8 +185,6 @@ test "locks and unlocks have to take turns" {
     bunker.apply(:unlock(name))
   }
 }
-
-fn request(column: Int, row: Int) -> Event { :mix(PileName { column, row }) }
 
 test "a request is refused for the first reason that applies" {
   (column, row, refusal) = each(

@@ -4,7 +4,7 @@ import random
 import ./bunker { Bunker }
 import ./controller { Controller }
 import ./events {
-  Arrival, CraneName, Event, Level, OrderId, PileName, Refusal, Stall, Survey, TruckName, Weighing,
+  Event, Refusal, Stall, answer, arrived, level, lock, recovered, request, survey, tipped, unlock,
 }
 import ./hoppers { Hopper }
 import ./locks { Part }
@@ -51,7 +51,7 @@ data Run { rng: random.Rng, controller: Controller, last_grabs: Map<Side, Grab> 
 fn Run.new(seed: Int) -> Run {
   var rng = random.new(seed)
   var controller = Controller.new(draw_plant(edit rng))
-  for hopper in hopper_columns { controller.hear(:level(Level { hopper, kg: 12_000 })) }
+  for hopper in hopper_columns { controller.hear(level(hopper, 12_000)) }
   Run { rng, controller }
 }
 
@@ -59,18 +59,14 @@ fn Run.new(seed: Int) -> Run {
 fn Run.draw_event(edit self) -> Event {
   side = Side.all[@rng.below(2)]
   crane = @controller.bunker.rail.crane(side)
-  if crane.condition is :stalled and @rng.below(3) == 0 {
-    return :recovered(CraneName { crane: side })
-  }
+  if crane.condition is :stalled and @rng.below(3) == 0 { return recovered(side) }
 
   if crane.order is some(order) and @rng.below(2) == 0 {
     if @rng.below(10) == 0 {
       return :stalled(Stall { order: order.id, column: crane.column })
     }
 
-    :grab(_, kg, _) = order.move else return :done(OrderId { order: order.id })
-    weighed_kg = pick(edit @rng, [0, kg / 2, kg, kg, kg + 1, kg + 1, kg + 200])
-    return :grabbed(Weighing { order: order.id, kg: weighed_kg })
+    return answer(order, kg => pick(edit @rng, [0, kg / 2, kg, kg, kg + 1, kg + 1, kg + 200]))
   }
 
   hopper = hopper_columns[@rng.below(hopper_columns.size)]
@@ -78,13 +74,13 @@ fn Run.draw_event(edit self) -> Event {
   column = @rng.between(1, columns)
   row = @rng.between(1, 3)
   match @rng.below(20) {
-    0 => :arrived(Arrival { truck: "{side}", kg: 3000, heat: @rng.between(6000, 14_000) })
-    1..=3 => :tipped(TruckName { truck: "{side}" })
-    4 => :lock(part.name())
-    5..=9 => :unlock(part.name())
-    10..=12 => :surveyed(Survey { column, row, kg: pick(edit @rng, piles_kg) })
-    13 => :mix(PileName { column, row })
-    else => :level(Level { hopper, kg: pick(edit @rng, levels_kg) })
+    0 => arrived("{side}", 3000, @rng.between(6000, 14_000))
+    1..=3 => tipped("{side}")
+    4 => lock(part)
+    5..=9 => unlock(part)
+    10..=12 => survey(column, row, pick(edit @rng, piles_kg))
+    13 => request(column, row)
+    else => level(hopper, pick(edit @rng, levels_kg))
   }
 }
 
@@ -242,13 +238,7 @@ fn expect_rest(take controller: Controller, weigh: fn(Int) -> Int) {
     for side in Side.all {
       order = controller.bunker.rail.crane(side).order else continue
       quiet_s = 0
-      controller.hear(
-        if order.move is :grab(_, kg, _) {
-          :grabbed(Weighing { order: order.id, kg: weigh(kg) })
-        } else {
-          :done(OrderId { order: order.id })
-        }
-      )
+      controller.hear(answer(order, weigh))
     }
 
     _ = controller.direct()
@@ -277,7 +267,7 @@ test "the cranes come to rest, if heavy grabs outweigh their piles" (seed: u32, 
   }
 
   var controller = Controller.new(Plant { ..small_plant(stock), level_timeout_s: 86_400 })
-  for hopper in [2, 7] { controller.hear(:level(Level { hopper, kg: 12_000 })) }
+  for hopper in [2, 7] { controller.hear(level(hopper, 12_000)) }
   extra_kg = rng.between(1, 200)
   expect_rest(controller, kg => extra_kg + if is_fixed { 3000 } else { kg })
 }

@@ -1,8 +1,7 @@
 // Short stories in the small plant, which has hoppers at columns 2 and 7 and doors at 4 and 5.
 import ./events {
-  Arrival, CraneName, Departure, Level, OrderId, PileName, Stall, Survey, TruckName, Weighing,
+  OrderId, Stall, Weighing, arrived, left, level, lock, recovered, request, survey, tipped, unlock,
 }
-import ./locks { Part }
 import ./orders { Side }
 import ./plant { Cell, HopperPlan, Stock, Timeout }
 import ./report { FurnaceReport, Report }
@@ -30,6 +29,8 @@ fn describe(command: Command) -> Text {
 }
 
 const day_s = 86_400
+
+const unmixed = [pile(2, 2, 3000, 5000), pile(3, 2, 3000, dry)]
 
 // Both hoppers start full. Most stories don't read them again, so a reading lasts all day.
 fn start(stock: [Stock], level_timeout_s: Timeout = day_s) -> Controller {
@@ -72,16 +73,6 @@ fn Controller.stalled(self, side: Side, column: Int) -> Event {
   :stalled(Stall { order: @order_of(side), column })
 }
 
-fn level(hopper: Int, kg: Weight) -> Event { :level(Level { hopper, kg }) }
-
-fn arrived(truck: Str, kg: Weight) -> Event { :arrived(Arrival { truck, kg, heat: wet }) }
-
-fn tipped(truck: Str) -> Event { :tipped(TruckName { truck }) }
-
-fn lock(part: Part) -> Event { :lock(part.name()) }
-
-fn unlock(part: Part) -> Event { :unlock(part.name()) }
-
 test "a hopper gets the waste that's nearest the target, until it's full" {
   var c = start([pile(2, 2, 9000, wet), pile(3, 3, 9000, good), pile(1, 2, 9000, dry)])
   expect c.on([level(2, 7000)]) == "west grabs 3000 at 3,3 to feed(2)"
@@ -99,7 +90,7 @@ test "trucks get doors in order, and only where their loads fit" {
   plant = small_plant(with_full_storage(pile(4, 1, 15_000, wet)))
   var c = Controller.new(Plant { ..plant, doors: [4] })
   expect not c.on([arrived("A", 5001), arrived("B", 100)]).contains("tips")
-  expect c.on([:left(Departure { truck: "A" })]).contains("B tips at 4")
+  expect c.on([left("A")]).contains("B tips at 4")
 
   c = start([])
   expect c.on([arrived("A", 100), arrived("B", 100), arrived("C", 100)])
@@ -148,7 +139,7 @@ test "the other crane takes over from one that stalls" {
 
   // By the time that it recovers, the hopper has no room for its load.
   expect c.on([c.done(:east), level(2, 11_000)]) == "east parks at 9"
-  expect c.on([:recovered(CraneName { crane: :west })]) == "west drops at 1,2"
+  expect c.on([recovered(:west)]) == "west drops at 1,2"
 }
 
 test "a hopper that a stalled crane blocks doesn't hold up the trucks" {
@@ -211,8 +202,6 @@ test "a grab that was clearing goes to a hopper that falls low" {
   expect c.on([level(2, 4999), c.grabbed(:west, 3000)]) == "west feeds 2"
 }
 
-const unmixed = [pile(2, 2, 3000, 5000), pile(3, 2, 3000, dry)]
-
 test "wet waste is mixed with dry, until that's no more use" {
   var c = start(unmixed)
   expect c.at(0) == "west grabs 3000 at 2,2 to mix"
@@ -230,8 +219,6 @@ fn after_a_put_back() -> Controller {
   expect c.on([c.done(:west)]) == ""
   c
 }
-
-fn survey(column: Int, row: Int, kg: Int) -> Event { :surveyed(Survey { column, row, kg }) }
 
 test "a pile that got its own load back is mixed again once its weight changes, and not before" {
   var c = after_a_put_back()
@@ -489,7 +476,7 @@ test "nothing is mixed while a truck waits" {
   var c = start(unmixed)
   expect c.on([arrived("A", 100), arrived("B", 100), arrived("C", 100)])
     == "A tips at 4; B tips at 5"
-  expect c.on([:left(Departure { truck: "C" })]) == "west grabs 3000 at 2,2 to mix"
+  expect c.on([left("C")]) == "west grabs 3000 at 2,2 to mix"
 }
 
 test "a timeout runs from its own order" {
@@ -510,7 +497,7 @@ test "a wait runs from arrival until the truck gets a door or leaves" {
   c.advance(150)
   expect c.on([tipped("A")]) == "C tips at 4"
   c.advance(200)
-  expect c.on([:left(Departure { truck: "D" })]) == ""
+  expect c.on([left("D")]) == ""
   c.advance(300)
 
   // They've waited for 0, 0, 50, 100 and 200 seconds.
@@ -696,7 +683,7 @@ test "nothing is safe just because its crane or its truck is overdue" {
   expect c.on([lock(:crane(:west)), lock(:door(4)), lock(:hopper(2))]) == ""
   expect c.at(901) == "west is overdue; A is overdue"
   expect c.on([c.stalled(:west, 2)]) == "west is safe; hopper 2 is safe"
-  expect c.on([:left(Departure { truck: "A", door: 4 })]) == "door 4 is safe"
+  expect c.on([left("A", door: 4)]) == "door 4 is safe"
 }
 
 test "a crane in its bay isn't safe while it holds a load" {
@@ -709,8 +696,6 @@ test "a crane in its bay isn't safe while it holds a load" {
   expect c.on([c.done(:west)]) == "west parks at 0"
   expect c.on([c.done(:west)]) == "west is safe"
 }
-
-fn recovered(crane: Side) -> Event { :recovered(CraneName { crane }) }
 
 test "a stalled crane is safe with its load, and stays put until it's unlocked and has recovered" {
   var c = start([pile(1, 2, 3000, good)])
@@ -745,8 +730,6 @@ test "a truck that waits for a safe crane's door doesn't stop mixing" {
   expect c.on([lock(:crane(side))])
     == "{side} is safe; {side.other()} grabs 3000 at {wet_at},2 to mix"
 }
-
-fn request(column: Int, row: Int) -> Event { :mix(PileName { column, row }) }
 
 test "a request comes after held loads and doors, and before topping up, clearing and mixing" {
   var c = start([pile(1, 1, 3000, good), pile(7, 2, 9000, good), pile(8, 3, 2999, good)])
@@ -840,18 +823,18 @@ type Blurt =
 
 fn Controller.blurt(edit self, blurt: Blurt) {
   match blurt {
-    :arrive(truck, kg, heat) => @hear(:arrived(Arrival { truck: "{truck}", kg, heat }))
+    :arrive(truck, kg, heat) => @hear(arrived("{truck}", kg, heat))
     :tip(truck) => @hear(tipped("{truck}"))
     :leave(truck, is_west_door) => {
       door = is_west_door.map(is_west => if is_west { 4 } else { 5 })
-      @hear(:left(Departure { truck: "{truck}", door }))
+      @hear(left("{truck}", door))
     }
     :weigh(side, kg) => if @has_order(side) { @hear(@grabbed(side, kg)) }
     :finish(side) => if @has_order(side) { @hear(@done(side)) }
     :stall(side, column) => if @has_order(side) { @hear(@stalled(side, column)) }
-    :recover(crane) => @hear(:recovered(CraneName { crane }))
+    :recover(crane) => @hear(recovered(crane))
     :measure(is_west, kg) => @hear(level(if is_west { 2 } else { 7 }, kg))
-    :survey(column, row, kg) => @hear(:surveyed(Survey { column: column % 10, row: row % 5, kg }))
+    :survey(column, row, kg) => @hear(survey(column % 10, row % 5, kg))
     :pause(seconds) => @advance(@bunker.now + 10 * Int(seconds))
   }
 }

@@ -1,6 +1,6 @@
 // Every small jam: trucks that never leave their doors, and cranes that never recover or
 // are locked.
-import ./events { Arrival, CraneName, Level, OrderId, PileName, Weighing }
+import ./events { answer, arrived, level, lock, recovered, request }
 import ./locks { Part }
 import ./orders { Move, Order }
 import ./plant { HopperPlan, Plant }
@@ -69,13 +69,13 @@ fn Jam.bunker(self, hopper: Column, level_kg: u16, waste_at: Column) -> Bunker {
   }
 
   for door in @with_wall(:stuck_truck) {
-    bunker.apply(:arrived(Arrival { truck: "{door}", kg: 100, heat: good }))
+    bunker.apply(arrived("{door}", 100, good))
     truck = bunker.gate.release(0, 0)
     bunker.rail.open_door(Tipping { truck, door, since: 0, is_overdue: true })
   }
 
-  bunker.apply(:level(Level { hopper, kg: level_kg }))
-  bunker.apply(:arrived(Arrival { truck: "next", kg: 100, heat: good }))
+  bunker.apply(level(hopper, level_kg))
+  bunker.apply(arrived("next", 100, good))
   bunker
 }
 
@@ -84,14 +84,9 @@ fn opens_a_door(take bunker: Bunker) -> Bool {
   for id in 1..=20 {
     step = next_step(bunker) else return false
     :send(Job { crane, move, stretch, .. }) = step else return true
-    bunker.rail.send(Order { id, crane, move, stretch, sent_at: 0 })
-    bunker.apply(
-      if move is :grab(_, kg, _) {
-        :grabbed(Weighing { order: id, kg })
-      } else {
-        :done(OrderId { order: id })
-      }
-    )
+    order = Order { id, crane, move, stretch, sent_at: 0 }
+    bunker.rail.send(order)
+    bunker.apply(answer(order, kg => kg))
   }
 
   panic("the cranes never come to rest")
@@ -114,8 +109,8 @@ test "in any jam, a safe crane that has recovered isn't waited for" {
   for hopper in 1..=columns {
     for waste_at in 1..=columns {
       var bunker = jam.bunker(hopper, 0, waste_at)
-      bunker.apply(:lock(Part.crane(crane).name()))
-      bunker.apply(:recovered(CraneName { crane }))
+      bunker.apply(lock(Part.crane(crane)))
+      bunker.apply(recovered(crane))
       expect opens_a_door(bunker) == jam.could_open_a_door()
     }
   }
@@ -127,7 +122,7 @@ test "in any jam, a locked crane that isn't safe yet makes way for a truck" {
     for hopper in 1..=columns {
       for waste_at in 1..=columns {
         var bunker = jam.bunker(hopper, 0, waste_at)
-        for side in locked { bunker.apply(:lock(Part.crane(side).name())) }
+        for side in locked { bunker.apply(lock(Part.crane(side))) }
         expect opens_a_door(bunker) == jam.could_open_a_door()
       }
     }
@@ -149,7 +144,7 @@ test "in any jam, a request that no crane can get to changes nothing, and any ot
     var bunker = jam.bunker(1, 7000, column)
     if not is_truck_waiting { bunker.gate.queue.clear() }
     usual = next_step(bunker)
-    bunker.apply(:mix(PileName { column, row: 2 }))
+    bunker.apply(request(column, 2))
     if usual is some(:open(_)) or not Side.all.any(side => jam.can_get_to(side, column)) {
       expect next_step(bunker) == usual
     } else {

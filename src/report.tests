@@ -1,4 +1,4 @@
-import ./events { Arrival, Level, Survey }
+import ./events { arrived, level, lock, survey }
 import ./locks { Part }
 import ./messages { Message }
 import ./plant { Cell, Plant }
@@ -8,8 +8,8 @@ import ./samples { dry, good, pile, small_plant, wet }
 fn morning() -> Bunker {
   var bunker = Bunker.new(small_plant([pile(1, 3, 9000, good), pile(4, 1, 1500, wet)]))
   cell = Cell { column: 1, row: 3 }
-  bunker.apply(:level(Level { hopper: 7, kg: 0 }))
-  bunker.apply(:arrived(Arrival { truck: "A", kg: 5000, heat: wet }))
+  bunker.apply(level(7, 0))
+  bunker.apply(arrived("A", 5000))
   bunker.pit.grab(:west, cell, 3000)
   bunker.hoppers[0].fill(bunker.pit.feed(:west), true)
   bunker.pit.grab(:east, cell, 2000)
@@ -46,8 +46,8 @@ fn unspaced(text: Str) -> Text { text.lines().map(line => line.trim()).join("") 
 
 test "the report for programs" {
   var bunker = morning()
-  bunker.apply(:surveyed(Survey { column: 4, row: 1, kg: 1000 }))
-  for part in [Part.door(4), :hopper(7), :crane(:west)] { bunker.apply(:lock(part.name())) }
+  bunker.apply(survey(4, 1, 1000))
+  for part in [Part.door(4), :hopper(7), :crane(:west)] { bunker.apply(lock(part)) }
   expect json.encode(Message.report(Report.of(bunker))) == unspaced(`
     {"type":"report","time_s":600,
     "furnaces":[
@@ -89,9 +89,7 @@ test "the next run can start from the report's stock" {
 test "a report lists what's locked, in the order of locking" {
   var bunker = morning()
   expect not json.encode(Report.of(bunker)).contains("locked")
-  for part in [Part.door(4), :hopper(7), :crane(:west), :door(5)] {
-    bunker.apply(:lock(part.name()))
-  }
+  for part in [Part.door(4), :hopper(7), :crane(:west), :door(5)] { bunker.apply(lock(part)) }
 
   bunker.apply(:unlock(PartName { door: 4 }))
 
@@ -102,7 +100,7 @@ test "a report lists what's locked, in the order of locking" {
 
 test "the next run can start from the report's locks" {
   var bunker = morning()
-  for part in [Part.door(5), :crane(:east), :hopper(2)] { bunker.apply(:lock(part.name())) }
+  for part in [Part.door(5), :crane(:east), :hopper(2)] { bunker.apply(lock(part)) }
   locked = Report.of(bunker).locked else panic("something is locked")
   expect Bunker.new(Plant.parse(json.encode(Plant { ..small_plant(), locked }))).locks
     == bunker.locks

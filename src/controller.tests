@@ -5,9 +5,9 @@ import ./events {
 import ./orders { Side }
 import ./plant { Cell, HopperPlan, Stock, Timeout }
 import ./report { FurnaceReport, Report }
-import ./samples { dry, good, pile, small_plant, wet }
+import ./samples { dry, good, pile, small_plant, unmixed, wet }
 import ./trucks { Waits }
-import ./waste { Heat, Weight }
+import ./waste { Weight }
 
 fn describe(command: Command) -> Text {
   match command {
@@ -30,10 +30,8 @@ fn describe(command: Command) -> Text {
 
 const day_s = 86_400
 
-const unmixed = [pile(2, 2, 3000, 5000), pile(3, 2, 3000, dry)]
-
 // Both hoppers start full. Most stories don't read them again, so a reading lasts all day.
-fn start(stock: [Stock], level_timeout_s: Timeout = day_s) -> Controller {
+pub fn start(stock: [Stock], level_timeout_s: Timeout = day_s) -> Controller {
   var controller = Controller.new(Plant { ..small_plant(stock), level_timeout_s })
   for hopper in [2, 7] { controller.hear(level(hopper, 12_000)) }
   controller
@@ -806,74 +804,4 @@ test "a request that no crane can get to holds up neither a later one nor the wo
   expect c.on([c.grabbed(:west, 0)]) == "west grabs 3000 at 2,2 to mix"
   expect c.on([c.grabbed(:west, 3000), tipped("A")]) == "west drops at 3,2"
   expect c.on([c.done(:west)]) == "west grabs 3000 at 8,2 to mix"
-}
-
-// What a faulty plant might say, aimed at the orders and trucks that exist.
-type Blurt =
-  | arrive(truck: Bool, kg: u16, Heat)
-  | tip(truck: Bool)
-  | leave(truck: Bool, is_west_door: Bool?)
-  | weigh(Side, Weight)
-  | finish(Side)
-  | stall(Side, column: i8)
-  | recover(Side)
-  | measure(is_west: Bool, Weight)
-  | survey(column: u8, row: u8, kg: u16)
-  | pause(seconds: u8)
-
-fn Controller.blurt(edit self, blurt: Blurt) {
-  match blurt {
-    :arrive(truck, kg, heat) => @hear(arrived("{truck}", kg, heat))
-    :tip(truck) => @hear(tipped("{truck}"))
-    :leave(truck, is_west_door) => {
-      door = is_west_door.map(is_west => if is_west { 4 } else { 5 })
-      @hear(left("{truck}", door))
-    }
-    :weigh(side, kg) => if @has_order(side) { @hear(@grabbed(side, kg)) }
-    :finish(side) => if @has_order(side) { @hear(@done(side)) }
-    :stall(side, column) => if @has_order(side) { @hear(@stalled(side, column)) }
-    :recover(crane) => @hear(recovered(crane))
-    :measure(is_west, kg) => @hear(level(if is_west { 2 } else { 7 }, kg))
-    :survey(column, row, kg) => @hear(survey(column % 10, row % 5, kg))
-    :pause(seconds) => @advance(@bunker.now + 10 * Int(seconds))
-  }
-}
-
-fn Controller.has_order(self, side: Side) -> Bool { @bunker.rail.crane(side).order is not none }
-
-test "whatever the plant says, no pile overflows and the report adds up" (blurts: List<Blurt>) {
-  var c = start(unmixed + [pile(4, 1, 9000, wet), pile(7, 3, 19_000, good)])
-  for blurt in blurts {
-    _ = c.direct()
-    c.blurt(blurt) catch _ {}  // It may be refused.
-
-    Report { balance, stock, furnaces, .. } = Report.of(c.bunker)
-    weights = stock.map(it => it.layers.sum(layer => Int(layer.kg)))
-    expect weights.all(kg => kg <= 20_000) and weights.sum() == balance.in_pit_kg
-    expect furnaces.sum(furnace => furnace.fed_kg) == balance.fed_kg
-  }
-}
-
-test "whatever the plant says, each silence gets one alarm, on time, and nothing is mixed in it" (
-  blurts: List<Blurt>,
-  timeout_s: u8,
-) {
-  plant = Plant { ..small_plant(unmixed), level_timeout_s: 1 + 3 * Int(timeout_s) }
-  var c = Controller.new(plant), read_at = Map.of([2, 7], hopper => (hopper, 0))
-  var reported = Set<Int>()
-  for blurt in blurts {
-    c.blurt(blurt) catch _ {}  // It may be refused.
-    if blurt is :measure(is_west, _) {
-      read_at[if is_west { 2 } else { 7 }] = c.bunker.now
-      reported.swap_remove(if is_west { 2 } else { 7 })
-    }
-
-    said = c.direct().map(describe)
-    for hopper, time in read_at {
-      is_silent = c.bunker.now - time > plant.level_timeout_s
-      alarms = if is_silent and reported.add(hopper) { 1 } else { 0 }
-      expect said.count(it => it == "hopper {hopper} is overdue") == alarms
-      expect not (is_silent and said.any(it => it.ends_with("to mix")))
-    }
-  }
 }

@@ -16,6 +16,9 @@ pub fn layered(column: Column, row: Row, layers: [(Size, Heat)]) -> Stock {
   Stock { column, row, layers: layers.map(((kg, heat)) => Load { kg, heat }) }
 }
 
+// A wet pile beside a dry one, which the worker will mix.
+pub const unmixed = [pile(2, 2, 3000, 5000), pile(3, 2, 3000, dry)]
+
 // Eight columns, with hoppers at 2 and 7 and doors at 4 and 5.
 pub fn small_plant(stock: [Stock] = []) -> Plant {
   Plant {

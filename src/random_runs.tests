@@ -1,16 +1,20 @@
-// Random runs of a small, crowded plant. The worker's choices are judged by the test's own record
-// of where each load came from.
+// Random runs of the controller, driven by events with no simulated plant behind them. Most are of
+// a small, crowded plant, and judge the worker's choices by the test's own record of where each
+// load came from. The last are of a plant that may say anything.
 import random
 import ./bunker { Bunker }
-import ./controller { Controller }
+import ./controller { Controller, start }
 import ./events {
-  Event, Refusal, Stall, answer, arrived, level, lock, recovered, request, survey, tipped, unlock,
+  Event, OrderId, Refusal, Stall, Weighing, answer, arrived, left, level, lock, recovered, request,
+  survey, tipped, unlock,
 }
 import ./hoppers { Hopper }
 import ./locks { Part }
 import ./orders { Order, Purpose, Side }
 import ./plant { Cell, Column, HopperPlan, Plant, Stock }
-import ./samples { good, pile, small_plant }
+import ./report { Report }
+import ./samples { good, pile, small_plant, unmixed, wet }
+import ./waste { Heat, Weight }
 
 const steps = 600
 const columns = 6
@@ -266,10 +270,8 @@ test "the cranes come to rest, if heavy grabs outweigh their piles" (seed: u32, 
     stock.push(pile(column, 2, rng.between(2900, 3050), rng.between(5000, 5050)))
   }
 
-  var controller = Controller.new(Plant { ..small_plant(stock), level_timeout_s: 86_400 })
-  for hopper in [2, 7] { controller.hear(level(hopper, 12_000)) }
   extra_kg = rng.between(1, 200)
-  expect_rest(controller, kg => extra_kg + if is_fixed { 3000 } else { kg })
+  expect_rest(start(stock), kg => extra_kg + if is_fixed { 3000 } else { kg })
 }
 
 test "after a light grab, a pile is left alone for two minutes or until other waste lands on it" (
@@ -307,6 +309,86 @@ test "after a light grab, a pile is left alone for two minutes or until other wa
       if order.move is :grab(cell, _, purpose) and light_at.get(cell) is some(then) {
         expect now >= then + 120 or purpose is :mix and bunker.requests.has(cell)
       }
+    }
+  }
+}
+
+// A faulty plant
+
+// What the small plant might say if it were faulty, aimed at the orders and trucks that exist.
+type Blurt =
+  | arrive(truck: Bool, kg: u16, Heat)
+  | tip(truck: Bool)
+  | leave(truck: Bool, is_west_door: Bool?)
+  | weigh(Side, Weight)
+  | finish(Side)
+  | stall(Side, column: i8)
+  | recover(Side)
+  | measure(is_west: Bool, Weight)
+  | survey(column: u8, row: u8, kg: u16)
+  | pause(seconds: u8)
+
+fn open_order(controller: Controller, side: Side) -> Int? {
+  controller.bunker.rail.crane(side).order?.id
+}
+
+// A crane that has no order says nothing, and what is said may be refused.
+fn Blurt.tell(self, edit controller: Controller) {
+  event: Event = match self {
+    :arrive(truck, kg, heat) => arrived("{truck}", kg, heat)
+    :tip(truck) => tipped("{truck}")
+    :leave(truck, is_west_door) =>
+      left("{truck}", is_west_door.map(is_west => if is_west { 4 } else { 5 }))
+    :weigh(side, kg) => :grabbed(Weighing { order: open_order(controller, side) else return, kg })
+    :finish(side) => :done(OrderId { order: open_order(controller, side) else return })
+    :stall(side, column) =>
+      :stalled(Stall { order: open_order(controller, side) else return, column })
+    :recover(side) => recovered(side)
+    :measure(is_west, kg) => level(if is_west { 2 } else { 7 }, kg)
+    :survey(column, row, kg) => survey(column % 10, row % 5, kg)
+    :pause(seconds) => {
+      controller.advance(controller.bunker.now + 10 * Int(seconds))
+      return
+    }
+  }
+
+  controller.hear(event) catch Refusal(_) {}
+}
+
+test "whatever the plant says, no pile overflows and the report adds up" (blurts: List<Blurt>) {
+  var c = start(unmixed + [pile(4, 1, 9000, wet), pile(7, 3, 19_000, good)])
+  for blurt in blurts {
+    _ = c.direct()
+    blurt.tell(edit c)
+
+    Report { balance, stock, furnaces, .. } = Report.of(c.bunker)
+    weights = stock.map(it => it.layers.sum(layer => Int(layer.kg)))
+    expect weights.all(kg => kg <= 20_000) and weights.sum() == balance.in_pit_kg
+    expect furnaces.sum(furnace => furnace.fed_kg) == balance.fed_kg
+  }
+}
+
+test "whatever the plant says, each silence gets one alarm, on time, and nothing is mixed in it" (
+  blurts: List<Blurt>,
+  timeout_s: u8,
+) {
+  plant = Plant { ..small_plant(unmixed), level_timeout_s: 1 + 3 * Int(timeout_s) }
+  var c = Controller.new(plant), read_at = Map.of([2, 7], hopper => (hopper, 0))
+  var reported = Set<Int>()
+  for blurt in blurts {
+    blurt.tell(edit c)
+    if blurt is :measure(is_west, _) {
+      read_at[if is_west { 2 } else { 7 }] = c.bunker.now
+      reported.swap_remove(if is_west { 2 } else { 7 })
+    }
+
+    said = c.direct()
+    for hopper, time in read_at {
+      is_silent = c.bunker.now - time > plant.level_timeout_s
+      alarms = if is_silent and reported.add(hopper) { 1 } else { 0 }
+      expect said.count(it => it is :hopper_alarm(column) and column == hopper) == alarms
+      expect not (is_silent
+        and said.any(it => it is :crane(order) and order.move is :grab(_, _, :mix)))
     }
   }
 }

@@ -19,9 +19,30 @@ import ./waste { Heat, Weight }
 const steps = 600
 const columns = 6
 const hopper_columns: List<Column> = [1, 3, 6]
+const grab_kg = 3000
+const hopper_min_kg = 5000
+const hopper_max_kg = 12_000
 
-// These lie on both sides of the minimum, of a third of the way up, and of room for a full grab.
-const levels_kg: List<Int> = [0, 4999, 5000, 7333, 7334, 8900, 9000, 9000, 9001, 12_000, 12_000]
+// A hopper with more than this is well filled, and passes up waste that's off target.
+const third_way_up_kg = hopper_min_kg + (hopper_max_kg - hopper_min_kg) / 3
+
+// A hopper with more than this has no room for a full grab.
+const top_up_kg = hopper_max_kg - grab_kg
+
+// These lie on both sides of each of those. One that's here twice is drawn twice as often.
+const levels_kg: List<Int> = [
+  0,
+  hopper_min_kg - 1,
+  hopper_min_kg,
+  third_way_up_kg,
+  third_way_up_kg + 1,
+  top_up_kg - 100,
+  top_up_kg,
+  top_up_kg,
+  top_up_kg + 1,
+  hopper_max_kg,
+  hopper_max_kg,
+]
 
 // Most have room for a full grab and not a kilogram more, or for less.
 const piles_kg: List<Int> = [0, 2000, 6000, 6000, 6000, 7000, 9000]
@@ -41,8 +62,13 @@ fn draw_plant(edit rng: random.Rng) -> Plant {
     ..small_plant(stock),
     columns,
     pile_kg: 9000,
+    grab_kg,
     doors: [2, 4],
-    hoppers: hopper_columns.map(column => HopperPlan { column, min_kg: 5000, max_kg: 12_000 }),
+    hoppers: hopper_columns.map(column => HopperPlan {
+      column,
+      min_kg: hopper_min_kg,
+      max_kg: hopper_max_kg,
+    }),
     level_timeout_s: 86_400,
   }
 }
@@ -55,7 +81,7 @@ data Run { rng: random.Rng, controller: Controller, last_grabs: Map<Side, Grab> 
 fn Run.new(seed: Int) -> Run {
   var rng = random.new(seed)
   var controller = Controller.new(draw_plant(edit rng))
-  for hopper in hopper_columns { controller.hear(level(hopper, 12_000)) }
+  for hopper in hopper_columns { controller.hear(level(hopper, hopper_max_kg)) }
   Run { rng, controller }
 }
 
@@ -78,7 +104,7 @@ fn Run.draw_event(edit self) -> Event {
   column = @rng.between(1, columns)
   row = @rng.between(1, 3)
   match @rng.below(20) {
-    0 => arrived("{side}", 3000, @rng.between(6000, 14_000))
+    0 => arrived("{side}", grab_kg, @rng.between(6000, 14_000))
     1..=3 => tipped("{side}")
     4 => lock(part)
     5..=9 => unlock(part)
@@ -110,12 +136,12 @@ fn hopper_at(bunker: Bunker, column: Column) -> Hopper {
 
 fn is_low(bunker: Bunker, column: Column) -> Bool {
   hopper_at(bunker, column).level_kg is some(kg)
-    and kg < 5000
+    and kg < hopper_min_kg
     and not bunker.is_locked(:hopper(column))
 }
 
 fn has_room(bunker: Bunker, column: Column, load_kg: Int) -> Bool {
-  hopper_at(bunker, column).level_kg is some(kg) and kg + load_kg <= 12_000
+  hopper_at(bunker, column).level_kg is some(kg) and kg + load_kg <= hopper_max_kg
 }
 
 // The hopper that the crane's load was grabbed for.
@@ -160,7 +186,7 @@ test "a well-filled hopper gets no off-target load but its own, if storage has r
       :feed(fed) = order.move else continue
       bunker = run.controller.bunker
       load = bunker.pit.held(order.crane)
-      is_well_filled = hopper_at(bunker, fed).level_kg is some(kg) and kg > 7333
+      is_well_filled = hopper_at(bunker, fed).level_kg is some(kg) and kg > third_way_up_kg
       if is_well_filled and (load.heat - good).abs() > 1000 and run.own_hopper(order.crane) != fed {
         expect not bunker.pit.cells.any(cell => {
           cell.row > 1
@@ -271,7 +297,7 @@ test "the cranes come to rest, if heavy grabs outweigh their piles" (seed: u32, 
   }
 
   extra_kg = rng.between(1, 200)
-  expect_rest(start(stock), kg => extra_kg + if is_fixed { 3000 } else { kg })
+  expect_rest(start(stock), kg => extra_kg + if is_fixed { grab_kg } else { kg })
 }
 
 test "after a light grab, a pile is left alone for two minutes or until other waste lands on it" (

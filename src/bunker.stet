@@ -3,15 +3,14 @@ import ./events { Arrival, Departure, Event, PileName, Refusal, Stall, Survey }
 import ./hoppers { Hopper }
 import ./ledger { Ledger, booked_kg, books }
 import ./locks { Lock, Part }
-import ./orders { Order, Purpose, Side }
+import ./movements { Grab, Movement }
+import ./orders { Order, Side }
 import ./pit { Pit }
 import ./plant { Cell, Column, Plant }
 import ./rail { Rail }
+import ./rests { Rests }
 import ./trucks { Gate, Truck }
 import ./waste { Load }
-
-// How long a pile is left alone after a light grab, since the next would likely fare no better.
-const rest_s = 120
 
 pub data Counts {
   tipped_trucks: Int = 0,
@@ -23,9 +22,6 @@ pub data Counts {
   stalls: Int = 0,
 }
 
-// The grab that a load came from, and what its pile weighed before that.
-pub data Origin { cell: Cell, pile_kg: Size, purpose: Purpose }
-
 pub data Bunker {
   plant: Plant,
   pit: Pit,
@@ -34,11 +30,9 @@ pub data Bunker {
   gate: Gate = Gate {},
   // Seconds since the start.
   now: Int = 0,
-  // For each crane that holds a load.
-  origins: Map<Side, Origin> = Map(),
-  resting_until: Map<Cell, Int> = Map(),
-  // The piles whose last grab brought up next to nothing.
-  missed: Set<Cell> = Set(),
+  // For each crane that holds a load, the grab that it came from.
+  origins: Map<Side, Grab> = Map(),
+  rests: Rests = Rests {},
   // The piles that got their own load back from mixing, with the weight that they've had since.
   put_back_kg: Map<Cell, Size> = Map(),
   // The same piles, with what they weighed before those grabs. Grabs that outweigh their piles take
@@ -61,14 +55,14 @@ pub fn Bunker.new(plant: Plant) -> Bunker {
 pub fn Bunker.advance(edit self, now: Int) {
   require now >= @now
   claim books(self) == Ledger { ..books(old self), now } and @plant == old @plant
-  claim @now == now and every _, until in @resting_until { until > now }
+  claim @now == now and every _, until in @rests.until { until > now }
 
   for at in 0..@hoppers.size {
     if @is_in_service(@hoppers[at]) { @hoppers[at].pass_time(now - @now) }
   }
 
   @now = now
-  @resting_until.retain((_, until) => until > now)
+  @rests.advance(now)
 }
 
 pub fn Bunker.apply(edit self, event: Event) {
@@ -83,26 +77,36 @@ pub fn Bunker.apply(edit self, event: Event) {
   claim if succeeds { books(old self).is_booked_to_its_pile(event, old @pit, @pit) }
   claim @plant == old @plant
 
+  if @book(event) is some(movement) { @learn_from(movement) }
+  @end_empty_requests()
+  @put_back_kg.retain((cell, kg) => @pit.pile(cell).kg == kg)
+}
+
+// Returns what the event has done with any waste.
+fn Bunker.book(edit self, event: Event) -> Movement? {
   match event {
     :arrived(arrival) => @admit(arrival)
-    :tipped(it) => @book_tipping(it.truck)
+    :tipped(it) => return @book_tipping(it.truck)
     :left(it) => @book_departure(it)
-    :grabbed(it) => @book_grab(@order(it.order), it.kg)
-    :done(it) => @book_done(@order(it.order))
+    :grabbed(it) => return @book_grab(@order(it.order), it.kg)
+    :done(it) => return @book_done(@order(it.order))
     :stalled(stall) => @book_stall(stall)
     :recovered(it) => @book_recovery(it.crane)
     :level(it) => {
       at = @hopper_at(it.hopper) else fail Refusal.unknown_hopper
       @hoppers[at].book_reading(it.kg, @now)
     }
-    :surveyed(survey) => @book_survey(survey)
+    :surveyed(survey) => return @book_survey(survey)
     :lock(name) => @lock(@plant.part_named(name))
     :unlock(name) => @unlock(@plant.part_named(name))
     :mix(name) => @book_request(name)
   }
 
-  @end_empty_requests()
-  @put_back_kg.retain((cell, kg) => @pit.pile(cell).kg == kg)
+  none
+}
+
+fn Bunker.learn_from(edit self, movement: Movement) {
+  @rests.note(movement, @now, @plant.order_timeout_s)
 }
 
 // This looks at every request, since a heavy grab can empty piles that it wasn't sent to.
@@ -200,12 +204,12 @@ fn Bunker.admit(edit self, arrival: Arrival) {
   @gate.queue.push(Truck { name, load: Load { kg, heat }, arrived_at: @now })
 }
 
-fn Bunker.book_tipping(edit self, name: Str) {
+fn Bunker.book_tipping(edit self, name: Str) -> Movement {
   tip = @rail.close_door(name) else fail Refusal.not_at_door
   cell = Cell { column: tip.door, row: 1 }
   @pit.receive(cell, tip.truck.load)
-  @resting_until.swap_remove(cell)
   @counts.tipped_trucks += 1
+  :tipped(cell)
 }
 
 // A refused truck may share its name with one that's tipping, so a name alone frees no door.
@@ -224,19 +228,14 @@ fn Bunker.book_departure(edit self, departure: Departure) {
   @counts.departed_trucks += 1
 }
 
-fn is_light(kg: Int, ordered_kg: Int) -> Bool { 4 * kg < 3 * ordered_kg }
-
-fn is_miss(kg: Int, ordered_kg: Int) -> Bool { 10 * kg < ordered_kg }
-
-fn Bunker.book_grab(edit self, order: Order, kg: Size) {
+fn Bunker.book_grab(edit self, order: Order, kg: Size) -> Movement {
   :grab(cell, ordered_kg, purpose) = order.move else fail Refusal.wrong_answer
   surplus_kg = max(kg - @pit.left_kg(), 0)
   if surplus_kg > @plant.grab_kg { fail Refusal.more_than_pit }
 
-  if kg > 0 {
-    @origins[order.crane] = Origin { cell, pile_kg: @pit.pile(cell).kg, purpose }
-  }
-
+  pile_kg = @pit.pile(cell).kg
+  grab = Grab { cell, purpose, ordered_kg, kg, pile_kg, took_s: @now - order.sent_at }
+  if kg > 0 { @origins[order.crane] = grab }
   @pit.grab(order.crane, cell, kg - surplus_kg)
   if surplus_kg > 0 {
     @pit.add_surplus(order.crane, surplus_kg, @plant.target_heat)
@@ -250,47 +249,36 @@ fn Bunker.book_grab(edit self, order: Order, kg: Size) {
     :feed(_) => @counts.feed_grabs += 1
   }
 
-  if is_light(kg, ordered_kg) {
-    @counts.light_grabs += 1
-    is_barren = is_miss(kg, ordered_kg) and @missed.has(cell)
-    @resting_until[cell] = if is_barren { @next_retry(order) } else { @now + rest_s }
-  }
-
-  if is_miss(kg, ordered_kg) { @missed.add(cell) } else { @missed.swap_remove(cell) }
+  if grab.is_light() { @counts.light_grabs += 1 }
+  :lifted(grab)
 }
 
-// Barren piles may never do better, so they wake one at a time, with room between them for a grab
-// like this one and a rest. However many there are, that leaves time for the other piles.
-fn Bunker.next_retry(self, grab: Order) -> Int {
-  last_waking = @resting_until.values().max() else @now
-  last_waking + min(@now - grab.sent_at, @plant.order_timeout_s) + rest_s
-}
-
-fn Bunker.book_done(edit self, order: Order) {
+fn Bunker.book_done(edit self, order: Order) -> Movement? {
+  if order.move is :grab(_, _, _) { fail Refusal.wrong_answer }
+  @rail.stop(order.crane, order.move.column(), :working)
   match order.move {
-    :grab(_, _, _) => fail Refusal.wrong_answer
     :drop(cell) => {
       @pit.drop(order.crane, cell, @plant.grab_kg)
-      origin = @origins.get(order.crane) else panic("only a load is dropped")
-      if origin.cell != cell { @resting_until.swap_remove(cell) }
-      if origin.cell == cell and origin.purpose is :mix {
+      grab = @origins.swap_remove(order.crane) else panic("only a load is dropped")
+      if grab.cell == cell and grab.purpose is :mix {
         @put_back_kg[cell] = @pit.pile(cell).kg
-        @futile_grabs.add((cell, origin.pile_kg))
+        @futile_grabs.add((cell, grab.pile_kg))
       } else {
         @futile_grabs.clear()
       }
+
+      :dropped(grab, cell)
     }
     :feed(column) => {
       at = @hopper_at(column) else panic("only hoppers are fed")
       load = @pit.feed(order.crane)
       @hoppers[at].fill(load, @plant.is_on_target(load.heat))
+      @origins.swap_remove(order.crane)
       @futile_grabs.clear()
+      :fed
     }
-    :park(_) => {}
+    :grab(_, _, _) | :park(_) => none
   }
-
-  if @pit.held(order.crane).kg == 0 { @origins.swap_remove(order.crane) }
-  @rail.stop(order.crane, order.move.column(), :working)
 }
 
 fn Bunker.book_stall(edit self, stall: Stall) {
@@ -309,13 +297,14 @@ fn Bunker.book_recovery(edit self, side: Side) {
   }
 }
 
-fn Bunker.book_survey(edit self, survey: Survey) {
+fn Bunker.book_survey(edit self, survey: Survey) -> Movement {
   Survey { column, row, kg } = survey
   cell = @plant.cell_at(column, row)
   if kg > @plant.pile_kg { fail Refusal.load_too_large }
   if @is_in_use(cell) { fail Refusal.pile_in_use }
   @pit.survey(cell, kg, @plant.target_heat)
   @futile_grabs.clear()
+  :surveyed
 }
 
 // Whether the pile may have gained or lost a load that hasn't been booked yet.

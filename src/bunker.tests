@@ -46,9 +46,9 @@ test "a grab is booked as weighed, and a light one rests its pile" {
   expect bunker.pit.held(:west).kg == kg and bunker.pit.left_kg() == 10_000 - kg
 
   bunker.advance(119)
-  expect bunker.resting_until.has(source) == is_rested
+  expect bunker.rests.until.has(source) == is_rested
   bunker.advance(120)
-  expect bunker.resting_until.is_empty()
+  expect bunker.rests.until.is_empty()
 }
 
 test "a grab's surplus has the heat of the rest of its load, or else the target" {
@@ -65,7 +65,7 @@ fn Bunker.rest_after(edit self, cell: Cell, kg: u16, seconds: Int = 0) -> Int? {
   @send(:grab(cell, 3000, :clear))
   @advance(@now + seconds)
   @apply(:grabbed(Weighing { order: 1, kg }))
-  @resting_until.get(cell).map(until => until - @now)
+  @rests.until.get(cell).map(until => until - @now)
 }
 
 test "piles that miss twice running wake one at a time" {
@@ -90,18 +90,18 @@ test "new waste ends a pile's rest, and its own load doesn't" {
   expect bunker.rest_after(source, 100) == 120
   bunker.send(:drop(source))
   bunker.apply(:done(OrderId { order: 1 }))
-  expect bunker.resting_until.get(source) == 120
+  expect bunker.rests.until.get(source) == 120
 
   expect bunker.rest_after(Cell { column: 3, row: 3 }, 3000) is none
   bunker.send(:drop(source))
   bunker.apply(:done(OrderId { order: 1 }))
-  expect bunker.resting_until.is_empty()
+  expect bunker.rests.until.is_empty()
 
-  bunker.resting_until[Cell { column: 4, row: 1 }] = 120
+  bunker.rests.until[Cell { column: 4, row: 1 }] = 120
   bunker.apply(arrived("A", 8000))
   bunker.rail.open_door(Tipping { truck: bunker.gate.release(0, 0), door: 4, since: 0 })
   bunker.apply(tipped("A"))
-  expect bunker.resting_until.is_empty()
+  expect bunker.rests.until.is_empty()
 }
 
 test "a stalled crane keeps its load, and a feed counts once" {
@@ -158,7 +158,7 @@ test "a survey leaves its pile's rest as it was" {
   var bunker = stocked()
   expect bunker.rest_after(source, 0) == 120
   bunker.apply(survey(3, 2, each(0, 5000, 20_000)))
-  expect bunker.resting_until.get(source) == 120 and bunker.missed.has(source)
+  expect bunker.rests.until.get(source) == 120 and bunker.rests.missed.has(source)
 }
 
 test "a lock or an unlock is refused for the first reason that applies" {

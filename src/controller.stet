@@ -53,7 +53,7 @@ pub fn Controller.advance(edit self, now: Int) {
   claim @transcript == old @transcript + [Remark.clock(now)]
 
   // A rest excuses a low hopper's wait, so none may outlast its time.
-  claim @bunker.now == now and every _, until in @bunker.resting_until { until > now }
+  claim @bunker.now == now and every _, until in @bunker.rests.until { until > now }
 
   @bunker.advance(now)
   @transcript = proof_only(@transcript + [Remark.clock(now)])

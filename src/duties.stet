@@ -55,7 +55,7 @@ pub spec fn could_feed(bunker: Bunker, side: Side, hopper: Hopper) -> Bool {
     and (bunker.pit.held(side).kg > 0
       or not is_locked(bunker, :crane(side)) and any at, cell in bunker.pit.cells {
         bunker.pit.piles[at].kg > 0
-          and not bunker.resting_until.has(cell)
+          and not bunker.rests.until.has(cell)
           and bunker.rail.is_way_clear(side, cell.column)
       })
 }
@@ -78,7 +78,7 @@ pub spec fn could_feed_soon(bunker: Bunker, side: Side, hopper: Hopper) -> Bool 
     and (bunker.pit.held(side).kg > 0
       or not is_locked(bunker, :crane(side)) and any at, cell in bunker.pit.cells {
         bunker.pit.piles[at].kg > 0
-          and not bunker.resting_until.has(cell)
+          and not bunker.rests.until.has(cell)
           and bunker.rail.will_way_clear(side, cell.column, is_other_halted)
       })
 }

@@ -53,7 +53,7 @@ fn samples(bunker: Bunker, reach: Stretch) -> List<Sample> {
 }
 
 fn can_grab(bunker: Bunker, sample: Sample) -> Bool {
-  sample.pile_kg > 0 and not bunker.resting_until.has(sample.cell)
+  sample.pile_kg > 0 and not bunker.rests.is_resting(sample.cell)
 }
 
 fn distance(a: Int, b: Int) -> Int { (a - b).abs() }
@@ -64,7 +64,7 @@ fn route(bunker: Bunker, crane: Side, column: Int) -> Stretch {
 
 pub spec fn has_waste(bunker: Bunker, crane: Side, reach: Stretch) -> Bool {
   bunker.pit.held(crane).kg > 0 or any at, cell in bunker.pit.cells {
-    bunker.pit.piles[at].kg > 0 and not bunker.resting_until.has(cell) and reach.has(cell.column)
+    bunker.pit.piles[at].kg > 0 and not bunker.rests.until.has(cell) and reach.has(cell.column)
   }
 }
 

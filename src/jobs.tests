@@ -22,7 +22,7 @@ fn draw_bunker(edit rng: random.Rng) -> Bunker {
   var bunker = Bunker.new(Plant { ..small_plant(stock), columns, rows: 4 })
   for it in stock {
     cell = Cell { column: it.column, row: it.row }
-    if rng.below(10) == 0 { bunker.resting_until[cell] = 120 }
+    if rng.below(10) == 0 { bunker.rests.until[cell] = 120 }
     if rng.below(10) == 0 { bunker.put_back_kg[cell] = it.layers[0].kg }
   }
 
@@ -52,7 +52,7 @@ test "of all the piles that can be mixed, the one that's furthest off target is"
     // On a tie, a wet pile comes first, and then the first in the pit.
     furthest = storage
       .filter(cell => (bunker.pit.pile(cell).top(3000).heat - good).abs() > 1000)
-      .filter(cell => not bunker.resting_until.has(cell) and not bunker.put_back_kg.has(cell))
+      .filter(cell => not bunker.rests.until.has(cell) and not bunker.put_back_kg.has(cell))
       .filter(cell => storage.any(partner => is_worth_mixing(bunker, cell, partner)))
       .min_by(cell => {
         heat = bunker.pit.pile(cell).top(3000).heat

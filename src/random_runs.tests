@@ -328,7 +328,7 @@ test "after a light grab, a pile is left alone for two minutes or until other wa
     bunker = run.controller.bunker
     if landed is some(cell) {
       light_at.swap_remove(cell)
-      expect not bunker.resting_until.has(cell)
+      expect not bunker.rests.until.has(cell)
     }
 
     for order in run.direct() {

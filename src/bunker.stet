@@ -10,6 +10,7 @@ import ./plant { Cell, Column, Plant }
 import ./rail { Rail }
 import ./rests { Rests }
 import ./trucks { Gate, Truck }
+import ./vain_grabs { VainGrabs }
 import ./waste { Load }
 
 pub data Counts {
@@ -33,12 +34,7 @@ pub data Bunker {
   // For each crane that holds a load, the grab that it came from.
   origins: Map<Side, Grab> = Map(),
   rests: Rests = Rests {},
-  // The piles that got their own load back from mixing, with the weight that they've had since.
-  put_back_kg: Map<Cell, Size> = Map(),
-  // The same piles, with what they weighed before those grabs. Grabs that outweigh their piles take
-  // from the neighbours, so put-backs alone can bring these weights round again. A survey, or a
-  // load that's put down in any other way, clears this.
-  futile_grabs: Set<(Cell, Size)> = Set(),
+  vain_grabs: VainGrabs = VainGrabs {},
   // In the order of locking.
   locks: List<Lock> = [],
   // The piles that the operator wants mixed, oldest first.
@@ -79,7 +75,19 @@ pub fn Bunker.apply(edit self, event: Event) {
 
   if @book(event) is some(movement) { @learn_from(movement) }
   @end_empty_requests()
-  @put_back_kg.retain((cell, kg) => @pit.pile(cell).kg == kg)
+  @vain_grabs.forget_what_has_changed(@pit, @hoppers)
+}
+
+// Books an order that's being sent.
+pub fn Bunker.book_order(edit self, order: Order) {
+  proved require @rail.can_send(order.crane, order.move, order.stretch)
+
+  @rail.send(order)
+  match order.move {
+    :grab(cell, _, :mix) => @requests.retain(asked => asked != cell)
+    :drop(_) | :feed(_) => @learn_from(:sent_on(@origin(order.crane)))
+    :grab(_, _, :clear | :feed(_)) | :park(_) => {}
+  }
 }
 
 // Returns what the event has done with any waste.
@@ -107,6 +115,7 @@ fn Bunker.book(edit self, event: Event) -> Movement? {
 
 fn Bunker.learn_from(edit self, movement: Movement) {
   @rests.note(movement, @now, @plant.order_timeout_s)
+  @vain_grabs.note(movement, @pit, @hoppers)
 }
 
 // This looks at every request, since a heavy grab can empty piles that it wasn't sent to.
@@ -163,24 +172,13 @@ pub fn Bunker.unreported_silence(self) -> Int? {
   @hoppers.find_where(hopper => @is_reading_overdue(hopper) and not hopper.is_silence_reported)
 }
 
-// Whether a grab for mixing from this pile would likely be put back, as an earlier one was.
-pub fn Bunker.is_mixing_futile(self, cell: Cell) -> Bool {
-  @put_back_kg.has(cell) or @futile_grabs.has((cell, @pit.pile(cell).kg))
-}
-
 // The hopper that the crane's load was grabbed for.
 pub fn Bunker.intended_hopper(self, side: Side) -> Column? {
   if @origins.get(side)?.purpose is some(:feed(column)) { column } else { none }
 }
 
-// Notes if the crane's load doesn't fit the hopper that it was grabbed for, since the next grab
-// would likely weigh as much.
-pub fn Bunker.note_misfit(edit self, side: Side) {
-  claim books(self) == books(old self)
-
-  column = @intended_hopper(side) else return
-  at = @hopper_at(column) else panic("only hoppers are fed")
-  if not @hoppers[at].can_take(@pit.held(side).kg) { @hoppers[at].has_turned_load_away = true }
+fn Bunker.origin(self, side: Side) -> Grab {
+  @origins.get(side) else panic("only a load is put down")
 }
 
 fn Bunker.hopper_at(self, column: Int) -> Int? {
@@ -242,7 +240,6 @@ fn Bunker.book_grab(edit self, order: Order, kg: Size) -> Movement {
   }
 
   @rail.stop(order.crane, cell.column, :working)
-  @note_misfit(order.crane)
   match purpose {
     :clear => @counts.clear_grabs += 1
     :mix => @counts.mix_grabs += 1
@@ -259,14 +256,8 @@ fn Bunker.book_done(edit self, order: Order) -> Movement? {
   match order.move {
     :drop(cell) => {
       @pit.drop(order.crane, cell, @plant.grab_kg)
-      grab = @origins.swap_remove(order.crane) else panic("only a load is dropped")
-      if grab.cell == cell and grab.purpose is :mix {
-        @put_back_kg[cell] = @pit.pile(cell).kg
-        @futile_grabs.add((cell, grab.pile_kg))
-      } else {
-        @futile_grabs.clear()
-      }
-
+      grab = @origin(order.crane)
+      @origins.swap_remove(order.crane)
       :dropped(grab, cell)
     }
     :feed(column) => {
@@ -274,7 +265,6 @@ fn Bunker.book_done(edit self, order: Order) -> Movement? {
       load = @pit.feed(order.crane)
       @hoppers[at].fill(load, @plant.is_on_target(load.heat))
       @origins.swap_remove(order.crane)
-      @futile_grabs.clear()
       :fed
     }
     :grab(_, _, _) | :park(_) => none
@@ -303,7 +293,6 @@ fn Bunker.book_survey(edit self, survey: Survey) -> Movement {
   if kg > @plant.pile_kg { fail Refusal.load_too_large }
   if @is_in_use(cell) { fail Refusal.pile_in_use }
   @pit.survey(cell, kg, @plant.target_heat)
-  @futile_grabs.clear()
   :surveyed
 }
 

@@ -249,11 +249,7 @@ fn Controller.start_next(edit self) -> Command? {
         sent_at: @bunker.now,
       }
 
-      @bunker.rail.send(order)
-      if job.move is :grab(cell, _, :mix) { @bunker.requests.retain(asked => asked != cell) }
-
-      // The hopper may have filled up since the grab, while the crane was stalled.
-      if job.move is :drop(_) | :feed(_) { @bunker.note_misfit(job.crane) }
+      @bunker.book_order(order)
       :crane(order)
     }
     :open(door) => {

@@ -44,26 +44,19 @@ pub data Hopper {
   read_at: Int = 0,
   // Whether an alarm has been raised since then.
   is_silence_reported: Bool = false,
-  // Whether it has had no room, at this level, for a load that was grabbed for it.
-  has_turned_load_away: Bool = false,
   low_s: Int = 0,
   empty_s: Int = 0,
   quality: FeedQuality = FeedQuality {},
 }
 
-fn Hopper.set_level(edit self, kg: Size?) {
-  if kg != @level_kg { @has_turned_load_away = false }
-  @level_kg = kg
-}
-
 pub fn Hopper.book_reading(edit self, kg: Size, now: Int) {
-  @set_level(kg)
+  @level_kg = kg
   @read_at = now
   @is_silence_reported = false
 }
 
 pub fn Hopper.forget_reading(edit self, now: Int) {
-  @set_level(none)
+  @level_kg = none
   @read_at = now
   @is_silence_reported = false
 }
@@ -92,6 +85,6 @@ pub fn Hopper.pass_time(edit self, seconds: Int) {
 }
 
 pub fn Hopper.fill(edit self, load: Load, is_on_target: Bool) {
-  if @level_kg is some(level) { @set_level(level + load.kg) }
+  if @level_kg is some(level) { @level_kg = level + load.kg }
   @quality.add(load, is_on_target)
 }

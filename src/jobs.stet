@@ -24,7 +24,7 @@ pub spec fn Job.stays_in(self, reach: Stretch, bunker: Bunker) -> Bool {
 }
 
 // A cell, and what a full grab would bring up from it.
-data Sample { cell: Cell, pile_kg: Int, top: Load }
+data Sample { cell: Cell, pile_kg: Size, top: Load }
 
 fn samples(bunker: Bunker, reach: Stretch) -> List<Sample> {
   claim every sample in result { reach.has(sample.cell.column) }
@@ -189,7 +189,7 @@ pub fn mix(bunker: Bunker, crane: Side, reach: Stretch) -> Job? {
   sources = storage.filter(it => {
     can_grab(bunker, it)
       and not plant.is_on_target(it.top.heat)
-      and not bunker.is_mixing_futile(it.cell)
+      and not bunker.vain_grabs.rules_out_mixing(it.cell, it.pile_kg)
   })
 
   wet = Partners.of(storage.filter(it => it.top.heat < plant.target_heat), plant)

@@ -1,6 +1,7 @@
 import random
 import ./plant { Plant, Stock }
 import ./samples { good, pile, small_plant }
+import ./vain_grabs { PutBack }
 
 const columns = 16
 
@@ -23,7 +24,9 @@ fn draw_bunker(edit rng: random.Rng) -> Bunker {
   for it in stock {
     cell = Cell { column: it.column, row: it.row }
     if rng.below(10) == 0 { bunker.rests.until[cell] = 120 }
-    if rng.below(10) == 0 { bunker.put_back_kg[cell] = it.layers[0].kg }
+    if rng.below(10) == 0 {
+      bunker.vain_grabs.piles[cell] = PutBack { kg_since: it.layers[0].kg }
+    }
   }
 
   bunker
@@ -52,7 +55,7 @@ test "of all the piles that can be mixed, the one that's furthest off target is"
     // On a tie, a wet pile comes first, and then the first in the pit.
     furthest = storage
       .filter(cell => (bunker.pit.pile(cell).top(3000).heat - good).abs() > 1000)
-      .filter(cell => not bunker.rests.until.has(cell) and not bunker.put_back_kg.has(cell))
+      .filter(cell => not bunker.rests.until.has(cell) and not bunker.vain_grabs.piles.has(cell))
       .filter(cell => storage.any(partner => is_worth_mixing(bunker, cell, partner)))
       .min_by(cell => {
         heat = bunker.pit.pile(cell).top(3000).heat

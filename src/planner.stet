@@ -299,7 +299,8 @@ fn top_up(bunker: Bunker) -> Job? {
   claim if result is some(job) { is_safe(bunker, job) and not job.move.is_mixing() }
 
   for hopper in unserved_hoppers(bunker) {
-    if hopper.has_turned_load_away or not hopper.has_room(bunker.plant.grab_kg) { continue }
+    if not hopper.has_room(bunker.plant.grab_kg) { continue }
+    if bunker.vain_grabs.rules_out_topping_up(hopper) { continue }
     if feed(bunker, empty_cranes(bunker), hopper) is some(job) { return job }
   }
 

@@ -24,7 +24,7 @@ pub fn Rests.note(edit self, movement: Movement, now: Int, order_timeout_s: Time
 
     // A pile's own load isn't new waste.
     :dropped(grab, cell) => if grab.cell != cell { @until.swap_remove(cell) }
-    :fed | :surveyed => {}
+    :sent_on(_) | :fed | :surveyed => {}
   }
 }
 

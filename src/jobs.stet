@@ -62,43 +62,55 @@ fn route(bunker: Bunker, crane: Side, column: Int) -> Stretch {
   Stretch.at(bunker.rail.crane(crane).column).including(column)
 }
 
-pub spec fn has_waste(bunker: Bunker, crane: Side, reach: Stretch) -> Bool {
-  bunker.pit.held(crane).kg > 0 or any at, cell in bunker.pit.cells {
+spec fn has_pile_to_grab(bunker: Bunker, reach: Stretch) -> Bool {
+  any at, cell in bunker.pit.cells {
     bunker.pit.piles[at].kg > 0 and not bunker.rests.until.has(cell) and reach.has(cell.column)
   }
 }
 
-// Takes what the crane holds to the hopper, or else fetches the best load for it.
+fn travel_cost(hopper: Hopper, columns: Int) -> Int {
+  columns * if hopper.is_low() { urgent_column_cost } else { column_cost }
+}
+
+// Takes what the crane holds to the hopper.
 pub fn feed(bunker: Bunker, crane: Side, reach: Stretch, hopper: Hopper) -> Job? {
   claim if result is some(job) and reach.has(bunker.rail.crane(crane).column) {
     job.crane == crane and job.stays_in(reach, bunker)
   }
 
-  claim if result is some(job) {
-    not job.move.is_mixing() and duties.is_bound_for(job.move, hopper)
+  claim if result is some(job) { job.move == :feed(hopper.plan.column) }
+  claim (result is not none) == reach.has(hopper.plan.column)
+
+  goal = hopper.plan.column
+  if not reach.has(goal) { return none }
+  cost = travel_cost(hopper, distance(bunker.rail.crane(crane).column, goal))
+  Job { crane, move: :feed(goal), stretch: route(bunker, crane, goal), cost }
+}
+
+// Grabs the best load for the hopper, with the way there kept open.
+pub fn fetch(bunker: Bunker, crane: Side, reach: Stretch, hopper: Hopper) -> Job? {
+  claim if result is some(job) and reach.has(bunker.rail.crane(crane).column) {
+    job.crane == crane and job.stays_in(reach, bunker)
   }
 
-  claim if result is some(job) and bunker.pit.held(crane).kg > 0 { job.move is :feed(_) }
+  claim if result is some(job) {
+    job.move is :grab(_, _, :feed(_)) and duties.is_bound_for(job.move, hopper)
+  }
+
   claim if result is not none {
-    reach.has(hopper.plan.column) and has_waste(bunker, crane, reach)
+    reach.has(hopper.plan.column) and has_pile_to_grab(bunker, reach)
   }
 
   // A low hopper takes whatever there is.
   claim if duties.is_unserved_and_low(bunker, hopper)
       and reach.has(hopper.plan.column)
-      and has_waste(bunker, crane, reach) {
+      and has_pile_to_grab(bunker, reach) {
     result is not none
   }
 
   goal = hopper.plan.column
   if not reach.has(goal) { return none }
   start = bunker.rail.crane(crane).column
-  per_column = if hopper.is_low() { urgent_column_cost } else { column_cost }
-  if bunker.pit.held(crane).kg > 0 {
-    stretch = route(bunker, crane, goal)
-    return Job { crane, move: :feed(goal), stretch, cost: per_column * distance(start, goal) }
-  }
-
   samples(bunker, reach)
     .filter(source => can_grab(bunker, source))
     .filter(source => bunker.plant.is_on_target(source.top.heat) or not hopper.can_wait())
@@ -110,7 +122,7 @@ pub fn feed(bunker: Bunker, crane: Side, reach: Stretch, hopper: Hopper) -> Job?
         crane,
         move: :grab(cell, top.kg, :feed(goal)),
         stretch: route(bunker, crane, cell.column).including(goal),
-        cost: bunker.plant.heat_error(top.heat) + shortfall + per_column * columns,
+        cost: bunker.plant.heat_error(top.heat) + shortfall + travel_cost(hopper, columns),
       }
     })
     .min_by(job => job.cost)

@@ -113,15 +113,26 @@ fn hopper_served_by(bunker: Bunker, side: Side) -> Column? {
   }
 }
 
-fn feed(bunker: Bunker, cranes: [Side], hopper: Hopper) -> Job? {
+// Has a crane that holds a load take it to the hopper.
+fn feed(bunker: Bunker, hopper: Hopper) -> Job? {
   claim if result is some(job) { is_bound_for(job.move, hopper) }
-  claim every crane in cranes {
+  claim every crane in loaded_cranes(bunker) {
+    if could_feed(bunker, crane, hopper) { result is not none }
+  }
+
+  cheapest(bunker, loaded_cranes(bunker), (crane, reach) => jobs.feed(bunker, crane, reach, hopper))
+}
+
+// Has an empty crane grab a load for the hopper.
+fn fetch(bunker: Bunker, hopper: Hopper) -> Job? {
+  claim if result is some(job) { is_bound_for(job.move, hopper) }
+  claim every crane in empty_cranes(bunker) {
     if is_unserved_and_low(bunker, hopper) and could_feed(bunker, crane, hopper) {
       result is not none
     }
   }
 
-  cheapest(bunker, cranes, (crane, reach) => jobs.feed(bunker, crane, reach, hopper))
+  cheapest(bunker, empty_cranes(bunker), (crane, reach) => jobs.fetch(bunker, crane, reach, hopper))
 }
 
 // A load that's already in a grab gets there soonest, whatever it was meant for.
@@ -141,8 +152,7 @@ fn feed_low_hopper(bunker: Bunker) -> Job? {
       }
     }
 
-    job = feed(bunker, loaded_cranes(bunker), hopper)
-      else feed(bunker, empty_cranes(bunker), hopper)
+    job = feed(bunker, hopper) else fetch(bunker, hopper)
     if job is not none { return job }
   }
 
@@ -175,9 +185,9 @@ fn could_feed_later(bunker: Bunker, crane: Side, hopper: Hopper) -> Bool {
 
   claim if is_unserved_and_low(bunker, hopper) and could_feed_soon(bunker, crane, hopper) { result }
 
-  if bunker.pit.held(crane).kg == 0 and bunker.is_locked(:crane(crane)) { return false }
   reach = bunker.rail.eventual_reach(crane, bunker.is_halted(crane.other()))
-  jobs.feed(bunker, crane, reach, hopper) is not none
+  if bunker.pit.held(crane).kg > 0 { return jobs.feed(bunker, crane, reach, hopper) is not none }
+  not bunker.is_locked(:crane(crane)) and jobs.fetch(bunker, crane, reach, hopper) is not none
 }
 
 fn unload(bunker: Bunker) -> Job? {
@@ -301,7 +311,7 @@ fn top_up(bunker: Bunker) -> Job? {
   for hopper in unserved_hoppers(bunker) {
     if not hopper.has_room(bunker.plant.grab_kg) { continue }
     if bunker.vain_grabs.rules_out_topping_up(hopper) { continue }
-    if feed(bunker, empty_cranes(bunker), hopper) is some(job) { return job }
+    if fetch(bunker, hopper) is some(job) { return job }
   }
 
   none

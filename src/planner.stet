@@ -190,9 +190,9 @@ fn could_feed_later(bunker: Bunker, crane: Side, hopper: Hopper) -> Bool {
   not bunker.is_locked(:crane(crane)) and jobs.fetch(bunker, crane, reach, hopper) is not none
 }
 
+// Has a crane put down the load that it holds.
 fn unload(bunker: Bunker) -> Job? {
-  claim if result is some(job) { is_safe(bunker, job) and not job.move.is_mixing() }
-  claim if result is some(job) { job.move is :drop(_) | :feed(_) }
+  claim if result is some(job) { is_safe(bunker, job) and job.move is :drop(_) | :feed(_) }
   claim if result is some(job) { not diverts_a_load(bunker, job.crane, job.move) }
   claim every hopper in bunker.hoppers {
     if could_deliver(bunker, :west, hopper) or could_deliver(bunker, :east, hopper) {
@@ -200,17 +200,20 @@ fn unload(bunker: Bunker) -> Job? {
     }
   }
 
-  cheapest(bunker, loaded_cranes(bunker), (crane, _) => {
-    if deliver(bunker, crane) is some(delivery) { return delivery }
-    job = try put_elsewhere(bunker, crane)
+  loaded_cranes(bunker).filter_map(crane => place_load(bunker, crane)).min_by(job => job.cost)
+}
 
-    // If this would get between the other crane and its hopper, that one goes first.
-    if deliver(bunker, crane.other()) is some(other) and other.stretch.has(job.move.column()) {
-      return none
-    }
+// A load goes to the hopper that it was grabbed for if it can, and otherwise elsewhere.
+fn place_load(bunker: Bunker, crane: Side) -> Job? {
+  if deliver(bunker, crane) is some(delivery) { return delivery }
+  job = try put_elsewhere(bunker, crane)
+  if cuts_off_a_delivery(bunker, job) { none } else { job }
+}
 
-    job
-  })
+// Whether the job would get between the other crane and the hopper that its load was grabbed for.
+// If so, that crane goes first.
+fn cuts_off_a_delivery(bunker: Bunker, job: Job) -> Bool {
+  deliver(bunker, job.crane.other()) is some(delivery) and delivery.stretch.has(job.move.column())
 }
 
 fn hoppers_with_room(bunker: Bunker, crane: Side) -> List<Hopper> {
@@ -233,11 +236,8 @@ fn deliver(bunker: Bunker, crane: Side) -> Job? {
 
   if not loaded_cranes(bunker).has(crane) { return none }
   column = try bunker.intended_hopper(crane)
-  feed_one_of(
-    bunker,
-    crane,
-    hoppers_with_room(bunker, crane).filter(it => it.plan.column == column),
-  )
+  hopper = try hoppers_with_room(bunker, crane).first_where(it => it.plan.column == column)
+  jobs.feed(bunker, crane, bunker.rail.reach(crane), hopper)
 }
 
 // A load that was grabbed for a hopper goes to another that wants it. Failing that, a load goes to
@@ -346,8 +346,7 @@ fn mix(bunker: Bunker) -> Job? {
 }
 
 fn park(bunker: Bunker, avoiding: [Column]) -> Job? {
-  claim if result is some(job) { is_safe(bunker, job) and not job.move.is_mixing() }
-  claim if result is some(job) { job.move is :park(_) }
+  claim if result is some(job) { is_safe(bunker, job) and job.move is :park(_) }
   claim if avoiding.is_empty() and can_a_crane_retreat(bunker) { result is not none }
 
   cheapest(bunker, idle_cranes(bunker), (crane, reach) => jobs.park(bunker, crane, reach, avoiding))

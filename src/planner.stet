@@ -1,10 +1,9 @@
 // Decides what comes next. It only reads the bunker.
 import ./bunker { Bunker }
 import ./duties {
-  could_deliver, could_feed, could_feed_soon, could_grab, diverts_a_load, feeds_a_low_hopper,
-  grants_a_request, has_door_for_first_truck, hoppers_allow_mixing, is_bound_for, is_neglected,
-  is_unserved_and_low, is_within_reach, keeps_a_hopper_waiting, nearer_crane, neglects_a_hopper,
-  neglects_a_request, neglects_a_truck, serves, strands_a_truck,
+  could_deliver, could_feed, could_feed_soon, diverts_a_load, feeds_a_low_hopper, grants_a_request,
+  has_door_for_first_truck, is_bound_for, is_neglected, is_unserved_and_low, keeps_a_hopper_waiting,
+  neglects_a_hopper, neglects_a_request, neglects_a_truck, serves, strands_a_truck,
 }
 import ./hoppers { Hopper }
 import ./jobs { Job }
@@ -14,7 +13,8 @@ import ./plant { Cell, Column }
 // `open` gives a door to the truck at the head of the queue.
 pub type Step = send(Job) | open(door: Column)
 
-spec fn is_safe(bunker: Bunker, job: Job) -> Bool {
+// Whether the rail has room for the job, and no lock forbids it.
+spec fn may_be_sent(bunker: Bunker, job: Job) -> Bool {
   bunker.rail.can_send(job.crane, job.move, job.stretch)
     and not bunker.is_halted(job.crane)
     and not (job.move is :grab(_, _, _) and bunker.is_locked(:crane(job.crane)))
@@ -28,7 +28,7 @@ spec fn can_a_crane_retreat(bunker: Bunker) -> Bool {
 
 // The most urgent thing that can start now.
 pub fn next_step(bunker: Bunker) -> Step? {
-  claim if result is some(:send(job)) { is_safe(bunker, job) }
+  claim if result is some(:send(job)) { may_be_sent(bunker, job) }
   claim if result is some(:open(door)) { not bunker.is_locked(:door(door)) }
   claim if result is some(:send(job)) and job.move.is_mixing() {
     every hopper in bunker.hoppers {
@@ -137,7 +137,7 @@ fn fetch(bunker: Bunker, hopper: Hopper) -> Job? {
 
 // A load that's already in a grab gets there soonest, whatever it was meant for.
 fn feed_low_hopper(bunker: Bunker) -> Job? {
-  claim if result is some(job) { is_safe(bunker, job) and not job.move.is_mixing() }
+  claim if result is some(job) { may_be_sent(bunker, job) and not job.move.is_mixing() }
   claim if result is some(job) { feeds_a_low_hopper(bunker, job.move) }
   claim if neglects_a_hopper(bunker) { result is not none }
 
@@ -192,7 +192,7 @@ fn could_feed_later(bunker: Bunker, crane: Side, hopper: Hopper) -> Bool {
 
 // Has a crane put down the load that it holds.
 fn unload(bunker: Bunker) -> Job? {
-  claim if result is some(job) { is_safe(bunker, job) and job.move is :drop(_) | :feed(_) }
+  claim if result is some(job) { may_be_sent(bunker, job) and job.move is :drop(_) | :feed(_) }
   claim if result is some(job) { not diverts_a_load(bunker, job.crane, job.move) }
   claim every hopper in bunker.hoppers {
     if could_deliver(bunker, :west, hopper) or could_deliver(bunker, :east, hopper) {
@@ -225,7 +225,7 @@ fn hoppers_with_room(bunker: Bunker, crane: Side) -> List<Hopper> {
 // Takes the crane's load to the hopper that it was grabbed for, if it can go there now.
 fn deliver(bunker: Bunker, crane: Side) -> Job? {
   claim if result is some(job) {
-    is_safe(bunker, job) and job.move is :feed(_) and job.crane == crane
+    may_be_sent(bunker, job) and job.move is :feed(_) and job.crane == crane
   }
 
   claim every hopper in bunker.hoppers {
@@ -244,7 +244,7 @@ fn deliver(bunker: Bunker, crane: Side) -> Job? {
 // storage, or if that has no room, to any hopper that has.
 fn put_elsewhere(bunker: Bunker, crane: Side) -> Job? {
   claim if result is some(job) and loaded_cranes(bunker).has(crane) {
-    is_safe(bunker, job) and job.move is :drop(_) | :feed(_) and job.crane == crane
+    may_be_sent(bunker, job) and job.move is :drop(_) | :feed(_) and job.crane == crane
   }
 
   with_room = hoppers_with_room(bunker, crane)
@@ -261,7 +261,7 @@ fn feed_one_of(bunker: Bunker, crane: Side, hoppers: [Hopper]) -> Job? {
   claim if result is some(job)
       and loaded_cranes(bunker).has(crane)
       and every hopper in hoppers { bunker.is_in_service(hopper) } {
-    is_safe(bunker, job) and job.move is :feed(_) and job.crane == crane
+    may_be_sent(bunker, job) and job.move is :feed(_) and job.crane == crane
   }
 
   reach = bunker.rail.reach(crane)
@@ -294,19 +294,19 @@ fn trench_kg(bunker: Bunker, door: Column) -> Int {
 
 // The oldest request that a crane can get to. It's still mixing, so a low hopper comes first.
 fn mix_on_request(bunker: Bunker) -> Job? {
-  claim if result is some(job) { is_safe(bunker, job) }
+  claim if result is some(job) { may_be_sent(bunker, job) }
   claim (result is not none) == neglects_a_request(bunker)
   claim if result is some(job) { grants_a_request(bunker, job.crane, job.move, job.stretch) }
 
   cranes = empty_cranes(bunker)
   reaches = cranes.map(crane => bunker.rail.reach(crane))
   cell = try bunker.requests.first_where(it => reaches.any(reach => reach.has(it.column)))
-  if may_a_hopper_be_low(bunker) { return none }
+  if is_a_hopper_low_or_unknown(bunker) { return none }
   cheapest(bunker, cranes, (crane, reach) => jobs.mix_on_request(bunker, crane, reach, cell))
 }
 
 fn top_up(bunker: Bunker) -> Job? {
-  claim if result is some(job) { is_safe(bunker, job) and not job.move.is_mixing() }
+  claim if result is some(job) { may_be_sent(bunker, job) and not job.move.is_mixing() }
 
   for hopper in unserved_hoppers(bunker) {
     if not hopper.has_room(bunker.plant.grab_kg) { continue }
@@ -318,12 +318,13 @@ fn top_up(bunker: Bunker) -> Job? {
 }
 
 fn clear(bunker: Bunker) -> Job? {
-  claim if result is some(job) { is_safe(bunker, job) and not job.move.is_mixing() }
+  claim if result is some(job) { may_be_sent(bunker, job) and not job.move.is_mixing() }
 
   cheapest(bunker, empty_cranes(bunker), (crane, reach) => jobs.clear(bunker, crane, reach))
 }
 
-fn may_a_hopper_be_low(bunker: Bunker) -> Bool {
+// Whether an unlocked hopper is below its minimum, hasn't been read or has an overdue reading.
+fn is_a_hopper_low_or_unknown(bunker: Bunker) -> Bool {
   bunker.hoppers.any(hopper => {
     hopper.may_be_low() and bunker.is_in_service(hopper) or bunker.is_reading_overdue(hopper)
   })
@@ -339,14 +340,14 @@ fn could_mixing_delay_a_truck(bunker: Bunker) -> Bool {
 }
 
 fn mix(bunker: Bunker) -> Job? {
-  claim if result is some(job) { is_safe(bunker, job) }
+  claim if result is some(job) { may_be_sent(bunker, job) }
 
-  if may_a_hopper_be_low(bunker) or could_mixing_delay_a_truck(bunker) { return none }
+  if is_a_hopper_low_or_unknown(bunker) or could_mixing_delay_a_truck(bunker) { return none }
   cheapest(bunker, empty_cranes(bunker), (crane, reach) => jobs.mix(bunker, crane, reach))
 }
 
 fn park(bunker: Bunker, avoiding: [Column]) -> Job? {
-  claim if result is some(job) { is_safe(bunker, job) and job.move is :park(_) }
+  claim if result is some(job) { may_be_sent(bunker, job) and job.move is :park(_) }
   claim if avoiding.is_empty() and can_a_crane_retreat(bunker) { result is not none }
 
   cheapest(bunker, idle_cranes(bunker), (crane, reach) => jobs.park(bunker, crane, reach, avoiding))

@@ -1,5 +1,7 @@
 // Finds the best way for one crane to do one kind of work, within a given reach. The planner
 // decides which kind comes first.
+part mix_search
+
 import ./bunker { Bunker }
 import ./duties
 import ./hoppers { Hopper }
@@ -196,56 +198,26 @@ pub fn mix(bunker: Bunker, crane: Side, reach: Stretch) -> Job? {
 
   claim if result is some(job) { job.move is :grab(_, _, :mix) }
 
-  plant = bunker.plant
   storage = samples(bunker, reach).filter(it => it.pile_kg > 0 and not it.cell.is_in_trench())
-  sources = storage.filter(it => {
-    can_grab(bunker, it)
-      and not plant.is_on_target(it.top.heat)
-      and not bunker.vain_grabs.rules_out_mixing(it.cell, it.pile_kg)
-  })
-
-  wet = Partners.of(storage.filter(it => it.top.heat < plant.target_heat), plant)
-  dry = Partners.of(storage.filter(it => it.top.heat > plant.target_heat), plant)
-  var tried = Set<(Column, Size, Bool)>()
-  for source in sources.sorted_by(it => (-plant.heat_error(it.top.heat), it.top.heat)) {
-    Sample { cell, top, .. } = source
-    is_wet = top.heat < plant.target_heat
-
-    // A load that's like one that was passed over, but nearer the target, gains no more anywhere.
-    if not tried.add((cell.column, top.kg, is_wet)) { continue }
-    partners = if is_wet { dry } else { wet }
-    spot = best_spot(bunker, partners.worth_trying(source, plant), top, cell.column) else continue
-
-    // Otherwise `store` would put the load back where it came from.
-    if spot.cost < plant.heat_error(top.heat) { return carry(bunker, crane, source, spot, :mix) }
-  }
-
-  none
+  sources = storage
+    .filter(it => wants_mixing(bunker, it))
+    .sorted_by(it => (-bunker.plant.heat_error(it.top.heat), it.top.heat))
+  (source, spot) = try first_with_a_mixing_spot(bunker, sources, storage)
+  carry(bunker, crane, source, spot, :mix)
 }
 
-// The piles on one side of the target, in the pit's order, with bounds that save trying every pair
-// in a large pit. None weighs less than `least_kg`, or shifts a load's heat more than `strongest`.
-data Partners { piles: List<Sample>, least_kg: Int, strongest: Load }
-
-fn Partners.of(take piles: List<Sample>, plant: Plant) -> Partners {
-  var least_kg: Int = plant.pile_kg, strongest = Load { kg: 0, heat: plant.target_heat }
-  for Sample { pile_kg, top, .. } in piles {
-    least_kg = min(least_kg, pile_kg)
-    strongest.kg = max(strongest.kg, top.kg)
-    if plant.heat_error(top.heat) > plant.heat_error(strongest.heat) { strongest.heat = top.heat }
-  }
-
-  Partners { piles, least_kg, strongest }
+fn wants_mixing(bunker: Bunker, source: Sample) -> Bool {
+  can_grab(bunker, source)
+    and not bunker.plant.is_on_target(source.top.heat)
+    and not bunker.vain_grabs.rules_out_mixing(source.cell, source.pile_kg)
 }
 
-// Any others have no room for the source's load, or cost more in travel than it can gain.
-fn Partners.worth_trying(self, source: Sample, plant: Plant) -> [Sample] {
-  Sample { cell, top, .. } = source
-  if @least_kg + top.kg > plant.pile_kg { return [] }
-  most_gain = min(plant.heat_error(top.heat), distance(top.heat, blend(@strongest, top).heat))
-  columns = most_gain / column_cost
-  from = @piles.partition_point(it => it.cell.column < cell.column - columns)
-  @piles[from..@piles.partition_point(it => it.cell.column <= cell.column + columns)]
+// A pile can be mixed if its load fits on a partner, which is a pile on the other side of the
+// target, and gains more there than the travel costs. The gain is how much nearer the target it
+// gets. With any less, `store` would put the load back where it came from.
+fn mixing_spot(bunker: Bunker, source: Sample, partners: [Sample]) -> Spot? {
+  spot = try best_spot(bunker, partners, source.top, source.cell.column)
+  if spot.cost < bunker.plant.heat_error(source.top.heat) { spot } else { none }
 }
 
 // Grabs from a pile that the operator asked for. Where the load goes is settled once it's lifted.

@@ -1,15 +1,19 @@
 import ./events { PileName, Survey }
+import ./lock_watch { Watch }
 import ./locks { Part }
 import ./orders { Side }
-import ./plant { Cell, Column, HopperPlan, Stock }
+import ./plant { Cell }
 import ./report { Report }
 import ./samples { good, pile, small_plant }
-import ./site { Percent }
-import ./waste { Load }
+import ./shapes {
+  Convoy, Place, Places, Rush, Shape, Share, convoy_deliveries, cramped_plant, deliveries_of,
+}
 
 const example_plant: [u8] = embed "../examples/plant.json"
 const example_trucks: [u8] = embed "../examples/trucks.csv"
 const day_s = 86_400
+
+type FaultPercent = Int where 0 <= it <= 30
 
 // Judges the rules by the site's own positions and weights.
 fn expect_rules(simulation: Simulation, plant: Plant, conditions: Conditions, exchange: Exchange) {
@@ -63,32 +67,6 @@ test "the example day keeps the furnaces evenly fed, through light grabs and sta
   }
 }
 
-type Place = Int where 1 <= it <= 5
-type Places = List<Place> where 1 <= it.size <= 3
-type TruckKg = Int where 0 <= it <= 9000
-type Rush = List<(u8, TruckKg, Heat)> where it.size <= 6
-type FaultPercent = Int where 0 <= it <= 30
-
-// Five columns, so that doors, hoppers and cranes are always in each other's way.
-fn cramped_plant(doors: Places, hoppers: Places) -> Plant {
-  plans = Set.of(hoppers).keys().map(column => HopperPlan { column, min_kg: 2000, max_kg: 6000 })
-  Plant {
-    ..small_plant(),
-    columns: 5,
-    rows: 2,
-    pile_kg: 9000,
-    doors: Set.of(doors).keys().map(door => Column(door)),
-    hoppers: plans,
-  }
-}
-
-fn deliveries_of(trucks: [(u8, Weight, Heat)]) -> List<Delivery> {
-  List.filled_by(trucks.size, at => {
-    (time, kg, heat) = trucks[at]
-    Delivery { at_s: 10 * Int(time), arrival: Arrival { truck: "T{at}", kg, heat } }
-  })
-}
-
 // Whether every truck has tipped, and all that they brought or the site began with has been fed.
 fn Simulation.has_burned(self, start: Site, deliveries: [Delivery]) -> Bool {
   total_kg = start.pile_kg.values().sum() + deliveries.sum(it => Int(it.arrival.kg))
@@ -121,84 +99,6 @@ test "in any cramped plant, the rules hold and all of the waste is burned in the
   deliveries = deliveries_of(rush.map(((time, kg, heat)) => (time, Weight(kg), heat)))
   conditions = Conditions { burn_kg_per_hour: 15_000, light_percent, stall_percent, seed }
   expect_all_burned(cramped_plant(doors, hoppers), deliveries, conditions)
-}
-
-// The other sizes are drawn as shares of a grab or of a pile. That makes tight fits common, and
-// keeps the number of grabs in a run small however large they are.
-type GrabKg = Int where 1 <= it <= 10_000_000
-type Share = Int where 0 <= it <= 200
-type Columns = Int where 1 <= it <= 5
-type Rows = Int where 2 <= it <= 3
-
-// The site's cranes, trucks and sensors outlast the shorter ones, and so become overdue.
-type ShortTimeout = Int where 1 <= it <= 300
-
-// `spare` is the hopper's room beyond the one grab that it has to have above its minimum.
-data HopperSize { place: Place, minimum: Share, spare: Share }
-
-type HopperSizes = List<HopperSize> where 1 <= it.size <= 3
-
-// Each layer is up to half of a full pile, but with `is_full` the upper one takes all that's left.
-data PileShape { layers: [(Percent, Heat); 2], is_full: Bool }
-
-data Shape {
-  columns: Columns,
-  rows: Rows,
-  grab_kg: GrabKg,
-  pile_spare: Share,
-  doors: Places,
-  hoppers: HopperSizes,
-  piles: [PileShape; 15],
-  target_heat: Heat,
-  heat_tolerance: Heat,
-  order_timeout_s: ShortTimeout,
-  tipping_timeout_s: ShortTimeout,
-  level_timeout_s: ShortTimeout,
-}
-
-fn Shape.column(self, place: Place) -> Column { (place - 1) % @columns + 1 }
-
-fn Shape.plant(self) -> Plant {
-  pile_kg = @grab_kg + @grab_kg * @pile_spare / 100
-  hoppers = Map.of(@hoppers, size => {
-    min_kg = @grab_kg * size.minimum / 100
-    max_kg = min_kg + @grab_kg + @grab_kg * size.spare / 100
-    (@column(size.place), HopperPlan { column: @column(size.place), min_kg, max_kg })
-  })
-
-  stock = List.filled_by(@columns * @rows, at => {
-    [(lower, lower_heat), (upper, upper_heat)] = @piles[at].layers
-    lower_kg = pile_kg * lower / 200
-    upper_kg = if @piles[at].is_full { pile_kg - lower_kg } else { pile_kg * upper / 200 }
-    Stock {
-      column: at / @rows + 1,
-      row: at % @rows + 1,
-      layers: [Load { kg: lower_kg, heat: lower_heat }, Load { kg: upper_kg, heat: upper_heat }],
-    }
-  })
-
-  Plant {
-    columns: @columns,
-    rows: @rows,
-    pile_kg,
-    grab_kg: @grab_kg,
-    doors: Set.of(@doors.map(door => @column(door))).keys(),
-    hoppers: hoppers.values(),
-    target_heat: @target_heat,
-    heat_tolerance: @heat_tolerance,
-    order_timeout_s: @order_timeout_s,
-    tipping_timeout_s: @tipping_timeout_s,
-    level_timeout_s: @level_timeout_s,
-    stock,
-  }
-}
-
-type Convoy = List<(u8, Percent, Heat)> where it.size <= 4
-
-fn convoy_deliveries(convoy: Convoy, plant: Plant) -> List<Delivery> {
-  deliveries_of(
-    convoy.map(((time, percent, heat)) => (time, Weight(plant.pile_kg * percent / 100), heat))
-  )
 }
 
 test "whatever the sizes and the stock, the rules hold and all of the waste is burned in the end" (
@@ -298,69 +198,6 @@ test "however wrong the scales, surveys get every truck tipped and leave the boo
 
   pit = simulation.controller.bunker.pit
   expect pit.received_kg == site.pile_kg.values().sum() + deliveries.sum(it => Int(it.arrival.kg))
-}
-
-// Judges locks by what was said, and by the site's own cranes and doors.
-data Watch {
-  locked: Set<Part> = Set(),
-  safe: Set<Part> = Set(),
-  // The orders that haven't been answered, with the parts that each one uses.
-  open: Map<Int, List<Part>> = Map(),
-  stalled: Set<Side> = Set(),
-}
-
-fn Watch.hear(edit self, event: Event) {
-  match event {
-    :lock(name) => @locked.add(name.part())
-    :unlock(name) => {
-      @locked.swap_remove(name.part())
-      @safe.swap_remove(name.part())
-    }
-    :grabbed(it) => @open.swap_remove(it.order)
-    :done(it) => @open.swap_remove(it.order)
-    :stalled(it) => if @open.swap_remove(it.order) is some([:crane(side), ..]) {
-      @stalled.add(side)
-    }
-    :recovered(it) => @stalled.swap_remove(it.crane)
-    :arrived(_) | :tipped(_) | :left(_) | :level(_) | :surveyed(_) | :mix(_) => {}
-  }
-}
-
-fn Watch.see(edit self, message: Message) {
-  match message {
-    :safe(name) => expect @locked.has(name.part()) and @safe.add(name.part())
-    :grab(it) => {
-      expect not @locked.has(:crane(it.crane))
-      @open[it.order] = [:crane(it.crane)]
-    }
-    :feed(it) => {
-      expect not @locked.has(:hopper(it.column))
-      @open[it.order] = [:crane(it.crane), :hopper(it.column)]
-    }
-    :drop(it) | :park(it) => @open[it.order] = [:crane(it.crane)]
-    :tip(it) => expect not @locked.has(:door(it.door))
-    :hopper_overdue(it) => expect not @locked.has(:hopper(it.hopper))
-    :crane_overdue(_) | :truck_overdue(_) | :refused(_) | :report(_) => {}
-  }
-}
-
-fn Watch.check(edit self, exchange: Exchange, site: Site, plant: Plant) {
-  if exchange.heard.is_empty() and exchange.sent.is_empty() { return }
-  for event in exchange.heard { @hear(event) }
-  for message in exchange.sent { @see(message) }
-  for part in @locked {
-    is_in_use = @open.any((_, parts) => parts.has(part))
-      or site.open_doors.any(open => part == :door(open.door))
-    if @safe.has(part) {
-      expect not is_in_use
-    } else if part is :crane(side) {
-      crane = site.cranes[Int(side)]
-      is_in_pit = 1 <= crane.column <= plant.columns
-      expect not @stalled.has(side) and (is_in_use or is_in_pit or crane.held_kg > 0)
-    } else {
-      expect is_in_use
-    }
-  }
 }
 
 fn expect_all_burned_despite(

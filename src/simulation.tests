@@ -8,12 +8,34 @@ import ./samples { good, pile, small_plant }
 import ./shapes {
   Convoy, Place, Places, Rush, Shape, Share, convoy_deliveries, cramped_plant, deliveries_of,
 }
+import ./site { Percent }
 
 const example_plant: [u8] = embed "../examples/plant.json"
 const example_trucks: [u8] = embed "../examples/trucks.csv"
 const day_s = 86_400
 
 type FaultPercent = Int where 0 <= it <= 30
+
+// A generated plant's sizes all go by its grab, so its furnaces do too. A grab every two minutes
+// keeps the cranes busy, and burns even a full pit in a few hours.
+const grabs_burned_per_hour = 30
+
+fn busy_conditions(
+  plant: Plant,
+  light_percent: Percent,
+  stall_percent: Percent,
+  seed: Int,
+) -> Conditions {
+  burn_kg_per_hour = grabs_burned_per_hour * plant.grab_kg
+  Conditions { burn_kg_per_hour, light_percent, stall_percent, seed }
+}
+
+const nothing_burns = Conditions {
+  burn_kg_per_hour: 0,
+  light_percent: 0,
+  stall_percent: 0,
+  seed: 1,
+}
 
 // Judges the rules by the site's own positions and weights.
 fn expect_rules(simulation: Simulation, plant: Plant, conditions: Conditions, exchange: Exchange) {
@@ -111,8 +133,7 @@ test "whatever the sizes and the stock, the rules hold and all of the waste is b
   set_time_limit(120s)
   plant = Plant.parse(json.encode(shape.plant()))
   deliveries = convoy_deliveries(convoy, plant)
-  burn_kg_per_hour = 30 * plant.grab_kg
-  conditions = Conditions { burn_kg_per_hour, light_percent, stall_percent, seed }
+  conditions = busy_conditions(plant, light_percent, stall_percent, seed)
   expect_all_burned(plant, deliveries, conditions)
 }
 
@@ -128,8 +149,7 @@ test "whatever piles yield nothing, every truck tips and all of the real waste i
   plant = shape.plant()
   stock = plant.stock.filter(it => it.row == 1 or is_real[3 * (it.column - 1) + it.row - 1])
   deliveries = convoy_deliveries(convoy, plant)
-  burn_kg_per_hour = 30 * plant.grab_kg
-  conditions = Conditions { burn_kg_per_hour, light_percent, stall_percent: 0, seed }
+  conditions = busy_conditions(plant, light_percent, stall_percent: 0, seed)
   site = Site.new(Plant { ..plant, stock }, deliveries, conditions)
   var simulation = Simulation { site, controller: Controller.new(plant) }
   while not simulation.has_burned(site, deliveries) {
@@ -186,8 +206,7 @@ test "however wrong the scales, surveys get every truck tipped and leave the boo
     for edit layer in stocked.layers { layer.kg = layer.kg * real_percent / 100 }
   }
 
-  burn_kg_per_hour = 30 * plant.grab_kg
-  conditions = Conditions { burn_kg_per_hour, light_percent, stall_percent, seed }
+  conditions = busy_conditions(plant, light_percent, stall_percent, seed)
   site = Site.new(Plant { ..plant, stock }, deliveries, conditions)
   var simulation = Simulation { site, controller: Controller.new(plant) }
   while not simulation.has_burned(site, deliveries)
@@ -245,8 +264,7 @@ test "whatever is locked for a while, people are safe and all of the waste is bu
     outages.push(Outage { what, from, until: from + 1s + 7s * spell.length })
   }
 
-  burn_kg_per_hour = 30 * plant.grab_kg
-  conditions = Conditions { burn_kg_per_hour, light_percent, stall_percent, seed }
+  conditions = busy_conditions(plant, light_percent, stall_percent, seed)
   expect_all_burned_despite(outages, plant, convoy_deliveries(convoy, plant), conditions)
 }
 
@@ -269,8 +287,7 @@ test "one hopper, one door and one crane burn all of the waste, with the rest lo
     }
   }
 
-  burn_kg_per_hour = 30 * plant.grab_kg
-  conditions = Conditions { burn_kg_per_hour, light_percent, stall_percent: 0, seed }
+  conditions = busy_conditions(plant, light_percent, stall_percent: 0, seed)
   expect_all_burned_despite(outages, plant, convoy_deliveries(convoy, plant), conditions)
 }
 
@@ -286,8 +303,7 @@ test "a plant with a hopper and a door locked gives the orders of one that lacks
   if whole.hoppers.size > 1 { locked.push(:hopper(smaller.hoppers.remove(0).column)) }
   if whole.doors.size > 1 { locked.push(:door(smaller.doors.remove(0))) }
   deliveries = convoy_deliveries(convoy, whole)
-  burn_kg_per_hour = 30 * whole.grab_kg
-  conditions = Conditions { burn_kg_per_hour, light_percent: 10, stall_percent, seed }
+  conditions = busy_conditions(whole, light_percent: 10, stall_percent, seed)
   plant = Plant { ..whole, locked: locked.map(part => part.name()) }
   var with_locks = Simulation.new(plant, deliveries, conditions)
   var without = Simulation.new(smaller, deliveries, conditions)
@@ -348,8 +364,7 @@ test "whatever is asked for, the rules hold and all of the waste is burned in th
   set_time_limit(120s)
   plant = shape.plant()
   deliveries = convoy_deliveries(convoy, plant)
-  burn_kg_per_hour = 30 * plant.grab_kg
-  conditions = Conditions { burn_kg_per_hour, light_percent, stall_percent, seed }
+  conditions = busy_conditions(plant, light_percent, stall_percent, seed)
   var simulation = Simulation.new(plant, deliveries, conditions), operator = Operator { wishes }
   start = simulation.site
   while not simulation.has_burned(start, deliveries) {
@@ -379,7 +394,7 @@ test "each request gets just one grab, through light grabs and stalls" (
 ) {
   set_time_limit(120s)
   plant = Plant { ..shape.plant(), heat_tolerance: 150_000 }
-  conditions = Conditions { burn_kg_per_hour: 0, light_percent, stall_percent, seed }
+  conditions = Conditions { ..nothing_burns, light_percent, stall_percent, seed }
   var simulation = Simulation.new(plant, convoy_deliveries(convoy, plant), conditions)
   var operator = Operator { wishes }, last_order_s = 0
   while not operator.wishes.is_empty()
@@ -398,8 +413,7 @@ test "mixing comes to an end" (heats: [Heat; 5], heat_tolerance: u8) {
   set_time_limit(120s)
   stock = List.filled_by(5, at => pile(at + 1, 2, 7000, heats[at] % 20_000))
   plant = Plant { ..small_plant(stock), heat_tolerance }
-  conditions = Conditions { burn_kg_per_hour: 0, light_percent: 0, stall_percent: 0, seed: 1 }
-  var simulation = Simulation.new(plant, [], conditions), last_order_s = 0
+  var simulation = Simulation.new(plant, [], nothing_burns), last_order_s = 0
   while simulation.site.now < last_order_s + 200 {
     expect simulation.site.now < 4 * 3600
     if not simulation.step().sent.is_empty() { last_order_s = simulation.site.now }
@@ -410,7 +424,6 @@ test "a truck that can't be simulated is named" {
   header = "truck,arrives,kg,heat\n"
   expect parse_schedule("{header}A,1:00:01,1,1\n", 3600) fails BadTruck { truck: "A", .. }
 
-  conditions = Conditions { burn_kg_per_hour: 0, light_percent: 0, stall_percent: 0, seed: 1 }
   deliveries = parse_schedule("{header}B,0:00:05,20001,9000\n", 3600)
-  expect run(small_plant(), deliveries, conditions, 10) fails BadTruck { truck: "B", .. }
+  expect run(small_plant(), deliveries, nothing_burns, 10) fails BadTruck { truck: "B", .. }
 }

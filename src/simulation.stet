@@ -43,8 +43,10 @@ pub fn Simulation.new(
   }
 }
 
-pub fn Simulation.step(edit self) -> Exchange {
-  heard = @site.step()
+pub fn Simulation.step(edit self) -> Exchange { @exchange(@site.step()) }
+
+// Tells the controller what has happened in the site's last second, and passes on its orders.
+fn Simulation.exchange(edit self, take heard: List<Event>) -> Exchange {
   now = @site.now
   @controller.advance(now)
   for event in heard {

@@ -167,22 +167,17 @@ fn Simulation.survey_all(edit self) {
   }
 }
 
-// As `step`, but each truck is weighed in as `weighed` says, whatever it really brings.
-fn Simulation.step_with_scales(edit self, weighed: Map<Text, Arrival>) {
-  heard = @site.step()
-  @controller.advance(@site.now)
-  for event in heard {
-    if event is :arrived(real) {
-      @controller.hear(:arrived(weighed.get(real.truck) else panic("each truck is weighed")))
-    } else {
-      @controller.hear(event)
-    }
-  }
-
+// As `step`, but each truck is weighed in as `weighed` says, whatever it really brings, and the
+// piles are surveyed now and then.
+fn Simulation.step_with_scales(edit self, weighed: Map<Text, Arrival>) -> Exchange {
   // The interval is prime, so that it doesn't keep finding the same pile in use.
-  if @site.now % 601 == 0 { @survey_all() }
-  if heard.is_empty() { return }
-  for command in @controller.direct() { @site.obey(Message.of(command)) }
+  if @site.now > 0 and @site.now % 601 == 0 { @survey_all() }
+  heard = @site.step().map(event => {
+    :arrived(real) = event else return event
+    Event.arrived(weighed.get(real.truck) else panic("each truck is weighed"))
+  })
+
+  @exchange(heard)
 }
 
 // Each load and each layer of the stock really weighs `real_percent` of what the books are told.
@@ -212,7 +207,7 @@ test "however wrong the scales, surveys get every truck tipped and leave the boo
   while not simulation.has_burned(site, deliveries)
       or simulation.controller.bunker.pit.left_kg() > 0 {
     expect simulation.site.now < 2 * day_s
-    simulation.step_with_scales(weighed)
+    _ = simulation.step_with_scales(weighed)
   }
 
   pit = simulation.controller.bunker.pit

@@ -1,9 +1,9 @@
 // All that the worker knows about the bunker, and how each event changes it.
-import ./events { Arrival, Departure, Event, PileName, Refusal, Stall, Survey }
+import ./changes { Change, Grab }
+import ./events { Arrival, Departure, Event, Level, PileName, Refusal, Stall, Survey }
 import ./hoppers { Hopper }
 import ./ledger { Ledger, booked_kg, books }
 import ./locks { Lock, Part }
-import ./movements { Grab, Movement }
 import ./orders { Order, Side }
 import ./pit { Pit }
 import ./plant { Cell, Column, Plant }
@@ -34,7 +34,7 @@ pub data Bunker {
   // For each crane that holds a load, the grab that it came from.
   origins: Map<Side, Grab> = Map(),
   rests: Rests = Rests {},
-  vain_grabs: VainGrabs = VainGrabs {},
+  vain_grabs: VainGrabs,
   // In the order of locking.
   locks: List<Lock> = [],
   // The piles that the operator wants mixed, oldest first.
@@ -45,7 +45,14 @@ pub data Bunker {
 pub fn Bunker.new(plant: Plant) -> Bunker {
   hoppers = plant.hoppers.map(plan => Hopper { plan })
   locks = plant.locked.map(name => Lock { part: name.checked_part() })
-  Bunker { plant, pit: Pit.new(plant), rail: Rail.new(plant.columns), hoppers, locks }
+  Bunker {
+    plant,
+    pit: Pit.new(plant),
+    rail: Rail.new(plant.columns),
+    hoppers,
+    vain_grabs: VainGrabs.new(plant.columns),
+    locks,
+  }
 }
 
 pub fn Bunker.advance(edit self, now: Int) {
@@ -73,9 +80,8 @@ pub fn Bunker.apply(edit self, event: Event) {
   claim if succeeds { books(old self).is_booked_to_its_pile(event, old @pit, @pit) }
   claim @plant == old @plant
 
-  if @book(event) is some(movement) { @learn_from(movement) }
+  if @book(event) is some(change) { @learn_from(change) }
   @end_empty_requests()
-  @vain_grabs.forget_what_has_changed(@pit, @hoppers)
 }
 
 // Books an order that's being sent.
@@ -90,8 +96,8 @@ pub fn Bunker.book_order(edit self, order: Order) {
   }
 }
 
-// Returns what the event has done with any waste.
-fn Bunker.book(edit self, event: Event) -> Movement? {
+// Returns what the event has changed, if that matters to the rules that learn.
+fn Bunker.book(edit self, event: Event) -> Change? {
   match event {
     :arrived(arrival) => @admit(arrival)
     :tipped(it) => return @book_tipping(it.truck)
@@ -100,22 +106,19 @@ fn Bunker.book(edit self, event: Event) -> Movement? {
     :done(it) => return @book_done(@order(it.order))
     :stalled(stall) => @book_stall(stall)
     :recovered(it) => @book_recovery(it.crane)
-    :level(it) => {
-      at = @hopper_at(it.hopper) else fail Refusal.unknown_hopper
-      @hoppers[at].book_reading(it.kg, @now)
-    }
+    :level(reading) => return @book_reading(reading)
     :surveyed(survey) => return @book_survey(survey)
     :lock(name) => @lock(@plant.part_named(name))
-    :unlock(name) => @unlock(@plant.part_named(name))
+    :unlock(name) => return @unlock(@plant.part_named(name))
     :mix(name) => @book_request(name)
   }
 
   none
 }
 
-fn Bunker.learn_from(edit self, movement: Movement) {
-  @rests.note(movement, @now, @plant.order_timeout_s)
-  @vain_grabs.note(movement, @pit, @hoppers)
+fn Bunker.learn_from(edit self, change: Change) {
+  @rests.note(change, @now, @plant.order_timeout_s)
+  @vain_grabs.note(change, @pit, @hoppers)
 }
 
 // This looks at every request, since a heavy grab can empty piles that it wasn't sent to.
@@ -202,7 +205,7 @@ fn Bunker.admit(edit self, arrival: Arrival) {
   @gate.queue.push(Truck { name, load: Load { kg, heat }, arrived_at: @now })
 }
 
-fn Bunker.book_tipping(edit self, name: Str) -> Movement {
+fn Bunker.book_tipping(edit self, name: Str) -> Change {
   tip = @rail.close_door(name) else fail Refusal.not_at_door
   cell = Cell { column: tip.door, row: 1 }
   @pit.receive(cell, tip.truck.load)
@@ -226,7 +229,7 @@ fn Bunker.book_departure(edit self, departure: Departure) {
   @counts.departed_trucks += 1
 }
 
-fn Bunker.book_grab(edit self, order: Order, kg: Size) -> Movement {
+fn Bunker.book_grab(edit self, order: Order, kg: Size) -> Change {
   :grab(cell, ordered_kg, purpose) = order.move else fail Refusal.wrong_answer
   surplus_kg = max(kg - @pit.left_kg(), 0)
   if surplus_kg > @plant.grab_kg { fail Refusal.more_than_pit }
@@ -250,7 +253,7 @@ fn Bunker.book_grab(edit self, order: Order, kg: Size) -> Movement {
   :lifted(grab)
 }
 
-fn Bunker.book_done(edit self, order: Order) -> Movement? {
+fn Bunker.book_done(edit self, order: Order) -> Change? {
   if order.move is :grab(_, _, _) { fail Refusal.wrong_answer }
   @rail.stop(order.crane, order.move.column(), :working)
   match order.move {
@@ -265,7 +268,7 @@ fn Bunker.book_done(edit self, order: Order) -> Movement? {
       load = @pit.feed(order.crane)
       @hoppers[at].fill(load, @plant.is_on_target(load.heat))
       @origins.swap_remove(order.crane)
-      :fed
+      :fed(column)
     }
     :grab(_, _, _) | :park(_) => none
   }
@@ -287,7 +290,13 @@ fn Bunker.book_recovery(edit self, side: Side) {
   }
 }
 
-fn Bunker.book_survey(edit self, survey: Survey) -> Movement {
+fn Bunker.book_reading(edit self, reading: Level) -> Change {
+  at = @hopper_at(reading.hopper) else fail Refusal.unknown_hopper
+  @hoppers[at].book_reading(reading.kg, @now)
+  :level_set(@hoppers[at].plan.column, reading.kg)
+}
+
+fn Bunker.book_survey(edit self, survey: Survey) -> Change {
   Survey { column, row, kg } = survey
   cell = @plant.cell_at(column, row)
   if kg > @plant.pile_kg { fail Refusal.load_too_large }
@@ -319,10 +328,11 @@ fn Bunker.lock(edit self, part: Part) {
   @locks.push(Lock { part })
 }
 
-fn Bunker.unlock(edit self, part: Part) {
+fn Bunker.unlock(edit self, part: Part) -> Change? {
   if not @is_locked(part) { fail Refusal.not_locked }
   @locks.retain(lock => lock.part != part)
-  if part is :hopper(column) and @hopper_at(column) is some(at) {
-    @hoppers[at].forget_reading(@now)
-  }
+  :hopper(column) = part else return none
+  at = try @hopper_at(column)
+  @hoppers[at].forget_reading(@now)
+  :level_set(@hoppers[at].plan.column, none)
 }

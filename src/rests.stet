@@ -1,7 +1,7 @@
 // A pile rests after a light grab: the worker leaves it alone for a while, since the next grab
 // would likely fare no better. The rest ends when its time is up, or when new waste lands on the
 // pile.
-import ./movements { Grab, Movement }
+import ./changes { Change, Grab }
 import ./plant { Cell, Timeout }
 
 const rest_s = 120
@@ -17,14 +17,14 @@ pub fn Rests.is_resting(self, cell: Cell) -> Bool { @until.has(cell) }
 
 pub fn Rests.advance(edit self, now: Int) { @until.retain((_, until) => until > now) }
 
-pub fn Rests.note(edit self, movement: Movement, now: Int, order_timeout_s: Timeout) {
-  match movement {
+pub fn Rests.note(edit self, change: Change, now: Int, order_timeout_s: Timeout) {
+  match change {
     :lifted(grab) => @note_grab(grab, now, order_timeout_s)
     :tipped(cell) => @until.swap_remove(cell)
 
     // A pile's own load isn't new waste.
     :dropped(grab, cell) => if grab.cell != cell { @until.swap_remove(cell) }
-    :sent_on(_) | :fed | :surveyed => {}
+    :sent_on(_) | :fed(_) | :surveyed | :level_set(_, _) => {}
   }
 }
 

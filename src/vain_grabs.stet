@@ -1,8 +1,8 @@
 // A grab that was in vain isn't repeated unasked, until something has changed. A grab is in vain if
 // it was for mixing and its load went back on its own pile, or if it was for a hopper that had no
 // room for it. Either way, the next one would likely weigh as much and fare the same.
+import ./changes { Change, Grab }
 import ./hoppers { Hopper }
-import ./movements { Grab, Movement }
 import ./pit { Pit }
 import ./plant { Cell, Column }
 
@@ -17,8 +17,12 @@ pub data PutBack {
 
 pub data VainGrabs {
   piles: Map<Cell, PutBack> = Map(),
-  // The hoppers that had no room, with the level that they've been at ever since.
-  hoppers: Map<Column, Size> = Map(),
+  // By column, the level at which its hopper had no room, if it has been at that level ever since.
+  no_room_at_kg: List<Size?>,
+}
+
+pub fn VainGrabs.new(columns: Column) -> VainGrabs {
+  VainGrabs { no_room_at_kg: List.filled(columns + 1, none) }
 }
 
 pub fn VainGrabs.rules_out_mixing(self, cell: Cell, pile_kg: Size) -> Bool {
@@ -27,29 +31,30 @@ pub fn VainGrabs.rules_out_mixing(self, cell: Cell, pile_kg: Size) -> Bool {
 
 // A low hopper is fed anyway.
 pub fn VainGrabs.rules_out_topping_up(self, hopper: Hopper) -> Bool {
-  @hoppers.has(hopper.plan.column)
+  @no_room_at_kg[hopper.plan.column] is not none
 }
 
-// The pit and the hoppers are as the movement has left them.
-pub fn VainGrabs.note(edit self, movement: Movement, pit: Pit, hoppers: [Hopper]) {
-  match movement {
-    // A hopper can fill up between these two, as it may while the crane is stalled.
-    :lifted(grab) | :sent_on(grab) => @note_if_no_room(grab, hoppers)
+// The pit and the hoppers are as the change has left them.
+pub fn VainGrabs.note(edit self, change: Change, pit: Pit, hoppers: [Hopper]) {
+  @note_for_piles(change, pit)
+  @note_for_hoppers(change, hoppers)
+}
+
+fn VainGrabs.note_for_piles(edit self, change: Change, pit: Pit) {
+  match change {
     :dropped(grab, cell) if grab.purpose is :mix and grab.cell == cell => {
       edit pile = @piles.get_or_insert(cell, PutBack {})
       pile.kg_since = pit.pile(cell).kg
       pile.grabbed_at_kg.add(grab.pile_kg)
     }
-    :dropped(_, _) | :fed | :surveyed => @forget_earlier_weights()
-    :tipped(_) => {}
+    :dropped(_, _) | :fed(_) | :surveyed => @forget_earlier_weights()
+    :tipped(_) | :lifted(_) => {}
+    :sent_on(_) | :level_set(_, _) => return
   }
-}
 
-fn VainGrabs.note_if_no_room(edit self, grab: Grab, hoppers: [Hopper]) {
-  :feed(column) = grab.purpose else return
-  hopper = hopper_at(hoppers, column)
-  if grab.kg > 0 and not hopper.can_take(grab.kg) and hopper.level_kg is some(level) {
-    @hoppers[column] = level
+  // This looks at every pile, since a heavy grab can take from piles that it wasn't sent to.
+  for cell, edit pile in @piles {
+    if pile.kg_since != pit.pile(cell).kg { pile.kg_since = none }
   }
 }
 
@@ -60,15 +65,20 @@ fn VainGrabs.forget_earlier_weights(edit self) {
   for _, edit pile in @piles { pile.grabbed_at_kg.clear() }
 }
 
-// This has to follow every event, since a weight or a level that changes only for a while counts.
-pub fn VainGrabs.forget_what_has_changed(edit self, pit: Pit, hoppers: [Hopper]) {
-  for cell, edit pile in @piles {
-    if pile.kg_since != pit.pile(cell).kg { pile.kg_since = none }
+fn VainGrabs.note_for_hoppers(edit self, change: Change, hoppers: [Hopper]) {
+  match change {
+    // A hopper can fill up between these two, as it may while the crane is stalled.
+    :lifted(grab) | :sent_on(grab) => @note_if_no_room(grab, hoppers)
+    :level_set(column, level) => if @no_room_at_kg[column] != level {
+      @no_room_at_kg[column] = none
+    }
+    :fed(column) => @no_room_at_kg[column] = none
+    :tipped(_) | :dropped(_, _) | :surveyed => {}
   }
-
-  @hoppers.retain((column, level) => hopper_at(hoppers, column).level_kg == level)
 }
 
-fn hopper_at(hoppers: [Hopper], column: Column) -> read Hopper {
-  hoppers.first_where(hopper => hopper.plan.column == column) else panic("only hoppers are fed")
+fn VainGrabs.note_if_no_room(edit self, grab: Grab, hoppers: [Hopper]) {
+  :feed(column) = grab.purpose else return
+  hopper = hoppers.first_where(it => it.plan.column == column) else panic("only hoppers are fed")
+  if grab.kg > 0 and not hopper.can_take(grab.kg) { @no_room_at_kg[column] = hopper.level_kg }
 }

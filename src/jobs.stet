@@ -45,6 +45,7 @@ fn samples(bunker: Bunker, reach: Stretch) -> List<Sample> {
   }
 
   var found = List<Sample>()
+  found.reserve(bunker.pit.cells.size)
   for at, cell in bunker.pit.cells {
     if not reach.has(cell.column) { continue }
     pile = bunker.pit.piles[at]

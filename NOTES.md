@@ -28,8 +28,7 @@
 - A crane that only passes a door is beneath it, so a tipping truck closes the rail at its column.
 - A crane mixes by scattering: a load that's dropped in the pit blends with the top grab's worth of
   that pile. A truck's load stays a layer of its own.
-- A low hopper doesn't recall an order that was sent. But no new grab is taken for mixing, and a
-  grab that's already full goes to the hopper if it can.
+- A low hopper doesn't recall an order that was sent.
 - A heavy grab may put a hopper over `max_kg`, but only if the hopper is low or empty.
 - A hopper isn't fed before its first reading. A reading includes just the feeds whose `done` came
   before it.
@@ -37,20 +36,14 @@
   the blame. The plant has to report it as `stalled` for the other crane to take over.
 - One crane never passes waste to the other. So if stuck trucks shut both cranes in, with one at a
   hopper and the other above the only waste, that hopper starves.
-- Work goes in this order: feed a low hopper, put down a held load, give out doors, take a grab that
-  the operator asked for, top up a hopper that has room for a full grab, clear the trench, mix, and
-  park. A crane with nothing to do parks. Even a locked one parks last, so a run of trucks at a door
-  on its way puts off its `safe`.
 - A crane parks as near to its bay as it can, but makes way for a truck that's waiting for the door
-  above it.
+  above it. Even a locked one parks last, so a run of trucks at a door on its way puts off its
+  `safe`.
 - While a tipping truck or the other crane keeps an idle or parking crane from a low hopper, no door
   opens and no other grab begins. That lasts until a parking crane has parked, even if its way has
   cleared meanwhile. A stalled, overdue or safe crane, or an overdue truck, isn't waited for.
 - A hopper that's over a third of the way from its minimum to its maximum only gets new grabs that
-  are on target. It still gets a load that was grabbed for it. Any other off-target load goes to it
-  only if the crane can't put that in storage.
-- A load that can't go to the hopper that it was grabbed for goes to the nearest other that has
-  room and wants it, or else to storage.
+  are on target.
 - Unasked, a crane mixes the pile that's furthest off target of those that it can, or the wet one on
   a tie. A pile can be mixed if a grab from it fits on one that's on the other side of the target,
   and gets nearer the target there by more than 100 kJ/kg for each column that it's carried.
@@ -59,11 +52,9 @@
 - A truck gets the free door with least waste beneath it. One whose load exceeds `pile_kg` is
   refused, and so is one whose name is already waiting or tipping.
 - A wait runs from arrival until the truck gets a door or leaves. Reports count unfinished ones too.
-- A grab is light if it's under three quarters of what was ordered. Its pile then rests for two
-  minutes, or until new waste lands on it. Its own load isn't new waste, and a survey doesn't end a
-  rest either. A request's grab starts a rest only if it's light. Piles that yield under a tenth
-  twice running are tried again one at a time, with two minutes and the time of a grab between them.
-  So the more there are, the longer each one rests.
+- A pile's own load doesn't end its rest, and nor does a survey. A request's grab starts a rest only
+  if it's light. Piles that yield under a tenth twice running are tried again one at a time, with
+  two minutes and the time of a grab between them. So the more there are, the longer each one rests.
 - A grab that was in vain isn't repeated:
   - Once a load that was grabbed for mixing, asked for or not, has gone back on its own pile, the
     worker doesn't choose that pile for mixing until its weight changes, even if only for a while.
@@ -76,8 +67,7 @@
 - Timeouts are counted in whole seconds. A reading that comes in the very second that it would be
   overdue raises no alarm in a simulation.
 - In a simulation, the hoppers start full and are read every 10 s, a crane takes 4 s a column, 30 s
-  to grab and 15 s to let go, a truck tips for 3 minutes, and a stall lasts 2 to 20. A truck that's
-  refused, or that arrives after the end, fails the run.
+  to grab and 15 s to let go, a truck tips for 3 minutes, and a stall lasts 2 to 20.
 - The plant file's locks get their `safe` before any line is read.
 - A locked crane gets no `safe` while its load has nowhere to go, or a stuck truck keeps it from its
   bay. One that recovers in the very second of its lock is still safe where it stalled.
